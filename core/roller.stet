@@ -1,0 +1,142 @@
+// Follows the measuring roller, and says where the foil was at any time between two counts.
+
+import ./units { Position, Time, max_position }
+
+// The measuring roller and its encoder.
+pub data Encoder {
+  // Micrometers of foil for each turn of the roller.
+  circumference: Int where 1 <= it <= 10_000_000,
+  counts_per_turn: Int where 1 <= it <= 1_000_000_000,
+  // Micrometers a second. A count that implies more is refused, so leave plenty of room.
+  max_speed: Int where 1 <= it <= 1_000_000_000,
+  // Microseconds. The speed is taken as steady between two counts that are at most this far apart.
+  // Between two that are further apart it's unknown, and readings from that time aren't used.
+  max_count_gap: Int where 1 <= it <= 3_600_000_000,
+}
+
+pub type CountProblem =
+  // The time is negative, or isn't after that of the last count that was accepted.
+  | out_of_order
+  // The foil can't have moved that fast. If the next count makes sense, the run carries on.
+  | impossible_jump
+  // The counter jumped and didn't come back, as after a reset. Finish this run and start another.
+  | position_lost
+  // The run has reached a million kilometers. Finish it and start another.
+  | run_too_long
+
+// What the line did between two counts.
+pub data Move {
+  from_time: Time,
+  to_time: Time,
+  from: Position,
+  to: Position,
+  // The farthest that the line had got before this move. It's beyond `from` after a rollback.
+  farthest: Position,
+  // Whether the counts are too far apart to say where the foil was between them.
+  is_blind: Bool,
+} where from_time < to_time
+
+// Returns the line's position at `time`, if its speed was steady.
+pub fn Move.position_at(self, time: Time) -> Position {
+  require @from_time <= time <= @to_time
+  claim min(@from, @to) <= result <= max(@from, @to)
+
+  // It has covered the same share of the distance as of the time, to within a micrometer.
+  spec duration = @to_time - @from_time
+
+  claim ((result - @from) * duration - (@to - @from) * (time - @from_time)).abs() < duration
+
+  distance = (@to - @from).abs()
+  covered = distance.mul_div(time - @from_time, @to_time - @from_time, :floor) else never
+  if @to >= @from { @from + covered } else { @from - covered }
+}
+
+// Returns the line's position for a reading that was taken at `time`, or none if the reading
+// shouldn't be used. A gauge only counts while fresh foil is passing it. Otherwise a stop would
+// measure one spot over and over, and a rollback could show coated foil to the bare gauge.
+pub fn Move.reading_position(self, time: Time) -> Position? {
+  require @from_time <= time <= @to_time
+  claim if result is some(position) { position == @position_at(time) }
+  claim (result is none) == (@is_blind or @to <= @from or @position_at(time) < @farthest)
+
+  if @is_blind or @to <= @from { return none }
+  position = @position_at(time)
+  if position >= @farthest { position } else { none }
+}
+
+pub type Roller {
+  encoder: Encoder,
+  // The time and the value of the last count that was accepted.
+  pub readonly time: Time,
+  pub readonly count: u32,
+  // Counts forward less counts backward. The position is worked out from this total each time, so
+  // neither rounding nor a roller that trembles at a stop adds any length.
+  net_counts: Int = 0,
+  pub readonly position: Position = 0,
+  farthest: Position = 0,
+  // Whether a jump has been refused since the last count that was accepted.
+  has_jumped: Bool = false,
+}
+  claim @position == (@net_counts * @encoder.circumference).floor_div(@encoder.counts_per_turn)
+
+pub fn Roller.new(encoder: Encoder, time: Time, count: u32) -> Roller {
+  Roller { encoder, time, count }
+}
+
+// Takes the next count, and returns the move that led to it.
+pub fn Roller.advance(edit self, time: Int, count: u32) -> Move fails CountProblem {
+  claim if succeeds { result.from == old @position and result.to == @position }
+  claim if succeeds { result.from_time == old @time and result.to_time == time }
+  claim if succeeds { @time == time and @count == count }
+  claim if succeeds {
+    (@net_counts - old @net_counts - (count - old @count)).floor_mod(1 << 32) == 0
+  }
+
+  claim (@net_counts - old @net_counts).abs() <= 1 << 31
+
+  // **A stopped line adds no length,** and nor does a count that's refused.
+  claim if fails or count == old @count { @position == old @position }
+
+  if time <= @time { fail :out_of_order }
+  elapsed = time - @time
+  is_blind = elapsed > @encoder.max_count_gap
+
+  // Given long enough any jump looks possible, and accepting it would pair the bare readings of
+  // one stretch with the coated readings of another.
+  if @has_jumped and is_blind { fail :position_lost }
+
+  step = counts_between(@count, count)
+  if not @encoder.is_possible(step, elapsed) {
+    @has_jumped = true
+    fail :impossible_jump
+  }
+
+  net_counts = @net_counts.checked_add(step) else fail :run_too_long
+  position = @encoder.position_after(net_counts) else fail :run_too_long
+  move = Move {
+    from_time: @time,
+    to_time: time,
+    from: @position,
+    to: position,
+    farthest: @farthest,
+    is_blind,
+  }
+
+  (@time, @count, @net_counts, @position) = (time, count, net_counts, position)
+  @farthest = max(@farthest, position)
+  @has_jumped = false
+  move
+}
+
+// The counter wraps at 32 bits, so this takes the shorter way around. Backward is negative.
+fn counts_between(earlier: u32, later: u32) -> i32 { i32.wrap(later -% earlier) }
+
+fn Encoder.position_after(self, net_counts: Int) -> Position? {
+  Position.of(try net_counts.mul_div(@circumference, @counts_per_turn, :floor))
+}
+
+// The first count is free, since the roller may have been just about to reach it.
+fn Encoder.is_possible(self, step: i32, elapsed: Time) -> Bool {
+  distance = (Int(step).abs() - 1) * @circumference / @counts_per_turn
+  i128(distance) * 1_000_000 <= i128(@max_speed) * i128(elapsed)
+}
