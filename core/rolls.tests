@@ -1,0 +1,48 @@
+fn joint(at: Position, roll: RollId, margin: Length = 0) -> Splice {
+  Splice { at, roll, from: at - margin, to: at + margin }
+}
+
+// Cuts a run that begins on roll 1 into pieces of 100. A star marks a splice.
+fn pieces(splices: [Splice], limit: Position, is_end: Bool = true) -> Text {
+  var rolls = Rolls.new(100, 1, 0), lines = List<Text>()
+  for splice in splices { rolls.add(splice) }
+  while rolls.cut(limit, is_end) is some(piece) {
+    lines.push("{piece.roll}:{piece.start}-{piece.end}{if piece.has_splice { "*" } else { "" }}")
+  }
+
+  lines.join(" ")
+}
+
+test "a short piece waits for the end of the foil" {
+  expect pieces([], 250, is_end: false) == "1:0-100 1:100-200"
+  expect pieces([], 250) == "1:0-100 1:100-200 1:200-250"
+  expect pieces([], each(0, -5)) == ""
+}
+
+test "each roll is measured from its own start" {
+  expect pieces([joint(130, 2)], 400) == "1:0-100 1:100-130* 2:0-100* 2:100-200 2:200-270"
+}
+
+test "a splice on a boundary marks both sides, and makes no empty piece" {
+  expect pieces([joint(200, 2)], 400) == "1:0-100 1:100-200* 2:0-100* 2:100-200"
+}
+
+test "the margin reaches into neighboring pieces" {
+  expect pieces([joint(230, 2, 29)], 330) == "1:0-100 1:100-200 1:200-230* 2:0-100*"
+  expect pieces([joint(230, 2, 30)], 330) == "1:0-100 1:100-200* 1:200-230* 2:0-100*"
+}
+
+test "a roll that's spliced in again carries on where it left off" {
+  expect pieces([joint(50, 1)], 150) == "1:0-50* 1:50-150*"
+  expect pieces([joint(50, 2), joint(80, 1)], 150) == "1:0-50* 2:0-30* 1:50-120*"
+}
+
+test "a roll that was cut out again gets no foil" {
+  expect pieces([joint(50, 2), joint(50, 3)], 100) == "1:0-50* 3:0-50*"
+  expect pieces([joint(50, 2), joint(40, 3)], 100) == "1:0-40* 3:0-10* 3:10-60*"
+}
+
+test "a run can begin partway through a roll" {
+  var rolls = Rolls.new(100, 7, 1234)
+  expect rolls.cut(100, false) is some(piece) and (piece.start, piece.end) == (1234, 1334)
+}
