@@ -1,0 +1,85 @@
+// Takes one gauge's readings for one lane from times to positions on the foil.
+
+must not panic
+
+import ./roller { Move }
+import ./track { Sample, Span, Track }
+import ./units { Length, Time, Weight }
+
+pub data Reading { time: Time, weight: Weight }
+
+pub type Channel {
+  // How far the gauge is from the splicing point.
+  pub readonly distance: Length,
+  // Every reading from before this time has been placed or dropped.
+  pub readonly placed_until: Time,
+  waiting: Heap<Reading> = Heap(),
+  pub readonly track: Track = Track.new(),
+}
+  claim is_heap(@waiting.items(), is_earlier)
+  claim every reading in @waiting.items() { reading.time >= @placed_until }
+
+pub spec fn Channel.readings(self) -> [Reading] { @waiting.items() }
+
+// Ties go by weight, so that the order of arrival never matters.
+fn is_earlier(a: Reading, b: Reading) -> Bool {
+  a.time < b.time or (a.time == b.time and a.weight < b.weight)
+}
+
+pub fn Channel.new(distance: Length, time: Time) -> Channel {
+  Channel { distance, placed_until: time }
+}
+
+// Holds a reading until the move that it was taken in is known.
+pub fn Channel.hold(edit self, reading: Reading) {
+  proved require reading.time >= @placed_until
+  claim is_permutation(@readings(), old @readings() + [reading])
+
+  @waiting.push(reading, is_earlier)
+}
+
+// Places the readings that were taken during the line's next move.
+pub fn Channel.place(edit self, move: Move) {
+  proved require move.from_time == @placed_until
+  claim @placed_until == move.to_time
+
+  // Each new sample is a reading from this move, at the spot that was under the gauge just then.
+  claim every sample in @track.all() {
+    (old @track.all()).has(sample)
+      or any reading in old @readings() { is_placed(sample, reading, move, @distance) }
+  }
+
+  // **A stopped line** adds no readings either.
+  claim if move.to == move.from { identical(@track, old @track) }
+
+  while @waiting.peek() is some(first) and first.time < move.to_time {
+    invariant every reading in @readings() { (old @readings()).has(reading) }
+    invariant every sample in @track.all() {
+      (old @track.all()).has(sample)
+        or any reading in old @readings() { is_placed(sample, reading, move, @distance) }
+    }
+
+    reading = copy first
+    prove (old @readings()).has(reading)
+    @waiting.pop(is_earlier)
+    if move.reading_position(reading.time) is some(position) {
+      sample = Sample { position: position - @distance, weight: reading.weight }
+      prove is_placed(sample, reading, move, @distance)
+      @track.add(sample)
+    }
+  }
+
+  @placed_until = move.to_time
+}
+
+pub fn Channel.weigh(edit self, span: Span, max_gap: Length) -> Weight? {
+  claim result == (old @track).weight_of(span, max_gap)
+
+  @track.weigh(span, max_gap)
+}
+
+pub spec fn is_placed(sample: Sample, reading: Reading, move: Move, distance: Length) -> Bool {
+  move.from_time <= reading.time < move.to_time
+    and sample.position + distance == move.position_at(reading.time)
+    and sample.weight == reading.weight
+}

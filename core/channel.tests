@@ -1,0 +1,32 @@
+fn move(from_time: Time, to_time: Time, from: Int, to: Int) -> Move {
+  Move { from_time, to_time, from, to, farthest: from, is_blind: false }
+}
+
+// The gauge is 1000 along. The line runs fast, stops, and then runs slowly.
+fn channel_after(readings: [(Time, Weight)]) -> Channel {
+  var channel = Channel.new(1000, 0)
+  for (time, weight) in readings { channel.hold(Reading { time, weight }) }
+  channel.place(move(0, 10, 0, 1100))
+  channel.place(move(10, 500, 1100, 1100))
+  channel.place(move(500, 700, 1100, 1200))
+  channel
+}
+
+test "a reading lands on the spot that was under its gauge" {
+  var channel = channel_after([(9, 1), (600, 2), (698, 3), (700, 4)])
+  expect channel.weigh(Span { start: -10, end: -9 }, 1) == 1
+  expect channel.weigh(Span { start: 150, end: 151 }, 1) == 2
+  expect channel.weigh(Span { start: 199, end: 200 }, 1) == 3
+  expect channel.weigh(Span { start: 200, end: 300 }, 100) is none
+}
+
+test "readings from a stop are dropped" {
+  var channel = channel_after([(10, 999), (499, 999), (500, 7)])
+  expect channel.weigh(Span { start: 100, end: 200 }, 100) == 7
+}
+
+test "the order of arrival doesn't matter" {
+  readings: List<(Time, Weight)> = [(540, 10), (540, 30), (660, 20)]
+  var channel = channel_after(each(readings, readings.reversed()))
+  expect channel.weigh(Span { start: 100, end: 200 }, 100) == 15
+}
