@@ -1,5 +1,6 @@
 // Follows the measuring roller, and says where the foil was at any time between two counts.
 
+import ./problem { Problem }
 import ./units { Position, Time, max_position }
 
 // The measuring roller and its encoder.
@@ -13,16 +14,6 @@ pub data Encoder {
   // Between two that are further apart it's unknown, and readings from that time aren't used.
   max_count_gap: Int where 1 <= it <= 3_600_000_000,
 }
-
-pub type CountProblem =
-  // The time is negative, or isn't after that of the last count that was accepted.
-  | out_of_order
-  // The foil can't have moved that fast. If the next count makes sense, the run carries on.
-  | impossible_jump
-  // The counter jumped and didn't come back, as after a reset. Finish this run and start another.
-  | position_lost
-  // The run has reached a million kilometers. Finish it and start another.
-  | run_too_long
 
 // What the line did between two counts.
 pub data Move {
@@ -84,7 +75,7 @@ pub fn Roller.new(encoder: Encoder, time: Time, count: u32) -> Roller {
 }
 
 // Takes the next count, and returns the move that led to it.
-pub fn Roller.advance(edit self, time: Int, count: u32) -> Move fails CountProblem {
+pub fn Roller.advance(edit self, time: Int, count: u32) -> Move fails Problem {
   claim if succeeds { result.from == old @position and result.to == @position }
   claim if succeeds { result.from_time == old @time and result.to_time == time }
   claim if succeeds { @time == time and @count == count }

@@ -1,0 +1,151 @@
+import ./core/grading { Limits, Recipe }
+import ./core/roller { Encoder }
+
+const meter = 1_000_000
+const second = 1_000_000
+
+// A count is a millimeter. The gauges are 1, 2 and 5 meters along.
+const small_line = Setup {
+  encoder: Encoder {
+    circumference: meter,
+    counts_per_turn: 1000,
+    max_speed: 10 * meter,
+    max_count_gap: second,
+  },
+  lanes: 2,
+  bare_at: meter,
+  wet_at: 2 * meter,
+  dry_at: 5 * meter,
+  segment_length: meter,
+  max_reading_gap: meter / 2,
+  max_delay: second,
+  recipe: Recipe { wet: Limits { low: 190, high: 210 }, dry: Limits { low: 95, high: 105 } },
+}
+
+// Drives an aligner a quarter of a second at a time. The foil's nth meter weighs 1000 n, so
+// pairing the wrong readings gives a coat that's far out of limits.
+type Bench {
+  aligner: Aligner = Aligner.new(small_line, Start { time: 0, count: 0, roll: 1, used: 0 }),
+  time: Int = 0,
+  millimeters: Int = 0,
+  silent: (Gauge, Int)? = none,
+}
+
+fn Bench.run(edit self, seconds: Int, millimeters_per_tick: Int = 250) {
+  for _ in 0..seconds * 4 {
+    for lane in 0..2 {
+      for (gauge, at, coat) in [(Gauge.bare, 1000, 0), (:wet, 2000, 200), (:dry, 5000, 100)] {
+        weight = max(@millimeters - at, 0) / 1000 * 1000 + coat + lane
+        if @silent != (gauge, lane) { @aligner.push_reading(@time, gauge, lane, weight) }
+      }
+    }
+
+    @time += second / 4
+    @millimeters += millimeters_per_tick
+    @aligner.push_count(@time, u32.wrap(@millimeters))
+  }
+}
+
+fn Bench.stretches(edit self) -> List<Stretch> {
+  var stretches = List<Stretch>()
+  while @aligner.next_stretch() is some(stretch) { stretches.push(stretch) }
+  stretches
+}
+
+// Gives each stretch's roll, its millimeters on that roll, and the first letter of each lane's
+// grade.
+fn Bench.report(edit self) -> Text {
+  @stretches()
+    .map(stretch => {
+      grades = stretch.segments.map(segment => "{grade_name(segment.grade)[..1]}").join("")
+      "{stretch.roll}:{stretch.start / 1000}-{stretch.end / 1000} {grades}"
+    })
+    .join(", ")
+}
+
+test "each lane's bare weight is taken from its own coated weights, seconds later" {
+  var bench = Bench {}
+  bench.run(8)
+  stretches = bench.stretches()
+  expect stretches.size == 2 and stretches[1].run_start == meter
+  expect stretches[1].segments == [
+    Segment { grade: :good, bare: 1000, wet: 1200, dry: 1100, wet_coat: 200, dry_coat: 100 },
+    Segment { grade: :good, bare: 1001, wet: 1201, dry: 1101, wet_coat: 200, dry_coat: 100 },
+  ]
+}
+
+test "stops, speed changes and rollbacks change nothing" {
+  var bench = Bench {}
+  bench.run(3)
+  bench.run(600, 0)
+  bench.run(5, 50)
+  bench.run(2, -250)
+  bench.run(3, 500)
+  bench.run(60, 0)
+  expect bench.report() == "1:0-1000 gg, 1:1000-2000 gg, 1:2000-3000 gg"
+}
+
+test "a gauge that drops out spoils only the foil and the lane that it missed" {
+  var bench = Bench {}
+  bench.run(3)
+  bench.silent = (:wet, 1)
+  bench.run(1)
+  bench.silent = none
+  bench.run(5)
+  expect bench.report() == "1:0-1000 gg, 1:1000-2000 gm, 1:2000-3000 gg"
+}
+
+test "a stretch waits for readings that are delayed" {
+  var bench = Bench {}
+  bench.run(5)
+  bench.silent = (:dry, 0)
+  bench.run(1)
+  expect bench.report() == ""
+  bench.aligner.push_reading(5 * second + second / 2, :dry, 0, 100)
+  bench.run(1)
+  expect bench.report() == "1:0-1000 gg"
+}
+
+test "finishing accounts for the foil that's still in the line" {
+  var bench = Bench {}
+  bench.run(6)
+  bench.run(1, 25)
+  bench.aligner.finish()
+  expect bench.report()
+    == "1:0-1000 gg, 1:1000-2000 mm, 1:2000-3000 mm, 1:3000-4000 mm, "
+      + "1:4000-5000 mm, 1:5000-6000 mm, 1:6000-6100 mm"
+
+  bench.aligner.finish()
+  expect bench.report() == ""
+  expect bench.aligner.push_count(bench.time + 1, 6100) fails :finished
+  expect bench.aligner.push_reading(bench.time, :dry, 0, 100) fails :finished
+}
+
+test "foil that was wound back isn't reported when the run ends" {
+  var bench = Bench {}
+  bench.run(2)
+  bench.run(1, -250)
+  bench.aligner.finish()
+  expect bench.report() == "1:0-1000 mm"
+}
+
+test "a bad reading is refused" {
+  var bench = Bench {}
+  bench.run(3)
+  edit aligner = bench.aligner
+  expect aligner.push_reading(3 * second, :bare, each(-1, 2), 0) fails :unknown_lane
+  expect aligner.push_reading(
+    3 * second,
+    :bare,
+    0,
+    each(-1, 1_000_000_001),
+  ) fails :impossible_weight
+  expect aligner.push_reading(each(Int.min_value(), 2 * second - 1), :wet, 0, 0) fails :late_reading
+  expect aligner.push_reading(
+    each(Int.max_value(), 5 * second + 1),
+    :wet,
+    0,
+    0,
+  ) fails :early_reading
+  expect aligner.push_reading(each(2 * second, 5 * second), :wet, 0, 0) succeeds
+}

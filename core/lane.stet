@@ -1,0 +1,54 @@
+// Brings together what the three gauges have read in one lane.
+
+must not panic
+
+import ./channel { Channel, Reading }
+import ./grading { Segment, is_graded_by }
+import ./roller { Move }
+import ./rolls { Piece }
+import ./setup { Setup }
+import ./units { Time }
+
+// The gauges before the coater, after the coater and after the oven.
+pub type Gauge = bare | wet | dry
+
+pub type Lane { pub readonly bare: Channel, pub readonly wet: Channel, pub readonly dry: Channel }
+
+pub fn Lane.new(setup: Setup, time: Time) -> Lane {
+  Lane {
+    bare: Channel.new(setup.bare_at, time),
+    wet: Channel.new(setup.wet_at, time),
+    dry: Channel.new(setup.dry_at, time),
+  }
+}
+
+pub inline fn Lane.hold(edit self, gauge: Gauge, reading: Reading) {
+  match gauge {
+    :bare => @bare.hold(reading)
+    :wet => @wet.hold(reading)
+    :dry => @dry.hold(reading)
+  }
+}
+
+pub inline fn Lane.place(edit self, move: Move) {
+  @bare.place(move)
+  @wet.place(move)
+  @dry.place(move)
+}
+
+pub fn Lane.segment(edit self, piece: Piece, setup: Setup) -> Segment {
+  claim is_segment_of(result, old self, piece, setup)
+
+  bare = @bare.weigh(piece.span, setup.max_reading_gap)
+  wet = @wet.weigh(piece.span, setup.max_reading_gap)
+  dry = @dry.weigh(piece.span, setup.max_reading_gap)
+  setup.recipe.judge(bare, wet, dry, piece.has_splice)
+}
+
+// All three weights come from this lane's samples on this piece of foil.
+pub spec fn is_segment_of(segment: Segment, lane: Lane, piece: Piece, setup: Setup) -> Bool {
+  segment.bare == lane.bare.track.weight_of(piece.span, setup.max_reading_gap)
+    and segment.wet == lane.wet.track.weight_of(piece.span, setup.max_reading_gap)
+    and segment.dry == lane.dry.track.weight_of(piece.span, setup.max_reading_gap)
+    and is_graded_by(segment, setup.recipe, piece.has_splice)
+}

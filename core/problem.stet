@@ -1,0 +1,20 @@
+// Why something that the line program pushed was refused.
+
+pub type Problem =
+  // The count's time isn't after that of the last count that was accepted.
+  | out_of_order
+  // The foil can't have moved that fast. If the next count makes sense, the run carries on.
+  | impossible_jump
+  // The counter jumped and didn't come back, as after a reset. Finish this run and start another.
+  | position_lost
+  // The run has reached a million kilometers. Finish it and start another.
+  | run_too_long
+  | unknown_lane
+  // The weight is negative, or over a ton per square meter.
+  | impossible_weight
+  // The reading is from before the run, or came more than `max_delay` behind the counts.
+  | late_reading
+  // The reading is further ahead of the last count than any count that could place it.
+  | early_reading
+  // The run has been finished.
+  | finished

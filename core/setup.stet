@@ -1,0 +1,31 @@
+// What the line program says about the line when it begins a run.
+
+import ./grading { Recipe }
+import ./roller { Encoder }
+import ./units { Length, Position, RollId, Time }
+
+// Lengths are in micrometers.
+pub data Setup {
+  encoder: Encoder,
+  lanes: Int where 1 <= it <= 10_000,
+  // How far the foil travels from the splicing point to each gauge.
+  bare_at: Length,
+  wet_at: Length,
+  dry_at: Length,
+  // The last segment before a splice or the end of the run may be shorter.
+  segment_length: Length where it > 0,
+  // A gauge that leaves more than this of a segment unread, in one piece, is missing there.
+  max_reading_gap: Length,
+  // Microseconds. How long a push may trail others of the same time. Results wait this long too.
+  max_delay: Int where 0 <= it <= 3_600_000_000,
+  recipe: Recipe,
+} where bare_at < wet_at < dry_at, "the gauges have to be in the order bare, wet, dry"
+
+// The state of the line when a run begins.
+pub data Start {
+  time: Time,
+  count: u32,
+  // The roll that's being unwound, and how many micrometers of it have passed the splicing point.
+  roll: RollId,
+  used: Position where it >= 0,
+}
