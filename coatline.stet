@@ -1,8 +1,8 @@
 // Turns timed readings from the gauges on a coating line into one record for each stretch of foil.
 //
 // Counts and readings come from different instruments, so they arrive out of step. Each move of
-// the line is held back for `max_delay`, and then *settled*: its readings are placed on the foil.
-// A stretch is ready once the settled moves have taken all of it past the last gauge.
+// the line is held back for `max_delay`, and then *settled*: its readings and splices are placed
+// on the foil. A stretch is ready once the settled moves have taken all of it past the last gauge.
 
 // A panic would take the line program down with it.
 must not panic
@@ -14,6 +14,7 @@ import ./core/problem { Problem }
 import ./core/roller { Move, Roller }
 import ./core/rolls { Rolls }
 import ./core/setup { Setup, Start }
+import ./core/splicer { Report, Splicer }
 import ./core/units { Position, RollId, Time, Weight }
 
 // A piece of the foil across its whole width. It includes its start and not its end.
@@ -38,6 +39,7 @@ pub type Aligner {
   // The farthest that the settled moves have taken the line.
   farthest: Position = 0,
   lanes: List<Lane>,
+  splicer: Splicer,
   rolls: Rolls,
   is_finished: Bool = false,
 }
@@ -50,6 +52,7 @@ export fn Aligner.new(setup: Setup, start: Start) -> Aligner {
     roller: Roller.new(setup.encoder, start.time, start.count),
     settled_time: start.time,
     lanes: List.filled_by(setup.lanes, _ => Lane.new(setup, start.time)),
+    splicer: Splicer.new(setup.splice_margin, start.time),
     rolls: Rolls.new(setup.segment_length, start.roll, start.used),
   }
 }
@@ -76,10 +79,24 @@ export fn Aligner.push_reading(edit self, time: Int, gauge: Gauge, lane: Int, we
   @lanes[lane].hold(gauge, Reading { time, weight: checked_weight })
 }
 
+// Says that `roll` was joined on at the splicing point at `time`. For a joint within a roll, give
+// the same roll again.
+export fn Aligner.push_splice(edit self, time: Int, roll: RollId) fails Problem {
+  if @is_finished { fail :finished }
+  if time < @settled_time {
+    // To refuse it would let the splice through as good foil, and under the wrong roll.
+    @splicer.place_late(time, roll, @farthest, edit @rolls)
+    fail :late_splice
+  }
+
+  @splicer.hold(Report { time, roll })
+}
+
 // Ends the run at the last count. `next_stretch` then gives the rest of the foil, up to the
 // splicing point, without the weights from gauges that it never reached.
 export fn Aligner.finish(edit self) {
   @settle(@roller.time)
+  @splicer.place_rest(@roller.position, @farthest, edit @rolls)
   @is_finished = true
 }
 
@@ -116,6 +133,7 @@ fn Aligner.settle(edit self, time: Int) {
     move = copy first
     @unsettled.pop_front()
     for edit lane in @lanes { lane.place(move) }
+    @splicer.place(move, edit @rolls)
     @settled_time = move.to_time
     @farthest = max(@farthest, move.to)
   }

@@ -17,6 +17,7 @@ const small_line = Setup {
   wet_at: 2 * meter,
   dry_at: 5 * meter,
   segment_length: meter,
+  splice_margin: meter / 10,
   max_reading_gap: meter / 2,
   max_delay: second,
   recipe: Recipe { wet: Limits { low: 190, high: 210 }, dry: Limits { low: 95, high: 105 } },
@@ -119,6 +120,7 @@ test "finishing accounts for the foil that's still in the line" {
   expect bench.report() == ""
   expect bench.aligner.push_count(bench.time + 1, 6100) fails :finished
   expect bench.aligner.push_reading(bench.time, :dry, 0, 100) fails :finished
+  expect bench.aligner.push_splice(bench.time, 2) fails :finished
 }
 
 test "foil that was wound back isn't reported when the run ends" {
@@ -148,4 +150,71 @@ test "a bad reading is refused" {
     0,
   ) fails :early_reading
   expect aligner.push_reading(each(2 * second, 5 * second), :wet, 0, 0) succeeds
+}
+
+test "a splice changes the roll when it's made, and not when it reaches the gauges" {
+  var bench = Bench {}
+  bench.run(2)
+  bench.aligner.push_splice(2 * second + second / 4, 2)
+  bench.run(9)
+  expect bench.report()
+    == "1:0-1000 gg, 1:1000-2000 gg, 1:2000-2250 ss, 2:0-1000 ss, 2:1000-2000 gg"
+}
+
+test "splices can be reported in any order, and twice" {
+  var bench = Bench {}
+  for (time, roll) in [(3, 3), (2, 2), (3, 3)] {
+    bench.aligner.push_splice(time * second, u64(roll))
+  }
+
+  bench.run(11)
+  expect bench.report() == "1:0-1000 gg, 1:1000-2000 ss, 2:0-1000 ss, 3:0-1000 ss, 3:1000-2000 gg"
+}
+
+test "foil that was wound back and cut off never lends its readings to the new roll" {
+  var bench = Bench {}
+  bench.run(4)
+  bench.run(2, -250)
+  bench.aligner.push_splice(bench.time, 2)
+  bench.run(10)
+  expect bench.report()
+    == "1:0-1000 gg, 1:1000-2000 ss, 2:0-1000 ss, 2:1000-2000 ss, 2:2000-3000 ss, 2:3000-4000 gg"
+}
+
+test "a splice that's made while the counts are down could be anywhere that the line went" {
+  var bench = Bench {}
+  bench.run(2)
+  bench.aligner.push_splice(4 * second, 2)
+  bench.aligner.push_count(6 * second, 6000)
+  bench.aligner.finish()
+  expect bench.report()
+    == "1:0-1000 mm, 1:1000-2000 ss, 1:2000-3000 ss, 1:3000-4000 ss, 2:0-1000 ss, 2:1000-2000 ss"
+}
+
+test "a late splice marks all the foil that it could be in" {
+  var bench = Bench {}
+  bench.run(7)
+  expect bench.report() == "1:0-1000 gg"
+  expect bench.aligner.push_splice(3 * second, 2) fails :late_splice
+  bench.run(7)
+  expect bench.report()
+    == "1:1000-2000 ss, 1:2000-3000 ss, 1:3000-4000 ss, 1:4000-5000 ss, "
+      + "1:5000-6000 ss, 2:0-1000 ss, 2:1000-2000 gg"
+}
+
+test "a late splice doesn't undo a newer one" {
+  var bench = Bench {}
+  bench.aligner.push_splice(second, 3)
+  bench.run(3)
+  expect bench.aligner.push_splice(each(Int.min_value(), second - 1), 2) fails :late_splice
+  bench.run(7)
+  expect bench.report() == "1:0-1000 ss, 3:0-1000 ss, 3:1000-2000 ss, 3:2000-3000 gg"
+}
+
+test "a splice after the last count marks the end of the run" {
+  var bench = Bench {}
+  bench.run(2)
+  bench.aligner.push_splice(each(2 * second, Int.max_value()), 2)
+  bench.aligner.finish()
+  expect bench.report() == "1:0-1000 mm, 1:1000-2000 ss"
 }

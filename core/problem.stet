@@ -1,4 +1,4 @@
-// Why something that the line program pushed was refused.
+// What was wrong with something that the line program pushed.
 
 pub type Problem =
   // The count's time isn't after that of the last count that was accepted.
@@ -16,5 +16,8 @@ pub type Problem =
   | late_reading
   // The reading is further ahead of the last count than any count that could place it.
   | early_reading
+  // The splice came more than `max_delay` behind the counts, so its place isn't known. It isn't
+  // refused, and needn't be sent again. All the foil that's in the line is graded as a splice.
+  | late_splice
   // The run has been finished.
   | finished

@@ -1,0 +1,88 @@
+// Takes the line program's reports of splices from times to positions on the foil.
+
+must not panic
+
+import ./roller { Move }
+import ./rolls { Rolls, Splice }
+import ./units { Length, Position, RollId, Time, max_position }
+
+// At `time`, `roll` was joined on at the splicing point.
+pub data Report { time: Time, roll: RollId }
+
+pub type Splicer {
+  pub readonly margin: Length,
+  // Every report from before this time has been placed.
+  pub readonly placed_until: Time,
+  // In order of time.
+  pub readonly waiting: List<Report> = [],
+  // The time of the newest splice that has been placed, or else of the run's start.
+  newest_time: Time,
+}
+  claim every report in @waiting { report.time >= @placed_until }
+
+pub fn Splicer.new(margin: Length, time: Time) -> Splicer {
+  Splicer { margin, placed_until: time, newest_time: time }
+}
+
+// Holds a report until the move that it was made in is known.
+pub fn Splicer.hold(edit self, report: Report) {
+  proved require report.time >= @placed_until
+
+  at = @waiting.find_where(other => other.time > report.time) else @waiting.size
+  @waiting.insert(at, report)
+}
+
+// Places the splices that were made during the line's next move.
+pub fn Splicer.place(edit self, move: Move, edit rolls: Rolls) {
+  proved require move.from_time == @placed_until
+
+  for report in @waiting {
+    if report.time < move.to_time {
+      rolls.add(locate(report, move, @margin))
+      @newest_time = report.time
+    }
+  }
+
+  @waiting.retain(report => report.time >= move.to_time)
+  @placed_until = move.to_time
+}
+
+// No more counts will come, so the splices that are still waiting go where the line last was.
+pub fn Splicer.place_rest(edit self, position: Position, farthest: Position, edit rolls: Rolls) {
+  for report in @waiting {
+    to = max(position, farthest) + @margin
+    rolls.add(Splice { at: position, roll: report.roll, from: position - @margin, to })
+  }
+
+  @waiting.clear()
+}
+
+// The move that a late splice was made in is gone, so it could be anywhere up to `farthest`.
+// Only the foil after that is sure to be from the new roll.
+pub fn Splicer.place_late(
+  edit self,
+  time: Int,
+  roll: RollId,
+  farthest: Position,
+  edit rolls: Rolls,
+) {
+  // If a newer splice is already known, this roll has come and gone.
+  current = if time >= @newest_time { roll } else { rolls.newest_roll() }
+  rolls.add(Splice { at: farthest, roll: current, from: -max_position, to: farthest + @margin })
+  if time >= @newest_time { @newest_time = time }
+}
+
+fn locate(report: Report, move: Move, margin: Length) -> Splice {
+  proved require move.from_time <= report.time <= move.to_time
+
+  at = move.position_at(report.time)
+  (low, high) = if move.is_blind {
+    (min(move.from, move.to), max(move.from, move.to))
+  } else {
+    (at, at)
+  }
+
+  // After a rollback, the foil up to the farthest point was cut off and replaced. The gauges' first
+  // readings there are of the foil that's gone, so all of it counts as part of the splice.
+  Splice { at, roll: report.roll, from: low - margin, to: max(high, move.farthest) + margin }
+}
