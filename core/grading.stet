@@ -5,7 +5,7 @@ must not panic
 import ./units { Weight }
 
 // The lightest and the heaviest coat that's good, in milligrams per square meter.
-pub data Limits { low: Weight, high: Weight } where low <= high, "a low limit is above its high one"
+pub data Limits { low: Weight, high: Weight } where low <= high
 
 // The coat that the line is meant to put on, before and after the oven.
 pub data Recipe { wet: Limits, dry: Limits }

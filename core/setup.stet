@@ -14,16 +14,15 @@ pub data Setup {
   dry_at: Length,
   // The last segment before a splice or the end of the run may be shorter.
   segment_length: Length where it > 0,
-  // How far on each side of a splice the foil counts as part of it.
+  // How far on each side of a splice the foil counts as part of it. It's less than `dry_at`, since
+  // foil beyond that may have been graded already.
   splice_margin: Length,
   // A gauge that leaves more than this of a segment unread, in one piece, is missing there.
   max_reading_gap: Length,
   // Microseconds. How long a push may trail others of the same time. Results wait this long too.
   max_delay: Int where 0 <= it <= 3_600_000_000,
   recipe: Recipe,
-}
-  where bare_at < wet_at < dry_at, "the gauges have to be in the order bare, wet, dry",
-    splice_margin < dry_at, "a splice's margin can't reach foil that has left the line"
+} where bare_at < wet_at < dry_at, splice_margin < dry_at
 
 // The state of the line when a run begins.
 pub data Start {

@@ -1,0 +1,147 @@
+// The library as a C++17 class. coatline.h, which the build writes, documents each field and call.
+//
+// Times are in microseconds, lengths in micrometers and weights in milligrams per square meter.
+#pragma once
+
+#include <cstdint>
+#include <mutex>
+#include <optional>
+#include <stdexcept>
+#include <string_view>
+#include <vector>
+
+// Otherwise the C types are hidden, and g++ warns about every class that holds one.
+#ifndef STET_HIDES_NOTHING
+#define STET_HIDES_NOTHING
+#endif
+#include "coatline.h"
+
+namespace coatline {
+
+using Setup = coatline_Setup;
+using Start = coatline_Start;
+
+enum class Gauge : coatline_Gauge {
+  bare = coatline_Gauge_bare,
+  wet = coatline_Gauge_wet,
+  dry = coatline_Gauge_dry,
+};
+
+enum class Grade : coatline_Grade {
+  splice = coatline_Grade_splice,
+  missing_gauge = coatline_Grade_missing_gauge,
+  out_of_limits = coatline_Grade_out_of_limits,
+  good = coatline_Grade_good,
+};
+
+enum class Problem : coatline_Problem {
+  out_of_order = coatline_Problem_out_of_order,
+  impossible_jump = coatline_Problem_impossible_jump,
+  position_lost = coatline_Problem_position_lost,
+  run_too_long = coatline_Problem_run_too_long,
+  unknown_lane = coatline_Problem_unknown_lane,
+  impossible_weight = coatline_Problem_impossible_weight,
+  late_reading = coatline_Problem_late_reading,
+  early_reading = coatline_Problem_early_reading,
+  late_splice = coatline_Problem_late_splice,
+  finished = coatline_Problem_finished,
+};
+
+struct Segment {
+  Grade grade;
+  std::optional<int64_t> bare, wet, dry, wet_coat, dry_coat;
+};
+
+struct Stretch {
+  uint64_t roll;
+  int64_t start, end, run_start;
+  std::vector<Segment> segments;  // One for each lane.
+};
+
+inline std::string_view name(Grade grade) {
+  coatline_Str text = coatline_grade_name(static_cast<coatline_Grade>(grade));
+  return {text.data, text.size};
+}
+
+inline std::string_view name(Problem problem) {
+  coatline_Str text = coatline_problem_name(static_cast<coatline_Problem>(problem));
+  return {text.data, text.size};
+}
+
+// One run of the line. Any thread may call it, so each instrument can have its own.
+//
+// A push returns its problem, if it had one. A call throws std::runtime_error only for a bad setup,
+// a Gauge that isn't one of the three, or a lack of memory. Every later call then throws too.
+class Aligner {
+ public:
+  Aligner(const Setup &setup, const Start &start) {
+    check(coatline_try_Aligner_new(&heap_, &setup, &start, &handle_));
+  }
+
+  Aligner(const Aligner &) = delete;
+  Aligner &operator=(const Aligner &) = delete;
+  ~Aligner() { coatline_free_heap(&heap_); }
+
+  [[nodiscard]] std::optional<Problem> push_count(int64_t time, uint32_t count) {
+    return push(coatline_try_Aligner_push_count, time, count);
+  }
+
+  [[nodiscard]] std::optional<Problem> push_reading(int64_t time, Gauge gauge, int64_t lane,
+                                                    int64_t weight) {
+    return push(coatline_try_Aligner_push_reading, time, static_cast<coatline_Gauge>(gauge), lane,
+                weight);
+  }
+
+  [[nodiscard]] std::optional<Problem> push_splice(int64_t time, uint64_t roll) {
+    return push(coatline_try_Aligner_push_splice, time, roll);
+  }
+
+  void finish() {
+    std::lock_guard lock(mutex_);
+    check(coatline_try_Aligner_finish(&heap_, &handle_));
+  }
+
+  std::optional<Stretch> next_stretch() {
+    std::lock_guard lock(mutex_);
+    coatline_StretchOrNone next;
+    check(coatline_try_Aligner_next_stretch(&heap_, &handle_, &next));
+    if (!next.is_some) return std::nullopt;
+
+    const coatline_Stretch &raw = next.value;
+    Stretch stretch{raw.roll, raw.start, raw.end, raw.run_start, {}};
+    stretch.segments.reserve(raw.segments.size);
+    for (size_t lane = 0; lane < raw.segments.size; lane++) {
+      const coatline_Segment &s = raw.segments.data[lane];
+      stretch.segments.push_back({static_cast<Grade>(s.grade), value(s.bare), value(s.wet),
+                                  value(s.dry), value(s.wet_coat), value(s.dry_coat)});
+    }
+
+    check(coatline_try_drop_StretchOrNone(&heap_, &next));
+    return stretch;
+  }
+
+ private:
+  template <typename Call, typename... Arguments>
+  std::optional<Problem> push(Call call, Arguments... arguments) {
+    std::lock_guard lock(mutex_);
+    coatline_NothingOrProblem result;
+    check(call(&heap_, &handle_, arguments..., &result));
+    if (result.kind == coatline_NothingOrProblem_ok) return std::nullopt;
+    return static_cast<Problem>(result.failed);
+  }
+
+  static void check(coatline_TryStatus status) {
+    if (status == coatline_HEAP_LOST) throw std::runtime_error("an earlier error ended this run");
+    if (status != coatline_RETURNED) throw std::runtime_error(coatline_stopped());
+  }
+
+  static std::optional<int64_t> value(coatline_IntOrNone weight) {
+    return weight.is_some ? std::optional(weight.value) : std::nullopt;
+  }
+
+  std::mutex mutex_;
+  coatline_Heap heap_{};  // It owns all of the handle's memory.
+  coatline_Aligner handle_;
+};
+
+}  // namespace coatline

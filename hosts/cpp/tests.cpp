@@ -1,0 +1,182 @@
+// Tests the built library through its C++ class.
+#include <sys/resource.h>
+
+#include <cstdlib>
+#include <iostream>
+#include <string>
+#include <thread>
+
+#include "coatline.hpp"
+
+using namespace coatline;
+
+#define EXPECT(condition)                                               \
+  do {                                                                  \
+    if (!(condition)) {                                                 \
+      std::cerr << "tests.cpp:" << __LINE__ << ": " #condition << "\n"; \
+      std::exit(1);                                                     \
+    }                                                                   \
+  } while (false)
+
+constexpr int64_t millimeter = 1000, meter = 1'000'000, millisecond = 1000, second = 1'000'000;
+constexpr Gauge gauges[] = {Gauge::bare, Gauge::wet, Gauge::dry};
+
+// A count is a hundredth of a millimeter, so the counter wraps every 43 kilometers.
+Setup line(int64_t lanes) {
+  Setup setup{};
+  setup.encoder = {meter, 100'000, 5 * meter, second};
+  setup.lanes = lanes;
+  setup.bare_at = 5 * meter;
+  setup.wet_at = 15 * meter;
+  setup.dry_at = 120 * meter;
+  setup.segment_length = meter;
+  setup.splice_margin = 100 * millimeter;
+  setup.max_reading_gap = 200 * millimeter;
+  setup.max_delay = 2 * second;
+  setup.recipe = {{190'000, 210'000}, {95'000, 105'000}};
+  return setup;
+}
+
+// Every meter of foil has its own weight, so only the right pairing gives these coats exactly.
+int64_t weight_at(const Setup &setup, Gauge gauge, int64_t lane, int64_t travel) {
+  const int64_t distances[] = {setup.bare_at, setup.wet_at, setup.dry_at};
+  const int64_t coats[] = {0, 200'000 + lane, 100'000 + lane};
+  int64_t spot = travel - distances[static_cast<int>(gauge)];
+  return 40'000 + std::abs(spot) / meter % 997 + coats[static_cast<int>(gauge)];
+}
+
+bool has_exact_coats(const Stretch &stretch) {
+  int64_t lane = 0;
+  for (const Segment &segment : stretch.segments) {
+    if (segment.bare != 40'000 + stretch.run_start / meter % 997) return false;
+    if (segment.wet_coat != 200'000 + lane || segment.dry_coat != 100'000 + lane) return false;
+    if (segment.wet != *segment.bare + 200'000 + lane) return false;
+    if (segment.dry != *segment.bare + 100'000 + lane) return false;
+    lane++;
+  }
+  return lane > 0;
+}
+
+template <typename Action>
+std::string error_of(Action action) {
+  try {
+    action();
+  } catch (const std::runtime_error &error) {
+    return error.what();
+  }
+  return "";
+}
+
+void test_bad_setup_throws() {
+  Setup swapped = line(1);
+  std::swap(swapped.wet_at, swapped.dry_at);
+  EXPECT(error_of([&] { Aligner(swapped, {}); }).find("wet_at < dry_at") != std::string::npos);
+  EXPECT(error_of([] { Aligner(line(0), {}); }).find("lanes") != std::string::npos);
+}
+
+void test_bad_pushes_leave_the_run_going() {
+  Aligner aligner(line(2), {second, 0, 7, 30 * meter});
+  EXPECT(aligner.push_count(second, 0) == Problem::out_of_order);
+  EXPECT(aligner.push_count(second + 1, 900'000) == Problem::impossible_jump);
+  EXPECT(aligner.push_reading(second, Gauge::dry, 2, 0) == Problem::unknown_lane);
+  EXPECT(aligner.push_reading(second, Gauge::dry, 0, -1) == Problem::impossible_weight);
+  EXPECT(aligner.push_reading(INT64_MIN, Gauge::dry, 0, 0) == Problem::late_reading);
+  EXPECT(aligner.push_reading(INT64_MAX, Gauge::dry, 0, 0) == Problem::early_reading);
+  EXPECT(!aligner.push_count(2 * second, 50'000));
+  aligner.finish();
+  EXPECT(aligner.push_splice(2 * second, 8) == Problem::finished);
+  EXPECT(name(Problem::finished) == "finished");
+
+  auto stretch = aligner.next_stretch();
+  EXPECT(stretch && stretch->roll == 7 && stretch->run_start == 0);
+  EXPECT(stretch->start == 30 * meter && stretch->end == 30 * meter + meter / 2);
+  EXPECT(stretch->segments.size() == 2 && !stretch->segments[1].bare);
+  EXPECT(name(stretch->segments[1].grade) == "missing_gauge");
+  EXPECT(!aligner.next_stretch());
+}
+
+void test_bad_gauge_throws() {
+  Aligner aligner(line(1), {});
+  EXPECT(error_of([&] { (void)aligner.push_reading(0, static_cast<Gauge>(3), 0, 0); }) != "");
+  EXPECT(error_of([&] { aligner.finish(); }) == "an earlier error ended this run");
+}
+
+// The threads run freely, so the delay is long enough to cover any order of theirs.
+void test_each_instrument_on_its_own_thread() {
+  Setup setup = line(4);
+  setup.max_delay = 300 * second;
+  Aligner aligner(setup, {});
+  std::vector<std::thread> threads;
+  for (Gauge gauge : gauges) {
+    threads.emplace_back([&, gauge] {
+      for (int64_t time = 0; time < 300 * second; time += 10 * millisecond) {
+        for (int lane = 0; lane < 4; lane++) {
+          EXPECT(!aligner.push_reading(time, gauge, lane, weight_at(setup, gauge, lane, time)));
+        }
+      }
+    });
+  }
+  for (int64_t time = 10 * millisecond; time <= 300 * second; time += 10 * millisecond) {
+    EXPECT(!aligner.push_count(time, time / 10));
+    EXPECT(!aligner.next_stretch());
+  }
+  for (auto &thread : threads) thread.join();
+
+  aligner.finish();
+  for (int i = 0; i < 180; i++) EXPECT(has_exact_coats(aligner.next_stretch().value()));
+  EXPECT(aligner.next_stretch().value().segments[0].grade == Grade::missing_gauge);
+}
+
+long peak_kilobytes() {
+  rusage usage;
+  getrusage(RUSAGE_SELF, &usage);
+  return usage.ru_maxrss;
+}
+
+// Eight lanes at 100 readings a second each, at 120 meters a minute, with a new roll every five
+// kilometers. The line stands trembling for the last ten minutes of every hour.
+void test_long_run(int64_t hours) {
+  constexpr int64_t tick = 10 * millisecond, hour = 3600 * second, roll_length = 5000 * meter;
+  Setup setup = line(8);
+  Aligner aligner(setup, {});
+  int64_t travel = 0, covered = 0;
+  long after_first_hour = 0;
+
+  for (int64_t time = 0; time < hours * hour; time += tick) {
+    if (time == hour) after_first_hour = peak_kilobytes();
+    for (Gauge gauge : gauges) {
+      for (int lane = 0; lane < 8; lane++) {
+        EXPECT(!aligner.push_reading(time, gauge, lane, weight_at(setup, gauge, lane, travel)));
+      }
+    }
+
+    bool is_running = time % hour < 3000 * second;
+    if (is_running) travel += 20 * millimeter;
+    if (is_running && travel % roll_length == 0) {
+      EXPECT(!aligner.push_splice(time + tick, travel / roll_length));
+    }
+    int64_t tremble = !is_running && time / tick % 2 == 0;
+    EXPECT(!aligner.push_count(time + tick, static_cast<uint32_t>(travel / 10 - tremble)));
+
+    while (auto stretch = aligner.next_stretch()) {
+      EXPECT(stretch->run_start == covered && has_exact_coats(*stretch));
+      EXPECT(static_cast<int64_t>(stretch->roll) * roll_length + stretch->start == covered);
+      bool is_at_splice = (stretch->start == 0 && covered > 0) || stretch->end == roll_length;
+      EXPECT(stretch->segments[7].grade == (is_at_splice ? Grade::splice : Grade::good));
+      covered += stretch->end - stretch->start;
+    }
+  }
+
+  EXPECT(covered == travel - setup.dry_at);
+  EXPECT(peak_kilobytes() - after_first_hour < 2048);
+}
+
+int main() {
+  // This goes first, so that no other test's peak in memory hides its own.
+  test_long_run(8);
+  test_bad_setup_throws();
+  test_bad_pushes_leave_the_run_going();
+  test_bad_gauge_throws();
+  test_each_instrument_on_its_own_thread();
+  std::cout << "The C++ tests passed.\n";
+}
