@@ -1,5 +1,5 @@
 #!/bin/sh
-# Builds the library for C++, and runs its tests. It runs in the package's folder.
+# Builds the library for C++, and runs the tests and the demo. It runs in the package's folder.
 set -eu
 
 stet build --lib c coatline.stet -o dist
@@ -12,3 +12,7 @@ build() {
 
 build tests
 dist/tests
+
+build demo
+dist/demo > dist/demo.csv 2>&1
+diff hosts/cpp/demo.csv dist/demo.csv
