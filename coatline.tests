@@ -218,3 +218,13 @@ test "a splice after the last count marks the end of the run" {
   bench.aligner.finish()
   expect bench.report() == "1:0-1000 mm, 1:1000-2000 ss"
 }
+
+test "a splice in foil that's already been reported takes effect from the next stretch" {
+  var bench = Bench {}
+  bench.run(7)
+  expect bench.report() == "1:0-1000 gg"
+  bench.run(7, -250)
+  bench.aligner.push_splice(bench.time, 2)
+  bench.run(9)
+  expect bench.report() == "2:0-1000 ss, 2:1000-2000 ss"
+}

@@ -1,0 +1,224 @@
+// Compares the aligner with a plain model that sees the whole run at once, and works through the
+// foil a micrometer at a time. The model calls none of the library's code.
+
+import random
+import ../coatline { Aligner, Stretch }
+import ../core/grading { Grade, Limits, Recipe, Segment }
+import ../core/lane { Gauge }
+import ../core/roller { Encoder }
+import ../core/setup { Setup, Start }
+
+data Count { time: Int, net: Int }
+data Reading { time: Int, gauge: Gauge, lane: Int, weight: Int }
+data Splice { time: Int, roll: u64 }
+data Run { setup: Setup, counts: List<Count>, readings: List<Reading>, splices: List<Splice> }
+
+// The counter wraps early in most runs.
+const first = Start { time: 0, count: 4_294_967_280, roll: 0, used: 1000 }
+
+// Where the line was at some time, and what it was doing.
+data Place { at: Int, from: Int, to: Int, farthest: Int, is_blind: Bool }
+
+fn Run.position(self, count: Count) -> Int {
+  (count.net * @setup.encoder.circumference).floor_div(@setup.encoder.counts_per_turn)
+}
+
+fn Run.place(self, time: Int) -> Place {
+  i = @counts.find_where(count => count.time > time) else panic("the counts outlast every event")
+  (before, after) = (@counts[i - 1], @counts[i])
+  (from, to) = (@position(before), @position(after))
+  Place {
+    at: from + (to - from) * (time - before.time) / (after.time - before.time),
+    from,
+    to,
+    farthest: @counts[..i].map(count => @position(count)).max() else 0,
+    is_blind: after.time - before.time > @setup.encoder.max_count_gap,
+  }
+}
+
+// The first weight that a gauge read at each spot, while fresh foil was passing it.
+fn Run.spots(self, gauge: Gauge, lane: Int) -> Map<Int, Int> {
+  distance = [@setup.bare_at, @setup.wet_at, @setup.dry_at][Int(gauge)]
+  var spots = Map<Int, Int>()
+  own = @readings.filter(reading => reading.gauge == gauge and reading.lane == lane)
+  for reading in own.sorted_by(each => (each.time, each.weight)) {
+    place = @place(reading.time)
+    is_fresh = not place.is_blind and place.to > place.from and place.at >= place.farthest
+    if is_fresh { _ = spots.get_or_insert(place.at - distance, reading.weight) }
+  }
+
+  spots
+}
+
+fn weigh(spots: Map<Int, Int>, start: Int, end: Int, max_gap: Int) -> Int? {
+  inside = spots.keys().filter(spot => start <= spot < end).sorted()
+  edges = [start] + inside + [end]
+  for i in 1..edges.size {
+    if edges[i] - edges[i - 1] > max_gap { return none }
+  }
+
+  var total = 0
+  for x in start..end {
+    nearest = try inside.min_by(spot => ((2 * spot - 2 * x - 1).abs(), -spot))
+    total += spots[nearest]
+  }
+
+  (2 * total + end - start) / (2 * (end - start))
+}
+
+fn Run.is_near_splice(self, start: Int, end: Int) -> Bool {
+  @splices.any(splice => {
+    place = @place(splice.time)
+    low = if place.is_blind { min(place.from, place.to) } else { place.at }
+    high = max(place.farthest, if place.is_blind { place.to } else { place.at })
+    low - @setup.splice_margin <= end and start <= high + @setup.splice_margin
+  })
+}
+
+fn segment(bare: Int?, wet: Int?, dry: Int?, is_near_splice: Bool) -> Segment {
+  wet_coat = if bare is some(foil) { wet.map(weight => weight - foil) } else { none }
+  dry_coat = if bare is some(foil) { dry.map(weight => weight - foil) } else { none }
+  var grade = Grade.missing_gauge
+  if wet_coat is some(w) and dry_coat is some(d) {
+    grade = if 180 <= w <= 220 and 80 <= d <= 120 { :good } else { :out_of_limits }
+  }
+
+  if is_near_splice { grade = :splice }
+  Segment { grade, bare, wet, dry, wet_coat, dry_coat }
+}
+
+fn Run.expected(self) -> List<Stretch> {
+  positions = @counts.map(count => @position(count))
+  length = max(positions[positions.size - 1], (positions.max() else 0) - @setup.dry_at)
+  joints = @splices.map(splice => (@place(splice.time).at, splice.roll))
+  tracks = List.filled_by(@setup.lanes, lane => Gauge.all.map(gauge => @spots(gauge, lane)))
+
+  var stretches = List<Stretch>(), start = 0
+  for end in 1..=length {
+    is_cut = end == length or end - start == @setup.segment_length or joints.any(j => j.0 == end)
+    if not is_cut { continue }
+
+    var roll = first.roll
+    for (at, next) in joints {
+      if at <= start { roll = next }
+    }
+
+    earlier = stretches.filter(other => other.roll == roll).sum(other => other.end - other.start)
+    used = earlier + if roll == first.roll { first.used } else { 0 }
+    segments = tracks.map(track => {
+      weights = track.map(spots => weigh(spots, start, end, @setup.max_reading_gap))
+      segment(weights[0], weights[1], weights[2], @is_near_splice(start, end))
+    })
+
+    stretches.push(Stretch {
+      roll,
+      start: used,
+      end: used + end - start,
+      run_start: start,
+      segments,
+    })
+
+    start = end
+  }
+
+  stretches
+}
+
+// The line runs, stops, trembles and rolls back, and now and then its counts drop out.
+fn random_run(edit rng: random.Rng) -> Run {
+  setup = Setup {
+    encoder: Encoder {
+      circumference: 7,
+      counts_per_turn: 3,
+      max_speed: 100_000_000,
+      max_count_gap: 9,
+    },
+    lanes: 1 + rng.below(2),
+    bare_at: rng.below(10),
+    wet_at: 10 + rng.below(20),
+    dry_at: 100 + rng.below(20),
+    segment_length: 1 + rng.below(40),
+    splice_margin: rng.below(15),
+    max_reading_gap: rng.below(40),
+    max_delay: rng.below(30),
+    recipe: Recipe { wet: Limits { low: 180, high: 220 }, dry: Limits { low: 80, high: 120 } },
+  }
+
+  var run = Run { setup, counts: [Count { time: 0, net: 0 }], readings: [], splices: [] }
+  var time = 0, net = 0, farthest = 0, speed = 3
+  for _ in 0..120 {
+    if rng.below(8) == 0 { speed = rng.below(10) - 3 }
+    elapsed = if rng.below(30) == 0 { 10 } else { 1 + rng.below(9) }
+    if rng.below(25) == 0 {
+      run.splices.push(Splice { time: time + rng.below(elapsed), roll: u64(rng.below(3)) })
+    }
+
+    for _ in 0..rng.below(12 * setup.lanes) {
+      kind = rng.below(3)
+      run.readings.push(Reading {
+        time: time + rng.below(elapsed),
+        gauge: Gauge.all[kind],
+        lane: rng.below(setup.lanes),
+        weight: [40, 240, 140][kind] + rng.below(50),
+      })
+    }
+
+    // A rollback is never so long that it brings graded foil back to the splicing point.
+    net = max(net + speed + rng.below(3) - 1, farthest - 30)
+    farthest = max(farthest, net)
+    time += elapsed
+    run.counts.push(Count { time, net })
+  }
+
+  run
+}
+
+type Push = count(Count) | reading(Reading) | splice(Splice)
+
+// Delays each push by as much as the setup allows, and collects stretches at random times.
+fn Run.actual(self, edit rng: random.Rng) -> List<Stretch> {
+  delays = @setup.max_delay + 1
+  var pushes = List<(Int, Push)>(), count_arrival = 0
+  for count in @counts[1..] {
+    count_arrival = max(count_arrival, count.time + rng.below(delays))
+    pushes.push((count_arrival, :count(count)))
+  }
+
+  for reading in @readings {
+    pushes.push((reading.time + rng.below(delays), :reading(reading)))
+  }
+
+  for splice in @splices {
+    pushes.push((splice.time + rng.below(delays), :splice(splice)))
+  }
+
+  var aligner = Aligner.new(@setup, first), stretches = List<Stretch>()
+  for (_, push) in pushes.sorted_by(each => each.0) {
+    match push {
+      :count(count) => aligner.push_count(count.time, u32.wrap(first.count + count.net))
+      :splice(splice) => aligner.push_splice(splice.time, splice.roll)
+      :reading(r) => aligner.push_reading(r.time, r.gauge, r.lane, r.weight)
+    }
+
+    if rng.below(4) == 0 and aligner.next_stretch() is some(stretch) { stretches.push(stretch) }
+  }
+
+  aligner.finish()
+  while aligner.next_stretch() is some(stretch) { stretches.push(stretch) }
+  stretches
+}
+
+test "the aligner agrees with the model, in whatever order its pushes arrive" (seed: u64) {
+  var rng = random.new(seed)
+  run = random_run(edit rng)
+  expect run.actual(edit rng) == run.expected()
+}
+
+test "the random runs have every grade" {
+  var rng = random.new(1), grades = Set<Grade>()
+  for _ in 0..10 {
+    for stretch in random_run(edit rng).expected() { grades.add(stretch.segments[0].grade) }
+  }
+
+  expect grades.size == Grade.all.size
+}
