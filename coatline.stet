@@ -9,10 +9,10 @@ must not panic
 
 import ./core/channel { Reading }
 import ./core/grading { Grade, Segment }
-import ./core/lane { Gauge, Lane }
+import ./core/lane { Gauge, Lane, is_segment_of }
 import ./core/problem { Problem }
 import ./core/roller { Move, Roller }
-import ./core/rolls { Rolls }
+import ./core/rolls { Piece, Rolls, is_next_piece }
 import ./core/setup { Setup, Start }
 import ./core/splicer { Report, Splicer }
 import ./core/units { Position, RollId, Time, Weight }
@@ -29,6 +29,13 @@ pub data Stretch {
   segments: List<Segment>,
 }
 
+spec fn Stretch.is_at(self, piece: Piece) -> Bool {
+  @roll == piece.roll
+    and @start == piece.start
+    and @end == piece.end
+    and @run_start == piece.span.start
+}
+
 // One run of the line.
 pub type Aligner {
   setup: Setup,
@@ -43,10 +50,33 @@ pub type Aligner {
   rolls: Rolls,
   is_finished: Bool = false,
 }
+  claim @lanes.size == @setup.lanes
+  claim every lane in @lanes {
+    lane.has_gauges_of(@setup) and lane.is_placed_until(@settled_time)
+  }
+  claim @splicer.margin == @setup.splice_margin and @splicer.placed_until == @settled_time
+  claim @rolls.piece_length == @setup.segment_length
+  claim is_unbroken(@unsettled.items(), @settled_time, @roller.time)
+  claim 0 <= @farthest <= @roller.farthest
+  claim every move in @unsettled.items() { move.to <= @roller.farthest }
+  // **No gaps or overlaps.** Foil is only ever accounted for by handing it out.
+  claim every method except [next_stretch] {
+    @rolls.cut_to == old @rolls.cut_to
+      and every roll: RollId { @rolls.used_of(roll) == (old @rolls).used_of(roll) }
+  }
+  // **A splice is never forgotten** once it's been placed.
+  claim every method { (old @rolls.splices).is_prefix_of(@rolls.splices) }
+  // **A stopped line adds no length,** since nothing but a count can move it.
+  claim every method except [push_count] { identical(@roller, old @roller) }
 
 // Begins a run. It covers the foil that passes the splicing point from now on, and not the foil
 // that's already in the line.
 export fn Aligner.new(setup: Setup, start: Start) -> Aligner {
+  claim result.roller.farthest == 0 and result.rolls.cut_to == 0
+  claim every roll: RollId {
+    result.rolls.used_of(roll) == if roll == start.roll { start.used } else { 0 }
+  }
+
   Aligner {
     setup,
     roller: Roller.new(setup.encoder, start.time, start.count),
@@ -60,6 +90,11 @@ export fn Aligner.new(setup: Setup, start: Start) -> Aligner {
 // Takes the value of the roller's 32-bit counter at `time`, in microseconds. Push these in order
 // and at a steady rate, even while the line is stopped.
 export fn Aligner.push_count(edit self, time: Int, count: u32) fails Problem {
+  // **A stopped line adds no length.**
+  claim if fails or count == old @roller.count {
+    @roller.position == old @roller.position and @roller.farthest == old @roller.farthest
+  }
+
   if @is_finished { fail :finished }
   @unsettled.push_back(@roller.advance(time, count))
   @settle(time - @setup.max_delay)
@@ -69,6 +104,8 @@ export fn Aligner.push_count(edit self, time: Int, count: u32) fails Problem {
 // Readings may come in any order, before or after the counts around them.
 export fn Aligner.push_reading(edit self, time: Int, gauge: Gauge, lane: Int, weight: Int)
     fails Problem {
+  claim if fails { identical(self, old self) }
+
   if @is_finished { fail :finished }
   if not 0 <= lane < @lanes.size { fail :unknown_lane }
   checked_weight = Weight.of(weight) else fail :impossible_weight
@@ -82,6 +119,15 @@ export fn Aligner.push_reading(edit self, time: Int, gauge: Gauge, lane: Int, we
 // Says that `roll` was joined on at the splicing point at `time`. For a joint within a roll, give
 // the same roll again.
 export fn Aligner.push_splice(edit self, time: Int, roll: RollId) fails Problem {
+  claim if succeeds {
+    any report in @splicer.waiting { report.time == time and report.roll == roll }
+  }
+
+  // A late one marks all the foil that had passed the splicing point by the settled time.
+  claim if fails and not @is_finished {
+    any splice in @rolls.splices { splice.from <= 0 and @farthest <= splice.to }
+  }
+
   if @is_finished { fail :finished }
   if time < @settled_time {
     // To refuse it would let the splice through as good foil, and under the wrong roll.
@@ -103,16 +149,71 @@ export fn Aligner.finish(edit self) {
 // Returns the next stretch of foil, or none if that isn't ready yet. Call this until it gives none
 // after each count, and after `finish`.
 export fn Aligner.next_stretch(edit self) -> Stretch? {
+  // **No gaps or overlaps, the right roll, and the same stretch.** It's the next piece of foil, and
+  // each lane's segment is worked out from that lane's samples on that piece.
+  claim if result is some(stretch) {
+    stretch.segments.size == @setup.lanes and any piece: Piece {
+      stretch.is_at(piece)
+        and is_next_piece(piece, old @rolls, @rolls)
+        and every i, segment in stretch.segments {
+          is_segment_of(segment, (old @lanes)[i], piece, @setup)
+        }
+    }
+  }
+
+  claim if result is none { identical(self, old self) }
+  claim if result is none and @is_finished { @rolls.cut_to >= @roller.position }
+
+  // **A stopped line adds no length.** Nothing is reported beyond where the counts have got to.
+  claim if result is not none { @rolls.cut_to <= @roller.farthest }
+
+  // While the run goes on, a stretch comes once it has passed the last gauge, and no sooner.
+  claim if not @is_finished {
+    if result is none {
+      @rolls.cut_to + @setup.segment_length + @setup.dry_at > @farthest
+    } else {
+      @rolls.cut_to + @setup.dry_at <= @farthest
+    }
+  }
+
+  // **Never good** with a splice, or with a gauge that didn't see it.
+  claim if result is some(stretch) {
+    start = stretch.run_start
+    end = start + stretch.end - stretch.start
+    every i, segment in stretch.segments {
+      if segment.grade is :good {
+        (every splice in @rolls.splices { not start <= splice.at <= end })
+          and (old @lanes)[i].is_seen_by_all(start, end)
+      }
+    }
+  }
+
   piece = try @rolls.cut(@ready_to(), is_end: @is_finished)
   var segments = List<Segment>()
-  for edit lane in @lanes { segments.push(lane.segment(piece, @setup)) }
-  Stretch {
+  for i in 0..@lanes.size {
+    invariant segments.size == i and @lanes.size == old @lanes.size
+    invariant identical(@lanes[i..], (old @lanes)[i..])
+    invariant every j, segment in segments {
+      is_segment_of(segment, (old @lanes)[j], piece, @setup)
+    }
+
+    invariant every lane in @lanes {
+      lane.has_gauges_of(@setup) and lane.is_placed_until(@settled_time)
+    }
+
+    segments.push(@lanes[i].segment(piece, @setup))
+  }
+
+  stretch = Stretch {
     roll: piece.roll,
     start: piece.start,
     end: piece.end,
     run_start: piece.span.start,
     segments,
   }
+
+  prove stretch.is_at(piece) and is_next_piece(piece, old @rolls, @rolls)
+  stretch
 }
 
 // Returns a grade's name, such as "missing_gauge".
@@ -137,4 +238,12 @@ fn Aligner.settle(edit self, time: Int) {
     @settled_time = move.to_time
     @farthest = max(@farthest, move.to)
   }
+}
+
+// Whether each move starts when the one before it ended, all the way from `from` to `to`.
+spec fn is_unbroken(moves: [Move], from: Time, to: Time) -> Bool {
+  if moves.size == 0 { return from == to }
+  moves[0].from_time == from
+    and moves[moves.size - 1].to_time == to
+    and every i in 1..moves.size { moves[i].from_time == moves[i - 1].to_time }
 }

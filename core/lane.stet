@@ -14,6 +14,22 @@ pub type Gauge = bare | wet | dry
 
 pub type Lane { pub readonly bare: Channel, pub readonly wet: Channel, pub readonly dry: Channel }
 
+pub spec fn Lane.is_placed_until(self, time: Time) -> Bool {
+  @bare.placed_until == time and @wet.placed_until == time and @dry.placed_until == time
+}
+
+pub spec fn Lane.has_gauges_of(self, setup: Setup) -> Bool {
+  @bare.distance == setup.bare_at
+    and @wet.distance == setup.wet_at
+    and @dry.distance == setup.dry_at
+}
+
+pub spec fn Lane.is_seen_by_all(self, start: Int, end: Int) -> Bool {
+  (any sample in @bare.track.all() { start <= sample.position < end })
+    and (any sample in @wet.track.all() { start <= sample.position < end })
+    and any sample in @dry.track.all() { start <= sample.position < end }
+}
+
 pub fn Lane.new(setup: Setup, time: Time) -> Lane {
   Lane {
     bare: Channel.new(setup.bare_at, time),
@@ -22,7 +38,9 @@ pub fn Lane.new(setup: Setup, time: Time) -> Lane {
   }
 }
 
-pub inline fn Lane.hold(edit self, gauge: Gauge, reading: Reading) {
+pub fn Lane.hold(edit self, gauge: Gauge, reading: Reading) {
+  proved require @is_placed_until(@bare.placed_until) and reading.time >= @bare.placed_until
+
   match gauge {
     :bare => @bare.hold(reading)
     :wet => @wet.hold(reading)
@@ -30,7 +48,10 @@ pub inline fn Lane.hold(edit self, gauge: Gauge, reading: Reading) {
   }
 }
 
-pub inline fn Lane.place(edit self, move: Move) {
+pub fn Lane.place(edit self, move: Move) {
+  proved require @is_placed_until(move.from_time)
+  claim @is_placed_until(move.to_time)
+
   @bare.place(move)
   @wet.place(move)
   @dry.place(move)

@@ -1,5 +1,7 @@
 // Follows the measuring roller, and says where the foil was at any time between two counts.
 
+must not panic
+
 import ./problem { Problem }
 import ./units { Position, Time, max_position }
 
@@ -64,10 +66,11 @@ pub type Roller {
   // neither rounding nor a roller that trembles at a stop adds any length.
   net_counts: Int = 0,
   pub readonly position: Position = 0,
-  farthest: Position = 0,
+  pub readonly farthest: Position = 0,
   // Whether a jump has been refused since the last count that was accepted.
   has_jumped: Bool = false,
 }
+  claim @position <= @farthest
   claim @position == (@net_counts * @encoder.circumference).floor_div(@encoder.counts_per_turn)
 
 pub fn Roller.new(encoder: Encoder, time: Time, count: u32) -> Roller {
@@ -78,7 +81,8 @@ pub fn Roller.new(encoder: Encoder, time: Time, count: u32) -> Roller {
 pub fn Roller.advance(edit self, time: Int, count: u32) -> Move fails Problem {
   claim if succeeds { result.from == old @position and result.to == @position }
   claim if succeeds { result.from_time == old @time and result.to_time == time }
-  claim if succeeds { @time == time and @count == count }
+  claim if succeeds { @time == time and @count == count } else { @time == old @time }
+  claim @farthest == max(old @farthest, @position)
   claim if succeeds {
     (@net_counts - old @net_counts - (count - old @count)).floor_mod(1 << 32) == 0
   }

@@ -27,6 +27,7 @@ pub fn Splicer.new(margin: Length, time: Time) -> Splicer {
 // Holds a report until the move that it was made in is known.
 pub fn Splicer.hold(edit self, report: Report) {
   proved require report.time >= @placed_until
+  claim @waiting.has(report) and every other in old @waiting { @waiting.has(other) }
 
   at = @waiting.find_where(other => other.time > report.time) else @waiting.size
   @waiting.insert(at, report)
@@ -35,8 +36,19 @@ pub fn Splicer.hold(edit self, report: Report) {
 // Places the splices that were made during the line's next move.
 pub fn Splicer.place(edit self, move: Move, edit rolls: Rolls) {
   proved require move.from_time == @placed_until
+  claim @placed_until == move.to_time
 
-  for report in @waiting {
+  // No report is lost. It goes on waiting, or is put where the line was at its time.
+  claim every report in old @waiting {
+    @waiting.has(report) or any splice in rolls.splices { is_placed(splice, report, move, @margin) }
+  }
+
+  for i, report in @waiting {
+    invariant every earlier in @waiting[..i] {
+      earlier.time >= move.to_time
+        or any splice in rolls.splices { is_placed(splice, earlier, move, @margin) }
+    }
+
     if report.time < move.to_time {
       rolls.add(locate(report, move, @margin))
       @newest_time = report.time
@@ -73,7 +85,8 @@ pub fn Splicer.place_late(
 }
 
 fn locate(report: Report, move: Move, margin: Length) -> Splice {
-  proved require move.from_time <= report.time <= move.to_time
+  proved require move.from_time <= report.time < move.to_time
+  claim is_placed(result, report, move, margin)
 
   at = move.position_at(report.time)
   (low, high) = if move.is_blind {
@@ -85,4 +98,12 @@ fn locate(report: Report, move: Move, margin: Length) -> Splice {
   // After a rollback, the foil up to the farthest point was cut off and replaced. The gauges' first
   // readings there are of the foil that's gone, so all of it counts as part of the splice.
   Splice { at, roll: report.roll, from: low - margin, to: max(high, move.farthest) + margin }
+}
+
+pub spec fn is_placed(splice: Splice, report: Report, move: Move, margin: Length) -> Bool {
+  move.from_time <= report.time < move.to_time
+    and splice.roll == report.roll
+    and splice.at == move.position_at(report.time)
+    and splice.from <= splice.at - margin
+    and splice.at + margin <= splice.to
 }
