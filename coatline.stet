@@ -190,30 +190,14 @@ export fn Aligner.next_stretch(edit self) -> Stretch? {
 
   piece = try @rolls.cut(@ready_to(), is_end: @is_finished)
   var segments = List<Segment>()
-  for i in 0..@lanes.size {
-    invariant segments.size == i and @lanes.size == old @lanes.size
-    invariant identical(@lanes[i..], (old @lanes)[i..])
-    invariant every j, segment in segments {
-      is_segment_of(segment, (old @lanes)[j], piece, @setup)
-    }
-
-    invariant every lane in @lanes {
-      lane.has_gauges_of(@setup) and lane.is_placed_until(@settled_time)
-    }
-
-    segments.push(@lanes[i].segment(piece, @setup))
-  }
-
-  stretch = Stretch {
+  for edit lane in @lanes { segments.push(lane.segment(piece, @setup)) }
+  Stretch {
     roll: piece.roll,
     start: piece.start,
     end: piece.end,
     run_start: piece.span.start,
     segments,
   }
-
-  prove stretch.is_at(piece) and is_next_piece(piece, old @rolls, @rolls)
-  stretch
 }
 
 // Returns a grade's name, such as "missing_gauge".

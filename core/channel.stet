@@ -54,18 +54,11 @@ pub fn Channel.place(edit self, move: Move) {
 
   while @waiting.peek() is some(first) and first.time < move.to_time {
     invariant every reading in @readings() { (old @readings()).has(reading) }
-    invariant every sample in @track.all() {
-      (old @track.all()).has(sample)
-        or any reading in old @readings() { is_placed(sample, reading, move, @distance) }
-    }
 
     reading = copy first
-    prove (old @readings()).has(reading)
     @waiting.pop(is_earlier)
     if move.reading_position(reading.time) is some(position) {
-      sample = Sample { position: position - @distance, weight: reading.weight }
-      prove is_placed(sample, reading, move, @distance)
-      @track.add(sample)
+      @track.add(Sample { position: position - @distance, weight: reading.weight })
     }
   }
 

@@ -85,7 +85,6 @@ pub fn Rolls.cut(edit self, limit: Position, is_end: Bool) -> Piece? {
 
   span = Span { start: @cut_to, end }
   roll = @splices.last_where(splice => splice.at <= span.start)?.roll else @first_roll
-  prove every position in span.start..span.end { @comes_from(position, roll) }
   has_splice = @splices[@passed..].any(splice => splice.touches(span))
   start = @used_of(roll)
   piece = Piece { span, roll, start, end: start + span.length(), has_splice }

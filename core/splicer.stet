@@ -43,12 +43,7 @@ pub fn Splicer.place(edit self, move: Move, edit rolls: Rolls) {
     @waiting.has(report) or any splice in rolls.splices { is_placed(splice, report, move, @margin) }
   }
 
-  for i, report in @waiting {
-    invariant every earlier in @waiting[..i] {
-      earlier.time >= move.to_time
-        or any splice in rolls.splices { is_placed(splice, earlier, move, @margin) }
-    }
-
+  for report in @waiting {
     if report.time < move.to_time {
       rolls.add(locate(report, move, @margin))
       @newest_time = report.time

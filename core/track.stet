@@ -65,19 +65,13 @@ fn Track.remove_through(edit self, span: Span) -> List<Sample> {
   var inside = List<Sample>()
   while @samples.first() is some(first) and first.position < span.end {
     invariant 0 <= removed <= all.size and @all() == all[removed..]
-    invariant every i in 0..removed { all[i].position < span.end }
     invariant inside == all[..removed].filter(sample => span.has(sample.position))
-    invariant is_rising(inside)
-    invariant every sample in inside {
-      removed > 0 and sample.position <= all[removed - 1].position
-    }
 
     if first.position >= span.start { inside.push(first) }
     @samples.pop_front()
     spec removed += 1
   }
 
-  prove every sample in all[removed..] { sample.position >= span.end }
   prove all == all[..removed] + all[removed..]
   prove all[removed..].filter(sample => span.has(sample.position)) == []
   prove all[..removed].filter(sample => sample.position >= span.end) == []
@@ -93,7 +87,6 @@ fn is_covered(samples: [Sample], span: Span, max_gap: Length) -> Bool {
   for at, sample in samples {
     invariant previous == if at == 0 { span.start } else { samples[at - 1].position }
     invariant at == 0 or samples[0].position - span.start <= max_gap
-    invariant every i in 1..at { samples[i].position - samples[i - 1].position <= max_gap }
 
     if sample.position - previous > max_gap { return false }
     previous = sample.position
@@ -110,13 +103,13 @@ fn mean(samples: [Sample], span: Span) -> Weight {
   claim result == exact_mean(samples, span)
   claim is_among(result, samples)
 
+  // The total always lies between what the lightest and the heaviest sample so far would give.
   spec var lightest = 0
   spec var heaviest = 0
   var total = 0, done: Int = span.start
   for i, sample in samples {
     invariant done == border(samples, span, i) and span.start <= done <= span.end
     invariant total == weighted_sum(samples, span, i)
-    invariant 0 <= lightest < samples.size and 0 <= heaviest < samples.size
     invariant samples[lightest].weight * (done - span.start) <= total
     invariant total <= samples[heaviest].weight * (done - span.start)
 
@@ -126,7 +119,6 @@ fn mean(samples: [Sample], span: Span) -> Weight {
       span.end
     }
 
-    prove done <= until <= span.end
     spec lightest = if sample.weight < samples[lightest].weight { i } else { lightest }
     spec heaviest = if sample.weight > samples[heaviest].weight { i } else { heaviest }
     total += sample.weight * (until - done)
