@@ -127,6 +127,29 @@ void test_each_instrument_on_its_own_thread() {
   EXPECT(aligner.next_stretch().value().segments[0].grade == Grade::missing_gauge);
 }
 
+// The most lanes, the longest line, the longest segments and the heaviest weights that are allowed.
+void test_largest_setup() {
+  constexpr int64_t kilometer = 1000 * meter, heaviest = 1'000'000'000;
+  Setup setup = line(10'000);
+  setup.dry_at = setup.segment_length = setup.max_reading_gap = kilometer;
+  setup.encoder.max_count_gap = setup.max_delay = 3600 * second;
+  Aligner aligner(setup, {});
+  for (int64_t time = 0; time < 2000 * second; time += 20 * second) {
+    for (int lane = 0; lane < 10'000; lane++) {
+      for (Gauge gauge : gauges) {
+        EXPECT(!aligner.push_reading(time, gauge, lane, gauge == Gauge::bare ? heaviest : lane));
+      }
+    }
+    EXPECT(!aligner.push_count(time + 20 * second, time / 10 + 2'000'000));
+  }
+
+  aligner.finish();
+  Stretch stretch = aligner.next_stretch().value();
+  EXPECT(stretch.end == kilometer && stretch.segments.size() == 10'000);
+  EXPECT(stretch.segments.back().dry_coat == 9999 - heaviest);
+  EXPECT(stretch.segments.back().grade == Grade::out_of_limits);
+}
+
 long peak_kilobytes() {
   rusage usage;
   getrusage(RUSAGE_SELF, &usage);
@@ -178,5 +201,6 @@ int main() {
   test_bad_pushes_leave_the_run_going();
   test_bad_gauge_throws();
   test_each_instrument_on_its_own_thread();
+  test_largest_setup();
   std::cout << "The C++ tests passed.\n";
 }
