@@ -18,4 +18,33 @@
 3. Segments cover each roll, in every lane, without gaps or overlaps.
 4. A segment with a missing gauge or a splice is never graded good.
 5. Each segment names the roll that its foil came from.
-6. A bad reading or count is refused, and never crashes the line program.
+6. No reading or count, however bad, crashes the line program.
+
+## Other rules
+- A run covers the foil that passes the splicing point after it starts. `finish` reports up to that
+  point, so a run that's started from there, with `used` set to match, leaves no gap. The foil that
+  was in the line at the time lacks gauges, so keep one run going through stops and roll changes.
+- A run doesn't know of a splice from before it began. If it begins at one, push that splice too.
+- Segments are measured off afresh from each splice, so the one before a splice may be short.
+- A roll is named by a number. If it's spliced in again during the run, or to itself, its positions
+  carry on from where they stopped. Any other roll starts at 0.
+- A weight is a mean by length, in which each reading stands for the part of the segment that's
+  nearest to it. It's rounded to the nearest mg/m² before the subtraction and the grading.
+- Readings only count while fresh foil is passing the gauge. Those from a stop, from a rollback or
+  from going over the same foil again are dropped without a problem, as is a second one of a spot.
+- Between counts that are more than `max_count_gap` apart, the length still counts but the readings
+  don't. A splice from that time marks all the foil between the two counts.
+- A reading is refused if it's more than `max_delay` plus `max_count_gap` ahead of the last count.
+  A splice is never too early. It waits for its time, or goes at the end of the run.
+- A splice that's later than `max_delay` gives `late_splice`, but still counts. All the foil up to
+  where the line had got `max_delay` ago is marked, apart from stretches that were handed out
+  already, and the new roll starts after that. So its positions are short by the foil in between.
+- A splice after a rollback marks all the foil that had been wound back, since that was cut off.
+  Stretches that were handed out are never taken back, however far the line rolls back.
+- At `finish`, foil that has been wound back onto its roll isn't reported, unless it had passed
+  the last gauge.
+- A count that's too fast for `max_speed` is skipped. If no believable one follows within
+  `max_count_gap` of the last good one, the run's position is lost.
+- Some faults look just like a working line, and aren't noticed: a stuck encoder, a jump in the
+  counter that the line could have made in the time, and a count that's stamped far in the future.
+  After the last of those, every true count is `out_of_order`, and the run has to be restarted.

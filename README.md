@@ -1,4 +1,130 @@
 # coatline
 
-A library for a C++ line program. It turns timed readings from the gauges on a coating line into
-one graded record for each stretch of foil.
+A library for the C++ program that runs a coating line. Foil passes one gauge bare, a second with
+its wet coat, and a third after the oven, so each spot is weighed three times, minutes apart. You
+push timed readings, roller counts and splices. You get back one record for each stretch of foil,
+with its source roll and, for each lane, the coat's weight and a grade.
+
+## Build it and run the demo
+
+You need Stet, and gcc or clang with C++17.
+
+```sh
+stet release --lib c coatline.stet -o dist
+(cd dist && cc -O2 -c coatline_rt.c coatline_try.c)
+c++ -std=c++17 -O2 -isystem dist -Ihosts/cpp hosts/cpp/demo.cpp \
+  dist/coatline_rt.o dist/coatline_try.o dist/libcoatline.a -pthread -o dist/demo
+dist/demo
+```
+
+The [demo](hosts/cpp/demo.cpp) simulates a line with a stop, a splice, a heavy patch and a gauge
+that drops out. Among its lines, in meters and g/m², are these:
+
+```
+roll,start,end,lane,bare,wet_coat,dry_coat,grade
+101,20.00,30.00,0,41.0,300.0,180.0,good
+101,20.00,30.00,1,41.0,320.0,192.0,out_of_limits
+101,40.00,45.00,0,37.0,300.0,180.0,splice
+102,20.00,30.00,0,42.8,300.0,,missing_gauge
+```
+
+## Call it
+
+Include [coatline.hpp](hosts/cpp/coatline.hpp), and link as above. Everything is a whole number:
+**microseconds, micrometers and mg/m²**. Stamp every push from one clock that never jumps, with the
+time that it was measured. Any thread may make any call.
+
+```cpp
+#include <iostream>
+#include "coatline.hpp"
+
+int main() {
+  using namespace coatline;
+  constexpr int64_t meter = 1'000'000, second = 1'000'000;
+
+  Setup setup{};
+  setup.encoder.circumference = meter;
+  setup.encoder.counts_per_turn = 1000;
+  setup.encoder.max_speed = 5 * meter;        // A faster count is refused.
+  setup.encoder.max_count_gap = second;       // Readings in a longer gap aren't used.
+  setup.lanes = 1;
+  setup.bare_at = 2 * meter;                  // Along the foil, from the splicing point.
+  setup.wet_at = 10 * meter;
+  setup.dry_at = 80 * meter;
+  setup.segment_length = meter;
+  setup.splice_margin = meter / 2;
+  setup.max_reading_gap = meter / 4;          // A gauge that skips more is missing.
+  setup.max_delay = 2 * second;               // How far a push may trail the others.
+  setup.recipe.wet = {290'000, 310'000};
+  setup.recipe.dry = {175'000, 185'000};
+  Aligner aligner(setup, Start{/*time=*/0, /*count=*/0, /*roll=*/101, /*used=*/0});
+
+  auto log = [](std::optional<Problem> problem) {
+    if (problem) std::cerr << name(*problem) << "\n";
+  };
+  for (int tick = 1; tick <= 830; tick++) {
+    int64_t time = tick * second / 10;
+    log(aligner.push_count(time, tick * 100));
+    log(aligner.push_reading(time, Gauge::bare, 0, 40'000));
+    log(aligner.push_reading(time, Gauge::wet, 0, 340'000));
+    log(aligner.push_reading(time, Gauge::dry, 0, 220'000));
+    while (auto stretch = aligner.next_stretch()) {
+      std::cout << stretch->roll << " " << name(stretch->segments[0].grade) << "\n";  // 101 good
+    }
+  }
+}
+```
+
+| Call | When |
+|-|-|
+| `push_count(time, count)` | At a steady rate, even during a stop. The counter has 32 bits, and may wrap or run backward. |
+| `push_reading(time, gauge, lane, weight)` | For each reading, in any order. While a gauge is faulty or calibrating, push nothing for it. |
+| `push_splice(time, roll)` | When a roll is joined on at the splicing point. |
+| `next_stretch()` | After each count, until it gives nothing. A stretch comes `max_delay` after its end passes the last gauge. |
+| `finish()` | When the run ends. `next_stretch` then gives the foil that's still in the line. |
+
+A segment gets the first of these grades that applies:
+
+| Grade | Meaning |
+|-|-|
+| `splice` | It's within `splice_margin` of where a splice could be. |
+| `missing_gauge` | A gauge has no reading in it, or skipped more than `max_reading_gap` of it. |
+| `out_of_limits` | Its mean wet or dry coat is outside the recipe. The limits themselves are good. |
+| `good` | None of those. |
+
+A push returns a `Problem` if something was wrong, and [core/problem.stet](core/problem.stet)
+explains each. After `position_lost` or `run_too_long`, finish the run and start another. A bad setup
+throws. [NOTES.md](NOTES.md) has the finer rules, and what we assume about the line.
+
+Eight hours of eight lanes, at 100 readings a second from each gauge in each lane, take about six
+seconds and 7 MB.
+
+## What's proved
+
+- **The same stretch.** Each of a segment's three weights is the mean of readings that were placed
+  on that stretch, for that lane and gauge, and of no others. The coats are those weights less the
+  bare one. A reading is only ever placed at the spot that was under its gauge at its time, given a
+  steady speed between two counts.
+- **A stopped line adds no length.** A count that hasn't changed moves nothing and places no
+  readings, the position depends only on the net count, and no stretch goes beyond the farthest
+  that the line has got.
+- **No gaps or overlaps.** Each stretch starts where the last one ended, both in the run and on its
+  roll, and has a segment for every lane. After `finish`, they reach the line's last position.
+- **Never good with a missing gauge or a splice.** Grades follow the table above, for every splice
+  that had been placed when the stretch was handed out. A placed splice is never forgotten.
+- **The right roll.** All of a stretch is from the roll of the newest placed splice at or before
+  it. While the run goes on, a splice that's reported in time is placed where the line was at its
+  time.
+- **No push can make the Stet code panic.** It can still run out of memory.
+
+## What's only tested
+
+- That each push reaches its own lane and gauge, that no usable reading is dropped, and that
+  readings and splices which are in time get placed before their stretch is handed out. Random runs
+  with delayed pushes are compared with a plain model in [tests/model.tests](tests/model.tests).
+- Which counts and readings are refused, how much foil is marked for a splice whose place is in
+  doubt, which roll follows a late splice, and where `finish` puts the splices that are waiting.
+- The C++ class, its use from several threads, and its memory over a long run, in
+  [hosts/cpp/tests.cpp](hosts/cpp/tests.cpp).
+
+The setup's ranges, and that a `Gauge` is one of the three, are checked at run time.
