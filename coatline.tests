@@ -23,14 +23,18 @@ const small_line = Setup {
   recipe: Recipe { wet: Limits { low: 190, high: 210 }, dry: Limits { low: 95, high: 105 } },
 }
 
+const on_first_roll = Start { time: 0, count: 0, roll: 1, used: 0 }
+
 // Drives an aligner a quarter of a second at a time. The foil's nth meter weighs 1000 n, so
 // pairing the wrong readings gives a coat that's far out of limits.
 type Bench {
-  aligner: Aligner = Aligner.new(small_line, Start { time: 0, count: 0, roll: 1, used: 0 }),
+  aligner: Aligner = Aligner.new(small_line, on_first_roll),
   time: Int = 0,
   millimeters: Int = 0,
   silent: (Gauge, Int)? = none,
 }
+
+fn bench_of(setup: Setup) -> Bench { Bench { aligner: Aligner.new(setup, on_first_roll) } }
 
 fn Bench.run(edit self, seconds: Int, millimeters_per_tick: Int = 250) {
   for _ in 0..seconds * 4 {
@@ -202,6 +206,27 @@ test "a late splice marks all the foil that it could be in" {
       + "1:5000-6000 ss, 2:0-1000 ss, 2:1000-2000 gg"
 }
 
+test "a late splice's margin reaches as far into the new roll as any other's" {
+  (margin, grades) = each((meter - 1, "gg"), (meter, "ss"))
+  var bench = bench_of(Setup { ..small_line, splice_margin: margin })
+  bench.run(2)
+  expect bench.aligner.push_splice(second / 2, 2) fails :late_splice
+  bench.run(8)
+  expect bench.report() == "1:0-1000 ss, 2:0-1000 ss, 2:1000-2000 {grades}, 2:2000-3000 gg"
+}
+
+test "the newer of two late splices names the roll, whichever is reported first" {
+  var bench = Bench {}
+  bench.run(3)
+  splices: List<(Int, RollId)> = [(second / 2, 2), (second, 3)]
+  for (time, roll) in each(splices, splices.reversed()) {
+    expect bench.aligner.push_splice(time, roll) fails :late_splice
+  }
+
+  bench.run(7)
+  expect bench.report() == "1:0-1000 ss, 1:1000-2000 ss, 3:0-1000 ss, 3:1000-2000 gg"
+}
+
 test "a late splice doesn't undo a newer one" {
   var bench = Bench {}
   bench.aligner.push_splice(second, 3)
@@ -217,6 +242,24 @@ test "a splice after the last count marks the end of the run" {
   bench.aligner.push_splice(each(2 * second, Int.max_value()), 2)
   bench.aligner.finish()
   expect bench.report() == "1:0-1000 mm, 1:1000-2000 ss"
+}
+
+test "a splice after the last count has a margin before it" {
+  (margin, grades) = each((meter - 1, "mm"), (meter, "ss"))
+  var bench = bench_of(Setup { ..small_line, splice_margin: margin })
+  bench.run(2)
+  bench.aligner.push_splice(bench.time, 2)
+  bench.aligner.finish()
+  expect bench.report() == "1:0-1000 {grades}, 1:1000-2000 ss"
+}
+
+test "a splice after the last count marks all the foil that had been wound back" {
+  var bench = Bench {}
+  bench.run(9)
+  bench.run(7, -250)
+  bench.aligner.push_splice(bench.time, 1)
+  bench.aligner.finish()
+  expect bench.report() == "1:0-1000 gg, 1:1000-2000 ss, 1:2000-3000 ss, 1:3000-4000 ss"
 }
 
 test "a splice in foil that's already been reported takes effect from the next stretch" {
