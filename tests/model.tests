@@ -8,22 +8,22 @@ import ../core/lane { Gauge }
 import ../core/roller { Encoder }
 import ../core/setup { Setup, Start }
 
-data Count { time: Int, net: Int }
-data Reading { time: Int, gauge: Gauge, lane: Int, weight: Int }
-data Splice { time: Int, roll: u64 }
-data Run { setup: Setup, counts: List<Count>, readings: List<Reading>, splices: List<Splice> }
+pub data Count { time: Int, net: Int }
+pub data Reading { time: Int, gauge: Gauge, lane: Int, weight: Int }
+pub data Splice { time: Int, roll: u64 }
+pub data Run { setup: Setup, counts: List<Count>, readings: List<Reading>, splices: List<Splice> }
 
 // The counter wraps early in most runs.
-const first = Start { time: 0, count: 4_294_967_280, roll: 0, used: 1000 }
+pub const first = Start { time: 0, count: 4_294_967_280, roll: 0, used: 1000 }
 
 // Where the line was at some time, and what it was doing.
-data Place { at: Int, from: Int, to: Int, farthest: Int, is_blind: Bool }
+pub data Place { at: Int, from: Int, to: Int, farthest: Int, is_blind: Bool }
 
-fn Run.position(self, count: Count) -> Int {
+pub fn Run.position(self, count: Count) -> Int {
   (count.net * @setup.encoder.circumference).floor_div(@setup.encoder.counts_per_turn)
 }
 
-fn Run.place(self, time: Int) -> Place {
+pub fn Run.place(self, time: Int) -> Place {
   i = @counts.find_where(count => count.time > time) else panic("the counts outlast every event")
   (before, after) = (@counts[i - 1], @counts[i])
   (from, to) = (@position(before), @position(after))
@@ -37,7 +37,7 @@ fn Run.place(self, time: Int) -> Place {
 }
 
 // The first weight that a gauge read at each spot, while fresh foil was passing it.
-fn Run.spots(self, gauge: Gauge, lane: Int) -> Map<Int, Int> {
+pub fn Run.spots(self, gauge: Gauge, lane: Int) -> Map<Int, Int> {
   distance = [@setup.bare_at, @setup.wet_at, @setup.dry_at][Int(gauge)]
   var spots = Map<Int, Int>()
   own = @readings.filter(reading => reading.gauge == gauge and reading.lane == lane)
@@ -50,7 +50,7 @@ fn Run.spots(self, gauge: Gauge, lane: Int) -> Map<Int, Int> {
   spots
 }
 
-fn weigh(spots: Map<Int, Int>, start: Int, end: Int, max_gap: Int) -> Int? {
+pub fn weigh(spots: Map<Int, Int>, start: Int, end: Int, max_gap: Int) -> Int? {
   inside = spots.keys().filter(spot => start <= spot < end).sorted()
   edges = [start] + inside + [end]
   for i in 1..edges.size {
@@ -75,7 +75,7 @@ fn Run.is_near_splice(self, start: Int, end: Int) -> Bool {
   })
 }
 
-fn segment(bare: Int?, wet: Int?, dry: Int?, is_near_splice: Bool) -> Segment {
+pub fn segment(bare: Int?, wet: Int?, dry: Int?, is_near_splice: Bool) -> Segment {
   wet_coat = if bare is some(foil) { wet.map(weight => weight - foil) } else { none }
   dry_coat = if bare is some(foil) { dry.map(weight => weight - foil) } else { none }
   var grade = Grade.missing_gauge

@@ -1,0 +1,326 @@
+// Compares the aligner with a plain model on runs where things go wrong. The order of the calls
+// matters here, so the model answers each in turn, from lists of all that it has accepted so far.
+// It calls none of the library's code.
+
+import random
+import ../coatline { Aligner, Stretch }
+import ../core/grading { Grade, Limits, Recipe }
+import ../core/lane { Gauge }
+import ../core/problem { Problem }
+import ../core/roller { Encoder }
+import ../core/setup { Setup }
+import ./model { Count, Reading, Run, Splice, first, segment, weigh }
+
+type Call = count(Count) | reading(Reading) | splice(Splice) | next_stretch | finish
+type Answer = done | problem(Problem) | stretch(Stretch) | no_stretch
+
+// The cases that are hard to reach. A test checks that the runs have each of them.
+type Case =
+  | count_after_jump
+  | late_splice_before_run
+  | late_splice_older_than_late_one
+  | splice_waiting_at_finish
+  | splice_waiting_after_rollback
+  | splice_in_foil_handed_out
+  | finish_in_foil_handed_out
+
+// Where a splice changes the roll, and the first and last spots that its joint could be at.
+data Joint { splice: Splice, at: Int, low: Int, high: Int }
+data Cut { roll: u64, used: Int, start: Int, end: Int, is_near_splice: Bool }
+
+type Model {
+  run: Run,
+  // For each late splice, by its place in `run.splices`, how far the line had got when it came.
+  late: Map<Int, Int> = Map(),
+  cuts: List<Cut> = [],
+  has_jumped: Bool = false,
+  is_finished: Bool = false,
+  cases: Set<Case> = Set(),
+}
+
+fn Model.last_count(self) -> Count { @run.counts[@run.counts.size - 1] }
+fn Model.position(self) -> Int { @run.position(@last_count()) }
+fn Model.handed_out(self) -> Int { @cuts.last()?.end else 0 }
+
+// The counts that no push may trail any longer.
+fn Model.settled(self) -> List<Count> {
+  until = @last_count().time - if @is_finished { 0 } else { @run.setup.max_delay }
+  @run.counts.filter(count => count.time <= max(until, first.time))
+}
+
+fn Model.settled_time(self) -> Int { @settled().map(count => count.time).max() else 0 }
+fn Model.farthest(self) -> Int { @settled().map(count => @run.position(count)).max() else 0 }
+
+fn Model.count(edit self, count: Count) -> Answer {
+  elapsed = count.time - @last_count().time
+  if elapsed <= 0 { return :problem(:out_of_order) }
+  if @has_jumped and elapsed > @run.setup.encoder.max_count_gap { return :problem(:position_lost) }
+
+  least_distance = ((count.net - @last_count().net).abs() - 1) * 7 / 3
+  if least_distance > 25 * elapsed {
+    @has_jumped = true
+    return :problem(:impossible_jump)
+  }
+
+  if @has_jumped { @cases.add(:count_after_jump) }
+  @has_jumped = false
+  @run.counts.push(count)
+  :done
+}
+
+fn Model.reading(edit self, reading: Reading) -> Answer {
+  latest = @last_count().time + @run.setup.max_delay + @run.setup.encoder.max_count_gap
+  if not 0 <= reading.lane < @run.setup.lanes { return :problem(:unknown_lane) }
+  if not 0 <= reading.weight <= 1_000_000_000 { return :problem(:impossible_weight) }
+  if reading.time < @settled_time() { return :problem(:late_reading) }
+  if reading.time > latest { return :problem(:early_reading) }
+  @run.readings.push(reading)
+  :done
+}
+
+fn Model.splice(edit self, splice: Splice) -> Answer {
+  @run.splices.push(splice)
+  if splice.time >= @settled_time() { return :done }
+
+  if splice.time < first.time { @cases.add(:late_splice_before_run) }
+  if @late.any((i, _) => @run.splices[i].time > splice.time >= first.time) {
+    @cases.add(:late_splice_older_than_late_one)
+  }
+
+  @late[@run.splices.size - 1] = @farthest()
+  :problem(:late_splice)
+}
+
+fn Model.finish(edit self) -> Answer {
+  @is_finished = true
+  if @position() < @handed_out() { @cases.add(:finish_in_foil_handed_out) }
+  if @run.splices.any(splice => splice.time >= @last_count().time) {
+    @cases.add(:splice_waiting_at_finish)
+    if max(@position() + @run.setup.splice_margin, @handed_out()) < @ready_to() {
+      @cases.add(:splice_waiting_after_rollback)
+    }
+  }
+
+  :done
+}
+
+// The splices whose place is known by now, oldest first.
+fn Model.joints(self) -> List<Joint> {
+  var joints = List<Joint>()
+  for i, splice in @run.splices {
+    if @late.get(i) is some(farthest) {
+      joints.push(Joint { splice, at: farthest, low: 0, high: farthest })
+    } else if splice.time < @settled_time() {
+      place = @run.place(splice.time)
+      low = if place.is_blind { min(place.from, place.to) } else { place.at }
+      high = max(place.farthest, if place.is_blind { place.to } else { place.at })
+      joints.push(Joint { splice, at: place.at, low, high })
+    } else if @is_finished {
+      joints.push(Joint { splice, at: @position(), low: @position(), high: @farthest() })
+    }
+  }
+
+  joints.sorted_by(joint => joint.splice.time)
+}
+
+fn Model.ready_to(self) -> Int {
+  past_last_gauge = @farthest() - @run.setup.dry_at
+  if @is_finished { max(past_last_gauge, @position()) } else { past_last_gauge }
+}
+
+fn Model.cut(edit self) -> Bool {
+  start = @handed_out()
+  joints = @joints()
+  var ends: List<Int> = [start + @run.setup.segment_length] + joints.map(joint => joint.at)
+  if @is_finished { ends.push(@ready_to()) }
+  end = ends.filter(each => each > start).min() else panic("a segment has a length")
+  if end > @ready_to() { return false }
+
+  newest = joints.last_where(joint => joint.at <= start and joint.splice.time >= first.time)
+  roll = newest?.splice.roll else first.roll
+  earlier = @cuts.filter(cut => cut.roll == roll).sum(cut => cut.end - cut.start)
+  margin = @run.setup.splice_margin
+  @cuts.push(Cut {
+    roll,
+    used: earlier + if roll == first.roll { first.used } else { 0 },
+    start,
+    end,
+    is_near_splice: joints.any(joint => joint.low - margin <= end and start <= joint.high + margin),
+  })
+
+  if @cuts.any(cut => not cut.is_near_splice and joints.any(j => cut.start < j.at < cut.end)) {
+    @cases.add(:splice_in_foil_handed_out)
+  }
+
+  true
+}
+
+// Stretches are weighed after the last call, so the aligner can't agree if it handed one out before
+// all of its readings had come.
+fn Model.answers(edit self, calls: [Call]) -> List<Answer> {
+  answers = calls.map(call => @answer(call))
+  @run.readings = @run.readings.filter(reading => reading.time < @last_count().time)
+  tracks = List.filled_by(@run.setup.lanes, lane => Gauge.all.map(gauge => @run.spots(gauge, lane)))
+
+  var cuts = @cuts.reversed()
+  answers.map(answer => answer else {
+    cut = cuts.pop() else panic("each answer that was left open has a cut")
+    segments = tracks.map(track => {
+      weights = track.map(spots => weigh(spots, cut.start, cut.end, @run.setup.max_reading_gap))
+      segment(weights[0], weights[1], weights[2], cut.is_near_splice)
+    })
+
+    end = cut.used + cut.end - cut.start
+    Answer.stretch(Stretch { roll: cut.roll, start: cut.used, end, run_start: cut.start, segments })
+  })
+}
+
+// Returns none for a stretch, which has yet to be weighed.
+fn Model.answer(edit self, call: Call) -> Answer? {
+  match call {
+    :next_stretch => if @cut() { none } else { Answer.no_stretch }
+    :finish => @finish()
+    _ if @is_finished => Answer.problem(:finished)
+    :count(count) => @count(count)
+    :reading(reading) => @reading(reading)
+    :splice(splice) => @splice(splice)
+  }
+}
+
+fn model_of(setup: Setup) -> Model {
+  Model { run: Run { setup, counts: [Count { time: 0, net: 0 }], readings: [], splices: [] } }
+}
+
+fn answer_of(edit aligner: Aligner, call: Call) -> Answer {
+  {
+    match call {
+      :count(count) => aligner.push_count(count.time, u32.wrap(first.count + count.net))
+      :reading(r) => aligner.push_reading(r.time, r.gauge, r.lane, r.weight)
+      :splice(splice) => aligner.push_splice(splice.time, splice.roll)
+      :finish => aligner.finish()
+      :next_stretch => return :stretch(aligner.next_stretch() else return :no_stretch)
+    }
+  } catch problem {
+    return :problem(problem)
+  }
+
+  :done
+}
+
+// The line is short, so that a rollback often brings back foil that has been handed out.
+fn random_setup(edit rng: random.Rng) -> Setup {
+  Setup {
+    encoder: Encoder {
+      circumference: 7,
+      counts_per_turn: 3,
+      max_speed: 25_000_000,
+      max_count_gap: 20,
+    },
+    lanes: 1 + rng.below(3),
+    bare_at: rng.below(5),
+    wet_at: 5 + rng.below(10),
+    dry_at: 15 + rng.below(40),
+    segment_length: 4 + rng.below(25),
+    splice_margin: rng.below(15),
+    max_reading_gap: rng.below(40),
+    max_delay: rng.below(30),
+    recipe: Recipe { wet: Limits { low: 180, high: 220 }, dry: Limits { low: 80, high: 120 } },
+  }
+}
+
+fn random_reading(edit rng: random.Rng, setup: Setup, now: Int) -> Reading {
+  kind = rng.below(3)
+  var reading = Reading {
+    time: now - rng.below(setup.max_delay + 8),
+    gauge: Gauge.all[kind],
+    lane: rng.below(setup.lanes),
+    weight: [40, 240, 140][kind] + rng.below(50),
+  }
+
+  match rng.below(50) {
+    0 => reading.lane = if rng.below(2) == 0 { -1 } else { setup.lanes }
+    1 => reading.weight = [-1, 0, 1_000_000_000, 1_000_000_001][rng.below(4)]
+    2 | 3 => reading.time = now + setup.max_delay + 15 + rng.below(10)
+    else => {}
+  }
+
+  reading
+}
+
+// Splices come in bursts, so that they often tie or overtake each other.
+fn random_splices(edit rng: random.Rng, setup: Setup, now: Int) -> List<Call> {
+  around = now + 10 - rng.below(2 * setup.max_delay + 30)
+  List.filled_by(1 + rng.below(3), _ => {
+    Call.splice(Splice { time: around + rng.below(6), roll: u64(rng.below(4)) })
+  })
+}
+
+fn random_calls(edit rng: random.Rng, setup: Setup) -> List<Call> {
+  var calls = List<Call>(), now = 0, net = 0, speed = 3
+  ticks = 20 + rng.below(60)
+  backs_up_from = if rng.below(3) == 0 { ticks - rng.below(10) } else { ticks }
+  collects_one_in = [1, 3, 30][rng.below(3)]
+  for tick in 0..ticks {
+    if rng.below(8) == 0 { speed = [-8, -2, 0, 1, 2, 3, 4, 6][rng.below(8)] }
+    now += if rng.below(40) == 0 { 20 + rng.below(2) } else { 1 + rng.below(6) }
+    net += if tick >= backs_up_from { -8 } else { speed + rng.below(3) - 1 }
+
+    // A count may be garbled, or stale, or come after the counter was reset.
+    if rng.below(400) == 0 { net -= 1000 }
+    calls.push(:count(match rng.below(25) {
+      0 => Count { time: now, net: net + rng.below(200) - 100 }
+      1 => Count { time: now - rng.below(12), net }
+      else => Count { time: now, net }
+    }))
+
+    for _ in 0..rng.below(10 * setup.lanes) {
+      calls.push(:reading(random_reading(edit rng, setup, now)))
+    }
+
+    if rng.below(20) == 0 { calls += random_splices(edit rng, setup, now) }
+    if rng.below(collects_one_in) == 0 { calls.grow_by(2, :next_stretch) }
+  }
+
+  if rng.below(2) == 0 {
+    calls.push(:splice(Splice { time: now + rng.below(3), roll: 9 }))
+  }
+
+  calls += [:finish, :next_stretch, :count(Count { time: now + 1, net })]
+  calls.push(:reading(random_reading(edit rng, setup, now)))
+  calls += random_splices(edit rng, setup, now)
+  calls.push(:finish)
+
+  // This is more than the longest run can have left.
+  calls.grow_by(400, :next_stretch)
+  calls
+}
+
+test "the aligner answers each call as the model does, whatever goes wrong" (seed: u64) {
+  var rng = random.new(seed)
+  setup = random_setup(edit rng)
+  calls = random_calls(edit rng, setup)
+  var model = model_of(setup), aligner = Aligner.new(setup, first)
+  for i, expected in model.answers(calls) {
+    expect (i, answer_of(edit aligner, calls[i])) == (i, expected)
+  }
+
+  expect aligner.next_stretch() is none
+}
+
+test "the random runs have every hard case, grade and problem, except a run that's too long" {
+  var rng = random.new(1), cases = Set<Case>(), grades = Set<Grade>(), problems = Set<Problem>()
+  for _ in 0..30 {
+    setup = random_setup(edit rng)
+    var model = model_of(setup)
+    for answer in model.answers(random_calls(edit rng, setup)) {
+      if answer is :problem(problem) { problems.add(problem) }
+      if answer is :stretch(stretch) { grades.add(stretch.segments[0].grade) }
+    }
+
+    cases.add_all(model.cases)
+  }
+
+  expect Case.all.filter(each => not cases.has(each)) == []
+  expect grades.size == Grade.all.size
+  expect Problem.all.filter(each => not problems.has(each)) == [:run_too_long]
+}
