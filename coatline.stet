@@ -9,9 +9,9 @@ must not panic
 
 import ./core/channel { Reading }
 import ./core/grading { Grade, Segment }
-import ./core/lane { Gauge, Lane, is_segment_of }
+import ./core/lane { Gauge, Lane, is_segment_of, place_in_each }
 import ./core/problem { Problem }
-import ./core/roller { Move, Roller }
+import ./core/roller { Move, Roller, is_refusal }
 import ./core/rolls { Piece, Rolls, is_next_piece }
 import ./core/setup { Setup, Start }
 import ./core/splicer { Report, Splicer }
@@ -50,13 +50,14 @@ pub type Aligner {
   rolls: Rolls,
   is_finished: Bool = false,
 }
-  claim @lanes.size == @setup.lanes
+  claim @lanes.size == @setup.lanes and @roller.encoder == @setup.encoder
   claim every lane in @lanes {
     lane.has_gauges_of(@setup) and lane.is_placed_until(@settled_time)
   }
   claim @splicer.margin == @setup.splice_margin and @splicer.placed_until == @settled_time
   claim @rolls.piece_length == @setup.segment_length
   claim is_unbroken(@unsettled.items(), @settled_time, @roller.time)
+  claim is_in_order(@unsettled.items(), @settled_time, @roller.time)
   claim 0 <= @farthest <= @roller.farthest
   claim every move in @unsettled.items() { move.to <= @roller.farthest }
   // **No gaps or overlaps.** Foil is only ever accounted for by handing it out.
@@ -68,11 +69,17 @@ pub type Aligner {
   claim every method { (old @rolls.splices).is_prefix_of(@rolls.splices) }
   // **A stopped line adds no length,** since nothing but a count can move it.
   claim every method except [push_count] { identical(@roller, old @roller) }
+  claim every method except [finish] { @is_finished == old @is_finished }
+  claim every method { @setup == old @setup }
+  claim every method except [push_count, finish, settle, settle_first] {
+    @settled_time == old @settled_time
+  }
 
 // Begins a run. It covers the foil that passes the splicing point from now on, and not the foil
 // that's already in the line.
 export fn Aligner.new(setup: Setup, start: Start) -> Aligner {
-  claim result.roller.farthest == 0 and result.rolls.cut_to == 0
+  claim result.setup == setup and result.roller.is_at_start(start.time, start.count)
+  claim result.roller.farthest == 0 and result.rolls.cut_to == 0 and not result.is_finished
   claim every roll: RollId {
     result.rolls.used_of(roll) == if roll == start.roll { start.used } else { 0 }
   }
@@ -90,6 +97,22 @@ export fn Aligner.new(setup: Setup, start: Start) -> Aligner {
 // Takes the value of the roller's 32-bit counter at `time`, in microseconds. Push these in order
 // and at a steady rate, even while the line is stopped.
 export fn Aligner.push_count(edit self, time: Int, count: u32) fails Problem {
+  claim if @is_finished {
+    (fails :finished) and identical(self, old self)
+  } else {
+    match (old @roller).refusal(time, count) {
+      some(problem) => (fails problem) and is_refusal(old @roller, problem, @roller)
+      none => succeeds
+    }
+  }
+
+  // A push that trails the counts by no more than `max_delay` is never late, and nothing is held
+  // back for longer than that.
+  claim @settled_time == old @settled_time or succeeds and @settled_time <= time - @setup.max_delay
+  claim if succeeds {
+    every move in @unsettled.items() { move.to_time > time - @setup.max_delay }
+  }
+
   // **A stopped line adds no length.**
   claim if fails or count == old @roller.count {
     @roller.position == old @roller.position and @roller.farthest == old @roller.farthest
@@ -104,6 +127,20 @@ export fn Aligner.push_count(edit self, time: Int, count: u32) fails Problem {
 // Readings may come in any order, before or after the counts around them.
 export fn Aligner.push_reading(edit self, time: Int, gauge: Gauge, lane: Int, weight: Int)
     fails Problem {
+  claim if @is_finished {
+    fails :finished
+  } else if not 0 <= lane < @setup.lanes {
+    fails :unknown_lane
+  } else if not 0 <= weight <= 1_000_000_000 {
+    fails :impossible_weight
+  } else if time < @settled_time {
+    fails :late_reading
+  } else if time > @roller.time + @setup.max_delay + @setup.encoder.max_count_gap {
+    fails :early_reading
+  } else {
+    succeeds
+  }
+
   claim if fails { identical(self, old self) }
 
   if @is_finished { fail :finished }
@@ -119,6 +156,14 @@ export fn Aligner.push_reading(edit self, time: Int, gauge: Gauge, lane: Int, we
 // Says that `roll` was joined on at the splicing point at `time`. For a joint within a roll, give
 // the same roll again.
 export fn Aligner.push_splice(edit self, time: Int, roll: RollId) fails Problem {
+  claim if @is_finished {
+    (fails :finished) and identical(self, old self)
+  } else if time < @settled_time {
+    fails :late_splice
+  } else {
+    succeeds
+  }
+
   claim if succeeds {
     any report in @splicer.waiting { report.time == time and report.roll == roll }
   }
@@ -141,6 +186,8 @@ export fn Aligner.push_splice(edit self, time: Int, roll: RollId) fails Problem 
 // Ends the run at the last count. `next_stretch` then gives the rest of the foil, up to the
 // splicing point, without the weights from gauges that it never reached.
 export fn Aligner.finish(edit self) {
+  claim @is_finished and @settled_time == @roller.time
+
   @settle(@roller.time)
   @splicer.place_rest(@roller.position, @farthest, edit @rolls)
   @is_finished = true
@@ -214,14 +261,21 @@ fn Aligner.ready_to(self) -> Position {
 
 // Settles each move that was over by `time`.
 fn Aligner.settle(edit self, time: Int) {
-  while @unsettled.first() is some(first) and first.to_time <= time {
-    move = copy first
-    @unsettled.pop_front()
-    for edit lane in @lanes { lane.place(move) }
-    @splicer.place(move, edit @rolls)
-    @settled_time = move.to_time
-    @farthest = max(@farthest, move.to)
-  }
+  claim @settled_time == old @settled_time or @settled_time <= time
+  claim every move in @unsettled.items() { move.to_time > time }
+
+  while @unsettled.first() is some(first) and first.to_time <= time { @settle_first() }
+}
+
+fn Aligner.settle_first(edit self) {
+  proved require @unsettled.size > 0
+  claim @settled_time == (old @unsettled)[0].to_time
+
+  move = @unsettled.pop_front() else never
+  place_in_each(edit @lanes, move)
+  @splicer.place(move, edit @rolls)
+  @settled_time = move.to_time
+  @farthest = max(@farthest, move.to)
 }
 
 // Whether each move starts when the one before it ended, all the way from `from` to `to`.
@@ -230,4 +284,9 @@ spec fn is_unbroken(moves: [Move], from: Time, to: Time) -> Bool {
   moves[0].from_time == from
     and moves[moves.size - 1].to_time == to
     and every i in 1..moves.size { moves[i].from_time == moves[i - 1].to_time }
+}
+
+spec fn is_in_order(moves: [Move], from: Time, to: Time) -> Bool {
+  (every move in moves { from <= move.from_time and move.to_time <= to })
+    and every j in 0..moves.size, i in 0..j { moves[i].to_time <= moves[j].from_time }
 }

@@ -57,6 +57,13 @@ pub fn Lane.place(edit self, move: Move) {
   @dry.place(move)
 }
 
+pub fn place_in_each(edit lanes: [Lane], move: Move) {
+  proved require every lane in lanes { lane.is_placed_until(move.from_time) }
+  claim every lane in lanes { lane.is_placed_until(move.to_time) }
+
+  for edit lane in lanes { lane.place(move) }
+}
+
 pub fn Lane.segment(edit self, piece: Piece, setup: Setup) -> Segment {
   claim is_segment_of(result, old self, piece, setup)
 

@@ -58,7 +58,7 @@ pub fn Move.reading_position(self, time: Time) -> Position? {
 }
 
 pub type Roller {
-  encoder: Encoder,
+  pub readonly encoder: Encoder,
   // The time and the value of the last count that was accepted.
   pub readonly time: Time,
   pub readonly count: u32,
@@ -73,12 +73,59 @@ pub type Roller {
   claim @position <= @farthest
   claim @position == (@net_counts * @encoder.circumference).floor_div(@encoder.counts_per_turn)
 
+pub spec fn Roller.is_at_start(self, time: Time, count: u32) -> Bool {
+  @time == time and @count == count and @net_counts == 0 and @farthest == 0 and not @has_jumped
+}
+
+// Why a count has to be refused, or none if it has to be accepted.
+pub spec fn Roller.refusal(self, time: Int, count: u32) -> Problem? {
+  Encoder { circumference, counts_per_turn, max_speed, max_count_gap } = @encoder
+  step = shortest_step(@count, count)
+  least_distance = (step.abs() - 1) * circumference / counts_per_turn
+  position = ((@net_counts + step) * circumference).floor_div(counts_per_turn)
+
+  if time <= @time { return :out_of_order }
+  if @has_jumped and time - @time > max_count_gap { return :position_lost }
+  if least_distance * 1_000_000 > max_speed * (time - @time) { return :impossible_jump }
+  if position.abs() > max_position { return :run_too_long }
+  if not Int.min_value() <= @net_counts + step <= Int.max_value() { return :run_too_long }
+  none
+}
+
+// Whether accepting `count` at `time` takes the roller from `before` to `after`, by `move`.
+pub spec fn is_advance(before: Roller, time: Int, count: u32, move: Move, after: Roller) -> Bool {
+  after.time == time
+    and after.count == count
+    and after.net_counts == before.net_counts + shortest_step(before.count, count)
+    and not after.has_jumped
+    and (move.from_time, move.to_time) == (before.time, time)
+    and (move.from, move.to) == (before.position, after.position)
+    and move.farthest == before.farthest
+    and move.is_blind == (time - before.time > before.encoder.max_count_gap)
+}
+
+// Whether a count was refused for `problem`, and left nothing behind but the fact of a jump.
+pub spec fn is_refusal(before: Roller, problem: Problem, after: Roller) -> Bool {
+  after.has_jumped == (before.has_jumped or problem is :impossible_jump)
+    and (after.time, after.count, after.net_counts)
+      == (before.time, before.count, before.net_counts)
+}
+
+spec fn shortest_step(earlier: Int, later: Int) -> Int {
+  (later - earlier + (1 << 31)).floor_mod(1 << 32) - (1 << 31)
+}
+
 pub fn Roller.new(encoder: Encoder, time: Time, count: u32) -> Roller {
   Roller { encoder, time, count }
 }
 
 // Takes the next count, and returns the move that led to it.
 pub fn Roller.advance(edit self, time: Int, count: u32) -> Move fails Problem {
+  claim match (old self).refusal(time, count) {
+    some(problem) => (fails problem) and is_refusal(old self, problem, self)
+    none => succeeds and is_advance(old self, time, count, result, self)
+  }
+
   claim if succeeds { result.from == old @position and result.to == @position }
   claim if succeeds { result.from_time == old @time and result.to_time == time }
   claim if succeeds { @time == time and @count == count } else { @time == old @time }
@@ -124,7 +171,11 @@ pub fn Roller.advance(edit self, time: Int, count: u32) -> Move fails Problem {
 }
 
 // The counter wraps at 32 bits, so this takes the shorter way around. Backward is negative.
-fn counts_between(earlier: u32, later: u32) -> i32 { i32.wrap(later -% earlier) }
+fn counts_between(earlier: u32, later: u32) -> i32 {
+  claim result == shortest_step(earlier, later)
+
+  i32.wrap(later -% earlier)
+}
 
 fn Encoder.position_after(self, net_counts: Int) -> Position? {
   Position.of(try net_counts.mul_div(@circumference, @counts_per_turn, :floor))
