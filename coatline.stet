@@ -10,8 +10,9 @@ must not panic
 import ./core/channel { Reading }
 import ./core/grading { Grade, Segment }
 import ./core/lane { Gauge, Lane, is_segment_of, place_in_each }
+import ./core/path { Point, is_path }
 import ./core/problem { Problem }
-import ./core/roller { Move, Roller, is_refusal }
+import ./core/roller { Move, Roller, is_advance, is_refusal }
 import ./core/rolls { Piece, Rolls, is_next_piece }
 import ./core/setup { Setup, Start }
 import ./core/splicer { Report, Splicer }
@@ -49,6 +50,9 @@ pub type Aligner {
   splicer: Splicer,
   rolls: Rolls,
   is_finished: Bool = false,
+  // The rest is the run's history, which only claims use. It takes no time or memory.
+  start: ProofOnly<Start>,
+  settled: ProofOnly<List<Move>> = proof_only([]),
 }
   claim @lanes.size == @setup.lanes and @roller.encoder == @setup.encoder
   claim every lane in @lanes {
@@ -56,10 +60,11 @@ pub type Aligner {
   }
   claim @splicer.margin == @setup.splice_margin and @splicer.placed_until == @settled_time
   claim @rolls.piece_length == @setup.segment_length
-  claim is_unbroken(@unsettled.items(), @settled_time, @roller.time)
-  claim is_in_order(@unsettled.items(), @settled_time, @roller.time)
-  claim 0 <= @farthest <= @roller.farthest
-  claim every move in @unsettled.items() { move.to <= @roller.farthest }
+  // The moves account for all the time from the start to the last count.
+  claim is_path(@settled, Point { time: @start.time, farthest: 0 }, @settled_point())
+  claim is_path(@unsettled.items(), @settled_point(), @last_point())
+  claim if @is_finished { @unsettled.size == 0 }
+  claim every method except [push_count] { @moves() == (old self).moves() }
   // **No gaps or overlaps.** Foil is only ever accounted for by handing it out.
   claim every method except [next_stretch] {
     @rolls.cut_to == old @rolls.cut_to
@@ -70,15 +75,25 @@ pub type Aligner {
   // **A stopped line adds no length,** since nothing but a count can move it.
   claim every method except [push_count] { identical(@roller, old @roller) }
   claim every method except [finish] { @is_finished == old @is_finished }
-  claim every method { @setup == old @setup }
+  claim every method { @setup == old @setup and @start == old @start }
   claim every method except [push_count, finish, settle, settle_first] {
     @settled_time == old @settled_time
   }
 
+// One for each count that was accepted.
+spec fn Aligner.moves(self) -> [Move] { @settled + @unsettled.items() }
+
+spec fn Aligner.settled_point(self) -> Point { Point { time: @settled_time, farthest: @farthest } }
+
+spec fn Aligner.last_point(self) -> Point {
+  Point { time: @roller.time, farthest: @roller.farthest }
+}
+
 // Begins a run. It covers the foil that passes the splicing point from now on, and not the foil
 // that's already in the line.
 export fn Aligner.new(setup: Setup, start: Start) -> Aligner {
-  claim result.setup == setup and result.roller.is_at_start(start.time, start.count)
+  claim result.setup == setup and result.start == start and result.moves() == []
+  claim result.roller.is_at_start(start.time, start.count)
   claim result.roller.farthest == 0 and result.rolls.cut_to == 0 and not result.is_finished
   claim every roll: RollId {
     result.rolls.used_of(roll) == if roll == start.roll { start.used } else { 0 }
@@ -91,6 +106,7 @@ export fn Aligner.new(setup: Setup, start: Start) -> Aligner {
     lanes: List.filled_by(setup.lanes, _ => Lane.new(setup, start.time)),
     splicer: Splicer.new(setup.splice_margin, start.time),
     rolls: Rolls.new(setup.segment_length, start.roll, start.used),
+    start: proof_only(start),
   }
 }
 
@@ -104,6 +120,15 @@ export fn Aligner.push_count(edit self, time: Int, count: u32) fails Problem {
       some(problem) => (fails problem) and is_refusal(old @roller, problem, @roller)
       none => succeeds
     }
+  }
+
+  claim if succeeds {
+    any move: Move {
+      is_advance(old @roller, time, count, move, @roller)
+        and @moves() == (old self).moves() + [move]
+    }
+  } else {
+    @moves() == (old self).moves()
   }
 
   // A push that trails the counts by no more than `max_delay` is never late, and nothing is held
@@ -276,17 +301,5 @@ fn Aligner.settle_first(edit self) {
   @splicer.place(move, edit @rolls)
   @settled_time = move.to_time
   @farthest = max(@farthest, move.to)
-}
-
-// Whether each move starts when the one before it ended, all the way from `from` to `to`.
-spec fn is_unbroken(moves: [Move], from: Time, to: Time) -> Bool {
-  if moves.size == 0 { return from == to }
-  moves[0].from_time == from
-    and moves[moves.size - 1].to_time == to
-    and every i in 1..moves.size { moves[i].from_time == moves[i - 1].to_time }
-}
-
-spec fn is_in_order(moves: [Move], from: Time, to: Time) -> Bool {
-  (every move in moves { from <= move.from_time and move.to_time <= to })
-    and every j in 0..moves.size, i in 0..j { moves[i].to_time <= moves[j].from_time }
+  @settled = proof_only(@settled + [move])
 }

@@ -27,7 +27,12 @@ pub data Move {
   farthest: Position,
   // Whether the counts are too far apart to say where the foil was between them.
   is_blind: Bool,
-} where from_time < to_time
+} where from_time < to_time, from <= farthest
+
+pub spec fn Move.has(self, time: Int) -> Bool { @from_time <= time < @to_time }
+
+// The farthest that the line had got by the end of this move.
+pub spec fn Move.reach(self) -> Int { max(@farthest, @to) }
 
 // Returns the line's position at `time`, if its speed was steady.
 pub fn Move.position_at(self, time: Time) -> Position {
