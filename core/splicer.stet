@@ -56,6 +56,17 @@ pub fn Splicer.place(edit self, move: Move, edit rolls: Rolls) {
 
 // No more counts will come, so the splices that are still waiting go where the line last was.
 pub fn Splicer.place_rest(edit self, position: Position, farthest: Position, edit rolls: Rolls) {
+  claim @waiting == [] and rolls.splices.size == (old rolls.splices).size + (old @waiting).size
+  claim every i, report in old @waiting {
+    is_placed_at_end(
+      rolls.splices[(old rolls.splices).size + i],
+      report,
+      position,
+      farthest,
+      @margin,
+    )
+  }
+
   for report in @waiting {
     to = max(position, farthest) + @margin
     rolls.add(Splice { at: position, roll: report.roll, from: position - @margin, to })
@@ -73,6 +84,10 @@ pub fn Splicer.place_late(
   farthest: Position,
   edit rolls: Rolls,
 ) {
+  claim any splice: Splice {
+    rolls.splices == old rolls.splices + [splice] and is_placed_late(splice, farthest, @margin)
+  }
+
   // If a newer splice is already known, this roll has come and gone.
   current = if time >= @newest_time { roll } else { rolls.newest_roll() }
   rolls.add(Splice { at: farthest, roll: current, from: -max_position, to: farthest + @margin })
@@ -95,10 +110,34 @@ fn locate(report: Report, move: Move, margin: Length) -> Splice {
   Splice { at, roll: report.roll, from: low - margin, to: max(high, move.farthest) + margin }
 }
 
+// It's where the line was at its time. Its margin is around all the foil that it could be in, and
+// all that had been wound back.
 pub spec fn is_placed(splice: Splice, report: Report, move: Move, margin: Length) -> Bool {
-  move.from_time <= report.time < move.to_time
+  first = if move.is_blind { min(move.from, move.to) } else { splice.at }
+  last = if move.is_blind { move.reach() } else { max(splice.at, move.farthest) }
+
+  move.has(report.time)
     and splice.roll == report.roll
     and splice.at == move.position_at(report.time)
-    and splice.from <= splice.at - margin
-    and splice.at + margin <= splice.to
+    and splice.from == first - margin
+    and splice.to == last + margin
+}
+
+// It's at the line's last position, and its margin is around all the foil that had been wound back.
+pub spec fn is_placed_at_end(
+  splice: Splice,
+  report: Report,
+  position: Int,
+  farthest: Int,
+  margin: Length,
+) -> Bool {
+  splice.roll == report.roll
+    and splice.at == position
+    and splice.from == position - margin
+    and splice.to == max(position, farthest) + margin
+}
+
+// It marks all the foil up to `farthest`, and a margin beyond.
+pub spec fn is_placed_late(splice: Splice, farthest: Int, margin: Length) -> Bool {
+  splice.at == farthest and splice.from <= 0 and splice.to == farthest + margin
 }
