@@ -10,12 +10,13 @@ must not panic
 import ./core/channel { Reading }
 import ./core/grading { Grade, Segment }
 import ./core/lane { Gauge, Lane, is_segment_of, place_in_each }
+import ./core/ledger { Joint, Report }
 import ./core/path { Point, is_path }
 import ./core/problem { Problem }
 import ./core/roller { Move, Roller, is_advance, is_refusal }
-import ./core/rolls { Piece, Rolls, is_next_piece }
+import ./core/rolls { Piece, Rolls, Splice, is_next_piece }
 import ./core/setup { Setup, Start }
-import ./core/splicer { Report, Splicer }
+import ./core/splicer { Splicer, is_placed, is_placed_at_end, is_placed_late }
 import ./core/units { Position, RollId, Time, Weight }
 
 // A piece of the foil across its whole width. It includes its start and not its end.
@@ -53,6 +54,9 @@ pub type Aligner {
   // The rest is the run's history, which only claims use. It takes no time or memory.
   start: ProofOnly<Start>,
   settled: ProofOnly<List<Move>> = proof_only([]),
+  // The splices that were pushed in time, and those that were late.
+  reports: ProofOnly<List<Report>> = proof_only([]),
+  late_reports: ProofOnly<List<Report>> = proof_only([]),
 }
   claim @lanes.size == @setup.lanes and @roller.encoder == @setup.encoder
   claim every lane in @lanes {
@@ -69,6 +73,17 @@ pub type Aligner {
   claim every method except [next_stretch] {
     @rolls.cut_to == old @rolls.cut_to
       and every roll: RollId { @rolls.used_of(roll) == (old @rolls).used_of(roll) }
+  }
+  // **A splice is never lost,** or made up. Each that was pushed is waiting, or is on the foil.
+  claim @splicer.ledger.matches(@rolls)
+  claim every report in @reports {
+    @splicer.waiting.has(report) or @splicer.ledger.has(report, false)
+  }
+  claim every report in @late_reports { @splicer.ledger.has(report, true) }
+  claim every report in @splicer.waiting { @reports.has(report) and not @is_finished }
+  claim every joint in @splicer.ledger.joints { @is_as_pushed(joint) }
+  claim every method except [push_splice] {
+    @reports == old @reports and @late_reports == old @late_reports
   }
   // **A splice is never forgotten** once it's been placed.
   claim every method { (old @rolls.splices).is_prefix_of(@rolls.splices) }
@@ -89,10 +104,32 @@ spec fn Aligner.last_point(self) -> Point {
   Point { time: @roller.time, farthest: @roller.farthest }
 }
 
+// Whether a joint is for a splice that was pushed, and is where the counts say that it belongs.
+spec fn Aligner.is_as_pushed(self, joint: Joint) -> Bool {
+  Joint { report, is_late, splice } = joint
+  margin = @setup.splice_margin
+  if is_late {
+    @late_reports.has(report)
+      and report.time < @settled_time
+      and is_placed_late(splice, splice.at, margin)
+      and splice.at <= @farthest
+      and every move in @settled {
+        if move.has(report.time) { move.reach() <= splice.at }
+      }
+  } else if report.time < @settled_time {
+    @reports.has(report) and any move in @settled { is_placed(splice, report, move, margin) }
+  } else {
+    @reports.has(report)
+      and @is_finished
+      and is_placed_at_end(splice, report, @roller.position, @farthest, margin)
+  }
+}
+
 // Begins a run. It covers the foil that passes the splicing point from now on, and not the foil
 // that's already in the line.
 export fn Aligner.new(setup: Setup, start: Start) -> Aligner {
   claim result.setup == setup and result.start == start and result.moves() == []
+  claim result.reports == [] and result.late_reports == []
   claim result.roller.is_at_start(start.time, start.count)
   claim result.roller.farthest == 0 and result.rolls.cut_to == 0 and not result.is_finished
   claim every roll: RollId {
@@ -184,9 +221,13 @@ export fn Aligner.push_splice(edit self, time: Int, roll: RollId) fails Problem 
   claim if @is_finished {
     (fails :finished) and identical(self, old self)
   } else if time < @settled_time {
-    fails :late_splice
+    (fails :late_splice)
+      and @late_reports == old @late_reports + [Report { time, roll }]
+      and @reports == old @reports
   } else {
     succeeds
+      and @reports == old @reports + [Report { time, roll }]
+      and @late_reports == old @late_reports
   }
 
   claim if succeeds {
@@ -195,17 +236,23 @@ export fn Aligner.push_splice(edit self, time: Int, roll: RollId) fails Problem 
 
   // A late one marks all the foil that had passed the splicing point by the settled time.
   claim if fails and not @is_finished {
-    any splice in @rolls.splices { splice.from <= 0 and @farthest <= splice.to }
+    any splice: Splice {
+      @rolls.splices == old @rolls.splices + [splice]
+        and is_placed_late(splice, @farthest, @setup.splice_margin)
+    }
   }
 
   if @is_finished { fail :finished }
+  report = Report { time, roll }
   if time < @settled_time {
     // To refuse it would let the splice through as good foil, and under the wrong roll.
-    @splicer.place_late(time, roll, @farthest, edit @rolls)
+    @splicer.place_late(report, @farthest, edit @rolls)
+    @late_reports = proof_only(@late_reports + [report])
     fail :late_splice
   }
 
-  @splicer.hold(Report { time, roll })
+  @splicer.hold(report)
+  @reports = proof_only(@reports + [report])
 }
 
 // Ends the run at the last count. `next_stretch` then gives the rest of the foil, up to the
@@ -260,6 +307,13 @@ export fn Aligner.next_stretch(edit self) -> Stretch? {
     }
   }
 
+  // That's true of every splice that has been pushed, even if it's late or still waiting.
+  claim if result is some(stretch) and stretch.segments.any(segment => segment.grade is :good) {
+    every report in @reports + @late_reports {
+      @is_clear_of(report.time, stretch.run_start, stretch.run_start + stretch.end - stretch.start)
+    }
+  }
+
   piece = try @rolls.cut(@ready_to(), is_end: @is_finished)
   var segments = List<Segment>()
   for edit lane in @lanes { segments.push(lane.segment(piece, @setup)) }
@@ -269,6 +323,21 @@ export fn Aligner.next_stretch(edit self) -> Stretch? {
     end: piece.end,
     run_start: piece.span.start,
     segments,
+  }
+}
+
+// Whether a splice that was made at `time` can't have spoiled the foil from `start` to `end`.
+// Either that foil had already passed the last gauge, or it was beyond the margin of the splicing
+// point.
+spec fn Aligner.is_clear_of(self, time: Int, start: Int, end: Int) -> Bool {
+  margin = @setup.splice_margin
+  if time >= @settled_time and end + @setup.dry_at <= @farthest { return true }
+  if time >= @roller.time {
+    return not start - margin <= @roller.position <= end + margin
+  }
+
+  every move in @moves() {
+    if move.has(time) { not start - margin <= move.position_at(time) <= end + margin }
   }
 }
 

@@ -2,12 +2,10 @@
 
 must not panic
 
+import ./ledger { Joint, Ledger, Report }
 import ./roller { Move }
 import ./rolls { Rolls, Splice }
-import ./units { Length, Position, RollId, Time, max_position }
-
-// At `time`, `roll` was joined on at the splicing point.
-pub data Report { time: Time, roll: RollId }
+import ./units { Length, Position, Time, max_position }
 
 pub type Splicer {
   pub readonly margin: Length,
@@ -15,19 +13,20 @@ pub type Splicer {
   pub readonly placed_until: Time,
   // In order of time.
   pub readonly waiting: List<Report> = [],
-  // The time of the newest splice that has been placed, or else of the run's start.
-  newest_time: Time,
+  pub readonly ledger: Ledger,
 }
   claim every report in @waiting { report.time >= @placed_until }
+  claim every method { (old @ledger.joints).is_prefix_of(@ledger.joints) }
 
 pub fn Splicer.new(margin: Length, time: Time) -> Splicer {
-  Splicer { margin, placed_until: time, newest_time: time }
+  Splicer { margin, placed_until: time, ledger: Ledger.new(time) }
 }
 
 // Holds a report until the move that it was made in is known.
 pub fn Splicer.hold(edit self, report: Report) {
   proved require report.time >= @placed_until
   claim @waiting.has(report) and every other in old @waiting { @waiting.has(other) }
+  claim every other in @waiting { other == report or (old @waiting).has(other) }
 
   at = @waiting.find_where(other => other.time > report.time) else @waiting.size
   @waiting.insert(at, report)
@@ -35,18 +34,22 @@ pub fn Splicer.hold(edit self, report: Report) {
 
 // Places the splices that were made during the line's next move.
 pub fn Splicer.place(edit self, move: Move, edit rolls: Rolls) {
-  proved require move.from_time == @placed_until
-  claim @placed_until == move.to_time
+  proved require move.from_time == @placed_until and @ledger.matches(rolls)
+  claim @placed_until == move.to_time and @ledger.matches(rolls)
 
   // No report is lost. It goes on waiting, or is put where the line was at its time.
-  claim every report in old @waiting {
-    @waiting.has(report) or any splice in rolls.splices { is_placed(splice, report, move, @margin) }
+  claim @waiting == (old @waiting).filter(report => report.time >= move.to_time)
+  claim every report in old @waiting { @waiting.has(report) or @ledger.has(report, false) }
+  claim every joint in @ledger.joints[(old @ledger.joints).size..] {
+    not joint.is_late
+      and (old @waiting).has(joint.report)
+      and is_placed(joint.splice, joint.report, move, @margin)
   }
 
   for report in @waiting {
     if report.time < move.to_time {
-      rolls.add(locate(report, move, @margin))
-      @newest_time = report.time
+      splice = locate(report, move, @margin)
+      @ledger.add(Joint { report, is_late: false, splice }, edit rolls)
     }
   }
 
@@ -56,20 +59,19 @@ pub fn Splicer.place(edit self, move: Move, edit rolls: Rolls) {
 
 // No more counts will come, so the splices that are still waiting go where the line last was.
 pub fn Splicer.place_rest(edit self, position: Position, farthest: Position, edit rolls: Rolls) {
-  claim @waiting == [] and rolls.splices.size == (old rolls.splices).size + (old @waiting).size
-  claim every i, report in old @waiting {
-    is_placed_at_end(
-      rolls.splices[(old rolls.splices).size + i],
-      report,
-      position,
-      farthest,
-      @margin,
-    )
+  proved require @ledger.matches(rolls)
+  claim @waiting == [] and @ledger.matches(rolls)
+  claim every report in old @waiting { @ledger.has(report, false) }
+  claim every joint in @ledger.joints[(old @ledger.joints).size..] {
+    not joint.is_late
+      and (old @waiting).has(joint.report)
+      and is_placed_at_end(joint.splice, joint.report, position, farthest, @margin)
   }
 
   for report in @waiting {
     to = max(position, farthest) + @margin
-    rolls.add(Splice { at: position, roll: report.roll, from: position - @margin, to })
+    splice = Splice { at: position, roll: report.roll, from: position - @margin, to }
+    @ledger.add(Joint { report, is_late: false, splice }, edit rolls)
   }
 
   @waiting.clear()
@@ -77,21 +79,18 @@ pub fn Splicer.place_rest(edit self, position: Position, farthest: Position, edi
 
 // The move that a late splice was made in is gone, so it could be anywhere up to `farthest`.
 // Only the foil after that is sure to be from the new roll.
-pub fn Splicer.place_late(
-  edit self,
-  time: Int,
-  roll: RollId,
-  farthest: Position,
-  edit rolls: Rolls,
-) {
+pub fn Splicer.place_late(edit self, report: Report, farthest: Position, edit rolls: Rolls) {
+  proved require @ledger.matches(rolls)
+  claim @ledger.matches(rolls)
   claim any splice: Splice {
-    rolls.splices == old rolls.splices + [splice] and is_placed_late(splice, farthest, @margin)
+    @ledger.joints == old @ledger.joints + [Joint { report, is_late: true, splice }]
+      and is_placed_late(splice, farthest, @margin)
   }
 
   // If a newer splice is already known, this roll has come and gone.
-  current = if time >= @newest_time { roll } else { rolls.newest_roll() }
-  rolls.add(Splice { at: farthest, roll: current, from: -max_position, to: farthest + @margin })
-  if time >= @newest_time { @newest_time = time }
+  roll = if report.time >= @ledger.newest_time { report.roll } else { rolls.newest_roll() }
+  splice = Splice { at: farthest, roll, from: -max_position, to: farthest + @margin }
+  @ledger.add(Joint { report, is_late: true, splice }, edit rolls)
 }
 
 fn locate(report: Report, move: Move, margin: Length) -> Splice {
