@@ -76,6 +76,7 @@ pub type Aligner {
   }
   // **A splice is never lost,** or made up. Each that was pushed is waiting, or is on the foil.
   claim @splicer.ledger.matches(@rolls)
+  claim @splicer.ledger.start == Report { time: @start.time, roll: @start.roll }
   claim every report in @reports {
     @splicer.waiting.has(report) or @splicer.ledger.has(report, false)
   }
@@ -141,7 +142,7 @@ export fn Aligner.new(setup: Setup, start: Start) -> Aligner {
     roller: Roller.new(setup.encoder, start.time, start.count),
     settled_time: start.time,
     lanes: List.filled_by(setup.lanes, _ => Lane.new(setup, start.time)),
-    splicer: Splicer.new(setup.splice_margin, start.time),
+    splicer: Splicer.new(setup.splice_margin, start.time, start.roll),
     rolls: Rolls.new(setup.segment_length, start.roll, start.used),
     start: proof_only(start),
   }
@@ -277,6 +278,13 @@ export fn Aligner.next_stretch(edit self) -> Stretch? {
         and every i, segment in stretch.segments {
           is_segment_of(segment, (old @lanes)[i], piece, @setup)
         }
+    }
+  }
+
+  // **The right roll,** by the times and the rolls that were pushed.
+  claim if result is some(stretch) {
+    every position in stretch.run_start..stretch.run_start + stretch.end - stretch.start {
+      @splicer.ledger.is_newest_at(position, stretch.roll)
     }
   }
 

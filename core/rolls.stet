@@ -20,7 +20,7 @@ pub data Piece { span: Span, roll: RollId, start: Size, end: Size, has_splice: B
 
 pub type Rolls {
   pub readonly piece_length: Length where it > 0,
-  first_roll: RollId,
+  pub readonly first_roll: RollId,
   // In the order that they were made, which a rollback can make differ from their order on the
   // foil.
   pub readonly splices: List<Splice> = [],

@@ -5,7 +5,7 @@ must not panic
 import ./ledger { Joint, Ledger, Report }
 import ./roller { Move }
 import ./rolls { Rolls, Splice }
-import ./units { Length, Position, Time, max_position }
+import ./units { Length, Position, RollId, Time, max_position }
 
 pub type Splicer {
   pub readonly margin: Length,
@@ -15,16 +15,18 @@ pub type Splicer {
   pub readonly waiting: List<Report> = [],
   pub readonly ledger: Ledger,
 }
-  claim every report in @waiting { report.time >= @placed_until }
+  claim every report in @waiting { report.time >= max(@placed_until, @ledger.newest_time) }
+  claim every j in 0..@waiting.size, i in 0..j { @waiting[i].time <= @waiting[j].time }
+  claim every method { @ledger.start == old @ledger.start }
   claim every method { (old @ledger.joints).is_prefix_of(@ledger.joints) }
 
-pub fn Splicer.new(margin: Length, time: Time) -> Splicer {
-  Splicer { margin, placed_until: time, ledger: Ledger.new(time) }
+pub fn Splicer.new(margin: Length, time: Time, roll: RollId) -> Splicer {
+  Splicer { margin, placed_until: time, ledger: Ledger.new(time, roll) }
 }
 
 // Holds a report until the move that it was made in is known.
 pub fn Splicer.hold(edit self, report: Report) {
-  proved require report.time >= @placed_until
+  proved require report.time >= max(@placed_until, @ledger.newest_time)
   claim @waiting.has(report) and every other in old @waiting { @waiting.has(other) }
   claim every other in @waiting { other == report or (old @waiting).has(other) }
 
@@ -81,6 +83,7 @@ pub fn Splicer.place_rest(edit self, position: Position, farthest: Position, edi
 // Only the foil after that is sure to be from the new roll.
 pub fn Splicer.place_late(edit self, report: Report, farthest: Position, edit rolls: Rolls) {
   proved require @ledger.matches(rolls)
+  proved require report.time < @placed_until and @ledger.has_none_beyond(farthest)
   claim @ledger.matches(rolls)
   claim any splice: Splice {
     @ledger.joints == old @ledger.joints + [Joint { report, is_late: true, splice }]
