@@ -13,10 +13,12 @@ import ./core/lane { Gauge, Lane, is_segment_of, place_in_each }
 import ./core/ledger { Joint, Report }
 import ./core/path { Point, is_path }
 import ./core/problem { Problem }
+import ./core/pushes { Push, has_pushes, has_true_weights }
 import ./core/roller { Move, Roller, is_advance, is_refusal }
 import ./core/rolls { Piece, Rolls, Splice, is_next_piece }
 import ./core/setup { Setup, Start }
 import ./core/splicer { Splicer, is_placed, is_placed_at_end, is_placed_late }
+import ./core/track { Span }
 import ./core/units { Position, RollId, Time, Weight }
 
 // A piece of the foil across its whole width. It includes its start and not its end.
@@ -30,6 +32,8 @@ pub data Stretch {
   // One for each lane, in order.
   segments: List<Segment>,
 }
+
+spec fn Stretch.run_end(self) -> Int { @run_start + @end - @start }
 
 spec fn Stretch.is_at(self, piece: Piece) -> Bool {
   @roll == piece.roll
@@ -54,6 +58,7 @@ pub type Aligner {
   // The rest is the run's history, which only claims use. It takes no time or memory.
   start: ProofOnly<Start>,
   settled: ProofOnly<List<Move>> = proof_only([]),
+  pushes: ProofOnly<List<Push>> = proof_only([]),
   // The splices that were pushed in time, and those that were late.
   reports: ProofOnly<List<Report>> = proof_only([]),
   late_reports: ProofOnly<List<Report>> = proof_only([]),
@@ -62,6 +67,10 @@ pub type Aligner {
   claim every lane in @lanes {
     lane.has_gauges_of(@setup) and lane.is_placed_until(@settled_time)
   }
+  // **The same stretch.** Each reading goes to its own lane and gauge, and all follow the same
+  // moves.
+  claim every i, lane in @lanes { has_pushes(lane, i, @pushes) and lane.has_moves(@settled) }
+  claim every method except [push_reading] { @pushes == old @pushes }
   claim @splicer.margin == @setup.splice_margin and @splicer.placed_until == @settled_time
   claim @rolls.piece_length == @setup.segment_length
   // The moves account for all the time from the start to the last count.
@@ -130,7 +139,7 @@ spec fn Aligner.is_as_pushed(self, joint: Joint) -> Bool {
 // that's already in the line.
 export fn Aligner.new(setup: Setup, start: Start) -> Aligner {
   claim result.setup == setup and result.start == start and result.moves() == []
-  claim result.reports == [] and result.late_reports == []
+  claim result.pushes == [] and result.reports == [] and result.late_reports == []
   claim result.roller.is_at_start(start.time, start.count)
   claim result.roller.farthest == 0 and result.rolls.cut_to == 0 and not result.is_finished
   claim every roll: RollId {
@@ -205,6 +214,9 @@ export fn Aligner.push_reading(edit self, time: Int, gauge: Gauge, lane: Int, we
   }
 
   claim if fails { identical(self, old self) }
+  claim if succeeds {
+    @pushes == old @pushes + [Push { gauge, lane, reading: Reading { time, weight } }]
+  }
 
   if @is_finished { fail :finished }
   if not 0 <= lane < @lanes.size { fail :unknown_lane }
@@ -213,7 +225,9 @@ export fn Aligner.push_reading(edit self, time: Int, gauge: Gauge, lane: Int, we
 
   // Without this, readings would pile up for as long as the counts were down.
   if time - @roller.time > @setup.max_delay + @setup.encoder.max_count_gap { fail :early_reading }
-  @lanes[lane].hold(gauge, Reading { time, weight: checked_weight })
+  reading = Reading { time, weight: checked_weight }
+  @lanes[lane].hold(gauge, reading)
+  @pushes = proof_only(@pushes + [Push { gauge, lane, reading }])
 }
 
 // Says that `roll` was joined on at the splicing point at `time`. For a joint within a roll, give
@@ -281,9 +295,16 @@ export fn Aligner.next_stretch(edit self) -> Stretch? {
     }
   }
 
+  // **The same stretch.** A weight is never made up, or taken from another lane, gauge or stretch.
+  claim if result is some(stretch) {
+    every i, segment in stretch.segments {
+      has_true_weights(segment, i, stretch.run_start, stretch.run_end(), @pushes, @settled, @setup)
+    }
+  }
+
   // **The right roll,** by the times and the rolls that were pushed.
   claim if result is some(stretch) {
-    every position in stretch.run_start..stretch.run_start + stretch.end - stretch.start {
+    every position in stretch.run_start..stretch.run_end() {
       @splicer.ledger.is_newest_at(position, stretch.roll)
     }
   }
@@ -318,13 +339,13 @@ export fn Aligner.next_stretch(edit self) -> Stretch? {
   // That's true of every splice that has been pushed, even if it's late or still waiting.
   claim if result is some(stretch) and stretch.segments.any(segment => segment.grade is :good) {
     every report in @reports + @late_reports {
-      @is_clear_of(report.time, stretch.run_start, stretch.run_start + stretch.end - stretch.start)
+      @is_clear_of(report.time, stretch.run_start, stretch.run_end())
     }
   }
 
   piece = try @rolls.cut(@ready_to(), is_end: @is_finished)
-  var segments = List<Segment>()
-  for edit lane in @lanes { segments.push(lane.segment(piece, @setup)) }
+  proof if not piece.has_splice { unmarked_foil_is_clear(old self, piece.span) }
+  segments = segment_each(edit @lanes, piece, @setup, @pushes, @settled)
   Stretch {
     roll: piece.roll,
     start: piece.start,
@@ -379,4 +400,34 @@ fn Aligner.settle_first(edit self) {
   @settled_time = move.to_time
   @farthest = max(@farthest, move.to)
   @settled = proof_only(@settled + [move])
+}
+
+fn segment_each(
+  edit lanes: [Lane],
+  piece: Piece,
+  setup: Setup,
+  pushes: ProofOnly<List<Push>>,
+  moves: ProofOnly<List<Move>>,
+) -> List<Segment> {
+  proved require every i, lane in lanes {
+    has_pushes(lane, i, pushes) and lane.has_moves(moves) and lane.has_gauges_of(setup)
+  }
+
+  claim result.size == lanes.size
+  claim every i, segment in result {
+    is_segment_of(segment, (old lanes)[i], piece, setup)
+      and has_true_weights(segment, i, piece.span.start, piece.span.end, pushes, moves, setup)
+  }
+
+  var segments = List<Segment>()
+  for edit lane in lanes { segments.push(lane.segment(piece, setup)) }
+  segments
+}
+
+proof fn unmarked_foil_is_clear(aligner: Aligner, span: Span) {
+  require span.start >= 0 and every splice in aligner.rolls.splices { not splice.touches(span) }
+  require aligner.is_finished or span.end + aligner.setup.dry_at <= aligner.farthest
+  claim every report in aligner.reports + aligner.late_reports {
+    aligner.is_clear_of(report.time, span.start, span.end)
+  }
 }

@@ -15,9 +15,18 @@ pub type Channel {
   pub readonly placed_until: Time,
   waiting: Heap<Reading> = Heap(),
   pub readonly track: Track = Track.new(),
+  // For claims, every reading and every move that it has been given.
+  pub readonly pushed: ProofOnly<List<Reading>> = proof_only([]),
+  pub readonly moves: ProofOnly<List<Move>> = proof_only([]),
 }
   claim is_heap(@waiting.items(), is_earlier)
-  claim every reading in @waiting.items() { reading.time >= @placed_until }
+  claim every reading in @waiting.items() { reading.time >= @placed_until and @pushed.has(reading) }
+  claim every sample in @track.all() {
+    any reading in @pushed {
+      reading.weight == sample.weight
+        and lands_at(reading.time, @moves, sample.position + @distance)
+    }
+  }
 
 pub spec fn Channel.readings(self) -> [Reading] { @waiting.items() }
 
@@ -34,14 +43,16 @@ pub fn Channel.new(distance: Length, time: Time) -> Channel {
 pub fn Channel.hold(edit self, reading: Reading) {
   proved require reading.time >= @placed_until
   claim is_permutation(@readings(), old @readings() + [reading])
+  claim @pushed == old @pushed + [reading]
 
   @waiting.push(reading, is_earlier)
+  @pushed = proof_only(@pushed + [reading])
 }
 
 // Places the readings that were taken during the line's next move.
 pub fn Channel.place(edit self, move: Move) {
   proved require move.from_time == @placed_until
-  claim @placed_until == move.to_time
+  claim @placed_until == move.to_time and @moves == old @moves + [move]
 
   // Each new sample is a reading from this move, at the spot that was under the gauge just then.
   claim every sample in @track.all() {
@@ -52,6 +63,7 @@ pub fn Channel.place(edit self, move: Move) {
   // **A stopped line** adds no readings either.
   claim if move.to == move.from { identical(@track, old @track) }
 
+  @moves = proof_only(@moves + [move])
   while @waiting.peek() is some(first) and first.time < move.to_time {
     invariant every reading in @readings() { (old @readings()).has(reading) }
 
@@ -67,6 +79,9 @@ pub fn Channel.place(edit self, move: Move) {
 
 pub fn Channel.weigh(edit self, span: Span, max_gap: Length) -> Weight? {
   claim result == (old @track).weight_of(span, max_gap)
+  claim if result is some(weight) {
+    is_witnessed(weight, @pushed, @moves, span.start + @distance, span.end + @distance)
+  }
 
   @track.weigh(span, max_gap)
 }
@@ -75,4 +90,28 @@ pub spec fn is_placed(sample: Sample, reading: Reading, move: Move, distance: Le
   move.from_time <= reading.time < move.to_time
     and sample.position + distance == move.position_at(reading.time)
     and sample.weight == reading.weight
+}
+
+// Whether a reading that was taken at `time` counts, and the line was at `position` just then.
+pub spec fn lands_at(time: Int, moves: [Move], position: Int) -> Bool {
+  any move in moves {
+    move.has(time) and move.reading_position(time) is some(at) and at == position
+  }
+}
+
+// Whether `weight` is from the lightest to the heaviest of the readings that were taken while the
+// line was between `start` and `end`.
+pub spec fn is_witnessed(
+  weight: Int,
+  readings: [Reading],
+  moves: [Move],
+  start: Int,
+  end: Int,
+) -> Bool {
+  (any reading in readings, at in start..end {
+    lands_at(reading.time, moves, at) and reading.weight <= weight
+  })
+    and any reading in readings, at in start..end {
+      lands_at(reading.time, moves, at) and reading.weight >= weight
+    }
 }

@@ -14,6 +14,24 @@ pub type Gauge = bare | wet | dry
 
 pub type Lane { pub readonly bare: Channel, pub readonly wet: Channel, pub readonly dry: Channel }
 
+pub spec fn Lane.channel(self, gauge: Gauge) -> Channel {
+  match gauge {
+    :bare => @bare
+    :wet => @wet
+    :dry => @dry
+  }
+}
+
+pub spec fn Lane.has_moves(self, moves: [Move]) -> Bool {
+  @bare.moves == moves and @wet.moves == moves and @dry.moves == moves
+}
+
+pub spec fn Lane.has_readings_of(self, other: Lane) -> Bool {
+  @bare.pushed == other.bare.pushed
+    and @wet.pushed == other.wet.pushed
+    and @dry.pushed == other.dry.pushed
+}
+
 pub spec fn Lane.is_placed_until(self, time: Time) -> Bool {
   @bare.placed_until == time and @wet.placed_until == time and @dry.placed_until == time
 }
@@ -40,6 +58,10 @@ pub fn Lane.new(setup: Setup, time: Time) -> Lane {
 
 pub fn Lane.hold(edit self, gauge: Gauge, reading: Reading) {
   proved require @is_placed_until(@bare.placed_until) and reading.time >= @bare.placed_until
+  claim @channel(gauge).pushed == (old self).channel(gauge).pushed + [reading]
+  claim every other: Gauge {
+    other == gauge or identical(@channel(other), (old self).channel(other))
+  }
 
   match gauge {
     :bare => @bare.hold(reading)
@@ -60,6 +82,11 @@ pub fn Lane.place(edit self, move: Move) {
 pub fn place_in_each(edit lanes: [Lane], move: Move) {
   proved require every lane in lanes { lane.is_placed_until(move.from_time) }
   claim every lane in lanes { lane.is_placed_until(move.to_time) }
+  claim every i, lane in lanes {
+    before = (old lanes)[i]
+    lane.has_readings_of(before)
+      and if before.has_moves(before.bare.moves) { lane.has_moves(before.bare.moves + [move]) }
+  }
 
   for edit lane in lanes { lane.place(move) }
 }
