@@ -7,13 +7,13 @@
 // A panic would take the line program down with it.
 must not panic
 
-import ./core/channel { Reading }
+import ./core/channel { Reading, samples_are_final }
 import ./core/grading { Grade, Segment }
 import ./core/lane { Gauge, Lane, is_segment_of, place_in_each }
 import ./core/ledger { Joint, Report }
 import ./core/path { Point, is_path }
 import ./core/problem { Problem }
-import ./core/pushes { Push, has_pushes, has_true_weights }
+import ./core/pushes { Push, has_pushes, has_true_samples, has_true_weights }
 import ./core/roller { Move, Roller, is_advance, is_refusal }
 import ./core/rolls { Piece, Rolls, Splice, is_next_piece }
 import ./core/setup { Setup, Start }
@@ -70,6 +70,7 @@ pub type Aligner {
   // **The same stretch.** Each reading goes to its own lane and gauge, and all follow the same
   // moves.
   claim every i, lane in @lanes { has_pushes(lane, i, @pushes) and lane.has_moves(@settled) }
+  claim every lane in @lanes { lane.is_weighed_to(@rolls.cut_to) }
   claim every method except [push_reading] { @pushes == old @pushes }
   claim @splicer.margin == @setup.splice_margin and @splicer.placed_until == @settled_time
   claim @rolls.piece_length == @setup.segment_length
@@ -295,6 +296,14 @@ export fn Aligner.next_stretch(edit self) -> Stretch? {
     }
   }
 
+  // **The same stretch,** from the pushes. Those samples are the readings that were taken on it,
+  // and none of those was dropped, or is still waiting.
+  claim if result is some(stretch) {
+    every i, lane in old @lanes {
+      has_true_samples(lane, i, stretch.run_start, stretch.run_end(), @pushes, @moves(), @setup)
+    }
+  }
+
   // **The same stretch.** A weight is never made up, or taken from another lane, gauge or stretch.
   claim if result is some(stretch) {
     every i, segment in stretch.segments {
@@ -345,6 +354,7 @@ export fn Aligner.next_stretch(edit self) -> Stretch? {
 
   piece = try @rolls.cut(@ready_to(), is_end: @is_finished)
   proof if not piece.has_splice { unmarked_foil_is_clear(old self, piece.span) }
+  proof ready_foil_has_its_samples(old self, piece.span)
   segments = segment_each(edit @lanes, piece, @setup, @pushes, @settled)
   Stretch {
     roll: piece.roll,
@@ -413,7 +423,8 @@ fn segment_each(
     has_pushes(lane, i, pushes) and lane.has_moves(moves) and lane.has_gauges_of(setup)
   }
 
-  claim result.size == lanes.size
+  proved require every lane in lanes { lane.is_weighed_to(piece.span.start) }
+  claim result.size == lanes.size and every lane in lanes { lane.is_weighed_to(piece.span.end) }
   claim every i, segment in result {
     is_segment_of(segment, (old lanes)[i], piece, setup)
       and has_true_weights(segment, i, piece.span.start, piece.span.end, pushes, moves, setup)
@@ -429,5 +440,17 @@ proof fn unmarked_foil_is_clear(aligner: Aligner, span: Span) {
   require aligner.is_finished or span.end + aligner.setup.dry_at <= aligner.farthest
   claim every report in aligner.reports + aligner.late_reports {
     aligner.is_clear_of(report.time, span.start, span.end)
+  }
+}
+
+proof fn ready_foil_has_its_samples(aligner: Aligner, span: Span) {
+  require span.start == aligner.rolls.cut_to
+  require aligner.is_finished or span.end + aligner.setup.dry_at <= aligner.farthest
+  claim every i, lane in aligner.lanes {
+    has_true_samples(lane, i, span.start, span.end, aligner.pushes, aligner.moves(), aligner.setup)
+  } by {
+    samples_are_final(lane.bare, aligner.unsettled.items(), span)
+    samples_are_final(lane.wet, aligner.unsettled.items(), span)
+    samples_are_final(lane.dry, aligner.unsettled.items(), span)
   }
 }

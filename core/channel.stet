@@ -2,6 +2,7 @@
 
 must not panic
 
+import ./path { is_in_order }
 import ./roller { Move }
 import ./track { Sample, Span, Track }
 import ./units { Length, Time, Weight }
@@ -18,13 +19,22 @@ pub type Channel {
   // For claims, every reading and every move that it has been given.
   pub readonly pushed: ProofOnly<List<Reading>> = proof_only([]),
   pub readonly moves: ProofOnly<List<Move>> = proof_only([]),
+  // The samples before this position have been used, or are from before the run.
+  pub readonly weighed_to: ProofOnly<Int> = proof_only(0),
 }
   claim is_heap(@waiting.items(), is_earlier)
   claim every reading in @waiting.items() { reading.time >= @placed_until and @pushed.has(reading) }
+  // No sample is made up.
   claim every sample in @track.all() {
-    any reading in @pushed {
-      reading.weight == sample.weight
-        and lands_at(reading.time, @moves, sample.position + @distance)
+    is_read_by(@placed_until, sample, @pushed, @moves, @distance)
+  }
+  claim is_in_order(@moves) and every move in @moves { move.to_time <= @placed_until }
+  // No reading is lost. It's still waiting, or its spot has a sample that's at least as old.
+  claim every reading in @pushed {
+    if reading.time >= @placed_until {
+      @waiting.items().has(reading)
+    } else {
+      is_kept(reading, @track.all(), @pushed, @moves, @distance, @weighed_to)
     }
   }
 
@@ -52,6 +62,7 @@ pub fn Channel.hold(edit self, reading: Reading) {
 // Places the readings that were taken during the line's next move.
 pub fn Channel.place(edit self, move: Move) {
   proved require move.from_time == @placed_until
+  proved require every earlier in @moves { earlier.reach() <= move.farthest }
   claim @placed_until == move.to_time and @moves == old @moves + [move]
 
   // Each new sample is a reading from this move, at the spot that was under the gauge just then.
@@ -64,12 +75,30 @@ pub fn Channel.place(edit self, move: Move) {
   claim if move.to == move.from { identical(@track, old @track) }
 
   @moves = proof_only(@moves + [move])
+  spec var done_to = move.from_time
   while @waiting.peek() is some(first) and first.time < move.to_time {
-    invariant every reading in @readings() { (old @readings()).has(reading) }
+    invariant move.from_time <= done_to < move.to_time
+    invariant every reading in @waiting.items() { reading.time >= done_to }
+    invariant every sample in @track.all() {
+      is_read_by(done_to, sample, @pushed, @moves, @distance)
+    }
+
+    invariant every reading in @pushed {
+      @waiting.items().has(reading)
+        or reading.time <= done_to
+          and is_kept(reading, @track.all(), @pushed, @moves, @distance, @weighed_to)
+    }
+
+    invariant every reading in @waiting.items() { (old @readings()).has(reading) }
 
     reading = copy first
     @waiting.pop(is_earlier)
+    spec done_to = reading.time
     if move.reading_position(reading.time) is some(position) {
+      prove every sample in @track.all() { sample.position + @distance <= position } by {
+        landings_keep_order(@moves, reading.time, position)
+      }
+
       @track.add(Sample { position: position - @distance, weight: reading.weight })
     }
   }
@@ -79,10 +108,12 @@ pub fn Channel.place(edit self, move: Move) {
 
 pub fn Channel.weigh(edit self, span: Span, max_gap: Length) -> Weight? {
   claim result == (old @track).weight_of(span, max_gap)
+  claim @weighed_to == max(old @weighed_to, span.end)
   claim if result is some(weight) {
     is_witnessed(weight, @pushed, @moves, span.start + @distance, span.end + @distance)
   }
 
+  @weighed_to = proof_only(max(@weighed_to, span.end))
   @track.weigh(span, max_gap)
 }
 
@@ -114,4 +145,84 @@ pub spec fn is_witnessed(
     and any reading in readings, at in start..end {
       lands_at(reading.time, moves, at) and reading.weight >= weight
     }
+}
+
+// Whether `sample` is what one of `readings` found at its spot, no later than `time`.
+pub spec fn is_read_by(
+  time: Int,
+  sample: Sample,
+  readings: [Reading],
+  moves: [Move],
+  distance: Int,
+) -> Bool {
+  any reading in readings {
+    reading.time <= time
+      and reading.weight == sample.weight
+      and lands_at(reading.time, moves, sample.position + distance)
+  }
+}
+
+// Whether the spot that `reading` found has a sample, from that reading or from one before it.
+// That's only asked of a reading that counts, and of the spots from `start` on.
+spec fn is_kept(
+  reading: Reading,
+  samples: [Sample],
+  readings: [Reading],
+  moves: [Move],
+  distance: Int,
+  start: Int,
+) -> Bool {
+  every move in moves {
+    if move.has(reading.time)
+        and move.reading_position(reading.time) is some(at)
+        and at - distance >= start {
+      any sample in samples {
+        sample.position == at - distance
+          and is_read_by(reading.time, sample, readings, moves, distance)
+      }
+    }
+  }
+}
+
+proof fn landings_keep_order(moves: [Move], time: Int, position: Int) {
+  require is_in_order(moves) and lands_at(time, moves, position)
+  claim every earlier: Int, at: Int {
+    if earlier <= time and lands_at(earlier, moves, at) { at <= position }
+  }
+}
+
+// Whether the samples from `start` to `end` are just what `readings` found there: one for each spot
+// that any of them found, and from the first that did.
+pub spec fn are_samples_of(
+  samples: [Sample],
+  readings: [Reading],
+  moves: [Move],
+  distance: Int,
+  start: Int,
+  end: Int,
+) -> Bool {
+  (every sample in samples {
+    is_read_by(Int.max_value(), sample, readings, moves, distance)
+  })
+    and every reading in readings, spot in start..end {
+      if lands_at(reading.time, moves, spot + distance) {
+        any sample in samples {
+          sample.position == spot and is_read_by(reading.time, sample, readings, moves, distance)
+        }
+      }
+    }
+}
+
+// The moves that are still to be placed add nothing to foil that has passed the gauge.
+pub proof fn samples_are_final(channel: Channel, later: [Move], span: Span) {
+  require channel.weighed_to <= span.start
+  require every move in later { span.end + channel.distance <= move.farthest }
+  claim are_samples_of(
+    channel.track.all(),
+    channel.pushed,
+    channel.moves + later,
+    channel.distance,
+    span.start,
+    span.end,
+  )
 }

@@ -26,6 +26,14 @@ pub spec fn Lane.has_moves(self, moves: [Move]) -> Bool {
   @bare.moves == moves and @wet.moves == moves and @dry.moves == moves
 }
 
+pub spec fn Lane.is_behind(self, move: Move) -> Bool {
+  @has_moves(@bare.moves) and every earlier in @bare.moves { earlier.reach() <= move.farthest }
+}
+
+pub spec fn Lane.is_weighed_to(self, position: Int) -> Bool {
+  @bare.weighed_to == position and @wet.weighed_to == position and @dry.weighed_to == position
+}
+
 pub spec fn Lane.has_readings_of(self, other: Lane) -> Bool {
   @bare.pushed == other.bare.pushed
     and @wet.pushed == other.wet.pushed
@@ -71,7 +79,7 @@ pub fn Lane.hold(edit self, gauge: Gauge, reading: Reading) {
 }
 
 pub fn Lane.place(edit self, move: Move) {
-  proved require @is_placed_until(move.from_time)
+  proved require @is_placed_until(move.from_time) and @is_behind(move)
   claim @is_placed_until(move.to_time)
 
   @bare.place(move)
@@ -80,12 +88,14 @@ pub fn Lane.place(edit self, move: Move) {
 }
 
 pub fn place_in_each(edit lanes: [Lane], move: Move) {
-  proved require every lane in lanes { lane.is_placed_until(move.from_time) }
+  proved require every lane in lanes {
+    lane.is_placed_until(move.from_time) and lane.is_behind(move)
+  }
+
   claim every lane in lanes { lane.is_placed_until(move.to_time) }
   claim every i, lane in lanes {
     before = (old lanes)[i]
-    lane.has_readings_of(before)
-      and if before.has_moves(before.bare.moves) { lane.has_moves(before.bare.moves + [move]) }
+    lane.has_readings_of(before) and lane.has_moves(before.bare.moves + [move])
   }
 
   for edit lane in lanes { lane.place(move) }

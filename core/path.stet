@@ -16,9 +16,13 @@ pub spec fn is_path(moves: [Move], from: Point, to: Point) -> Bool {
         and from.farthest <= move.farthest
         and move.reach() <= to.farthest
     })
-    and every j in 0..moves.size, i in 0..j {
-      moves[i].to_time <= moves[j].from_time and moves[i].reach() <= moves[j].farthest
-    }
+    and is_in_order(moves)
+}
+
+pub spec fn is_in_order(moves: [Move]) -> Bool {
+  every j in 0..moves.size, i in 0..j {
+    moves[i].to_time <= moves[j].from_time and moves[i].reach() <= moves[j].farthest
+  }
 }
 
 spec fn is_unbroken(moves: [Move], from: Point, to: Point) -> Bool {

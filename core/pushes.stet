@@ -1,6 +1,6 @@
 // Says, for claims, what the readings that were pushed have to do with a stretch of foil.
 
-import ./channel { Reading, is_witnessed }
+import ./channel { Reading, are_samples_of, is_witnessed }
 import ./grading { Segment }
 import ./lane { Gauge, Lane }
 import ./roller { Move }
@@ -58,5 +58,22 @@ pub spec fn has_true_weights(
         end + distance,
       )
     }
+  }
+}
+
+// Whether each gauge's samples from `start` to `end` are just those that were pushed for it.
+pub spec fn has_true_samples(
+  lane: Lane,
+  number: Int,
+  start: Int,
+  end: Int,
+  pushes: [Push],
+  moves: [Move],
+  setup: Setup,
+) -> Bool {
+  every gauge: Gauge {
+    samples = lane.channel(gauge).track.all()
+    readings = readings_in(pushes, number, gauge)
+    are_samples_of(samples, readings, moves, distance_to(gauge, setup), start, end)
   }
 }
