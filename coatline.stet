@@ -7,6 +7,8 @@
 // A panic would take the line program down with it.
 must not panic
 
+part proofs/aligner
+
 import ./core/channel { Reading, samples_are_final }
 import ./core/grading { Grade, Segment }
 import ./core/lane { Gauge, Lane, is_segment_of, place_in_each }
@@ -55,7 +57,7 @@ pub type Aligner {
   splicer: Splicer,
   rolls: Rolls,
   is_finished: Bool = false,
-  // The rest is the run's history, which only claims use. It takes no time or memory.
+  // The rest is the run's history, which only claims use. A build leaves it out.
   start: ProofOnly<Start>,
   settled: ProofOnly<List<Move>> = proof_only([]),
   pushes: ProofOnly<List<Push>> = proof_only([]),
@@ -63,45 +65,47 @@ pub type Aligner {
   reports: ProofOnly<List<Report>> = proof_only([]),
   late_reports: ProofOnly<List<Report>> = proof_only([]),
 }
+  // Its parts all have the run's setup, and have all got to the same point.
   claim @lanes.size == @setup.lanes and @roller.encoder == @setup.encoder
   claim every lane in @lanes {
     lane.has_gauges_of(@setup) and lane.is_placed_until(@settled_time)
   }
-  // **The same stretch.** Each reading goes to its own lane and gauge, and all follow the same
-  // moves.
-  claim every i, lane in @lanes { has_pushes(lane, i, @pushes) and lane.has_moves(@settled) }
   claim every lane in @lanes { lane.is_weighed_to(@rolls.cut_to) }
-  claim every method except [push_reading] { @pushes == old @pushes }
   claim @splicer.margin == @setup.splice_margin and @splicer.placed_until == @settled_time
+  claim @splicer.ledger.start == Report { time: @start.time, roll: @start.roll }
   claim @rolls.piece_length == @setup.segment_length
   // The moves account for all the time from the start to the last count.
   claim is_path(@settled, Point { time: @start.time, farthest: 0 }, @settled_point())
   claim is_path(@unsettled.items(), @settled_point(), @last_point())
   claim if @is_finished { @unsettled.size == 0 }
-  claim every method except [push_count] { @moves() == (old self).moves() }
-  // **No gaps or overlaps.** Foil is only ever accounted for by handing it out.
-  claim every method except [next_stretch] {
-    @rolls.cut_to == old @rolls.cut_to
-      and every roll: RollId { @rolls.used_of(roll) == (old @rolls).used_of(roll) }
-  }
+  // **The same stretch.** Each reading goes to its own lane and gauge, and all follow the same
+  // moves.
+  claim every i, lane in @lanes { has_pushes(lane, i, @pushes) and lane.has_moves(@settled) }
   // **A splice is never lost,** or made up. Each that was pushed is waiting, or is on the foil.
   claim @splicer.ledger.matches(@rolls)
-  claim @splicer.ledger.start == Report { time: @start.time, roll: @start.roll }
   claim every report in @reports {
     @splicer.waiting.has(report) or @splicer.ledger.has(report, false)
   }
   claim every report in @late_reports { @splicer.ledger.has(report, true) }
   claim every report in @splicer.waiting { @reports.has(report) and not @is_finished }
   claim every joint in @splicer.ledger.joints { @is_as_pushed(joint) }
+  // **A splice is never forgotten** once it's been placed.
+  claim every method { (old @rolls.splices).is_prefix_of(@rolls.splices) }
+  // **No gaps or overlaps.** Foil is only ever accounted for by handing it out.
+  claim every method except [next_stretch] {
+    @rolls.cut_to == old @rolls.cut_to
+      and every roll: RollId { @rolls.used_of(roll) == (old @rolls).used_of(roll) }
+  }
+  // **A stopped line adds no length,** since nothing but a count can move it.
+  claim every method except [push_count] { identical(@roller, old @roller) }
+  // The history is true. Only the call that it records can change each part of it.
+  claim every method { @setup == old @setup and @start == old @start }
+  claim every method except [push_count] { @moves() == (old self).moves() }
+  claim every method except [push_reading] { @pushes == old @pushes }
   claim every method except [push_splice] {
     @reports == old @reports and @late_reports == old @late_reports
   }
-  // **A splice is never forgotten** once it's been placed.
-  claim every method { (old @rolls.splices).is_prefix_of(@rolls.splices) }
-  // **A stopped line adds no length,** since nothing but a count can move it.
-  claim every method except [push_count] { identical(@roller, old @roller) }
   claim every method except [finish] { @is_finished == old @is_finished }
-  claim every method { @setup == old @setup and @start == old @start }
   claim every method except [push_count, finish, settle, settle_first] {
     @settled_time == old @settled_time
   }
@@ -333,6 +337,12 @@ export fn Aligner.next_stretch(edit self) -> Stretch? {
     }
   }
 
+  // At the end, foil that has been wound back is only reported if it had passed the last gauge.
+  claim if @is_finished {
+    last = max(@roller.position, @roller.farthest - @setup.dry_at)
+    if result is none { @rolls.cut_to >= last } else { @rolls.cut_to <= last }
+  }
+
   // **Never good** with a splice, or with a gauge that didn't see it.
   claim if result is some(stretch) {
     start = stretch.run_start
@@ -412,6 +422,7 @@ fn Aligner.settle_first(edit self) {
   @settled = proof_only(@settled + [move])
 }
 
+// `pushes` and `moves` are only for the claims.
 fn segment_each(
   edit lanes: [Lane],
   piece: Piece,
@@ -433,24 +444,4 @@ fn segment_each(
   var segments = List<Segment>()
   for edit lane in lanes { segments.push(lane.segment(piece, setup)) }
   segments
-}
-
-proof fn unmarked_foil_is_clear(aligner: Aligner, span: Span) {
-  require span.start >= 0 and every splice in aligner.rolls.splices { not splice.touches(span) }
-  require aligner.is_finished or span.end + aligner.setup.dry_at <= aligner.farthest
-  claim every report in aligner.reports + aligner.late_reports {
-    aligner.is_clear_of(report.time, span.start, span.end)
-  }
-}
-
-proof fn ready_foil_has_its_samples(aligner: Aligner, span: Span) {
-  require span.start == aligner.rolls.cut_to
-  require aligner.is_finished or span.end + aligner.setup.dry_at <= aligner.farthest
-  claim every i, lane in aligner.lanes {
-    has_true_samples(lane, i, span.start, span.end, aligner.pushes, aligner.moves(), aligner.setup)
-  } by {
-    samples_are_final(lane.bare, aligner.unsettled.items(), span)
-    samples_are_final(lane.wet, aligner.unsettled.items(), span)
-    samples_are_final(lane.dry, aligner.unsettled.items(), span)
-  }
 }
