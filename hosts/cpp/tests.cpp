@@ -1,6 +1,8 @@
 // Tests the built library through its C++ class.
 #include <sys/resource.h>
 
+#include <algorithm>
+#include <atomic>
 #include <cstdlib>
 #include <iostream>
 #include <string>
@@ -95,6 +97,40 @@ void test_bad_pushes_leave_the_run_going() {
   EXPECT(!aligner.next_stretch());
 }
 
+void test_names_match_the_library() {
+#define EXPECT_NAME(Type, value) EXPECT(name(Type::value) == #value)
+  EXPECT_NAME(Grade, splice);
+  EXPECT_NAME(Grade, missing_gauge);
+  EXPECT_NAME(Grade, out_of_limits);
+  EXPECT_NAME(Grade, good);
+  EXPECT_NAME(Problem, out_of_order);
+  EXPECT_NAME(Problem, impossible_jump);
+  EXPECT_NAME(Problem, position_lost);
+  EXPECT_NAME(Problem, run_too_long);
+  EXPECT_NAME(Problem, unknown_lane);
+  EXPECT_NAME(Problem, impossible_weight);
+  EXPECT_NAME(Problem, late_reading);
+  EXPECT_NAME(Problem, early_reading);
+  EXPECT_NAME(Problem, late_splice);
+  EXPECT_NAME(Problem, finished);
+}
+
+// It's the one push that both gives a problem and changes what's handed out.
+void test_late_splice_still_counts() {
+  constexpr uint64_t roll = UINT64_MAX;
+  Aligner aligner(line(1), {});
+  for (int64_t i = 1; i <= 3; i++) EXPECT(!aligner.push_count(i * second, i * 100'000));
+  EXPECT(aligner.push_splice(second / 2, roll) == Problem::late_splice);
+  aligner.finish();
+
+  for (uint64_t expected : {uint64_t{0}, roll}) {
+    Stretch stretch = aligner.next_stretch().value();
+    EXPECT(stretch.roll == expected && stretch.start == 0 && stretch.end == meter);
+    EXPECT(stretch.segments[0].grade == Grade::splice);
+  }
+  EXPECT(aligner.next_stretch().value().segments[0].grade == Grade::missing_gauge);
+}
+
 void test_bad_gauge_throws() {
   Aligner aligner(line(1), {});
   EXPECT(error_of([&] { (void)aligner.push_reading(0, static_cast<Gauge>(3), 0, 0); }) != "");
@@ -125,6 +161,45 @@ void test_each_instrument_on_its_own_thread() {
   aligner.finish();
   for (int i = 0; i < 180; i++) EXPECT(has_exact_coats(aligner.next_stretch().value()));
   EXPECT(aligner.next_stretch().value().segments[0].grade == Grade::missing_gauge);
+}
+
+// Three threads collect while a fourth pushes and finishes. Each stretch goes to just one of them.
+void test_several_threads_collect() {
+  constexpr int64_t meters = 5000;
+  Setup setup = line(4);
+  Aligner aligner(setup, {});
+  std::atomic<bool> is_finished = false;
+  std::vector<Stretch> collected[3];
+  std::vector<std::thread> threads;
+  for (auto &own : collected) {
+    threads.emplace_back([&, own = &own] {
+      for (bool is_last_pass = false; !is_last_pass; std::this_thread::yield()) {
+        is_last_pass = is_finished;
+        while (auto stretch = aligner.next_stretch()) own->push_back(*stretch);
+      }
+    });
+  }
+  for (int64_t time = 0; time < meters * second; time += 100 * millisecond) {
+    for (Gauge gauge : gauges) {
+      for (int lane = 0; lane < 4; lane++) {
+        EXPECT(!aligner.push_reading(time, gauge, lane, weight_at(setup, gauge, lane, time)));
+      }
+    }
+    EXPECT(!aligner.push_count(time + 100 * millisecond, time / 10 + 10'000));
+  }
+  aligner.finish();
+  is_finished = true;
+  for (auto &thread : threads) thread.join();
+
+  std::vector<int> times_given(meters);
+  for (const auto &own : collected) {
+    for (const Stretch &stretch : own) {
+      EXPECT(stretch.start % meter == 0 && stretch.end == stretch.start + meter);
+      EXPECT(has_exact_coats(stretch) == (stretch.end + setup.dry_at <= meters * meter));
+      times_given.at(stretch.start / meter)++;
+    }
+  }
+  EXPECT(std::count(times_given.begin(), times_given.end(), 1) == meters);
 }
 
 // The most lanes, the longest line, the longest segments and the heaviest weights that are allowed.
@@ -199,8 +274,11 @@ int main() {
   test_long_run(8);
   test_bad_setup_throws();
   test_bad_pushes_leave_the_run_going();
+  test_names_match_the_library();
+  test_late_splice_still_counts();
   test_bad_gauge_throws();
   test_each_instrument_on_its_own_thread();
+  test_several_threads_collect();
   test_largest_setup();
   std::cout << "The C++ tests passed.\n";
 }
