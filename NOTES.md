@@ -41,6 +41,9 @@
   already, and the new roll starts after that. So its positions are short by the foil in between.
 - A splice after a rollback marks all the foil that had been wound back, since that was cut off.
   Stretches that were handed out are never taken back, however far the line rolls back.
+- If the bare gauge had seen some of the foil that a splice cut off, the stretches there have no
+  weights or coats. A late splice could have followed any rollback, so it does the same to all the
+  foil in the line, up to the last spot that was weighed and then wound back past the splicing point.
 - At `finish`, foil that has been wound back onto its roll isn't reported, unless it had passed
   the last gauge.
 - A count that's too fast for `max_speed` is skipped. If no believable one follows within

@@ -19,7 +19,7 @@ import ./core/pushes { Push, has_pushes, has_true_samples, has_true_weights }
 import ./core/roller { Move, Roller, is_advance, is_refusal }
 import ./core/rolls { Piece, Rolls, Splice, is_next_piece }
 import ./core/setup { Setup, Start }
-import ./core/splicer { Splicer, is_placed, is_placed_at_end, is_placed_late }
+import ./core/splicer { Splicer, is_placed, is_placed_at_end, is_placed_late, rewound_in }
 import ./core/track { Span }
 import ./core/units { Position, RollId, Time, Weight }
 
@@ -72,6 +72,8 @@ pub type Aligner {
   }
   claim every lane in @lanes { lane.is_weighed_to(@rolls.cut_to) }
   claim @splicer.margin == @setup.splice_margin and @splicer.placed_until == @settled_time
+  claim @splicer.bare_at == @setup.bare_at and @splicer.rewound_to <= @farthest
+  claim every move in @settled { rewound_in(move, @setup.bare_at) <= @splicer.rewound_to }
   claim @splicer.ledger.start == Report { time: @start.time, roll: @start.roll }
   claim @rolls.piece_length == @setup.segment_length
   // The moves account for all the time from the start to the last count.
@@ -122,21 +124,24 @@ spec fn Aligner.last_point(self) -> Point {
 // Whether a joint is for a splice that was pushed, and is where the counts say that it belongs.
 spec fn Aligner.is_as_pushed(self, joint: Joint) -> Bool {
   Joint { report, is_late, splice } = joint
-  margin = @setup.splice_margin
+  (margin, bare_at) = (@setup.splice_margin, @setup.bare_at)
   if is_late {
     @late_reports.has(report)
       and report.time < @settled_time
       and is_placed_late(splice, splice.at, margin)
       and splice.at <= @farthest
       and every move in @settled {
-        if move.has(report.time) { move.reach() <= splice.at }
+        if move.has(report.time) {
+          move.reach() <= splice.at and rewound_in(move, bare_at) <= splice.stale_to
+        }
       }
   } else if report.time < @settled_time {
-    @reports.has(report) and any move in @settled { is_placed(splice, report, move, margin) }
+    @reports.has(report)
+      and any move in @settled { is_placed(splice, report, move, margin, bare_at) }
   } else {
     @reports.has(report)
       and @is_finished
-      and is_placed_at_end(splice, report, @roller.position, @farthest, margin)
+      and is_placed_at_end(splice, report, @roller.position, @farthest, margin, bare_at)
   }
 }
 
@@ -156,7 +161,7 @@ export fn Aligner.new(setup: Setup, start: Start) -> Aligner {
     roller: Roller.new(setup.encoder, start.time, start.count),
     settled_time: start.time,
     lanes: List.filled_by(setup.lanes, _ => Lane.new(setup, start.time)),
-    splicer: Splicer.new(setup.splice_margin, start.time, start.roll),
+    splicer: Splicer.new(setup.splice_margin, setup.bare_at, start.time, start.roll),
     rolls: Rolls.new(setup.segment_length, start.roll, start.used),
     start: proof_only(start),
   }
@@ -315,6 +320,13 @@ export fn Aligner.next_stretch(edit self) -> Stretch? {
     }
   }
 
+  // **The same stretch.** No weight is given for foil that was weighed, wound back and cut off.
+  claim if result is some(stretch) and stretch.segments.any(segment => has_weight(segment)) {
+    every report in @reports + @late_reports {
+      @keeps_weighed_foil(report.time, stretch.run_start, stretch.run_end())
+    }
+  }
+
   // **The right roll,** by the times and the rolls that were pushed.
   claim if result is some(stretch) {
     every position in stretch.run_start..stretch.run_end() {
@@ -364,6 +376,7 @@ export fn Aligner.next_stretch(edit self) -> Stretch? {
 
   piece = try @rolls.cut(@ready_to(), is_end: @is_finished)
   proof if not piece.has_splice { unmarked_foil_is_clear(old self, piece.span) }
+  proof if not piece.is_stale { fresh_foil_was_not_cut_off(old self, piece.span) }
   proof ready_foil_has_its_samples(old self, piece.span)
   segments = segment_each(edit @lanes, piece, @setup, @pushes, @settled)
   Stretch {
@@ -387,6 +400,25 @@ spec fn Aligner.is_clear_of(self, time: Int, start: Int, end: Int) -> Bool {
 
   every move in @moves() {
     if move.has(time) { not start - margin <= move.position_at(time) <= end + margin }
+  }
+}
+
+spec fn has_weight(segment: Segment) -> Bool {
+  segment.bare is not none or segment.wet is not none or segment.dry is not none
+}
+
+// Whether a splice that was made at `time` cut off none of the foil from `start` to `end` that had
+// been weighed. Or else that foil had passed the last gauge, so all its readings are from before.
+spec fn Aligner.keeps_weighed_foil(self, time: Int, start: Int, end: Int) -> Bool {
+  if time >= @settled_time and end + @setup.dry_at <= @farthest { return true }
+  if time >= @roller.time {
+    return max(start, @roller.position) >= min(end, @roller.farthest - @setup.bare_at)
+  }
+
+  every move in @moves() {
+    if move.has(time) {
+      max(start, move.position_at(time)) >= min(end, move.farthest - @setup.bare_at)
+    }
   }
 }
 

@@ -185,6 +185,49 @@ test "foil that was wound back and cut off never lends its readings to the new r
     == "1:0-1000 gg, 1:1000-2000 ss, 2:0-1000 ss, 2:1000-2000 ss, 2:2000-3000 ss, 2:3000-4000 gg"
 }
 
+// Gives the first lane's bare weight for each stretch, in thousands, or a dash if it has no
+// weights.
+fn Bench.bare_weights(edit self) -> Text {
+  @stretches()
+    .map(stretch => match stretch.segments[0] {
+      Segment { bare: some(weight), .. } => "{weight / 1000}"
+      Segment { wet: none, dry: none, wet_coat: none, dry_coat: none, .. } => "-"
+      else => "?"
+    })
+    .join(" ")
+}
+
+test "a bare weight from foil that was cut off is never taken from the new roll's coat" {
+  // The bare gauge has seen 3 meters, of which the last is cut off.
+  var bench = Bench {}
+  bench.run(4)
+  bench.run(2, -250)
+  bench.aligner.push_splice(bench.time, 2)
+  bench.run(10)
+  expect bench.bare_weights() == "0 1 - 3 4 5"
+}
+
+test "a rollback that brings back no weighed foil costs a splice no weights" {
+  var bench = Bench {}
+  bench.run(3)
+  bench.run(1, -250)
+  bench.aligner.push_splice(bench.time, 2)
+  bench.run(8)
+  expect bench.bare_weights() == "0 1 2 3"
+}
+
+test "a late splice may have cut off any weighed foil that was wound back" {
+  (seconds_back, expected) = each((1, "0 1 2 3 4"), (2, "- - - 3 4"))
+  var bench = Bench {}
+  bench.run(4)
+  bench.run(seconds_back, -250)
+  made_at = bench.time
+  bench.run(seconds_back + 1)
+  expect bench.aligner.push_splice(made_at, 2) fails :late_splice
+  bench.run(6)
+  expect bench.bare_weights() == expected
+}
+
 test "a splice that's made while the counts are down could be anywhere that the line went" {
   var bench = Bench {}
   bench.run(2)

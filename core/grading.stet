@@ -23,7 +23,8 @@ pub type Grade =
 // One lane of a stretch. Weights are means over its length, in milligrams per square meter.
 pub data Segment {
   grade: Grade,
-  // What each gauge weighed, foil included, or none if that gauge is missing.
+  // What each gauge weighed, foil included, or none if that gauge is missing. All are none where
+  // a splice may have cut off foil that had been weighed.
   bare: Weight?,
   wet: Weight?,
   dry: Weight?,

@@ -107,13 +107,23 @@ pub fn Lane.segment(edit self, piece: Piece, setup: Setup) -> Segment {
   bare = @bare.weigh(piece.span, setup.max_reading_gap)
   wet = @wet.weigh(piece.span, setup.max_reading_gap)
   dry = @dry.weigh(piece.span, setup.max_reading_gap)
+
+  // The bare gauge may have weighed one piece of foil, and the others the piece that replaced it.
+  if piece.is_stale {
+    return setup.recipe.judge(none, none, none, piece.has_splice)
+  }
+
   setup.recipe.judge(bare, wet, dry, piece.has_splice)
 }
 
-// All three weights come from this lane's samples on this piece of foil.
+// All three weights come from this lane's samples on this piece of foil, unless those are stale.
 pub spec fn is_segment_of(segment: Segment, lane: Lane, piece: Piece, setup: Setup) -> Bool {
-  segment.bare == lane.bare.track.weight_of(piece.span, setup.max_reading_gap)
-    and segment.wet == lane.wet.track.weight_of(piece.span, setup.max_reading_gap)
-    and segment.dry == lane.dry.track.weight_of(piece.span, setup.max_reading_gap)
-    and is_graded_by(segment, setup.recipe, piece.has_splice)
+  is_graded_by(segment, setup.recipe, piece.has_splice)
+    and if piece.is_stale {
+      segment.bare is none and segment.wet is none and segment.dry is none
+    } else {
+      segment.bare == lane.bare.track.weight_of(piece.span, setup.max_reading_gap)
+        and segment.wet == lane.wet.track.weight_of(piece.span, setup.max_reading_gap)
+        and segment.dry == lane.dry.track.weight_of(piece.span, setup.max_reading_gap)
+    }
 }

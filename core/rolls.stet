@@ -6,7 +6,16 @@ import ./track { Span }
 import ./units { Length, Position, RollId, max_position }
 
 // The foil from `at` onward comes from `roll`. The joint itself is somewhere from `from` to `to`.
-pub data Splice { at: Position, roll: RollId, from: Int, to: Int } where from <= at <= to
+pub data Splice {
+  at: Position,
+  roll: RollId,
+  from: Int,
+  to: Int,
+  // The foil between these may have been weighed, wound back and cut off, so the readings there
+  // may be of foil that's gone. Usually `stale_to` is the smaller, and there's no such foil.
+  stale_from: Int,
+  stale_to: Int,
+} where from <= at <= to, from <= stale_from, stale_to <= to
 
 // Foil that only touches the splice counts, so both sides of a joint are marked.
 pub fn Splice.touches(self, span: Span) -> Bool {
@@ -15,8 +24,21 @@ pub fn Splice.touches(self, span: Span) -> Bool {
   @from <= span.end and span.start <= @to
 }
 
+pub fn Splice.leaves_stale(self, span: Span) -> Bool {
+  claim result == (@stale_from < @stale_to and @stale_from < span.end and span.start < @stale_to)
+
+  max(@stale_from, span.start) < min(@stale_to, span.end)
+}
+
 // A span of the run, and where it lay on its roll.
-pub data Piece { span: Span, roll: RollId, start: Size, end: Size, has_splice: Bool }
+pub data Piece {
+  span: Span,
+  roll: RollId,
+  start: Size,
+  end: Size,
+  has_splice: Bool,
+  is_stale: Bool,
+}
 
 pub type Rolls {
   pub readonly piece_length: Length where it > 0,
@@ -86,8 +108,9 @@ pub fn Rolls.cut(edit self, limit: Position, is_end: Bool) -> Piece? {
   span = Span { start: @cut_to, end }
   roll = @splices.last_where(splice => splice.at <= span.start)?.roll else @first_roll
   has_splice = @splices[@passed..].any(splice => splice.touches(span))
+  is_stale = @splices[@passed..].any(splice => splice.leaves_stale(span))
   start = @used_of(roll)
-  piece = Piece { span, roll, start, end: start + span.length(), has_splice }
+  piece = Piece { span, roll, start, end: start + span.length(), has_splice, is_stale }
 
   @used[roll] = piece.end
   @cut_to = span.end
@@ -109,5 +132,6 @@ pub spec fn is_next_piece(piece: Piece, before: Rolls, after: Rolls) -> Bool {
       other == piece.roll or after.used_of(other) == before.used_of(other)
     })
     and (every position in span.start..span.end { before.comes_from(position, piece.roll) })
-    and piece.has_splice == any splice in before.splices { splice.touches(span) }
+    and piece.has_splice == (any splice in before.splices { splice.touches(span) })
+    and piece.is_stale == any splice in before.splices { splice.leaves_stale(span) }
 }

@@ -1,5 +1,5 @@
 fn joint(at: Position, roll: RollId, margin: Length = 0) -> Splice {
-  Splice { at, roll, from: at - margin, to: at + margin }
+  Splice { at, roll, from: at - margin, to: at + margin, stale_from: at, stale_to: at }
 }
 
 // Cuts a run that begins on roll 1 into pieces of 100. A star marks a splice.

@@ -9,6 +9,10 @@ import ./units { Length, Position, RollId, Time, max_position }
 
 pub type Splicer {
   pub readonly margin: Length,
+  // How far the first gauge is from the splicing point.
+  pub readonly bare_at: Length,
+  // No foil from here on has been weighed and then wound back past the splicing point.
+  pub readonly rewound_to: Position where it >= 0 = 0,
   // Every report from before this time has been placed.
   pub readonly placed_until: Time,
   // In order of time.
@@ -20,8 +24,8 @@ pub type Splicer {
   claim every method { @ledger.start == old @ledger.start }
   claim every method { (old @ledger.joints).is_prefix_of(@ledger.joints) }
 
-pub fn Splicer.new(margin: Length, time: Time, roll: RollId) -> Splicer {
-  Splicer { margin, placed_until: time, ledger: Ledger.new(time, roll) }
+pub fn Splicer.new(margin: Length, bare_at: Length, time: Time, roll: RollId) -> Splicer {
+  Splicer { margin, bare_at, placed_until: time, ledger: Ledger.new(time, roll) }
 }
 
 // Holds a report until the move that it was made in is known.
@@ -38,6 +42,7 @@ pub fn Splicer.hold(edit self, report: Report) {
 pub fn Splicer.place(edit self, move: Move, edit rolls: Rolls) {
   proved require move.from_time == @placed_until and @ledger.matches(rolls)
   claim @placed_until == move.to_time and @ledger.matches(rolls)
+  claim @rewound_to == max(old @rewound_to, rewound_in(move, @bare_at))
 
   // No report is lost. It goes on waiting, or is put where the line was at its time.
   claim @waiting == (old @waiting).filter(report => report.time >= move.to_time)
@@ -45,18 +50,20 @@ pub fn Splicer.place(edit self, move: Move, edit rolls: Rolls) {
   claim every joint in @ledger.joints[(old @ledger.joints).size..] {
     not joint.is_late
       and (old @waiting).has(joint.report)
-      and is_placed(joint.splice, joint.report, move, @margin)
+      and is_placed(joint.splice, joint.report, move, @margin, @bare_at)
   }
 
   for report in @waiting {
     if report.time < move.to_time {
-      splice = locate(report, move, @margin)
+      splice = locate(report, move, @margin, @bare_at)
       @ledger.add(Joint { report, is_late: false, splice }, edit rolls)
     }
   }
 
   @waiting.retain(report => report.time >= move.to_time)
   @placed_until = move.to_time
+  weighed_to = move.farthest - @bare_at
+  if min(move.from, move.to) < weighed_to { @rewound_to = max(@rewound_to, weighed_to) }
 }
 
 // No more counts will come, so the splices that are still waiting go where the line last was.
@@ -67,12 +74,19 @@ pub fn Splicer.place_rest(edit self, position: Position, farthest: Position, edi
   claim every joint in @ledger.joints[(old @ledger.joints).size..] {
     not joint.is_late
       and (old @waiting).has(joint.report)
-      and is_placed_at_end(joint.splice, joint.report, position, farthest, @margin)
+      and is_placed_at_end(joint.splice, joint.report, position, farthest, @margin, @bare_at)
   }
 
   for report in @waiting {
-    to = max(position, farthest) + @margin
-    splice = Splice { at: position, roll: report.roll, from: position - @margin, to }
+    splice = Splice {
+      at: position,
+      roll: report.roll,
+      from: position - @margin,
+      to: max(position, farthest) + @margin,
+      stale_from: position,
+      stale_to: farthest - @bare_at,
+    }
+
     @ledger.add(Joint { report, is_late: false, splice }, edit rolls)
   }
 
@@ -84,21 +98,31 @@ pub fn Splicer.place_rest(edit self, position: Position, farthest: Position, edi
 pub fn Splicer.place_late(edit self, report: Report, farthest: Position, edit rolls: Rolls) {
   proved require @ledger.matches(rolls)
   proved require report.time < @placed_until and @ledger.has_none_beyond(farthest)
+  proved require @rewound_to <= farthest
   claim @ledger.matches(rolls)
   claim any splice: Splice {
     @ledger.joints == old @ledger.joints + [Joint { report, is_late: true, splice }]
       and is_placed_late(splice, farthest, @margin)
+      and splice.stale_to == @rewound_to
   }
 
   // If a newer splice is already known, this roll has come and gone.
   roll = if report.time >= @ledger.newest_time { report.roll } else { rolls.newest_roll() }
-  splice = Splice { at: farthest, roll, from: -max_position, to: farthest + @margin }
+  splice = Splice {
+    at: farthest,
+    roll,
+    from: -max_position,
+    to: farthest + @margin,
+    stale_from: -max_position,
+    stale_to: @rewound_to,
+  }
+
   @ledger.add(Joint { report, is_late: true, splice }, edit rolls)
 }
 
-fn locate(report: Report, move: Move, margin: Length) -> Splice {
+fn locate(report: Report, move: Move, margin: Length, bare_at: Length) -> Splice {
   proved require move.from_time <= report.time < move.to_time
-  claim is_placed(result, report, move, margin)
+  claim is_placed(result, report, move, margin, bare_at)
 
   at = move.position_at(report.time)
   (low, high) = if move.is_blind {
@@ -109,12 +133,25 @@ fn locate(report: Report, move: Move, margin: Length) -> Splice {
 
   // After a rollback, the foil up to the farthest point was cut off and replaced. The gauges' first
   // readings there are of the foil that's gone, so all of it counts as part of the splice.
-  Splice { at, roll: report.roll, from: low - margin, to: max(high, move.farthest) + margin }
+  Splice {
+    at,
+    roll: report.roll,
+    from: low - margin,
+    to: max(high, move.farthest) + margin,
+    stale_from: low,
+    stale_to: move.farthest - bare_at,
+  }
 }
 
 // It's where the line was at its time. Its margin is around all the foil that it could be in, and
 // all that had been wound back.
-pub spec fn is_placed(splice: Splice, report: Report, move: Move, margin: Length) -> Bool {
+pub spec fn is_placed(
+  splice: Splice,
+  report: Report,
+  move: Move,
+  margin: Length,
+  bare_at: Length,
+) -> Bool {
   first = if move.is_blind { min(move.from, move.to) } else { splice.at }
   last = if move.is_blind { move.reach() } else { max(splice.at, move.farthest) }
 
@@ -123,6 +160,7 @@ pub spec fn is_placed(splice: Splice, report: Report, move: Move, margin: Length
     and splice.at == move.position_at(report.time)
     and splice.from == first - margin
     and splice.to == last + margin
+    and (splice.stale_from, splice.stale_to) == (first, move.farthest - bare_at)
 }
 
 // It's at the line's last position, and its margin is around all the foil that had been wound back.
@@ -132,14 +170,22 @@ pub spec fn is_placed_at_end(
   position: Int,
   farthest: Int,
   margin: Length,
+  bare_at: Length,
 ) -> Bool {
   splice.roll == report.roll
     and splice.at == position
     and splice.from == position - margin
     and splice.to == max(position, farthest) + margin
+    and (splice.stale_from, splice.stale_to) == (position, farthest - bare_at)
 }
 
 // It marks all the foil up to `farthest`, and a margin beyond.
 pub spec fn is_placed_late(splice: Splice, farthest: Int, margin: Length) -> Bool {
-  splice.at == farthest and splice.from <= 0 and splice.to == farthest + margin
+  splice.at == farthest and splice.from <= splice.stale_from <= 0 and splice.to == farthest + margin
+}
+
+// Where the weighed foil ends, if some of it was behind the splicing point during `move`, or
+// else 0.
+pub spec fn rewound_in(move: Move, bare_at: Length) -> Int {
+  if min(move.from, move.to) + bare_at < move.farthest { move.farthest - bare_at } else { 0 }
 }

@@ -21,3 +21,12 @@ proof fn ready_foil_has_its_samples(aligner: Aligner, span: Span) {
     samples_are_final(lane.dry, aligner.unsettled.items(), span)
   }
 }
+
+proof fn fresh_foil_was_not_cut_off(aligner: Aligner, span: Span) {
+  require span.start >= 0
+    and every splice in aligner.rolls.splices { not splice.leaves_stale(span) }
+  require aligner.is_finished or span.end + aligner.setup.dry_at <= aligner.farthest
+  claim every report in aligner.reports + aligner.late_reports {
+    aligner.keeps_weighed_foil(report.time, span.start, span.end)
+  }
+}

@@ -75,6 +75,15 @@ fn Run.is_near_splice(self, start: Int, end: Int) -> Bool {
   })
 }
 
+// Whether a splice may have cut off any of this foil after the bare gauge had seen it.
+fn Run.is_stale(self, start: Int, end: Int) -> Bool {
+  @splices.any(splice => {
+    place = @place(splice.time)
+    low = if place.is_blind { min(place.from, place.to) } else { place.at }
+    max(start, low) < min(end, place.farthest - @setup.bare_at)
+  })
+}
+
 pub fn segment(bare: Int?, wet: Int?, dry: Int?, is_near_splice: Bool) -> Segment {
   wet_coat = if bare is some(foil) { wet.map(weight => weight - foil) } else { none }
   dry_coat = if bare is some(foil) { dry.map(weight => weight - foil) } else { none }
@@ -106,6 +115,7 @@ fn Run.expected(self) -> List<Stretch> {
     earlier = stretches.filter(other => other.roll == roll).sum(other => other.end - other.start)
     used = earlier + if roll == first.roll { first.used } else { 0 }
     segments = tracks.map(track => {
+      if @is_stale(start, end) { return segment(none, none, none, true) }
       weights = track.map(spots => weigh(spots, start, end, @setup.max_reading_gap))
       segment(weights[0], weights[1], weights[2], @is_near_splice(start, end))
     })

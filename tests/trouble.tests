@@ -22,16 +22,18 @@ type Case =
   | splice_waiting_at_finish
   | splice_waiting_after_rollback
   | splice_in_foil_handed_out
+  | weighed_foil_cut_off
   | finish_in_foil_handed_out
 
-// Where a splice changes the roll, and the first and last spots that its joint could be at.
-data Joint { splice: Splice, at: Int, low: Int, high: Int }
-data Cut { roll: u64, used: Int, start: Int, end: Int, is_near_splice: Bool }
+// Where a splice changes the roll, and the first and last spots that its joint could be at. The
+// foil from `low` to `weighed_to` may have been cut off after the bare gauge had seen it.
+data Joint { splice: Splice, at: Int, low: Int, high: Int, weighed_to: Int }
+data Cut { roll: u64, used: Int, start: Int, end: Int, is_near_splice: Bool, is_stale: Bool }
 
 type Model {
   run: Run,
-  // For each late splice, by its place in `run.splices`, how far the line had got when it came.
-  late: Map<Int, Int> = Map(),
+  // For each late splice, by its place in `run.splices`, the counts that had settled when it came.
+  late: Map<Int, List<Count>> = Map(),
   cuts: List<Cut> = [],
   has_jumped: Bool = false,
   is_finished: Bool = false,
@@ -87,7 +89,7 @@ fn Model.splice(edit self, splice: Splice) -> Answer {
     @cases.add(:late_splice_older_than_late_one)
   }
 
-  @late[@run.splices.size - 1] = @farthest()
+  @late[@run.splices.size - 1] = @settled()
   :problem(:late_splice)
 }
 
@@ -106,17 +108,25 @@ fn Model.finish(edit self) -> Answer {
 
 // The splices whose place is known by now, oldest first.
 fn Model.joints(self) -> List<Joint> {
+  bare_at = @run.setup.bare_at
   var joints = List<Joint>()
   for i, splice in @run.splices {
-    if @late.get(i) is some(farthest) {
-      joints.push(Joint { splice, at: farthest, low: 0, high: farthest })
+    if @late.get(i) is some(counts) {
+      var farthest = 0, weighed_to = 0
+      for position in counts.map(count => @run.position(count)) {
+        farthest = max(farthest, position)
+        if position < farthest - bare_at { weighed_to = farthest - bare_at }
+      }
+
+      joints.push(Joint { splice, at: farthest, low: 0, high: farthest, weighed_to })
     } else if splice.time < @settled_time() {
       place = @run.place(splice.time)
       low = if place.is_blind { min(place.from, place.to) } else { place.at }
       high = max(place.farthest, if place.is_blind { place.to } else { place.at })
-      joints.push(Joint { splice, at: place.at, low, high })
+      joints.push(Joint { splice, at: place.at, low, high, weighed_to: place.farthest - bare_at })
     } else if @is_finished {
-      joints.push(Joint { splice, at: @position(), low: @position(), high: @farthest() })
+      (at, high) = (@position(), @farthest())
+      joints.push(Joint { splice, at, low: at, high, weighed_to: high - bare_at })
     }
   }
 
@@ -140,12 +150,15 @@ fn Model.cut(edit self) -> Bool {
   roll = newest?.splice.roll else first.roll
   earlier = @cuts.filter(cut => cut.roll == roll).sum(cut => cut.end - cut.start)
   margin = @run.setup.splice_margin
+  is_stale = joints.any(joint => max(start, joint.low) < min(end, joint.weighed_to))
+  if is_stale { @cases.add(:weighed_foil_cut_off) }
   @cuts.push(Cut {
     roll,
     used: earlier + if roll == first.roll { first.used } else { 0 },
     start,
     end,
     is_near_splice: joints.any(joint => joint.low - margin <= end and start <= joint.high + margin),
+    is_stale,
   })
 
   if @cuts.any(cut => not cut.is_near_splice and joints.any(j => cut.start < j.at < cut.end)) {
@@ -166,6 +179,7 @@ fn Model.answers(edit self, calls: [Call]) -> List<Answer> {
   answers.map(answer => answer else {
     cut = cuts.pop() else panic("each answer that was left open has a cut")
     segments = tracks.map(track => {
+      if cut.is_stale { return segment(none, none, none, true) }
       weights = track.map(spots => weigh(spots, cut.start, cut.end, @run.setup.max_reading_gap))
       segment(weights[0], weights[1], weights[2], cut.is_near_splice)
     })
