@@ -11,6 +11,11 @@
   than `max_reading_gap` of the segment unread. The plant has to choose that length.
 - **Should foil that stood in the oven during a stop be marked?** The spec doesn't ask for it, so
   it's graded by its weights like any other.
+- **Can the line be wound back by more than its whole length, and then spliced?** We assume that it
+  hardly ever is, since rule 5 doesn't quite hold then. Stretches that were handed out stay with the
+  old roll, so the new roll's positions are short by them. If the run is finished before the line
+  makes up that length, cut-off foil that had passed the last gauge, and hadn't been handed out, is
+  put under the new roll. It's graded `splice`, and has no weights.
 
 ## Rules that must always hold
 1. Readings are combined only when they describe the same stretch of foil.
@@ -39,11 +44,14 @@
 - A splice that's later than `max_delay` gives `late_splice`, but still counts. All the foil up to
   where the line had got `max_delay` ago is marked, apart from stretches that were handed out
   already, and the new roll starts after that. So its positions are short by the foil in between.
+- The roll is that of the newest splice by its time, whatever order they're pushed in. Of two with
+  the same time, it's the one that's pushed last. One from before the run is late, and changes no
+  roll.
 - A splice after a rollback marks all the foil that had been wound back, since that was cut off.
   Stretches that were handed out are never taken back, however far the line rolls back.
 - If the bare gauge had seen some of the foil that a splice cut off, the stretches there have no
-  weights or coats. A late splice could have followed any rollback, so it does the same to all the
-  foil in the line, up to the last spot that was weighed and then wound back past the splicing point.
+  weights or coats. A late splice could have followed any rollback, so it does the same to all
+  the foil in the line, up to the last spot that was weighed and then wound back onto its roll.
 - At `finish`, foil that has been wound back onto its roll isn't reported, unless it had passed
   the last gauge.
 - A count that's too fast for `max_speed` is skipped. If no believable one follows within

@@ -87,7 +87,7 @@ A segment gets the first of these grades that applies:
 
 | Grade | Meaning |
 |-|-|
-| `splice` | It's within `splice_margin` of where a splice could be. |
+| `splice` | It's within `splice_margin` of where a splice could be, or of foil that one cut off. |
 | `missing_gauge` | A gauge has no reading in it, or skipped more than `max_reading_gap` of it. |
 | `out_of_limits` | Its mean wet or dry coat is outside the recipe. The limits themselves are good. |
 | `good` | None of those. |
@@ -101,30 +101,51 @@ seconds and 7 MB.
 
 ## What's proved
 
-- **The same stretch.** Each of a segment's three weights is the mean of readings that were placed
-  on that stretch, for that lane and gauge, and of no others. The coats are those weights less the
-  bare one. A reading is only ever placed at the spot that was under its gauge at its time, given a
-  steady speed between two counts.
+These hold for any order of calls, and are stated in terms of the counts, readings and splices that
+were pushed. The claims are in [coatline.stet](coatline.stet).
+
+- **The same stretch.** Each of a segment's three weights is the mean of the usable readings that
+  were taken for that lane and gauge while that stretch was under the gauge, and of no others. The
+  coats are those weights less the bare one. No usable reading is left out: each spot has its
+  earliest one, and none is still waiting when the stretch is handed out. Where a splice cut off
+  weighed foil before it had passed the last gauge, there are no weights at all.
 - **A stopped line adds no length.** A count that hasn't changed moves nothing and places no
   readings, the position depends only on the net count, and no stretch goes beyond the farthest
   that the line has got.
 - **No gaps or overlaps.** Each stretch starts where the last one ended, both in the run and on its
   roll, and has a segment for every lane. After `finish`, they reach the line's last position.
-- **Never good with a missing gauge or a splice.** Grades follow the table above, for every splice
-  that had been placed when the stretch was handed out. A placed splice is never forgotten.
-- **The right roll.** All of a stretch is from the roll of the newest placed splice at or before
-  it. While the run goes on, a splice that's reported in time is placed where the line was at its
-  time.
+- **Never good with a missing gauge or a splice.** Grades follow the table above. Every splice that
+  has been pushed, even a late one, is placed before a stretch is handed out, unless it was made
+  after that stretch had passed the last gauge. No splice is made up or forgotten, and each marks
+  just the foil that NOTES.md says, whether it's in time, late or still waiting at `finish`.
+- **The right roll.** All of a stretch is from the roll of the run's newest splice, by its time,
+  that was placed at or before it, or else from the run's first roll. A splice that's in time is
+  placed where the line was at its time, and one after the last count at the line's last position.
+  A late one is placed as far as the counts that were at least `max_delay` old had taken the line.
+- **Which pushes are refused,** and with which problem. All the others are accepted. None is late
+  unless it's from before the run, or trails the last count by more than `max_delay`.
 - **No push can make the Stet code panic.** It can still run out of memory.
+
+The proofs stop here:
+
+- They know the line only from its counts. They take its speed as steady between two counts, and
+  the setup's distances as true.
+- A stretch that has been handed out is never taken back. So it can be good though a splice that's
+  pushed afterward, too late, was in it, or though it's later wound back and cut off.
+- A late splice's true place isn't known, so the foil between there and where it's placed has the
+  old roll's name. It's graded `splice`. NOTES.md has a similar case, after a very long rollback.
 
 ## What's only tested
 
-- That each push reaches its own lane and gauge, that no usable reading is dropped, and that
-  readings and splices which are in time get placed before their stretch is handed out. Random runs
-  with delayed pushes are compared with a plain model in [tests/model.tests](tests/model.tests).
-- Which counts and readings are refused, how much foil is marked for a splice whose place is in
-  doubt, which roll follows a late splice, and where `finish` puts the splices that are waiting.
+- Ties: which of two splices with the same time names the roll, and which of two readings with the
+  same time is kept.
+- That a stretch is a full `segment_length` unless a splice or the end of the run cuts it short.
 - The C++ class, its use from several threads, and its memory over a long run, in
   [hosts/cpp/tests.cpp](hosts/cpp/tests.cpp).
+
+Random runs are also compared with two plain models. [tests/model.tests](tests/model.tests) delays
+and reorders the pushes of a sound run. [tests/trouble.tests](tests/trouble.tests) adds refused
+counts and readings, late splices, splices still waiting at `finish`, and rollbacks into foil that
+was handed out, and compares the answer to every call.
 
 The setup's ranges, and that a `Gauge` is one of the three, are checked at run time.
