@@ -314,3 +314,15 @@ test "a splice in foil that's already been reported takes effect from the next s
   bench.run(9)
   expect bench.report() == "2:0-1000 ss, 2:1000-2000 ss"
 }
+
+test "a counter that jumps during a stop, and stays there, adds no length" {
+  var bench = Bench {}
+  bench.run(2)
+  for tick in 1..=4 {
+    expect bench.aligner.push_count(bench.time + tick * second / 4, 9000) fails :impossible_jump
+  }
+
+  expect bench.aligner.push_count(bench.time + 2 * second, 9000) fails :position_lost
+  bench.aligner.finish()
+  expect bench.report() == "1:0-1000 mm, 1:1000-2000 mm"
+}
