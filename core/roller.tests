@@ -1,3 +1,5 @@
+import random
+
 // A count is a millimeter, and the line can't exceed a meter a second.
 const millimeters = Encoder {
   circumference: 1_000_000,
@@ -77,4 +79,46 @@ test "a run ends at a million kilometers" {
   var roller = Roller.new(Encoder { ..millimeters, counts_per_turn: 1 }, 0, 0)
   expect roller.advance(2_000_000_000 * second, 1_000_000_001) fails :run_too_long
   expect roller.advance(2_000_000_000 * second, 1_000_000_000).to == max_position
+}
+
+// A line that goes either way at up to half its top speed, and is counted 100 times a second.
+type Line { rng: random.Rng, time: Int = 0, millimeters: Int = 0, speed: Int = 0 }
+
+fn Line.tick(edit self) {
+  if @rng.below(20) == 0 { @speed = @rng.below(11) - 5 }
+  @time += second / 100
+  @millimeters += @speed
+}
+
+// Small errors are as likely as large ones.
+fn Line.error(edit self, at_least: Int) -> Int {
+  size = at_least + @rng.below(1 << @rng.below(31))
+  if @rng.below(2) == 0 { size } else { -size }
+}
+
+test "a counter that jumps for good is never believed, unless the jump is tiny" (seed: u64) {
+  var line = Line { rng: random.new(seed) }, roller = Roller.new(millimeters, 0, 0), error = 0
+  for tick in 0..200 {
+    line.tick()
+    if tick == 20 { error = line.error(at_least: 0) }
+    _ = roller.advance(line.time, u32.wrap(line.millimeters + error)) catch _ { continue }
+
+    // In the time of two counts the line may go 21 millimeters one way, and really went 10 the
+    // other.
+    expect (roller.position - line.millimeters * 1000).abs() <= 31_000
+  }
+}
+
+test "a counter that comes back from a burst of wild counts is believed again" (seed: u64) {
+  var line = Line { rng: random.new(seed) }, roller = Roller.new(millimeters, 0, 0)
+  for _ in 0..10 {
+    for _ in 0..line.rng.below(100) {
+      line.tick()
+      wild = u32.wrap(line.millimeters + line.error(at_least: 2000))
+      expect roller.advance(line.time, wild) fails :impossible_jump
+    }
+
+    line.tick()
+    expect roller.advance(line.time, u32.wrap(line.millimeters)).to == line.millimeters * 1000
+  }
 }
