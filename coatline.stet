@@ -174,7 +174,7 @@ export fn Aligner.push_count(edit self, time: Int, count: u32) fails Problem {
     (fails :finished) and identical(self, old self)
   } else {
     match (old @roller).refusal(time, count) {
-      some(problem) => (fails problem) and is_refusal(old @roller, problem, @roller)
+      some(problem) => (fails problem) and is_refusal(old @roller, time, count, problem, @roller)
       none => succeeds
     }
   }

@@ -3,7 +3,7 @@
 pub type Problem =
   // The count's time isn't after that of the last count that was accepted.
   | out_of_order
-  // The foil can't have moved that fast. If the next count makes sense, the run carries on.
+  // The foil can't have moved that fast. If the counter comes back, the run carries on.
   | impossible_jump
   // The counter jumped and didn't come back, as after a reset. Finish this run and start another.
   | position_lost

@@ -62,6 +62,9 @@ pub fn Move.reading_position(self, time: Time) -> Position? {
   if position >= @farthest { position } else { none }
 }
 
+// A count that was refused.
+data Stray { time: Time, count: u32 }
+
 pub type Roller {
   pub readonly encoder: Encoder,
   // The time and the value of the last count that was accepted.
@@ -74,8 +77,10 @@ pub type Roller {
   pub readonly farthest: Position = 0,
   // Whether a jump has been refused since the last count that was accepted.
   has_jumped: Bool = false,
+  // The latest of those jumps, if there's been more than one. One alone may just have a bad time.
+  stray: Stray? = none,
 }
-  claim @position <= @farthest
+  claim @position <= @farthest and (@has_jumped or @stray is none)
   claim @position == (@net_counts * @encoder.circumference).floor_div(@encoder.counts_per_turn)
 
 pub spec fn Roller.is_at_start(self, time: Time, count: u32) -> Bool {
@@ -84,14 +89,18 @@ pub spec fn Roller.is_at_start(self, time: Time, count: u32) -> Bool {
 
 // Why a count has to be refused, or none if it has to be accepted.
 pub spec fn Roller.refusal(self, time: Int, count: u32) -> Problem? {
-  Encoder { circumference, counts_per_turn, max_speed, max_count_gap } = @encoder
+  Encoder { circumference, counts_per_turn, max_count_gap, .. } = @encoder
   step = shortest_step(@count, count)
-  least_distance = (step.abs() - 1) * circumference / counts_per_turn
   position = ((@net_counts + step) * circumference).floor_div(counts_per_turn)
 
   if time <= @time { return :out_of_order }
   if @has_jumped and time - @time > max_count_gap { return :position_lost }
-  if least_distance * 1_000_000 > max_speed * (time - @time) { return :impossible_jump }
+  if not @encoder.allows(step, time - @time) { return :impossible_jump }
+  if @stray is some(stray)
+      and @encoder.allows(shortest_step(stray.count, count), (time - stray.time).abs()) {
+    return :impossible_jump
+  }
+
   if position.abs() > max_position { return :run_too_long }
   if not Int.min_value() <= @net_counts + step <= Int.max_value() { return :run_too_long }
   none
@@ -109,11 +118,30 @@ pub spec fn is_advance(before: Roller, time: Int, count: u32, move: Move, after:
     and move.is_blind == (time - before.time > before.encoder.max_count_gap)
 }
 
-// Whether a count was refused for `problem`, and left nothing behind but the fact of a jump.
-pub spec fn is_refusal(before: Roller, problem: Problem, after: Roller) -> Bool {
-  after.has_jumped == (before.has_jumped or problem is :impossible_jump)
+// Whether `count` was refused at `time` for `problem`, and left nothing behind but a jump's record.
+pub spec fn is_refusal(
+  before: Roller,
+  time: Int,
+  count: u32,
+  problem: Problem,
+  after: Roller,
+) -> Bool {
+  has_right_stray = if before.has_jumped and problem is :impossible_jump {
+    after.stray is some(stray) and (stray.time, stray.count) == (time, count)
+  } else {
+    after.stray == before.stray
+  }
+
+  has_right_stray
+    and after.has_jumped == (before.has_jumped or problem is :impossible_jump)
     and (after.time, after.count, after.net_counts)
       == (before.time, before.count, before.net_counts)
+}
+
+// Whether the roller can turn by `step` counts in `elapsed` microseconds.
+spec fn Encoder.allows(self, step: Int, elapsed: Int) -> Bool {
+  least_distance = (step.abs() - 1) * @circumference / @counts_per_turn
+  least_distance * 1_000_000 <= @max_speed * elapsed
 }
 
 spec fn shortest_step(earlier: Int, later: Int) -> Int {
@@ -127,7 +155,7 @@ pub fn Roller.new(encoder: Encoder, time: Time, count: u32) -> Roller {
 // Takes the next count, and returns the move that led to it.
 pub fn Roller.advance(edit self, time: Int, count: u32) -> Move fails Problem {
   claim match (old self).refusal(time, count) {
-    some(problem) => (fails problem) and is_refusal(old self, problem, self)
+    some(problem) => (fails problem) and is_refusal(old self, time, count, problem, self)
     none => succeeds and is_advance(old self, time, count, result, self)
   }
 
@@ -153,7 +181,8 @@ pub fn Roller.advance(edit self, time: Int, count: u32) -> Move fails Problem {
   if @has_jumped and is_blind { fail :position_lost }
 
   step = counts_between(@count, count)
-  if not @encoder.is_possible(step, elapsed) {
+  if not @encoder.is_possible(step, elapsed) or @follows_stray(time, count) {
+    if @has_jumped { @stray = Stray { time, count } }
     @has_jumped = true
     fail :impossible_jump
   }
@@ -171,8 +200,15 @@ pub fn Roller.advance(edit self, time: Int, count: u32) -> Move fails Problem {
 
   (@time, @count, @net_counts, @position) = (time, count, net_counts, position)
   @farthest = max(@farthest, position)
-  @has_jumped = false
+  (@has_jumped, @stray) = (false, none)
   move
+}
+
+// A counter that jumped has to jump back. If it just carries on from where it went, it's still
+// wrong, even once the line has had time to get there.
+fn Roller.follows_stray(self, time: Time, count: u32) -> Bool {
+  stray = @stray else return false
+  @encoder.is_possible(counts_between(stray.count, count), (time - stray.time).abs())
 }
 
 // The counter wraps at 32 bits, so this takes the shorter way around. Backward is negative.
@@ -188,6 +224,8 @@ fn Encoder.position_after(self, net_counts: Int) -> Position? {
 
 // The first count is free, since the roller may have been just about to reach it.
 fn Encoder.is_possible(self, step: i32, elapsed: Time) -> Bool {
+  claim result == @allows(step, elapsed)
+
   distance = (Int(step).abs() - 1) * @circumference / @counts_per_turn
   i128(distance) * 1_000_000 <= i128(@max_speed) * i128(elapsed)
 }

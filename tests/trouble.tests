@@ -17,6 +17,8 @@ type Answer = done | problem(Problem) | stretch(Stretch) | no_stretch
 // The cases that are hard to reach. A test checks that the runs have each of them.
 type Case =
   | count_after_jump
+  | count_after_several_jumps
+  | count_following_jumps
   | late_splice_before_run
   | late_splice_older_than_late_one
   | splice_waiting_at_finish
@@ -35,7 +37,8 @@ type Model {
   // For each late splice, by its place in `run.splices`, the counts that had settled when it came.
   late: Map<Int, List<Count>> = Map(),
   cuts: List<Cut> = [],
-  has_jumped: Bool = false,
+  // The counts that have been refused as jumps since the last that was accepted.
+  jumps: List<Count> = [],
   is_finished: Bool = false,
   cases: Set<Case> = Set(),
 }
@@ -53,19 +56,28 @@ fn Model.settled(self) -> List<Count> {
 fn Model.settled_time(self) -> Int { @settled().map(count => count.time).max() else 0 }
 fn Model.farthest(self) -> Int { @settled().map(count => @run.position(count)).max() else 0 }
 
+fn is_too_fast(a: Count, b: Count) -> Bool {
+  ((a.net - b.net).abs() - 1) * 7 / 3 > 25 * (a.time - b.time).abs()
+}
+
 fn Model.count(edit self, count: Count) -> Answer {
   elapsed = count.time - @last_count().time
   if elapsed <= 0 { return :problem(:out_of_order) }
-  if @has_jumped and elapsed > @run.setup.encoder.max_count_gap { return :problem(:position_lost) }
+  if @jumps.size > 0 and elapsed > @run.setup.encoder.max_count_gap {
+    return :problem(:position_lost)
+  }
 
-  least_distance = ((count.net - @last_count().net).abs() - 1) * 7 / 3
-  if least_distance > 25 * elapsed {
-    @has_jumped = true
+  is_jump = is_too_fast(@last_count(), count)
+  is_following = @jumps.size > 1 and not is_too_fast(@jumps[@jumps.size - 1], count)
+  if is_jump or is_following {
+    if not is_jump { @cases.add(:count_following_jumps) }
+    @jumps.push(count)
     return :problem(:impossible_jump)
   }
 
-  if @has_jumped { @cases.add(:count_after_jump) }
-  @has_jumped = false
+  if @jumps.size == 1 { @cases.add(:count_after_jump) }
+  if @jumps.size > 1 { @cases.add(:count_after_several_jumps) }
+  @jumps.clear()
   @run.counts.push(count)
   :done
 }
@@ -279,8 +291,13 @@ fn random_calls(edit rng: random.Rng, setup: Setup) -> List<Call> {
     now += if rng.below(40) == 0 { 20 + rng.below(2) } else { 1 + rng.below(6) }
     net += if tick >= backs_up_from { -8 } else { speed + rng.below(3) - 1 }
 
-    // A count may be garbled, or stale, or come after the counter was reset.
+    // A count may be garbled, or stale, or come after the counter was reset or slipped.
     if rng.below(400) == 0 { net -= 1000 }
+    if rng.below(400) == 0 { net += 150 }
+    if rng.below(60) == 0 {
+      calls.grow_by(2, :count(Count { time: now, net: net + 500 }))
+    }
+
     calls.push(:count(match rng.below(25) {
       0 => Count { time: now, net: net + rng.below(200) - 100 }
       1 => Count { time: now - rng.below(12), net }
