@@ -326,3 +326,19 @@ test "a counter that jumps during a stop, and stays there, adds no length" {
   bench.aligner.finish()
   expect bench.report() == "1:0-1000 mm, 1:1000-2000 mm"
 }
+
+test "the position is lost if the counts are down for long enough to hide a wrap" {
+  // This counter goes all the way around in 4295 meters, and the line runs for 4294.
+  encoder = Encoder { ..small_line.encoder, counts_per_turn: meter }
+  var aligner = Aligner.new(Setup { ..small_line, encoder }, on_first_roll)
+  expect aligner.push_count(4294 * second, u32.wrap(4294 * meter)) fails :impossible_jump
+  expect aligner.push_count(4295 * second, u32.wrap(4295 * meter)) fails :position_lost
+}
+
+test "a count that's stamped years ahead doesn't end the run" {
+  var bench = Bench {}
+  bench.run(2)
+  expect bench.aligner.push_count(1_800_000_000 * second, 2000) fails :impossible_jump
+  bench.run(6)
+  expect bench.report() == "1:0-1000 gg, 1:1000-2000 gg"
+}
