@@ -16,7 +16,7 @@ import ./core/ledger { Joint, Report }
 import ./core/path { Point, is_path }
 import ./core/problem { Problem }
 import ./core/pushes { Push, has_pushes, has_true_samples, has_true_weights }
-import ./core/roller { Move, Roller, is_advance, is_refusal }
+import ./core/roller { Move, Roller, is_advance, is_only_way, is_refusal }
 import ./core/rolls { Piece, Rolls, Splice, is_next_piece }
 import ./core/setup { Setup, Start }
 import ./core/splicer { Splicer, is_placed, is_placed_at_end, is_placed_late, rewound_in }
@@ -187,6 +187,9 @@ export fn Aligner.push_count(edit self, time: Int, count: u32) fails Problem {
   } else {
     @moves() == (old self).moves()
   }
+
+  // **The same stretch.** The counter never wraps unseen, however long the counts were down.
+  claim if succeeds { is_only_way(old @roller, @roller) }
 
   // A push that trails the counts by no more than `max_delay` is never late, and nothing is held
   // back for longer than that.

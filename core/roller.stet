@@ -118,6 +118,17 @@ pub spec fn is_advance(before: Roller, time: Int, count: u32, move: Move, after:
     and move.is_blind == (time - before.time > before.encoder.max_count_gap)
 }
 
+// Whether the roller can only have turned as far as it's been taken to. No other number of wraps
+// would fit both its counter and the line's top speed.
+pub spec fn is_only_way(before: Roller, after: Roller) -> Bool {
+  every step: Int {
+    if (before.count + step - after.count).floor_mod(1 << 32) == 0
+        and before.encoder.allows(step, after.time - before.time) {
+      step == after.net_counts - before.net_counts
+    }
+  }
+}
+
 // Whether `count` was refused at `time` for `problem`, and left nothing behind but a jump's record.
 pub spec fn is_refusal(
   before: Roller,
@@ -168,6 +179,7 @@ pub fn Roller.advance(edit self, time: Int, count: u32) -> Move fails Problem {
   }
 
   claim (@net_counts - old @net_counts).abs() <= 1 << 31
+  claim if succeeds { is_only_way(old self, self) }
 
   // **A stopped line adds no length,** and nor does a count that's refused.
   claim if fails or count == old @count { @position == old @position }
