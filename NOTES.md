@@ -57,6 +57,8 @@
 - A count that's too fast for `max_speed` is skipped. If no believable one follows within
   `max_count_gap` of the last good one, the run's position is lost. After two are skipped in a row
   the counter has to jump back, so a count that could follow from the last of them is skipped too.
+- A count is skipped if it's so long after the last that, at `max_speed`, the counter could have
+  got there by the longer way around. So an outage that long loses the position, even in a stop.
 - Some faults look just like a working line, and aren't noticed: a stuck encoder, a jump in the
   counter that the line could have made by the next count, and a count that's stamped far ahead.
   After the last of those, every true count is `out_of_order`, and the run has to be restarted.

@@ -3,9 +3,10 @@
 pub type Problem =
   // The count's time isn't after that of the last count that was accepted.
   | out_of_order
-  // The foil can't have moved that fast. If the counter comes back, the run carries on.
+  // The foil can't have moved that fast, or the count is so long after the last that the counter
+  // may have wrapped unseen. If the counts come back to where they should be, the run carries on.
   | impossible_jump
-  // The counter jumped and didn't come back, as after a reset. Finish this run and start another.
+  // They didn't come back, as after a reset or a long outage. Finish this run and start another.
   | position_lost
   // The run has reached a million kilometers. Finish it and start another.
   | run_too_long

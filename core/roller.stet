@@ -10,7 +10,8 @@ pub data Encoder {
   // Micrometers of foil for each turn of the roller.
   circumference: Int where 1 <= it <= 10_000_000,
   counts_per_turn: Int where 1 <= it <= 1_000_000_000,
-  // Micrometers a second. A count that implies more is refused, so leave plenty of room.
+  // Micrometers a second. A count that implies more is refused, so leave plenty of room. But
+  // one is also refused if, at this speed, the counter could have wrapped unseen since the last.
   max_speed: Int where 1 <= it <= 1_000_000_000,
   // Microseconds. The speed is taken as steady between two counts that are at most this far apart.
   // Between two that are further apart it's unknown, and readings from that time aren't used.
@@ -81,7 +82,7 @@ pub type Roller {
   stray: Stray? = none,
 }
   claim @position <= @farthest and (@has_jumped or @stray is none)
-  claim @position == (@net_counts * @encoder.circumference).floor_div(@encoder.counts_per_turn)
+  claim @position == @encoder.position_of(@net_counts)
 
 pub spec fn Roller.is_at_start(self, time: Time, count: u32) -> Bool {
   @time == time and @count == count and @net_counts == 0 and @farthest == 0 and not @has_jumped
@@ -89,13 +90,13 @@ pub spec fn Roller.is_at_start(self, time: Time, count: u32) -> Bool {
 
 // Why a count has to be refused, or none if it has to be accepted.
 pub spec fn Roller.refusal(self, time: Int, count: u32) -> Problem? {
-  Encoder { circumference, counts_per_turn, max_count_gap, .. } = @encoder
   step = shortest_step(@count, count)
-  position = ((@net_counts + step) * circumference).floor_div(counts_per_turn)
+  position = @encoder.position_of(@net_counts + step)
 
   if time <= @time { return :out_of_order }
-  if @has_jumped and time - @time > max_count_gap { return :position_lost }
+  if @has_jumped and time - @time > @encoder.max_count_gap { return :position_lost }
   if not @encoder.allows(step, time - @time) { return :impossible_jump }
+  if @encoder.allows((1 << 32) - step.abs(), time - @time) { return :impossible_jump }
   if @stray is some(stray)
       and @encoder.allows(shortest_step(stray.count, count), (time - stray.time).abs()) {
     return :impossible_jump
@@ -151,8 +152,14 @@ pub spec fn is_refusal(
 
 // Whether the roller can turn by `step` counts in `elapsed` microseconds.
 spec fn Encoder.allows(self, step: Int, elapsed: Int) -> Bool {
+  opaque
   least_distance = (step.abs() - 1) * @circumference / @counts_per_turn
   least_distance * 1_000_000 <= @max_speed * elapsed
+}
+
+spec fn Encoder.position_of(self, net_counts: Int) -> Int {
+  opaque
+  (net_counts * @circumference).floor_div(@counts_per_turn)
 }
 
 spec fn shortest_step(earlier: Int, later: Int) -> Int {
@@ -193,7 +200,7 @@ pub fn Roller.advance(edit self, time: Int, count: u32) -> Move fails Problem {
   if @has_jumped and is_blind { fail :position_lost }
 
   step = counts_between(@count, count)
-  if not @encoder.is_possible(step, elapsed) or @follows_stray(time, count) {
+  if not @encoder.is_sure(step, elapsed) or @follows_stray(time, count) {
     if @has_jumped { @stray = Stray { time, count } }
     @has_jumped = true
     fail :impossible_jump
@@ -231,13 +238,31 @@ fn counts_between(earlier: u32, later: u32) -> i32 {
 }
 
 fn Encoder.position_after(self, net_counts: Int) -> Position? {
+  claim match result {
+    some(position) => position == @position_of(net_counts)
+    none => @position_of(net_counts).abs() > max_position
+  }
+
   Position.of(try net_counts.mul_div(@circumference, @counts_per_turn, :floor))
 }
 
+// Whether the counter can have taken this step, and can't have gone the other way around instead.
+fn Encoder.is_sure(self, step: i32, elapsed: Time) -> Bool {
+  claim result == (@allows(step, elapsed) and not @allows((1 << 32) - Int(step).abs(), elapsed))
+  claim if result {
+    every other: Int {
+      if @allows(other, elapsed) { other.abs() < (1 << 32) - Int(step).abs() }
+    }
+  }
+
+  @is_possible(step, elapsed) and not @is_possible((1 << 32) - Int(step).abs(), elapsed)
+}
+
 // The first count is free, since the roller may have been just about to reach it.
-fn Encoder.is_possible(self, step: i32, elapsed: Time) -> Bool {
+fn Encoder.is_possible(self, step: Int, elapsed: Time) -> Bool {
+  proved require step.abs() <= 1 << 32
   claim result == @allows(step, elapsed)
 
-  distance = (Int(step).abs() - 1) * @circumference / @counts_per_turn
+  distance = (step.abs() - 1) * @circumference / @counts_per_turn
   i128(distance) * 1_000_000 <= i128(@max_speed) * i128(elapsed)
 }

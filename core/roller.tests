@@ -75,6 +75,15 @@ test "a counter that was reset is never trusted again" {
   expect roller.advance(each(2, 60) * second, 10) fails :position_lost
 }
 
+test "a count is refused once the counter could have got there the other way around" {
+  // The other way is 2^32 - 1000 counts, of which the first is free.
+  (step, enough) = (each(1000, -1000), ((1 << 32) - 1001) * 1000)
+  var roller = Roller.new(millimeters, 0, 0)
+  expect roller.advance(enough, u32.wrap(step)) fails :impossible_jump
+  roller = Roller.new(millimeters, 0, 0)
+  expect roller.advance(enough - 1, u32.wrap(step)).to == step * 1000
+}
+
 test "a run ends at a million kilometers" {
   var roller = Roller.new(Encoder { ..millimeters, counts_per_turn: 1 }, 0, 0)
   expect roller.advance(2_000_000_000 * second, 1_000_000_001) fails :run_too_long
