@@ -342,3 +342,26 @@ test "a count that's stamped years ahead doesn't end the run" {
   bench.run(6)
   expect bench.report() == "1:0-1000 gg, 1:1000-2000 gg"
 }
+
+test "foil isn't handed out as good once a splice has been pushed that's in it" {
+  // The first 4 meters have passed the last gauge, but the line goes back to 2.5.
+  var bench = Bench {}
+  bench.run(9)
+  bench.run(13, -125)
+  bench.aligner.push_splice(bench.time, 2)
+  expect bench.report() == ""
+  bench.run(7)
+  expect bench.report() == "1:0-1000 gg, 1:1000-2000 gg, 1:2000-2500 ss, 2:0-1000 ss"
+}
+
+test "a new roll gets no foil until some has been unwound from it" {
+  var bench = Bench {}
+  bench.run(9)
+  bench.run(7, -250)
+  bench.aligner.push_splice(bench.time, 2)
+  bench.run(3, 0)
+  expect bench.stretches().all(stretch => stretch.roll == 1)
+  bench.run(1, 125)
+  bench.aligner.finish()
+  expect bench.stretches().filter(stretch => stretch.roll == 2).map(each => each.end) == [meter / 2]
+}
