@@ -340,8 +340,8 @@ export fn Aligner.next_stretch(edit self) -> Stretch? {
   claim if result is none { identical(self, old self) }
   claim if result is none and @is_finished { @rolls.cut_to >= @roller.position }
 
-  // **A stopped line adds no length.** Nothing is reported beyond where the counts have got to.
-  claim if result is not none { @rolls.cut_to <= @roller.farthest }
+  // **A stopped line adds no length.** No foil is reported while it's still on its roll.
+  claim if result is not none { @rolls.cut_to <= @roller.position }
 
   // While the run goes on, a stretch comes once it has passed the last gauge, and no sooner.
   claim if not @is_finished {
@@ -391,12 +391,9 @@ export fn Aligner.next_stretch(edit self) -> Stretch? {
   }
 }
 
-// Whether a splice that was made at `time` can't have spoiled the foil from `start` to `end`.
-// Either that foil had already passed the last gauge, or it was beyond the margin of the splicing
-// point.
+// Whether the foil from `start` to `end` was beyond the margin of the splicing point at `time`.
 spec fn Aligner.is_clear_of(self, time: Int, start: Int, end: Int) -> Bool {
   margin = @setup.splice_margin
-  if time >= @settled_time and end + @setup.dry_at <= @farthest { return true }
   if time >= @roller.time {
     return not start - margin <= @roller.position <= end + margin
   }
@@ -411,9 +408,8 @@ spec fn has_weight(segment: Segment) -> Bool {
 }
 
 // Whether a splice that was made at `time` cut off none of the foil from `start` to `end` that had
-// been weighed. Or else that foil had passed the last gauge, so all its readings are from before.
+// been weighed.
 spec fn Aligner.keeps_weighed_foil(self, time: Int, start: Int, end: Int) -> Bool {
-  if time >= @settled_time and end + @setup.dry_at <= @farthest { return true }
   if time >= @roller.time {
     return max(start, @roller.position) >= min(end, @roller.farthest - @setup.bare_at)
   }
