@@ -13,9 +13,7 @@
   it's graded by its weights like any other.
 - **Can the line be wound back by more than its whole length, and then spliced?** We assume that it
   hardly ever is, since rule 5 doesn't quite hold then. Stretches that were handed out stay with the
-  old roll, so the new roll's positions are short by them. If the run is finished before the line
-  makes up that length, cut-off foil that had passed the last gauge, and hadn't been handed out, is
-  put under the new roll. It's graded `splice`, and has no weights.
+  old roll, so the new roll's positions are short by them.
 
 ## Rules that must always hold
 1. Readings are combined only when they describe the same stretch of foil.
@@ -52,8 +50,9 @@
 - If the bare gauge had seen some of the foil that a splice cut off, the stretches there have no
   weights or coats. A late splice could have followed any rollback, so it does the same to all
   the foil in the line, up to the last spot that was weighed and then wound back onto its roll.
-- At `finish`, foil that has been wound back onto its roll isn't reported, unless it had passed
-  the last gauge.
+- While the line is wound back by `dry_at` less `splice_margin` or more, and for `max_delay` after,
+  no stretch is handed out, since a splice could still be made in it.
+- At `finish`, foil that has been wound back onto its roll isn't reported, even if it was weighed.
 - A count that's too fast for `max_speed` is skipped. If no believable one follows within
   `max_count_gap` of the last good one, the run's position is lost. After two are skipped in a row
   the counter has to jump back, so a count that could follow from the last of them is skipped too.

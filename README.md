@@ -80,7 +80,7 @@ int main() {
 | `push_count(time, count)` | At a steady rate, even during a stop. The counter has 32 bits, and may wrap or run backward. |
 | `push_reading(time, gauge, lane, weight)` | For each reading, in any order. While a gauge is faulty or calibrating, push nothing for it. |
 | `push_splice(time, roll)` | When a roll is joined on at the splicing point. |
-| `next_stretch()` | After each count, until it gives nothing. A stretch comes `max_delay` after its end passes the last gauge. |
+| `next_stretch()` | After each count, until it gives nothing. A stretch comes `max_delay` after its end passes the last gauge, or later if the line is wound far back. |
 | `finish()` | When the run ends. `next_stretch` then gives the foil that's still in the line. |
 
 A segment gets the first of these grades that applies:
@@ -110,14 +110,14 @@ were pushed. The claims are in [coatline.stet](coatline.stet).
   earliest one, and none is still waiting when the stretch is handed out. Where a splice cut off
   weighed foil before it had passed the last gauge, there are no weights at all.
 - **A stopped line adds no length.** A count that hasn't changed moves nothing and places no
-  readings, the position depends only on the net count, and no stretch goes beyond the farthest
-  that the line has got.
+  readings, the position depends only on the net count, and no foil is handed out while the last
+  count has it on its roll.
 - **No gaps or overlaps.** Each stretch starts where the last one ended, both in the run and on its
   roll, and has a segment for every lane. After `finish`, they reach the line's last position.
-- **Never good with a missing gauge or a splice.** Grades follow the table above. Every splice that
-  has been pushed, even a late one, is placed before a stretch is handed out, unless it was made
-  after that stretch had passed the last gauge. No splice is made up or forgotten, and each marks
-  just the foil that NOTES.md says, whether it's in time, late or still waiting at `finish`.
+- **Never good with a missing gauge or a splice.** Grades follow the table above. A stretch that's
+  handed out as good is clear of where the counts put every splice that has been pushed, even a
+  late one. No splice is made up or forgotten, and each marks just the foil that NOTES.md says,
+  whether it's in time, late or still waiting at `finish`.
 - **The right roll.** All of a stretch is from the roll of the run's newest splice, by its time,
   that was placed at or before it, or else from the run's first roll. A splice that's in time is
   placed where the line was at its time, and one after the last count at the line's last position.
@@ -133,7 +133,7 @@ The proofs stop here:
 - A stretch that has been handed out is never taken back. So it can be good though a splice that's
   pushed afterward, too late, was in it, or though it's later wound back and cut off.
 - A late splice's true place isn't known, so the foil between there and where it's placed has the
-  old roll's name. It's graded `splice`. NOTES.md has a similar case, after a very long rollback.
+  old roll's name. It's graded `splice`.
 
 ## What's only tested
 

@@ -3,6 +3,7 @@
 // Counts and readings come from different instruments, so they arrive out of step. Each move of
 // the line is held back for `max_delay`, and then *settled*: its readings and splices are placed
 // on the foil. A stretch is ready once the settled moves have taken all of it past the last gauge.
+// It waits longer if the line has been wound back so far that a splice could still be made in it.
 
 // A panic would take the line program down with it.
 must not panic
@@ -53,6 +54,9 @@ pub type Aligner {
   settled_time: Time,
   // The farthest that the settled moves have taken the line.
   farthest: Position = 0,
+  // The time of the last count that found foil from beyond the last gauge back in reach of a
+  // splice.
+  wound_back_at: Time? = none,
   lanes: List<Lane>,
   splicer: Splicer,
   rolls: Rolls,
@@ -80,6 +84,17 @@ pub type Aligner {
   claim is_path(@settled, Point { time: @start.time, farthest: 0 }, @settled_point())
   claim is_path(@unsettled.items(), @settled_point(), @last_point())
   claim if @is_finished { @unsettled.size == 0 }
+  // Each count that found the line wound back that far was noticed, and no other.
+  claim every move in @unsettled.items() {
+    @is_noticed(move.from_time, move.from, move.farthest)
+      and @is_noticed(move.to_time, move.to, move.reach())
+  }
+  claim @is_noticed(@roller.time, @roller.position, @roller.farthest)
+  claim if @wound_back_at is some(time) {
+    any move in @moves() {
+      move.to_time == time and is_far_back(move.to, move.reach(), @setup)
+    }
+  }
   // **The same stretch.** Each reading goes to its own lane and gauge, and all follow the same
   // moves.
   claim every i, lane in @lanes { has_pushes(lane, i, @pushes) and lane.has_moves(@settled) }
@@ -121,6 +136,22 @@ spec fn Aligner.last_point(self) -> Point {
   Point { time: @roller.time, farthest: @roller.farthest }
 }
 
+// Whether a splice at `position` would spoil foil that had passed the last gauge.
+spec fn is_far_back(position: Int, farthest: Int, setup: Setup) -> Bool {
+  position - setup.splice_margin <= farthest - setup.dry_at
+}
+
+spec fn Aligner.is_noticed(self, time: Int, position: Int, farthest: Int) -> Bool {
+  if is_far_back(position, farthest, @setup) { @wound_back_at is some(latest) and time <= latest }
+}
+
+// Whether a count found the line that far back, at a time for which a splice may yet be placed.
+spec fn Aligner.was_just_far_back(self) -> Bool {
+  any move in @moves() {
+    move.to_time >= @settled_time and is_far_back(move.to, move.reach(), @setup)
+  }
+}
+
 // Whether a joint is for a splice that was pushed, and is where the counts say that it belongs.
 spec fn Aligner.is_as_pushed(self, joint: Joint) -> Bool {
   Joint { report, is_late, splice } = joint
@@ -141,7 +172,7 @@ spec fn Aligner.is_as_pushed(self, joint: Joint) -> Bool {
   } else {
     @reports.has(report)
       and @is_finished
-      and is_placed_at_end(splice, report, @roller.position, @farthest, margin, bare_at)
+      and is_placed_at_end(splice, report, @roller.position, margin)
   }
 }
 
@@ -205,6 +236,10 @@ export fn Aligner.push_count(edit self, time: Int, count: u32) fails Problem {
 
   if @is_finished { fail :finished }
   @unsettled.push_back(@roller.advance(time, count))
+  if @roller.farthest - @roller.position >= @setup.dry_at - @setup.splice_margin {
+    @wound_back_at = time
+  }
+
   @settle(time - @setup.max_delay)
 }
 
@@ -289,7 +324,7 @@ export fn Aligner.finish(edit self) {
   claim @is_finished and @settled_time == @roller.time
 
   @settle(@roller.time)
-  @splicer.place_rest(@roller.position, @farthest, edit @rolls)
+  @splicer.place_rest(@roller.position, edit @rolls)
   @is_finished = true
 }
 
@@ -343,19 +378,14 @@ export fn Aligner.next_stretch(edit self) -> Stretch? {
   // **A stopped line adds no length.** No foil is reported while it's still on its roll.
   claim if result is not none { @rolls.cut_to <= @roller.position }
 
-  // While the run goes on, a stretch comes once it has passed the last gauge, and no sooner.
+  // While the run goes on, a stretch comes once it has passed the last gauge, and no sooner. Only
+  // a long rollback can hold it up.
   claim if not @is_finished {
     if result is none {
-      @rolls.cut_to + @setup.segment_length + @setup.dry_at > @farthest
+      @rolls.cut_to + @setup.segment_length + @setup.dry_at > @farthest or @was_just_far_back()
     } else {
       @rolls.cut_to + @setup.dry_at <= @farthest
     }
-  }
-
-  // At the end, foil that has been wound back is only reported if it had passed the last gauge.
-  claim if @is_finished {
-    last = max(@roller.position, @roller.farthest - @setup.dry_at)
-    if result is none { @rolls.cut_to >= last } else { @rolls.cut_to <= last }
   }
 
   // **Never good** with a splice, or with a gauge that didn't see it.
@@ -377,7 +407,7 @@ export fn Aligner.next_stretch(edit self) -> Stretch? {
     }
   }
 
-  piece = try @rolls.cut(@ready_to(), is_end: @is_finished)
+  piece = try @rolls.cut(try @ready_to(), is_end: @is_finished)
   proof if not piece.has_splice { unmarked_foil_is_clear(old self, piece.span) }
   proof if not piece.is_stale { fresh_foil_was_not_cut_off(old self, piece.span) }
   proof ready_foil_has_its_samples(old self, piece.span)
@@ -427,10 +457,11 @@ export fn grade_name(grade: Grade) -> Str { grade.name }
 // Returns a problem's name, such as "late_reading".
 export fn problem_name(problem: Problem) -> Str { problem.name }
 
-// No more readings can come for the foil before this position.
-fn Aligner.ready_to(self) -> Position {
-  past_last_gauge = max(@farthest - @setup.dry_at, 0)
-  if @is_finished { max(past_last_gauge, @roller.position) } else { past_last_gauge }
+// Returns the position before which the foil can be graded, or none if that has to wait.
+fn Aligner.ready_to(self) -> Position? {
+  if @is_finished { return @roller.position }
+  if @wound_back_at is some(time) and time >= @settled_time { return none }
+  max(@farthest - @setup.dry_at, 0)
 }
 
 // Settles each move that was over by `time`.

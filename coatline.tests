@@ -296,13 +296,13 @@ test "a splice after the last count has a margin before it" {
   expect bench.report() == "1:0-1000 {grades}, 1:1000-2000 ss"
 }
 
-test "a splice after the last count marks all the foil that had been wound back" {
+test "foil that a splice after the last count cut off isn't reported" {
   var bench = Bench {}
   bench.run(9)
   bench.run(7, -250)
   bench.aligner.push_splice(bench.time, 1)
   bench.aligner.finish()
-  expect bench.report() == "1:0-1000 gg, 1:1000-2000 ss, 1:2000-3000 ss, 1:3000-4000 ss"
+  expect bench.report() == "1:0-1000 gg, 1:1000-2000 ss"
 }
 
 test "a splice in foil that's already been reported takes effect from the next stretch" {

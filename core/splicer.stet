@@ -66,15 +66,16 @@ pub fn Splicer.place(edit self, move: Move, edit rolls: Rolls) {
   if min(move.from, move.to) < weighed_to { @rewound_to = max(@rewound_to, weighed_to) }
 }
 
-// No more counts will come, so the splices that are still waiting go where the line last was.
-pub fn Splicer.place_rest(edit self, position: Position, farthest: Position, edit rolls: Rolls) {
+// No more counts will come, so the splices that are still waiting go where the line last was. No
+// foil beyond that is handed out, so it doesn't matter what they cut off.
+pub fn Splicer.place_rest(edit self, position: Position, edit rolls: Rolls) {
   proved require @ledger.matches(rolls)
   claim @waiting == [] and @ledger.matches(rolls)
   claim every report in old @waiting { @ledger.has(report, false) }
   claim every joint in @ledger.joints[(old @ledger.joints).size..] {
     not joint.is_late
       and (old @waiting).has(joint.report)
-      and is_placed_at_end(joint.splice, joint.report, position, farthest, @margin, @bare_at)
+      and is_placed_at_end(joint.splice, joint.report, position, @margin)
   }
 
   for report in @waiting {
@@ -82,9 +83,9 @@ pub fn Splicer.place_rest(edit self, position: Position, farthest: Position, edi
       at: position,
       roll: report.roll,
       from: position - @margin,
-      to: max(position, farthest) + @margin,
+      to: position + @margin,
       stale_from: position,
-      stale_to: farthest - @bare_at,
+      stale_to: position,
     }
 
     @ledger.add(Joint { report, is_late: false, splice }, edit rolls)
@@ -163,20 +164,18 @@ pub spec fn is_placed(
     and (splice.stale_from, splice.stale_to) == (first, move.farthest - bare_at)
 }
 
-// It's at the line's last position, and its margin is around all the foil that had been wound back.
+// It's at the line's last position, and its margin is around that.
 pub spec fn is_placed_at_end(
   splice: Splice,
   report: Report,
   position: Int,
-  farthest: Int,
   margin: Length,
-  bare_at: Length,
 ) -> Bool {
   splice.roll == report.roll
     and splice.at == position
     and splice.from == position - margin
-    and splice.to == max(position, farthest) + margin
-    and (splice.stale_from, splice.stale_to) == (position, farthest - bare_at)
+    and splice.to == position + margin
+    and (splice.stale_from, splice.stale_to) == (position, position)
 }
 
 // It marks all the foil up to `farthest`, and a margin beyond.

@@ -23,6 +23,7 @@ type Case =
   | late_splice_older_than_late_one
   | splice_waiting_at_finish
   | splice_waiting_after_rollback
+  | stretch_held_by_rollback
   | splice_in_foil_handed_out
   | weighed_foil_cut_off
   | finish_in_foil_handed_out
@@ -110,7 +111,7 @@ fn Model.finish(edit self) -> Answer {
   if @position() < @handed_out() { @cases.add(:finish_in_foil_handed_out) }
   if @run.splices.any(splice => splice.time >= @last_count().time) {
     @cases.add(:splice_waiting_at_finish)
-    if max(@position() + @run.setup.splice_margin, @handed_out()) < @ready_to() {
+    if max(@position() + @run.setup.splice_margin, @handed_out()) < @past_last_gauge() {
       @cases.add(:splice_waiting_after_rollback)
     }
   }
@@ -145,9 +146,25 @@ fn Model.joints(self) -> List<Joint> {
   joints.sorted_by(joint => joint.splice.time)
 }
 
+fn Model.past_last_gauge(self) -> Int { @farthest() - @run.setup.dry_at }
+
 fn Model.ready_to(self) -> Int {
-  past_last_gauge = @farthest() - @run.setup.dry_at
-  if @is_finished { max(past_last_gauge, @position()) } else { past_last_gauge }
+  if @is_finished { @position() } else { @past_last_gauge() }
+}
+
+// Whether a splice that may yet be placed could reach foil that had passed the last gauge.
+fn Model.is_wound_back(self) -> Bool {
+  (from_time, setup) = (@settled_time(), @run.setup)
+  var farthest = 0
+  for count in @run.counts {
+    position = @run.position(count)
+    farthest = max(farthest, position)
+    if count.time >= from_time and position - setup.splice_margin <= farthest - setup.dry_at {
+      return true
+    }
+  }
+
+  false
 }
 
 fn Model.cut(edit self) -> Bool {
@@ -157,6 +174,10 @@ fn Model.cut(edit self) -> Bool {
   if @is_finished { ends.push(@ready_to()) }
   end = ends.filter(each => each > start).min() else panic("a segment has a length")
   if end > @ready_to() { return false }
+  if not @is_finished and @is_wound_back() {
+    @cases.add(:stretch_held_by_rollback)
+    return false
+  }
 
   newest = joints.last_where(joint => joint.at <= start and joint.splice.time >= first.time)
   roll = newest?.splice.roll else first.roll
