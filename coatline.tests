@@ -365,3 +365,13 @@ test "a new roll gets no foil until some has been unwound from it" {
   bench.aligner.finish()
   expect bench.stretches().filter(stretch => stretch.roll == 2).map(each => each.end) == [meter / 2]
 }
+
+test "a roll that's spliced on behind the run's start is covered from its own start" {
+  var bench = Bench {}
+  bench.run(2, -250)
+  bench.aligner.push_splice(bench.time, 2)
+  bench.run(3)
+  bench.aligner.finish()
+  expect bench.stretches().map(each => (each.roll, each.start / meter, each.run_start / meter))
+    == [(2, 0, -2), (2, 1, -1), (2, 2, 0)]
+}
