@@ -372,6 +372,14 @@ export fn Aligner.next_stretch(edit self) -> Stretch? {
     }
   }
 
+  // **No gaps.** A run's first stretch begins at 0, or at the hindmost splice that's behind that.
+  claim if result is some(stretch) and (old @rolls).is_uncut() {
+    (every splice in @rolls.splices { stretch.run_start <= splice.at })
+      and stretch.run_start <= 0
+      and (stretch.run_start == 0
+        or any splice in @rolls.splices { splice.at == stretch.run_start })
+  }
+
   claim if result is none { identical(self, old self) }
   claim if result is none and @is_finished { @rolls.cut_to >= @roller.position }
 

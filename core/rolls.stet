@@ -56,6 +56,8 @@ pub type Rolls {
   claim every splice in @splices[..@passed] { splice.to < @cut_to }
   claim every _, length in @used { length <= max_position + @cut_to }
 
+pub spec fn Rolls.is_uncut(self) -> Bool { @cut_to == 0 }
+
 pub fn Rolls.used_of(self, roll: RollId) -> Size { @used.get(roll) else 0 }
 
 // Whether the foil at `position` comes from `roll`. Of the splices at or before it, the newest
