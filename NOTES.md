@@ -27,6 +27,8 @@
 - A run covers the foil that passes the splicing point after it starts. `finish` reports up to that
   point, so a run that's started from there, with `used` set to match, leaves no gap. The foil that
   was in the line at the time lacks gauges, so keep one run going through stops and roll changes.
+- If the line backs up past the run's start and is spliced there before any stretch is handed out,
+  the run's foil begins at that splice, and `run_start` is negative at first.
 - A run doesn't know of a splice from before it began. If it begins at one, push that splice too.
 - Segments are measured off afresh from each splice, so the one before a splice may be short.
 - A roll is named by a number. If it's spliced in again during the run, or to itself, its positions
@@ -49,7 +51,8 @@
   Stretches that were handed out are never taken back, however far the line rolls back.
 - If the bare gauge had seen some of the foil that a splice cut off, the stretches there have no
   weights or coats. A late splice could have followed any rollback, so it does the same to all
-  the foil in the line, up to the last spot that was weighed and then wound back onto its roll.
+  the foil in the line, up to the last spot that was weighed and then wound back onto its roll, or
+  else up to the run's start.
 - While the line is wound back by `dry_at` less `splice_margin` or more, and for `max_delay` after,
   no stretch is handed out, since a splice could still be made in it.
 - At `finish`, foil that has been wound back onto its roll isn't reported, even if it was weighed.

@@ -112,8 +112,9 @@ were pushed. The claims are in [coatline.stet](coatline.stet).
 - **A stopped line adds no length.** A count that hasn't changed moves nothing and places no
   readings, the position depends only on the net count, and no foil is handed out while the last
   count has it on its roll.
-- **No gaps or overlaps.** Each stretch starts where the last one ended, both in the run and on its
-  roll, and has a segment for every lane. After `finish`, they reach the line's last position.
+- **No gaps or overlaps.** The first stretch starts at the run's start, or at a splice behind it.
+  Each of the others starts where the last one ended, both in the run and on its roll, and all have
+  a segment for every lane. After `finish`, they reach the line's last position.
 - **Never good with a missing gauge or a splice.** Grades follow the table above. A stretch that's
   handed out as good is clear of where the counts put every splice that has been pushed, even a
   late one. No splice is made up or forgotten, and each marks just the foil that NOTES.md says,

@@ -30,7 +30,8 @@ pub data Stretch {
   // Micrometers from the start of the source roll.
   start: Int,
   end: Int,
-  // Micrometers from the start of the run, which locate it on the coated web.
+  // Micrometers from the start of the run, which locate it on the coated web. It's negative for a
+  // roll that was spliced on after the line had backed up past there.
   run_start: Int,
   // One for each lane, in order.
   segments: List<Segment>,
@@ -53,7 +54,7 @@ pub type Aligner {
   unsettled: Deque<Move> = Deque(),
   settled_time: Time,
   // The farthest that the settled moves have taken the line.
-  farthest: Position = 0,
+  farthest: Position where it >= 0 = 0,
   // The time of the last count that found foil from beyond the last gauge back in reach of a
   // splice.
   wound_back_at: Time? = none,
@@ -74,7 +75,7 @@ pub type Aligner {
   claim every lane in @lanes {
     lane.has_gauges_of(@setup) and lane.is_placed_until(@settled_time)
   }
-  claim every lane in @lanes { lane.is_weighed_to(@rolls.cut_to) }
+  claim every lane in @lanes { lane.has_samples_from(@rolls.floor()) }
   claim @splicer.margin == @setup.splice_margin and @splicer.placed_until == @settled_time
   claim @splicer.bare_at == @setup.bare_at and @splicer.rewound_to <= @farthest
   claim every move in @settled { rewound_in(move, @setup.bare_at) <= @splicer.rewound_to }
@@ -110,7 +111,8 @@ pub type Aligner {
   claim every method { (old @rolls.splices).is_prefix_of(@rolls.splices) }
   // **No gaps or overlaps.** Foil is only ever accounted for by handing it out.
   claim every method except [next_stretch] {
-    @rolls.cut_to == old @rolls.cut_to
+    @rolls.is_uncut() == (old @rolls).is_uncut()
+      and (@rolls.is_uncut() or @rolls.cut_to == old @rolls.cut_to)
       and every roll: RollId { @rolls.used_of(roll) == (old @rolls).used_of(roll) }
   }
   // **A stopped line adds no length,** since nothing but a count can move it.
@@ -182,7 +184,7 @@ export fn Aligner.new(setup: Setup, start: Start) -> Aligner {
   claim result.setup == setup and result.start == start and result.moves() == []
   claim result.pushes == [] and result.reports == [] and result.late_reports == []
   claim result.roller.is_at_start(start.time, start.count)
-  claim result.roller.farthest == 0 and result.rolls.cut_to == 0 and not result.is_finished
+  claim result.roller.farthest == 0 and result.rolls.is_uncut() and not result.is_finished
   claim every roll: RollId {
     result.rolls.used_of(roll) == if roll == start.roll { start.used } else { 0 }
   }
@@ -469,7 +471,7 @@ export fn problem_name(problem: Problem) -> Str { problem.name }
 fn Aligner.ready_to(self) -> Position? {
   if @is_finished { return @roller.position }
   if @wound_back_at is some(time) and time >= @settled_time { return none }
-  max(@farthest - @setup.dry_at, 0)
+  @farthest - @setup.dry_at
 }
 
 // Settles each move that was over by `time`.
@@ -504,8 +506,8 @@ fn segment_each(
     has_pushes(lane, i, pushes) and lane.has_moves(moves) and lane.has_gauges_of(setup)
   }
 
-  proved require every lane in lanes { lane.is_weighed_to(piece.span.start) }
-  claim result.size == lanes.size and every lane in lanes { lane.is_weighed_to(piece.span.end) }
+  proved require every lane in lanes { lane.has_samples_from(piece.span.start) }
+  claim result.size == lanes.size and every lane in lanes { lane.has_samples_from(piece.span.end) }
   claim every i, segment in result {
     is_segment_of(segment, (old lanes)[i], piece, setup)
       and has_true_weights(segment, i, piece.span.start, piece.span.end, pushes, moves, setup)

@@ -5,7 +5,7 @@ must not panic
 import ./path { is_in_order }
 import ./roller { Move }
 import ./track { Sample, Span, Track }
-import ./units { Length, Time, Weight }
+import ./units { Length, Time, Weight, max_position }
 
 pub data Reading { time: Time, weight: Weight }
 
@@ -19,8 +19,8 @@ pub type Channel {
   // For claims, every reading and every move that it has been given.
   pub readonly pushed: ProofOnly<List<Reading>> = proof_only([]),
   pub readonly moves: ProofOnly<List<Move>> = proof_only([]),
-  // The samples before this position have been used, or are from before the run.
-  pub readonly weighed_to: ProofOnly<Int> = proof_only(0),
+  // The samples before this position have been used or dropped.
+  pub readonly weighed_to: ProofOnly<Int> = proof_only(-max_position),
 }
   claim is_heap(@waiting.items(), is_earlier)
   claim every reading in @waiting.items() { reading.time >= @placed_until and @pushed.has(reading) }

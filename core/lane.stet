@@ -30,8 +30,8 @@ pub spec fn Lane.is_behind(self, move: Move) -> Bool {
   @has_moves(@bare.moves) and every earlier in @bare.moves { earlier.reach() <= move.farthest }
 }
 
-pub spec fn Lane.is_weighed_to(self, position: Int) -> Bool {
-  @bare.weighed_to == position and @wet.weighed_to == position and @dry.weighed_to == position
+pub spec fn Lane.has_samples_from(self, position: Int) -> Bool {
+  @bare.weighed_to <= position and @wet.weighed_to <= position and @dry.weighed_to <= position
 }
 
 pub spec fn Lane.has_readings_of(self, other: Lane) -> Bool {

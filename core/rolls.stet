@@ -48,15 +48,26 @@ pub type Rolls {
   pub readonly splices: List<Splice> = [],
   // How many of the first splices lie wholly in foil that has been cut, and needn't be searched.
   passed: Size = 0,
+  // Where the first piece starts. A splice that's made behind the run's start moves it back.
+  pub readonly origin: Position = 0,
   pub readonly cut_to: Position = 0,
   // Where each roll's next piece starts. A roll that's spliced in again carries on from there.
   used: Map<RollId, Size>,
 }
-  claim @cut_to >= 0 and @passed <= @splices.size
+  claim @origin <= min(@cut_to, 0) and @passed <= @splices.size
+  claim @origin == 0 or any splice in @splices { splice.at == @origin }
+  claim if @is_uncut() {
+    every splice in @splices { splice.at >= @origin }
+  }
   claim every splice in @splices[..@passed] { splice.to < @cut_to }
-  claim every _, length in @used { length <= max_position + @cut_to }
+  claim every _, length in @used { length <= max_position + @cut_to - @origin }
 
-pub spec fn Rolls.is_uncut(self) -> Bool { @cut_to == 0 }
+pub fn Rolls.is_uncut(self) -> Bool { @cut_to == @origin }
+
+// No piece will ever start before this.
+pub spec fn Rolls.floor(self) -> Int {
+  if @is_uncut() { -max_position } else { @cut_to }
+}
 
 pub fn Rolls.used_of(self, roll: RollId) -> Size { @used.get(roll) else 0 }
 
@@ -79,8 +90,9 @@ pub fn Rolls.new(piece_length: Length, roll: RollId, used: Position) -> Rolls {
 pub fn Rolls.newest_roll(self) -> RollId { @splices.last()?.roll else @first_roll }
 
 pub fn Rolls.add(edit self, splice: Splice) {
-  claim @splices == old @splices + [splice]
+  claim @splices == old @splices + [splice] and @floor() == (old self).floor()
 
+  if @is_uncut() and splice.at < @origin { (@origin, @cut_to) = (splice.at, splice.at) }
   @splices.push(splice)
 }
 
@@ -126,6 +138,7 @@ pub spec fn is_next_piece(piece: Piece, before: Rolls, after: Rolls) -> Bool {
   // It takes up where the last piece left off, both in the run and on its roll.
   span.start == before.cut_to
     and span.end == after.cut_to
+    and not after.is_uncut()
     and piece.start == before.used_of(piece.roll)
     and piece.end == after.used_of(piece.roll)
     and piece.end - piece.start == span.end - span.start

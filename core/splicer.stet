@@ -180,7 +180,9 @@ pub spec fn is_placed_at_end(
 
 // It marks all the foil up to `farthest`, and a margin beyond.
 pub spec fn is_placed_late(splice: Splice, farthest: Int, margin: Length) -> Bool {
-  splice.at == farthest and splice.from <= splice.stale_from <= 0 and splice.to == farthest + margin
+  splice.at == farthest
+    and splice.from <= splice.stale_from <= -max_position
+    and splice.to == farthest + margin
 }
 
 // Where the weighed foil ends, if some of it was behind the splicing point during `move`, or

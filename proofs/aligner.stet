@@ -3,7 +3,7 @@
 part of coatline
 
 proof fn unmarked_foil_is_clear(aligner: Aligner, span: Span) {
-  require span.start >= 0 and every splice in aligner.rolls.splices { not splice.touches(span) }
+  require every splice in aligner.rolls.splices { not splice.touches(span) }
   require aligner.ready_to() is some(limit) and span.end <= limit
   claim every report in aligner.reports + aligner.late_reports {
     aligner.is_clear_of(report.time, span.start, span.end)
@@ -23,8 +23,7 @@ proof fn ready_foil_has_its_samples(aligner: Aligner, span: Span) {
 }
 
 proof fn fresh_foil_was_not_cut_off(aligner: Aligner, span: Span) {
-  require span.start >= 0
-    and every splice in aligner.rolls.splices { not splice.leaves_stale(span) }
+  require every splice in aligner.rolls.splices { not splice.leaves_stale(span) }
   require aligner.ready_to() is some(limit) and span.end <= limit
   claim every report in aligner.reports + aligner.late_reports {
     aligner.keeps_weighed_foil(report.time, span.start, span.end)

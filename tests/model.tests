@@ -97,14 +97,14 @@ pub fn segment(bare: Int?, wet: Int?, dry: Int?, is_near_splice: Bool) -> Segmen
 }
 
 fn Run.expected(self) -> List<Stretch> {
-  positions = @counts.map(count => @position(count))
-  length = max(positions[positions.size - 1], (positions.max() else 0) - @setup.dry_at)
+  last = @position(@counts[@counts.size - 1])
   joints = @splices.map(splice => (@place(splice.time).at, splice.roll))
+  origin = min(joints.map(joint => joint.0).min() else 0, 0)
   tracks = List.filled_by(@setup.lanes, lane => Gauge.all.map(gauge => @spots(gauge, lane)))
 
-  var stretches = List<Stretch>(), start = 0
-  for end in 1..=length {
-    is_cut = end == length or end - start == @setup.segment_length or joints.any(j => j.0 == end)
+  var stretches = List<Stretch>(), start = origin
+  for end in origin + 1..=last {
+    is_cut = end == last or end - start == @setup.segment_length or joints.any(j => j.0 == end)
     if not is_cut { continue }
 
     var roll = first.roll

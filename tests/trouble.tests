@@ -24,6 +24,7 @@ type Case =
   | splice_waiting_at_finish
   | splice_waiting_after_rollback
   | stretch_held_by_rollback
+  | splice_behind_start
   | splice_in_foil_handed_out
   | weighed_foil_cut_off
   | finish_in_foil_handed_out
@@ -46,7 +47,10 @@ type Model {
 
 fn Model.last_count(self) -> Count { @run.counts[@run.counts.size - 1] }
 fn Model.position(self) -> Int { @run.position(@last_count()) }
-fn Model.handed_out(self) -> Int { @cuts.last()?.end else 0 }
+
+fn Model.handed_out(self) -> Int {
+  @cuts.last()?.end else min(@joints().map(joint => joint.at).min() else 0, 0)
+}
 
 // The counts that no push may trail any longer.
 fn Model.settled(self) -> List<Count> {
@@ -131,7 +135,7 @@ fn Model.joints(self) -> List<Joint> {
         if position < farthest - bare_at { weighed_to = farthest - bare_at }
       }
 
-      joints.push(Joint { splice, at: farthest, low: 0, high: farthest, weighed_to })
+      joints.push(Joint { splice, at: farthest, low: -1_000_000, high: farthest, weighed_to })
     } else if splice.time < @settled_time() {
       place = @run.place(splice.time)
       low = if place.is_blind { min(place.from, place.to) } else { place.at }
@@ -179,6 +183,7 @@ fn Model.cut(edit self) -> Bool {
     return false
   }
 
+  if start < 0 { @cases.add(:splice_behind_start) }
   newest = joints.last_where(joint => joint.at <= start and joint.splice.time >= first.time)
   roll = newest?.splice.roll else first.roll
   earlier = @cuts.filter(cut => cut.roll == roll).sum(cut => cut.end - cut.start)
@@ -303,7 +308,7 @@ fn random_splices(edit rng: random.Rng, setup: Setup, now: Int) -> List<Call> {
 }
 
 fn random_calls(edit rng: random.Rng, setup: Setup) -> List<Call> {
-  var calls = List<Call>(), now = 0, net = 0, speed = 3
+  var calls = List<Call>(), now = 0, net = 0, speed = [3, 3, -2][rng.below(3)]
   ticks = 20 + rng.below(60)
   backs_up_from = if rng.below(3) == 0 { ticks - rng.below(10) } else { ticks }
   collects_one_in = [1, 3, 30][rng.below(3)]
