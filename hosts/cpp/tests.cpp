@@ -5,6 +5,7 @@
 #include <atomic>
 #include <cstdlib>
 #include <iostream>
+#include <new>
 #include <string>
 #include <thread>
 
@@ -22,6 +23,17 @@ using namespace coatline;
 
 constexpr int64_t millimeter = 1000, meter = 1'000'000, millisecond = 1000, second = 1'000'000;
 constexpr Gauge gauges[] = {Gauge::bare, Gauge::wet, Gauge::dry};
+
+// How many more of this thread's allocations succeed before one fails. If it's negative, all do.
+thread_local int64_t allocations_left = -1;
+
+[[gnu::noinline]] void *operator new(size_t size) {
+  void *block = allocations_left-- == 0 ? nullptr : std::malloc(size);
+  return block ? block : throw std::bad_alloc();
+}
+
+[[gnu::noinline]] void operator delete(void *block) noexcept { std::free(block); }
+[[gnu::noinline]] void operator delete(void *block, size_t) noexcept { std::free(block); }
 
 // A count is a hundredth of a millimeter, so the counter wraps every 43 kilometers.
 Setup line(int64_t lanes) {
@@ -135,6 +147,18 @@ void test_bad_gauge_throws() {
   Aligner aligner(line(1), {});
   EXPECT(error_of([&] { (void)aligner.push_reading(0, static_cast<Gauge>(3), 0, 0); }) != "");
   EXPECT(error_of([&] { aligner.finish(); }) == "an earlier error ended this run");
+}
+
+void test_lack_of_memory_loses_no_stretch() {
+  Aligner aligner(line(2), {});
+  EXPECT(!aligner.push_count(second, 300'000));
+  aligner.finish();
+  allocations_left = 0;
+  try {
+    aligner.next_stretch();
+  } catch (const std::bad_alloc &) {
+  }
+  EXPECT(aligner.next_stretch().value().start == 0);
 }
 
 // The threads run freely, so the delay is long enough to cover any order of theirs.
@@ -277,6 +301,7 @@ int main() {
   test_names_match_the_library();
   test_late_splice_still_counts();
   test_bad_gauge_throws();
+  test_lack_of_memory_loses_no_stretch();
   test_each_instrument_on_its_own_thread();
   test_several_threads_collect();
   test_largest_setup();
