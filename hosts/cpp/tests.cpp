@@ -8,6 +8,7 @@
 #include <new>
 #include <string>
 #include <thread>
+#include <utility>
 
 #include "coatline.hpp"
 
@@ -149,16 +150,33 @@ void test_bad_gauge_throws() {
   EXPECT(error_of([&] { aligner.finish(); }) == "an earlier error ended this run");
 }
 
+// Each of a run's allocations fails in turn, and the caller just makes that call again.
 void test_lack_of_memory_loses_no_stretch() {
-  Aligner aligner(line(2), {});
-  EXPECT(!aligner.push_count(second, 300'000));
-  aligner.finish();
-  allocations_left = 0;
-  try {
-    aligner.next_stretch();
-  } catch (const std::bad_alloc &) {
+  auto retry = [](auto call) {
+    try {
+      return call();
+    } catch (const std::bad_alloc &) {
+      return call();
+    }
+  };
+
+  bool has_failed = true;
+  for (int64_t failing = 0; has_failed; failing++) {
+    Aligner aligner(line(2), {});
+    int64_t covered = 0;
+    allocations_left = failing;
+    for (int64_t i = 1; i <= 130; i++) {
+      EXPECT(!retry([&] { return aligner.push_count(i * second, i * 100'000); }));
+      if (i == 130) retry([&] { aligner.finish(); });
+      while (auto stretch = retry([&] { return aligner.next_stretch(); })) {
+        EXPECT(stretch->start == covered && stretch->segments.size() == 2);
+        covered = stretch->end;
+      }
+    }
+
+    has_failed = std::exchange(allocations_left, -1) < 0;
+    EXPECT(covered == 130 * meter);
   }
-  EXPECT(aligner.next_stretch().value().start == 0);
 }
 
 // The threads run freely, so the delay is long enough to cover any order of theirs.
