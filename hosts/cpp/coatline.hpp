@@ -8,6 +8,7 @@
 #include <optional>
 #include <stdexcept>
 #include <string_view>
+#include <utility>
 #include <vector>
 
 // Otherwise the C types are hidden, and g++ warns about every class that holds one.
@@ -72,9 +73,10 @@ inline std::string_view name(Problem problem) {
 //
 // A push returns its problem, if it had one. A call throws std::runtime_error only for a bad setup,
 // a Gauge that isn't one of the three, or a lack of memory. Every later call then throws too.
+// `next_stretch` may also throw std::bad_alloc, which loses nothing.
 class Aligner {
  public:
-  Aligner(const Setup &setup, const Start &start) {
+  Aligner(const Setup &setup, const Start &start) : lanes_(setup.lanes) {
     check(coatline_try_Aligner_new(&heap_, &setup, &start, &handle_));
   }
 
@@ -102,14 +104,17 @@ class Aligner {
   }
 
   std::optional<Stretch> next_stretch() {
+    // The library gives each stretch only once, so nothing may be allocated after it has.
+    std::vector<Segment> segments;
+    segments.reserve(lanes_);
+
     std::lock_guard lock(mutex_);
     coatline_StretchOrNone next;
     check(coatline_try_Aligner_next_stretch(&heap_, &handle_, &next));
     if (!next.is_some) return std::nullopt;
 
     const coatline_Stretch &raw = next.value;
-    Stretch stretch{raw.roll, raw.start, raw.end, raw.run_start, {}};
-    stretch.segments.reserve(raw.segments.size);
+    Stretch stretch{raw.roll, raw.start, raw.end, raw.run_start, std::move(segments)};
     for (size_t lane = 0; lane < raw.segments.size; lane++) {
       const coatline_Segment &s = raw.segments.data[lane];
       stretch.segments.push_back({static_cast<Grade>(s.grade), value(s.bare), value(s.wet),
@@ -139,6 +144,7 @@ class Aligner {
     return weight.is_some ? std::optional(weight.value) : std::nullopt;
   }
 
+  const size_t lanes_;
   std::mutex mutex_;
   coatline_Heap heap_{};  // It owns all of the handle's memory.
   coatline_Aligner handle_;
