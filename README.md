@@ -114,7 +114,8 @@ were pushed. The claims are in [coatline.stet](coatline.stet).
   count has it on its roll.
 - **No gaps or overlaps.** The first stretch starts at the run's start, or at a splice behind it.
   Each of the others starts where the last one ended, both in the run and on its roll, and all have
-  a segment for every lane. After `finish`, they reach the line's last position.
+  a segment for every lane. After `finish`, they reach the line's last position. A stretch is a full
+  `segment_length` unless a splice or the end of the run cuts it short.
 - **Never good with a missing gauge or a splice.** Grades follow the table above. A stretch that's
   handed out as good is clear of where the counts put every splice that has been pushed, even a
   late one. No splice is made up or forgotten, and each marks just the foil that NOTES.md says,
@@ -123,6 +124,7 @@ were pushed. The claims are in [coatline.stet](coatline.stet).
   that was placed at or before it, or else from the run's first roll. A splice that's in time is
   placed where the line was at its time, and one after the last count at the line's last position.
   A late one is placed as far as the counts that were at least `max_delay` old had taken the line.
+  The counts put any splice that's still waiting beyond the stretch.
 - **Which pushes are refused,** and with which problem. All the others are accepted. None is late
   unless it's from before the run, or trails the last count by more than `max_delay`.
 - **No push can make the Stet code panic.** It can still run out of memory.
@@ -140,7 +142,6 @@ The proofs stop here:
 
 - Ties: which of two splices with the same time names the roll, and which of two readings with the
   same time is kept.
-- That a stretch is a full `segment_length` unless a splice or the end of the run cuts it short.
 - The C++ class, its use from several threads, and its memory over a long run, in
   [hosts/cpp/tests.cpp](hosts/cpp/tests.cpp).
 

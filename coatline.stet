@@ -374,12 +374,24 @@ export fn Aligner.next_stretch(edit self) -> Stretch? {
     }
   }
 
+  // A splice that's still to be placed can't change that, since it's beyond the stretch.
+  claim if result is some(stretch) and not @is_finished {
+    beyond = stretch.run_end() + @setup.splice_margin
+    beyond < @roller.position
+      and every move in @unsettled.items() { beyond < min(move.from, move.to) }
+  }
+
+  // Only a splice or the end of the run makes a stretch short.
+  claim if result is some(stretch) and stretch.end - stretch.start != @setup.segment_length {
+    @rolls.has_splice_at(stretch.run_end())
+      or @is_finished and stretch.run_end() == @roller.position
+  }
+
   // **No gaps.** A run's first stretch begins at 0, or at the hindmost splice that's behind that.
   claim if result is some(stretch) and (old @rolls).is_uncut() {
     (every splice in @rolls.splices { stretch.run_start <= splice.at })
       and stretch.run_start <= 0
-      and (stretch.run_start == 0
-        or any splice in @rolls.splices { splice.at == stretch.run_start })
+      and (stretch.run_start == 0 or @rolls.has_splice_at(stretch.run_start))
   }
 
   claim if result is none { identical(self, old self) }

@@ -55,7 +55,7 @@ pub type Rolls {
   used: Map<RollId, Size>,
 }
   claim @origin <= min(@cut_to, 0) and @passed <= @splices.size
-  claim @origin == 0 or any splice in @splices { splice.at == @origin }
+  claim @origin == 0 or @has_splice_at(@origin)
   claim if @is_uncut() {
     every splice in @splices { splice.at >= @origin }
   }
@@ -67,6 +67,10 @@ pub fn Rolls.is_uncut(self) -> Bool { @cut_to == @origin }
 // No piece will ever start before this.
 pub spec fn Rolls.floor(self) -> Int {
   if @is_uncut() { -max_position } else { @cut_to }
+}
+
+pub spec fn Rolls.has_splice_at(self, position: Int) -> Bool {
+  any splice in @splices { splice.at == position }
 }
 
 pub fn Rolls.used_of(self, roll: RollId) -> Size { @used.get(roll) else 0 }
@@ -108,9 +112,14 @@ pub fn Rolls.cut(edit self, limit: Position, is_end: Bool) -> Piece? {
     is_next_piece(piece, old self, self) and piece.span.end <= limit
   }
 
+  claim if result is some(piece) and piece.span.end - piece.span.start < @piece_length {
+    (is_end and piece.span.end == limit) or @has_splice_at(piece.span.end)
+  }
+
   var end = @cut_to + @piece_length
   for i in @passed..@splices.size {
     invariant @cut_to < end <= @cut_to + @piece_length
+    invariant end == @cut_to + @piece_length or @has_splice_at(end)
     invariant every splice in @splices[..i] { not @cut_to < splice.at < end }
 
     if @cut_to < @splices[i].at < end { end = @splices[i].at }
