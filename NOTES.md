@@ -12,8 +12,29 @@
 - **Should foil that stood in the oven during a stop be marked?** The spec doesn't ask for it, so
   it's graded by its weights like any other.
 - **Can the line be wound back by more than its whole length, and then spliced?** We assume that it
-  hardly ever is, since rule 5 doesn't quite hold then. Stretches that were handed out stay with the
-  old roll, so the new roll's positions are short by them.
+  hardly ever is, since rules 3 to 5 don't hold then. Stretches that were handed out keep their
+  grade and the old roll, though the joint and the start of the new roll now lie there. The new
+  roll's positions are short by them. We could hand that length out again under the new roll, but
+  the caller would then have to replace its earlier records.
+- **Can a splice be pushed more than `max_delay` late?** We assume that it's rare. The foil between
+  its true place and where it's placed is graded `splice`, but keeps the old roll's name, and all of
+  the new roll's positions are short by that. To place it truly, the aligner would have to keep the
+  counts for all the foil in the line. Until then, set `max_delay` to cover the slowest report.
+- **Should a splice that's stamped far ahead be a problem?** It waits without one, so if its time is
+  wrong, the real joint is graded like any other foil, under the old roll. We could warn of it, but
+  would also warn of a true one that's made while the counts are down, or is scheduled.
+- **Can the count freeze and then catch up?** That looks like a counter that jumped during a stop,
+  so we give up the position, and the foil in the line gets no grade but `missing_gauge`. To believe
+  it would risk pairing the wrong readings. While the count is stale, it's best to push nothing.
+- **Is there a second signal that the line is moving?** Without one, some faults look just like a
+  working line, and pair the wrong readings in foil that may be graded good: a stuck encoder, and a
+  counter that jumps or is reset by no more than the line could go in two counts, or in an outage.
+- **Can a count be stamped minutes or hours ahead?** That looks like an outage, so it's accepted.
+  Every true count is then `out_of_order`, and readings pile up, until the run is restarted. The
+  aligner has no clock, but the line program could check the time against its own.
+- **Can a gauge's number come straight from an instrument?** We assume not. A value that's cast to
+  `Gauge`, and isn't one of the three, throws and loses the foil in the line, despite rule 6. It
+  could be refused instead, as an unknown lane is.
 
 ## Rules that must always hold
 1. Readings are combined only when they describe the same stretch of foil.
@@ -61,6 +82,3 @@
   the counter has to jump back, so a count that could follow from the last of them is skipped too.
 - A count is skipped if it's so long after the last that, at `max_speed`, the counter could have
   got there by the longer way around. So an outage that long loses the position, even in a stop.
-- Some faults look just like a working line, and aren't noticed: a stuck encoder, a jump in the
-  counter that the line could have made by the next count, and a count that's stamped far ahead.
-  After the last of those, every true count is `out_of_order`, and the run has to be restarted.

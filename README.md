@@ -93,8 +93,9 @@ A segment gets the first of these grades that applies:
 | `good` | None of those. |
 
 A push returns a `Problem` if something was wrong, and [core/problem.stet](core/problem.stet)
-explains each. After `position_lost` or `run_too_long`, finish the run and start another. A bad setup
-throws. [NOTES.md](NOTES.md) has the finer rules, and what we assume about the line.
+explains each. After `position_lost` or `run_too_long`, or if every count is `out_of_order`, finish
+the run and start another. A bad setup throws. [NOTES.md](NOTES.md) has the finer rules, and what
+we assume about the line.
 
 Eight hours of eight lanes, at 100 readings a second from each gauge in each lane, take about six
 seconds and 7 MB.
@@ -107,11 +108,13 @@ were pushed. The claims are in [coatline.stet](coatline.stet).
 - **The same stretch.** Each of a segment's three weights is the mean of the usable readings that
   were taken for that lane and gauge while that stretch was under the gauge, and of no others. The
   coats are those weights less the bare one. No usable reading is left out: each spot has its
-  earliest one, and none is still waiting when the stretch is handed out. Where a splice cut off
-  weighed foil before it had passed the last gauge, there are no weights at all.
+  earliest one, and none is still waiting when the stretch is handed out. Where a splice that has
+  been pushed cut off weighed foil, there are no weights at all.
 - **A stopped line adds no length.** A count that hasn't changed moves nothing and places no
   readings, the position depends only on the net count, and no foil is handed out while the last
   count has it on its roll.
+- **The counter never wraps unseen.** A count is accepted only if just one distance fits both it and
+  `max_speed`, however long the counts were down.
 - **No gaps or overlaps.** The first stretch starts at the run's start, or at a splice behind it.
   Each of the others starts where the last one ended, both in the run and on its roll, and all have
   a segment for every lane. After `finish`, they reach the line's last position. A stretch is a full
@@ -134,15 +137,19 @@ The proofs stop here:
 - They know the line only from its counts. They take its speed as steady between two counts, and
   the setup's distances as true.
 - A stretch that has been handed out is never taken back. So it can be good though a splice that's
-  pushed afterward, too late, was in it, or though it's later wound back and cut off.
+  pushed afterward, too late, was in it, or though it's later wound back and cut off or spliced.
 - A late splice's true place isn't known, so the foil between there and where it's placed has the
   old roll's name. It's graded `splice`.
+- A roll's positions count the foil that was handed out under its name. After either of the last two
+  cases, they're short of the true distance from the roll's start.
 
 ## What's only tested
 
 - Ties: which of two splices with the same time names the roll, and which of two readings with the
   same time is kept.
-- The C++ class, its use from several threads, and its memory over a long run, in
+- That the rule for refusing counts keeps out a counter that has jumped for good, and lets in one
+  that comes back, in [core/roller.tests](core/roller.tests).
+- The C++ class, its use from several threads, its memory over a long run and a lack of memory, in
   [hosts/cpp/tests.cpp](hosts/cpp/tests.cpp).
 
 Random runs are also compared with two plain models. [tests/model.tests](tests/model.tests) delays
