@@ -24,14 +24,15 @@
   wrong, the real joint is graded like any other foil, under the old roll. We could warn of it, but
   would also warn of a true one that's made while the counts are down, or is scheduled.
 - **Can the count freeze and then catch up?** That looks like a counter that jumped during a stop,
-  so we give up the position, and the foil in the line gets no grade but `missing_gauge`. To believe
-  it would risk pairing the wrong readings. While the count is stale, it's best to push nothing.
+  so we give up the position, and the foil in the line never gets all its gauges. To believe it
+  would risk pairing the wrong readings. A count that's known to be stale is best left unpushed.
 - **Is there a second signal that the line is moving?** Without one, some faults look just like a
   working line, and pair the wrong readings in foil that may be graded good: a stuck encoder, and a
-  counter that jumps or is reset by no more than the line could go in two counts, or in an outage.
-- **Can a count be stamped minutes or hours ahead?** That looks like an outage, so it's accepted.
-  Every true count is then `out_of_order`, and readings pile up, until the run is restarted. The
-  aligner has no clock, but the line program could check the time against its own.
+  counter that jumps or is reset by no more than the line could go in two counts, or during an
+  outage or a burst of bad counts.
+- **Can a count be stamped minutes or hours ahead?** That looks like an outage, so it's accepted
+  unless it's long enough to hide a wrap. Every true count is then `out_of_order`, and readings pile
+  up, until the run is restarted. The line program could check the time against its own clock.
 - **Can a gauge's number come straight from an instrument?** We assume not. A value that's cast to
   `Gauge`, and isn't one of the three, throws and loses the foil in the line, despite rule 6. It
   could be refused instead, as an unknown lane is.

@@ -6,7 +6,7 @@ pub type Problem =
   // The foil can't have moved that fast, or the count is so long after the last that the counter
   // may have wrapped unseen. If the counts come back to where they should be, the run carries on.
   | impossible_jump
-  // They didn't come back, as after a reset or a long outage. Finish this run and start another.
+  // The counts didn't come back, as after a reset or a long outage. Finish the run and start again.
   | position_lost
   // The run has reached a million kilometers. Finish it and start another.
   | run_too_long
