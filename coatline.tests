@@ -375,3 +375,13 @@ test "a roll that's spliced on behind the run's start is covered from its own st
   expect bench.stretches().map(each => (each.roll, each.start / meter, each.run_start / meter))
     == [(2, 0, -2), (2, 1, -1), (2, 2, 0)]
 }
+
+test "after a late splice, fresh foil from behind the start of the run keeps its weights" {
+  var bench = Bench {}
+  bench.run(2, -250)
+  bench.aligner.push_splice(bench.time, 2)
+  bench.run(6)
+  expect bench.aligner.push_splice(3 * second, 3) fails :late_splice
+  bench.run(4)
+  expect bench.bare_weights() == "- 0 0 1"
+}
