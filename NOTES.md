@@ -73,8 +73,7 @@
   Stretches that were handed out are never taken back, however far the line rolls back.
 - If the bare gauge had seen some of the foil that a splice cut off, the stretches there have no
   weights or coats. A late splice could have followed any rollback, so it does the same to all
-  the foil in the line, up to the last spot that was weighed and then wound back onto its roll, or
-  else up to the run's start.
+  the foil in the line, up to the last spot that was weighed and then wound back onto its roll.
 - While the line is wound back by `dry_at` less `splice_margin` or more, and for `max_delay` after,
   no stretch is handed out, since a splice could still be made in it.
 - At `finish`, foil that has been wound back onto its roll isn't reported, even if it was weighed.

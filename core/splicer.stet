@@ -12,7 +12,7 @@ pub type Splicer {
   // How far the first gauge is from the splicing point.
   pub readonly bare_at: Length,
   // No foil from here on has been weighed and then wound back past the splicing point.
-  pub readonly rewound_to: Position where it >= 0 = 0,
+  pub readonly rewound_to: Position = -max_position,
   // Every report from before this time has been placed.
   pub readonly placed_until: Time,
   // In order of time.
@@ -186,7 +186,11 @@ pub spec fn is_placed_late(splice: Splice, farthest: Int, margin: Length) -> Boo
 }
 
 // Where the weighed foil ends, if some of it was behind the splicing point during `move`, or
-// else 0.
+// else the lowest position.
 pub spec fn rewound_in(move: Move, bare_at: Length) -> Int {
-  if min(move.from, move.to) + bare_at < move.farthest { move.farthest - bare_at } else { 0 }
+  if min(move.from, move.to) + bare_at < move.farthest {
+    move.farthest - bare_at
+  } else {
+    -max_position
+  }
 }

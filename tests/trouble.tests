@@ -11,6 +11,8 @@ import ../core/roller { Encoder }
 import ../core/setup { Setup }
 import ./model { Count, Reading, Run, Splice, first, segment, weigh }
 
+const before_all_foil = -1_000_000
+
 type Call = count(Count) | reading(Reading) | splice(Splice) | next_stretch | finish
 type Answer = done | problem(Problem) | stretch(Stretch) | no_stretch
 
@@ -129,13 +131,13 @@ fn Model.joints(self) -> List<Joint> {
   var joints = List<Joint>()
   for i, splice in @run.splices {
     if @late.get(i) is some(counts) {
-      var farthest = 0, weighed_to = 0
+      var farthest = 0, weighed_to = before_all_foil
       for position in counts.map(count => @run.position(count)) {
         farthest = max(farthest, position)
         if position < farthest - bare_at { weighed_to = farthest - bare_at }
       }
 
-      joints.push(Joint { splice, at: farthest, low: -1_000_000, high: farthest, weighed_to })
+      joints.push(Joint { splice, at: farthest, low: before_all_foil, high: farthest, weighed_to })
     } else if splice.time < @settled_time() {
       place = @run.place(splice.time)
       low = if place.is_blind { min(place.from, place.to) } else { place.at }
