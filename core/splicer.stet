@@ -42,6 +42,7 @@ pub fn Splicer.hold(edit self, report: Report) {
 pub fn Splicer.place(edit self, move: Move, edit rolls: Rolls) {
   proved require move.from_time == @placed_until and @ledger.matches(rolls)
   claim @placed_until == move.to_time and @ledger.matches(rolls)
+  claim rolls.floor() == (old rolls).floor()
   claim @rewound_to == max(old @rewound_to, rewound_in(move, @bare_at))
 
   // No report is lost. It goes on waiting, or is put where the line was at its time.
@@ -54,6 +55,8 @@ pub fn Splicer.place(edit self, move: Move, edit rolls: Rolls) {
   }
 
   for report in @waiting {
+    invariant rolls.floor() == (old rolls).floor()
+
     if report.time < move.to_time {
       splice = locate(report, move, @margin, @bare_at)
       @ledger.add(Joint { report, is_late: false, splice }, edit rolls)
@@ -70,7 +73,7 @@ pub fn Splicer.place(edit self, move: Move, edit rolls: Rolls) {
 // foil beyond that is handed out, so it doesn't matter what they cut off.
 pub fn Splicer.place_rest(edit self, position: Position, edit rolls: Rolls) {
   proved require @ledger.matches(rolls)
-  claim @waiting == [] and @ledger.matches(rolls)
+  claim @waiting == [] and @ledger.matches(rolls) and rolls.floor() == (old rolls).floor()
   claim every report in old @waiting { @ledger.has(report, false) }
   claim every joint in @ledger.joints[(old @ledger.joints).size..] {
     not joint.is_late
