@@ -66,13 +66,16 @@ pub fn weigh(spots: Map<Int, Int>, start: Int, end: Int, max_gap: Int) -> Int? {
   (2 * total + end - start) / (2 * (end - start))
 }
 
+// Whether `splice`, if it's pushed in time, marks the foil from `start` to `end`.
+pub fn Run.marks(self, splice: Splice, start: Int, end: Int) -> Bool {
+  place = @place(splice.time)
+  low = if place.is_blind { min(place.from, place.to) } else { place.at }
+  high = max(place.farthest, if place.is_blind { place.to } else { place.at })
+  low - @setup.splice_margin <= end and start <= high + @setup.splice_margin
+}
+
 fn Run.is_near_splice(self, start: Int, end: Int) -> Bool {
-  @splices.any(splice => {
-    place = @place(splice.time)
-    low = if place.is_blind { min(place.from, place.to) } else { place.at }
-    high = max(place.farthest, if place.is_blind { place.to } else { place.at })
-    low - @setup.splice_margin <= end and start <= high + @setup.splice_margin
-  })
+  @splices.any(splice => @marks(splice, start, end))
 }
 
 // Whether a splice may have cut off any of this foil after the bare gauge had seen it.
@@ -185,8 +188,9 @@ fn random_run(edit rng: random.Rng) -> Run {
 
 type Push = count(Count) | reading(Reading) | splice(Splice)
 
-// Delays each push by as much as the setup allows, and collects stretches at random times.
-fn Run.actual(self, edit rng: random.Rng) -> List<Stretch> {
+// Delays each push by as much as the setup allows, and collects stretches at random times. With
+// `has_late_splices`, a splice may then be kept back until the next stretch could be one it marks.
+fn Run.actual(self, edit rng: random.Rng, has_late_splices: Bool) -> List<Stretch> {
   delays = @setup.max_delay + 1
   var pushes = List<(Int, Push)>(), count_arrival = 0
   for count in @counts[1..] {
@@ -203,16 +207,26 @@ fn Run.actual(self, edit rng: random.Rng) -> List<Stretch> {
   }
 
   var aligner = Aligner.new(@setup, first), stretches = List<Stretch>()
+  var kept = List<Splice>()
   for (_, push) in pushes.sorted_by(each => each.0) {
     match push {
       :count(count) => aligner.push_count(count.time, u32.wrap(first.count + count.net))
+      :splice(splice) if has_late_splices and rng.below(4) > 0 => kept.push(splice)
       :splice(splice) => aligner.push_splice(splice.time, splice.roll)
       :reading(r) => aligner.push_reading(r.time, r.gauge, r.lane, r.weight)
     }
 
+    cut_to = stretches.last().map(last => last.run_start + last.end - last.start) else 0
+    kept.retain(splice => {
+      is_due = @marks(splice, cut_to, cut_to + @setup.segment_length) or rng.below(300) == 0
+      if is_due { aligner.push_splice(splice.time, splice.roll) }
+      not is_due
+    })
+
     if rng.below(4) == 0 and aligner.next_stretch() is some(stretch) { stretches.push(stretch) }
   }
 
+  for splice in kept.reversed() { aligner.push_splice(splice.time, splice.roll) }
   aligner.finish()
   while aligner.next_stretch() is some(stretch) { stretches.push(stretch) }
   stretches
@@ -221,7 +235,13 @@ fn Run.actual(self, edit rng: random.Rng) -> List<Stretch> {
 test "the aligner agrees with the model, in whatever order its pushes arrive" (seed: u64) {
   var rng = random.new(seed)
   run = random_run(edit rng)
-  expect run.actual(edit rng) == run.expected()
+  expect run.actual(edit rng, has_late_splices: false) == run.expected()
+}
+
+test "a late splice gives the stretches that it would have given in time" (seed: u64) {
+  var rng = random.new(seed)
+  run = random_run(edit rng)
+  expect run.actual(edit rng, has_late_splices: true) == run.expected()
 }
 
 test "the random runs have every grade" {

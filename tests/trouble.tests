@@ -12,6 +12,7 @@ import ../core/setup { Setup }
 import ./model { Count, Reading, Run, Splice, first, segment, weigh }
 
 const before_all_foil = -1_000_000
+const ten_minutes = 600_000_000
 
 type Call = count(Count) | reading(Reading) | splice(Splice) | next_stretch | finish
 type Answer = done | problem(Problem) | stretch(Stretch) | no_stretch
@@ -21,6 +22,13 @@ type Case =
   | count_after_jump
   | count_after_several_jumps
   | count_following_jumps
+  | late_splice_put_in_place
+  | late_splice_put_before_newer_one
+  | late_splice_put_behind_too_late_one
+  | late_splice_put_in_gap_in_counts
+  | late_splice_of_ten_minutes
+  | late_splice_over_ten_minutes
+  | late_splice_marking_foil_handed_out
   | late_splice_before_run
   | late_splice_older_than_late_one
   | splice_waiting_at_finish
@@ -38,7 +46,8 @@ data Cut { roll: u64, used: Int, start: Int, end: Int, is_near_splice: Bool, is_
 
 type Model {
   run: Run,
-  // For each late splice, by its place in `run.splices`, the counts that had settled when it came.
+  // For each splice that was too late, by its place in `run.splices`, the counts that had settled
+  // when it came.
   late: Map<Int, List<Count>> = Map(),
   cuts: List<Cut> = [],
   // The counts that have been refused as jumps since the last that was accepted.
@@ -103,7 +112,25 @@ fn Model.splice(edit self, splice: Splice) -> Answer {
   @run.splices.push(splice)
   if splice.time >= @settled_time() { return :done }
 
-  if splice.time < first.time { @cases.add(:late_splice_before_run) }
+  age = @last_count().time - splice.time
+  if splice.time < first.time {
+    @cases.add(:late_splice_before_run)
+  } else if @cuts.any(cut => @run.marks(splice, cut.start, cut.end)) {
+    @cases.add(:late_splice_marking_foil_handed_out)
+  } else if age > ten_minutes {
+    @cases.add(:late_splice_over_ten_minutes)
+  } else {
+    @cases.add(:late_splice_put_in_place)
+    if age == ten_minutes { @cases.add(:late_splice_of_ten_minutes) }
+    if @run.place(splice.time).is_blind { @cases.add(:late_splice_put_in_gap_in_counts) }
+    if @late.size > 0 { @cases.add(:late_splice_put_behind_too_late_one) }
+    if @run.splices.any(other => splice.time < other.time < @settled_time()) {
+      @cases.add(:late_splice_put_before_newer_one)
+    }
+
+    return :done
+  }
+
   if @late.any((i, _) => @run.splices[i].time > splice.time >= first.time) {
     @cases.add(:late_splice_older_than_late_one)
   }
@@ -337,6 +364,31 @@ fn random_calls(edit rng: random.Rng, setup: Setup) -> List<Call> {
     }
 
     if rng.below(20) == 0 { calls += random_splices(edit rng, setup, now) }
+    if rng.below(40) == 0 {
+      calls += random_splices(edit rng, setup, now - rng.below(100))
+    }
+
+    // The line is wound back into foil that has been handed out, and is spliced there.
+    if net > 40 and rng.below(30) == 0 {
+      calls.grow_by(4, :next_stretch)
+      calls.push(:count(Count { time: now + 10, net: net - 35 }))
+      calls.push(:splice(Splice { time: now + 10, roll: u64(rng.below(4)) }))
+      now += 20
+    }
+
+    // The line stands for ten minutes, with just enough counts to rule out a wrap.
+    if rng.below(150) == 0 {
+      for _ in 0..4 {
+        now += ten_minutes / 4
+        calls.push(:count(Count { time: now, net }))
+      }
+
+      for _ in 0..3 {
+        time = now - ten_minutes + 1 - rng.below(3)
+        calls.push(:splice(Splice { time, roll: u64(rng.below(4)) }))
+      }
+    }
+
     if rng.below(collects_one_in) == 0 { calls.grow_by(2, :next_stretch) }
   }
 
@@ -368,7 +420,7 @@ test "the aligner answers each call as the model does, whatever goes wrong" (see
 
 test "the random runs have every hard case, grade and problem, except a run that's too long" {
   var rng = random.new(1), cases = Set<Case>(), grades = Set<Grade>(), problems = Set<Problem>()
-  for _ in 0..30 {
+  for _ in 0..60 {
     setup = random_setup(edit rng)
     var model = model_of(setup)
     for answer in model.answers(random_calls(edit rng, setup)) {
