@@ -13,12 +13,11 @@ part proofs/aligner
 import ./core/channel { Reading, samples_are_final }
 import ./core/grading { Grade, Segment }
 import ./core/lane { Gauge, Lane, is_segment_of, place_in_each }
-import ./core/ledger { Joint, Report }
 import ./core/path { Point, is_path }
 import ./core/problem { Problem }
 import ./core/pushes { Push, has_pushes, has_true_samples, has_true_weights }
 import ./core/roller { Move, Roller, is_advance, is_only_way, is_refusal }
-import ./core/rolls { Piece, Rolls, Splice, is_next_piece }
+import ./core/rolls { Piece, Report, Rolls, Splice, is_next_piece }
 import ./core/setup { Setup, Start }
 import ./core/splicer { Splicer, is_placed, is_placed_at_end, is_placed_late, rewound_in }
 import ./core/track { Span }
@@ -79,7 +78,7 @@ pub type Aligner {
   claim @splicer.margin == @setup.splice_margin and @splicer.placed_until == @settled_time
   claim @splicer.bare_at == @setup.bare_at and @splicer.rewound_to <= @farthest
   claim every move in @settled { rewound_in(move, @setup.bare_at) <= @splicer.rewound_to }
-  claim @splicer.ledger.start == Report { time: @start.time, roll: @start.roll }
+  claim @rolls.start == Report { time: @start.time, roll: @start.roll }
   claim @rolls.piece_length == @setup.segment_length
   // The moves account for all the time from the start to the last count.
   claim is_path(@settled, Point { time: @start.time, farthest: 0 }, @settled_point())
@@ -100,13 +99,10 @@ pub type Aligner {
   // moves.
   claim every i, lane in @lanes { has_pushes(lane, i, @pushes) and lane.has_moves(@settled) }
   // **A splice is never lost,** or made up. Each that was pushed is waiting, or is on the foil.
-  claim @splicer.ledger.matches(@rolls)
-  claim every report in @reports {
-    @splicer.waiting.has(report) or @splicer.ledger.has(report, false)
-  }
-  claim every report in @late_reports { @splicer.ledger.has(report, true) }
+  claim every report in @reports { @splicer.waiting.has(report) or @rolls.has(report, false) }
+  claim every report in @late_reports { @rolls.has(report, true) }
   claim every report in @splicer.waiting { @reports.has(report) and not @is_finished }
-  claim every joint in @splicer.ledger.joints { @is_as_pushed(joint) }
+  claim every splice in @rolls.splices { @is_as_pushed(splice) }
   // **A splice is never forgotten** once it's been placed.
   claim every method { (old @rolls.splices).is_prefix_of(@rolls.splices) }
   // **No gaps or overlaps.** Foil is only ever accounted for by handing it out.
@@ -154,11 +150,10 @@ spec fn Aligner.was_just_far_back(self) -> Bool {
   }
 }
 
-// Whether a joint is for a splice that was pushed, and is where the counts say that it belongs.
-spec fn Aligner.is_as_pushed(self, joint: Joint) -> Bool {
-  Joint { report, is_late, splice } = joint
-  (margin, bare_at) = (@setup.splice_margin, @setup.bare_at)
-  if is_late {
+// Whether a splice was pushed, and is where the counts say that it belongs.
+spec fn Aligner.is_as_pushed(self, splice: Splice) -> Bool {
+  (report, margin, bare_at) = (splice.report, @setup.splice_margin, @setup.bare_at)
+  if splice.is_late {
     @late_reports.has(report)
       and report.time < @settled_time
       and is_placed_late(splice, splice.at, margin)
@@ -169,12 +164,9 @@ spec fn Aligner.is_as_pushed(self, joint: Joint) -> Bool {
         }
       }
   } else if report.time < @settled_time {
-    @reports.has(report)
-      and any move in @settled { is_placed(splice, report, move, margin, bare_at) }
+    @reports.has(report) and any move in @settled { is_placed(splice, move, margin, bare_at) }
   } else {
-    @reports.has(report)
-      and @is_finished
-      and is_placed_at_end(splice, report, @roller.position, margin)
+    @reports.has(report) and @is_finished and is_placed_at_end(splice, @roller.position, margin)
   }
 }
 
@@ -194,8 +186,12 @@ export fn Aligner.new(setup: Setup, start: Start) -> Aligner {
     roller: Roller.new(setup.encoder, start.time, start.count),
     settled_time: start.time,
     lanes: List.filled_by(setup.lanes, _ => Lane.new(setup, start.time)),
-    splicer: Splicer.new(setup.splice_margin, setup.bare_at, start.time, start.roll),
-    rolls: Rolls.new(setup.segment_length, start.roll, start.used),
+    splicer: Splicer.new(setup.splice_margin, setup.bare_at, start.time),
+    rolls: Rolls.new(
+      setup.segment_length,
+      Report { time: start.time, roll: start.roll },
+      start.used,
+    ),
     start: proof_only(start),
   }
 }
@@ -370,7 +366,7 @@ export fn Aligner.next_stretch(edit self) -> Stretch? {
   // **The right roll,** by the times and the rolls that were pushed.
   claim if result is some(stretch) {
     every position in stretch.run_start..stretch.run_end() {
-      @splicer.ledger.is_newest_at(position, stretch.roll)
+      @rolls.comes_from(position, stretch.roll)
     }
   }
 

@@ -5,10 +5,15 @@ must not panic
 import ./track { Span }
 import ./units { Length, Position, RollId, max_position }
 
-// The foil from `at` onward comes from `roll`. The joint itself is somewhere from `from` to `to`.
+// At `time`, `roll` was joined on at the splicing point.
+pub data Report { time: Int, roll: RollId }
+
+// The reported roll begins at `at`. The joint itself is somewhere from `from` to `to`.
 pub data Splice {
+  report: Report,
+  // Whether the report came too late to go where it was made.
+  is_late: Bool,
   at: Position,
-  roll: RollId,
   from: Int,
   to: Int,
   // The foil between these may have been weighed, wound back and cut off, so the readings there
@@ -42,9 +47,11 @@ pub data Piece {
 
 pub type Rolls {
   pub readonly piece_length: Length where it > 0,
-  pub readonly first_roll: RollId,
-  // In the order that they were made, which a rollback can make differ from their order on the
-  // foil.
+  // When the run began, and on which roll.
+  pub readonly start: ProofOnly<Report>,
+  // What named the last piece's roll. That's a splice's report, or else the run's start.
+  current: Report,
+  // In the order that they were placed, which may not be that of their times or their positions.
   pub readonly splices: List<Splice> = [],
   // How many of the first splices lie wholly in foil that has been cut, and needn't be searched.
   passed: Size = 0,
@@ -59,7 +66,14 @@ pub type Rolls {
   claim if @is_uncut() {
     every splice in @splices { splice.at >= @origin }
   }
-  claim every splice in @splices[..@passed] { splice.to < @cut_to }
+  claim @current.time >= @start.time
+  claim every splice in @splices[..@passed] {
+    splice.to < @cut_to and splice.report.time <= @current.time and not @is_uncut()
+  }
+  claim (@current == @start
+      and every splice in @splices[..@passed] { splice.report.time < @start.time })
+    or not @is_uncut()
+      and any splice in @splices { splice.report == @current and splice.at <= @cut_to }
   claim every _, length in @used { length <= max_position + @cut_to - @origin }
 
 pub fn Rolls.is_uncut(self) -> Bool { @cut_to == @origin }
@@ -75,23 +89,35 @@ pub spec fn Rolls.has_splice_at(self, position: Int) -> Bool {
 
 pub fn Rolls.used_of(self, roll: RollId) -> Size { @used.get(roll) else 0 }
 
-// Whether the foil at `position` comes from `roll`. Of the splices at or before it, the newest
-// decides.
-pub spec fn Rolls.comes_from(self, position: Int, roll: RollId) -> Bool {
-  match @splices.find_last_where(splice => splice.at <= position) {
-    some(i) => @splices[i].roll == roll
-    none => @first_roll == roll
-  }
+pub spec fn Rolls.has(self, report: Report, is_late: Bool) -> Bool {
+  any splice in @splices { splice.report == report and splice.is_late == is_late }
 }
 
-pub fn Rolls.new(piece_length: Length, roll: RollId, used: Position) -> Rolls {
+// Whether `roll` is the one that was joined on last, by the time in its report, at or before
+// `position`. A splice from before the run changes no roll.
+pub spec fn Rolls.comes_from(self, position: Int, roll: RollId) -> Bool {
+  (roll == @start.roll and every splice in @splices { not @is_behind(splice, position) })
+    or any newest in @splices {
+      newest.report.roll == roll and @is_behind(newest, position) and every splice in @splices {
+        if @is_behind(splice, position) { splice.report.time <= newest.report.time }
+      }
+    }
+}
+
+spec fn Rolls.is_behind(self, splice: Splice, position: Int) -> Bool {
+  splice.at <= position and splice.report.time >= @start.time
+}
+
+pub fn Rolls.new(piece_length: Length, start: Report, used: Position) -> Rolls {
   require piece_length > 0 and used >= 0
 
-  Rolls { piece_length, first_roll: roll, used: Map.of_pairs([(roll, Size(used))]) }
+  Rolls {
+    piece_length,
+    start: proof_only(start),
+    current: start,
+    used: Map.of_pairs([(start.roll, Size(used))]),
+  }
 }
-
-// Returns the roll that's being unwound, as far as the splices so far say.
-pub fn Rolls.newest_roll(self) -> RollId { @splices.last()?.roll else @first_roll }
 
 pub fn Rolls.add(edit self, splice: Splice) {
   claim @splices == old @splices + [splice] and @floor() == (old self).floor()
@@ -129,16 +155,27 @@ pub fn Rolls.cut(edit self, limit: Position, is_end: Bool) -> Piece? {
   if not @cut_to < end <= limit { return none }
 
   span = Span { start: @cut_to, end }
-  roll = @splices.last_where(splice => splice.at <= span.start)?.roll else @first_roll
+  newest = newest_at(span.start, @current, @splices[@passed..])
+  roll = newest.roll
   has_splice = @splices[@passed..].any(splice => splice.touches(span))
   is_stale = @splices[@passed..].any(splice => splice.leaves_stale(span))
   start = @used_of(roll)
   piece = Piece { span, roll, start, end: start + span.length(), has_splice, is_stale }
 
   @used[roll] = piece.end
-  @cut_to = span.end
+  (@cut_to, @current) = (span.end, newest)
   while @splices.get(@passed) is some(splice) and splice.to < @cut_to { @passed += 1 }
   piece
+}
+
+// Returns the newest of `known` and the splices at or before `position`. A tie goes to the last.
+fn newest_at(position: Position, known: Report, splices: [Splice]) -> Report {
+  var newest = known
+  for splice in splices {
+    if splice.at <= position and splice.report.time >= newest.time { newest = splice.report }
+  }
+
+  newest
 }
 
 pub spec fn is_next_piece(piece: Piece, before: Rolls, after: Rolls) -> Bool {

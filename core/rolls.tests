@@ -1,10 +1,18 @@
-fn joint(at: Position, roll: RollId, margin: Length = 0) -> Splice {
-  Splice { at, roll, from: at - margin, to: at + margin, stale_from: at, stale_to: at }
+fn joint(at: Position, roll: RollId, margin: Length = 0, time: Int = 0) -> Splice {
+  Splice {
+    report: Report { time, roll },
+    is_late: false,
+    at,
+    from: at - margin,
+    to: at + margin,
+    stale_from: at,
+    stale_to: at,
+  }
 }
 
 // Cuts a run that begins on roll 1 into pieces of 100. A star marks a splice.
 fn pieces(splices: [Splice], limit: Position, is_end: Bool = true) -> Text {
-  var rolls = Rolls.new(100, 1, 0), lines = List<Text>()
+  var rolls = Rolls.new(100, Report { time: 0, roll: 1 }, 0), lines = List<Text>()
   for splice in splices { rolls.add(splice) }
   while rolls.cut(limit, is_end) is some(piece) {
     lines.push("{piece.roll}:{piece.start}-{piece.end}{if piece.has_splice { "*" } else { "" }}")
@@ -42,7 +50,13 @@ test "a roll that was cut out again gets no foil" {
   expect pieces([joint(50, 2), joint(40, 3)], 100) == "1:0-40* 3:0-10* 3:10-60*"
 }
 
+test "the newest splice names the roll, in whatever order they're added" {
+  (at, expected) = each((80, "1:0-50* 2:0-30* 3:0-20*"), (40, "1:0-40* 3:0-10* 3:10-60*"))
+  splices: List<Splice> = [joint(50, 2, time: 1), joint(at, 3, time: 2)]
+  expect pieces(each(splices, splices.reversed()), 100) == expected
+}
+
 test "a run can begin partway through a roll" {
-  var rolls = Rolls.new(100, 7, 1234)
+  var rolls = Rolls.new(100, Report { time: 0, roll: 7 }, 1234)
   expect rolls.cut(100, false) is some(piece) and (piece.start, piece.end) == (1234, 1334)
 }

@@ -2,10 +2,9 @@
 
 must not panic
 
-import ./ledger { Joint, Ledger, Report }
 import ./roller { Move }
-import ./rolls { Rolls, Splice }
-import ./units { Length, Position, RollId, Time, max_position }
+import ./rolls { Report, Rolls, Splice }
+import ./units { Length, Position, Time, max_position }
 
 pub type Splicer {
   pub readonly margin: Length,
@@ -17,20 +16,17 @@ pub type Splicer {
   pub readonly placed_until: Time,
   // In order of time.
   pub readonly waiting: List<Report> = [],
-  pub readonly ledger: Ledger,
 }
-  claim every report in @waiting { report.time >= max(@placed_until, @ledger.newest_time) }
+  claim every report in @waiting { report.time >= @placed_until }
   claim every j in 0..@waiting.size, i in 0..j { @waiting[i].time <= @waiting[j].time }
-  claim every method { @ledger.start == old @ledger.start }
-  claim every method { (old @ledger.joints).is_prefix_of(@ledger.joints) }
 
-pub fn Splicer.new(margin: Length, bare_at: Length, time: Time, roll: RollId) -> Splicer {
-  Splicer { margin, bare_at, placed_until: time, ledger: Ledger.new(time, roll) }
+pub fn Splicer.new(margin: Length, bare_at: Length, time: Time) -> Splicer {
+  Splicer { margin, bare_at, placed_until: time }
 }
 
 // Holds a report until the move that it was made in is known.
 pub fn Splicer.hold(edit self, report: Report) {
-  proved require report.time >= max(@placed_until, @ledger.newest_time)
+  proved require report.time >= @placed_until
   claim @waiting.has(report) and every other in old @waiting { @waiting.has(other) }
   claim every other in @waiting { other == report or (old @waiting).has(other) }
 
@@ -40,27 +36,22 @@ pub fn Splicer.hold(edit self, report: Report) {
 
 // Places the splices that were made during the line's next move.
 pub fn Splicer.place(edit self, move: Move, edit rolls: Rolls) {
-  proved require move.from_time == @placed_until and @ledger.matches(rolls)
-  claim @placed_until == move.to_time and @ledger.matches(rolls)
+  proved require move.from_time == @placed_until
+  claim @placed_until == move.to_time and (old rolls).splices.is_prefix_of(rolls.splices)
   claim rolls.floor() == (old rolls).floor()
   claim @rewound_to == max(old @rewound_to, rewound_in(move, @bare_at))
 
   // No report is lost. It goes on waiting, or is put where the line was at its time.
   claim @waiting == (old @waiting).filter(report => report.time >= move.to_time)
-  claim every report in old @waiting { @waiting.has(report) or @ledger.has(report, false) }
-  claim every joint in @ledger.joints[(old @ledger.joints).size..] {
-    not joint.is_late
-      and (old @waiting).has(joint.report)
-      and is_placed(joint.splice, joint.report, move, @margin, @bare_at)
+  claim every report in old @waiting { @waiting.has(report) or rolls.has(report, false) }
+  claim every splice in rolls.splices[(old rolls).splices.size..] {
+    (old @waiting).has(splice.report) and is_placed(splice, move, @margin, @bare_at)
   }
 
   for report in @waiting {
     invariant rolls.floor() == (old rolls).floor()
 
-    if report.time < move.to_time {
-      splice = locate(report, move, @margin, @bare_at)
-      @ledger.add(Joint { report, is_late: false, splice }, edit rolls)
-    }
+    if report.time < move.to_time { rolls.add(locate(report, move, @margin, @bare_at)) }
   }
 
   @waiting.retain(report => report.time >= move.to_time)
@@ -72,26 +63,23 @@ pub fn Splicer.place(edit self, move: Move, edit rolls: Rolls) {
 // No more counts will come, so the splices that are still waiting go where the line last was. No
 // foil beyond that is handed out, so it doesn't matter what they cut off.
 pub fn Splicer.place_rest(edit self, position: Position, edit rolls: Rolls) {
-  proved require @ledger.matches(rolls)
-  claim @waiting == [] and @ledger.matches(rolls) and rolls.floor() == (old rolls).floor()
-  claim every report in old @waiting { @ledger.has(report, false) }
-  claim every joint in @ledger.joints[(old @ledger.joints).size..] {
-    not joint.is_late
-      and (old @waiting).has(joint.report)
-      and is_placed_at_end(joint.splice, joint.report, position, @margin)
+  claim @waiting == [] and rolls.floor() == (old rolls).floor()
+  claim (old rolls).splices.is_prefix_of(rolls.splices)
+  claim every report in old @waiting { rolls.has(report, false) }
+  claim every splice in rolls.splices[(old rolls).splices.size..] {
+    (old @waiting).has(splice.report) and is_placed_at_end(splice, position, @margin)
   }
 
   for report in @waiting {
-    splice = Splice {
+    rolls.add(Splice {
+      report,
+      is_late: false,
       at: position,
-      roll: report.roll,
       from: position - @margin,
       to: position + @margin,
       stale_from: position,
       stale_to: position,
-    }
-
-    @ledger.add(Joint { report, is_late: false, splice }, edit rolls)
+    })
   }
 
   @waiting.clear()
@@ -99,34 +87,29 @@ pub fn Splicer.place_rest(edit self, position: Position, edit rolls: Rolls) {
 
 // The move that a late splice was made in is gone, so it could be anywhere up to `farthest`.
 // Only the foil after that is sure to be from the new roll.
-pub fn Splicer.place_late(edit self, report: Report, farthest: Position, edit rolls: Rolls) {
-  proved require @ledger.matches(rolls)
-  proved require report.time < @placed_until and @ledger.has_none_beyond(farthest)
+pub fn Splicer.place_late(self, report: Report, farthest: Position, edit rolls: Rolls) {
   proved require @rewound_to <= farthest
-  claim @ledger.matches(rolls)
   claim any splice: Splice {
-    @ledger.joints == old @ledger.joints + [Joint { report, is_late: true, splice }]
+    rolls.splices == (old rolls).splices + [splice]
+      and splice.report == report
       and is_placed_late(splice, farthest, @margin)
       and splice.stale_to == @rewound_to
   }
 
-  // If a newer splice is already known, this roll has come and gone.
-  roll = if report.time >= @ledger.newest_time { report.roll } else { rolls.newest_roll() }
-  splice = Splice {
+  rolls.add(Splice {
+    report,
+    is_late: true,
     at: farthest,
-    roll,
     from: -max_position,
     to: farthest + @margin,
     stale_from: -max_position,
     stale_to: @rewound_to,
-  }
-
-  @ledger.add(Joint { report, is_late: true, splice }, edit rolls)
+  })
 }
 
 fn locate(report: Report, move: Move, margin: Length, bare_at: Length) -> Splice {
   proved require move.from_time <= report.time < move.to_time
-  claim is_placed(result, report, move, margin, bare_at)
+  claim result.report == report and is_placed(result, move, margin, bare_at)
 
   at = move.position_at(report.time)
   (low, high) = if move.is_blind {
@@ -138,8 +121,9 @@ fn locate(report: Report, move: Move, margin: Length, bare_at: Length) -> Splice
   // After a rollback, the foil up to the farthest point was cut off and replaced. The gauges' first
   // readings there are of the foil that's gone, so all of it counts as part of the splice.
   Splice {
+    report,
+    is_late: false,
     at,
-    roll: report.roll,
     from: low - margin,
     to: max(high, move.farthest) + margin,
     stale_from: low,
@@ -149,32 +133,21 @@ fn locate(report: Report, move: Move, margin: Length, bare_at: Length) -> Splice
 
 // It's where the line was at its time. Its margin is around all the foil that it could be in, and
 // all that had been wound back.
-pub spec fn is_placed(
-  splice: Splice,
-  report: Report,
-  move: Move,
-  margin: Length,
-  bare_at: Length,
-) -> Bool {
+pub spec fn is_placed(splice: Splice, move: Move, margin: Length, bare_at: Length) -> Bool {
   first = if move.is_blind { min(move.from, move.to) } else { splice.at }
   last = if move.is_blind { move.reach() } else { max(splice.at, move.farthest) }
 
-  move.has(report.time)
-    and splice.roll == report.roll
-    and splice.at == move.position_at(report.time)
+  not splice.is_late
+    and move.has(splice.report.time)
+    and splice.at == move.position_at(splice.report.time)
     and splice.from == first - margin
     and splice.to == last + margin
     and (splice.stale_from, splice.stale_to) == (first, move.farthest - bare_at)
 }
 
 // It's at the line's last position, and its margin is around that.
-pub spec fn is_placed_at_end(
-  splice: Splice,
-  report: Report,
-  position: Int,
-  margin: Length,
-) -> Bool {
-  splice.roll == report.roll
+pub spec fn is_placed_at_end(splice: Splice, position: Int, margin: Length) -> Bool {
+  not splice.is_late
     and splice.at == position
     and splice.from == position - margin
     and splice.to == position + margin
@@ -183,7 +156,8 @@ pub spec fn is_placed_at_end(
 
 // It marks all the foil up to `farthest`, and a margin beyond.
 pub spec fn is_placed_late(splice: Splice, farthest: Int, margin: Length) -> Bool {
-  splice.at == farthest
+  splice.is_late
+    and splice.at == farthest
     and splice.from <= splice.stale_from <= -max_position
     and splice.to == farthest + margin
 }
