@@ -16,10 +16,9 @@
   grade and the old roll, though the joint and the start of the new roll now lie there. The new
   roll's positions are short by them. We could hand that length out again under the new roll, but
   the caller would then have to replace its earlier records.
-- **Can a splice be pushed more than `max_delay` late?** We assume that it's rare. The foil between
-  its true place and where it's placed is graded `splice`, but keeps the old roll's name, and all of
-  the new roll's positions are short by that. To place it truly, the aligner would have to keep the
-  counts for all the foil in the line. Until then, set `max_delay` to cover the slowest report.
+- **Is a splice late if it's from a gap in the counts that has only just ended?** We say not, until
+  the count that ended the gap is `max_delay` old. So it goes where it was made, with no problem,
+  even if the gap began over ten minutes ago. To give `late_splice` would mark the whole line.
 - **Should a splice that's stamped far ahead be a problem?** It waits without one, so if its time is
   wrong, the real joint is graded like any other foil, under the old roll. We could warn of it, but
   would also warn of a true one that's made while the counts are down, or is scheduled.
@@ -44,6 +43,8 @@
 4. A segment with a missing gauge or a splice is never graded good.
 5. Each segment names the roll that its foil came from.
 6. No reading or count, however bad, crashes the line program.
+7. A late splice that meets README.md's three conditions gives the same stretches as if it had been
+   pushed in time.
 
 ## Other rules
 - A run covers the foil that passes the splicing point after it starts. `finish` reports up to that
@@ -63,17 +64,17 @@
   don't. A splice from that time marks all the foil between the two counts.
 - A reading is refused if it's more than `max_delay` plus `max_count_gap` ahead of the last count.
   A splice is never too early. It waits for its time, or goes at the end of the run.
-- A splice that's later than `max_delay` gives `late_splice`, but still counts. All the foil up to
-  where the line had got `max_delay` ago is marked, apart from stretches that were handed out
-  already, and the new roll starts after that. So its positions are short by the foil in between.
+- A splice that gives `late_splice` still counts. All the foil up to where the line had got
+  `max_delay` ago is marked, apart from stretches that were handed out already, and the new roll
+  starts after that. So its positions are short by the foil in between.
 - The roll is that of the newest splice by its time, whatever order they're pushed in. Of two with
   the same time, it's the one that's pushed last. One from before the run is late, and changes no
   roll.
 - A splice after a rollback marks all the foil that had been wound back, since that was cut off.
   Stretches that were handed out are never taken back, however far the line rolls back.
 - If the bare gauge had seen some of the foil that a splice cut off, the stretches there have no
-  weights or coats. A late splice could have followed any rollback, so it does the same to all
-  the foil in the line, up to the last spot that was weighed and then wound back onto its roll.
+  weights or coats. One that gives `late_splice` could have followed any rollback, so it does the
+  same to all the foil in the line, up to the last spot that was weighed and then wound back.
 - While the line is wound back by `dry_at` less `splice_margin` or more, and for `max_delay` after,
   no stretch is handed out, since a splice could still be made in it.
 - At `finish`, foil that has been wound back onto its roll isn't reported, even if it was weighed.

@@ -97,6 +97,20 @@ explains each. After `position_lost` or `run_too_long`, or if every count is `ou
 the run and start another. A bad setup throws. [NOTES.md](NOTES.md) has the finer rules, and what
 we assume about the line.
 
+### Splices
+
+A splice may trail the counts by more than `max_delay`. It returns no problem, and gives just the
+stretches that it would have given in time, if all of these hold:
+
+- Its time isn't before the run's start.
+- Its time is at most ten minutes before the last accepted count.
+- No stretch that it would have marked has been handed out.
+
+Any other late splice returns `late_splice`. It still counts, so don't send it again, but all the
+foil in the line is graded `splice`, and the new roll starts after that.
+
+### Speed and memory
+
 Eight hours of eight lanes, at 100 readings a second from each gauge in each lane, take about six
 seconds and 7 MB.
 

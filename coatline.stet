@@ -4,6 +4,7 @@
 // the line is held back for `max_delay`, and then *settled*: its readings and splices are placed
 // on the foil. A stretch is ready once the settled moves have taken all of it past the last gauge.
 // It waits longer if the line has been wound back so far that a splice could still be made in it.
+// Settled moves are remembered for a while, since operators key in a splice after they've made it.
 
 // A panic would take the line program down with it.
 must not panic
@@ -19,9 +20,15 @@ import ./core/pushes { Push, has_pushes, has_true_samples, has_true_weights }
 import ./core/roller { Move, Roller, is_advance, is_only_way, is_refusal }
 import ./core/rolls { Piece, Report, Rolls, Splice, is_next_piece }
 import ./core/setup { Setup, Start }
-import ./core/splicer { Splicer, is_placed, is_placed_at_end, is_placed_late, rewound_in }
+import ./core/splicer {
+  Splicer, is_placed, is_placed_at_end, is_placed_late, locate, rewound_in, spots_spoiled,
+}
 import ./core/track { Span }
+import ./core/trail { Trail }
 import ./core/units { Position, RollId, Time, Weight }
+
+// How far a splice may trail the last count, and still go where it was made.
+const ten_minutes = 600_000_000
 
 // A piece of the foil across its whole width. It includes its start and not its end.
 pub data Stretch {
@@ -52,6 +59,8 @@ pub type Aligner {
   // The moves from `settled_time` to the last count, oldest first.
   unsettled: Deque<Move> = Deque(),
   settled_time: Time,
+  // The settled moves of the last ten minutes.
+  trail: Trail = Trail.new(),
   // The farthest that the settled moves have taken the line.
   farthest: Position where it >= 0 = 0,
   // The time of the last count that found foil from beyond the last gauge back in reach of a
@@ -65,7 +74,7 @@ pub type Aligner {
   start: ProofOnly<Start>,
   settled: ProofOnly<List<Move>> = proof_only([]),
   pushes: ProofOnly<List<Push>> = proof_only([]),
-  // The splices that were pushed in time, and those that were late.
+  // The splices that go where they were made, and those that were too late for that.
   reports: ProofOnly<List<Report>> = proof_only([]),
   late_reports: ProofOnly<List<Report>> = proof_only([]),
 }
@@ -84,6 +93,7 @@ pub type Aligner {
   claim is_path(@settled, Point { time: @start.time, farthest: 0 }, @settled_point())
   claim is_path(@unsettled.items(), @settled_point(), @last_point())
   claim if @is_finished { @unsettled.size == 0 }
+  claim @trail.moves == @settled and @trail.forgotten_to <= max(@roller.time - ten_minutes, 0)
   // Each count that found the line wound back that far was noticed, and no other.
   claim every move in @unsettled.items() {
     @is_noticed(move.from_time, move.from, move.farthest)
@@ -227,6 +237,11 @@ export fn Aligner.push_count(edit self, time: Int, count: u32) fails Problem {
     every move in @unsettled.items() { move.to_time > time - @setup.max_delay }
   }
 
+  // **Memory doesn't grow** with the counts, even in a stop.
+  claim if succeeds {
+    every move in @trail.kept() { move.to_time > time - 600_000_000 }
+  }
+
   // **A stopped line adds no length.**
   claim if fails or count == old @roller.count {
     @roller.position == old @roller.position and @roller.farthest == old @roller.farthest
@@ -239,6 +254,7 @@ export fn Aligner.push_count(edit self, time: Int, count: u32) fails Problem {
   }
 
   @settle(time - @setup.max_delay)
+  @trail.forget(time - ten_minutes)
 }
 
 // Takes what a gauge weighed at `time`, in milligrams per square meter. Lanes count from 0.
@@ -281,7 +297,7 @@ export fn Aligner.push_reading(edit self, time: Int, gauge: Gauge, lane: Int, we
 export fn Aligner.push_splice(edit self, time: Int, roll: RollId) fails Problem {
   claim if @is_finished {
     (fails :finished) and identical(self, old self)
-  } else if time < @settled_time {
+  } else if (old self).is_too_late(time) {
     (fails :late_splice)
       and @late_reports == old @late_reports + [Report { time, roll }]
       and @reports == old @reports
@@ -291,11 +307,16 @@ export fn Aligner.push_splice(edit self, time: Int, roll: RollId) fails Problem 
       and @late_reports == old @late_reports
   }
 
-  claim if succeeds {
+  claim if succeeds and time >= @settled_time {
     any report in @splicer.waiting { report.time == time and report.roll == roll }
   }
 
-  // A late one marks all the foil that had passed the splicing point by the settled time.
+  // A late one that gives no problem would have changed none of the stretches so far.
+  claim if succeeds and time < @settled_time and not @rolls.is_uncut() {
+    @is_clear_of(time, @rolls.origin, @rolls.cut_to)
+  }
+
+  // One that's too late marks all the foil that had passed the splicing point by the settled time.
   claim if fails and not @is_finished {
     any splice: Splice {
       @rolls.splices == old @rolls.splices + [splice]
@@ -305,15 +326,28 @@ export fn Aligner.push_splice(edit self, time: Int, roll: RollId) fails Problem 
 
   if @is_finished { fail :finished }
   report = Report { time, roll }
-  if time < @settled_time {
+  if time >= @settled_time {
+    @splicer.hold(report)
+  } else if @locate_late(report) is some(splice) {
+    @rolls.add(splice)
+  } else {
     // To refuse it would let the splice through as good foil, and under the wrong roll.
     @splicer.place_late(report, @farthest, edit @rolls)
     @late_reports = proof_only(@late_reports + [report])
     fail :late_splice
   }
 
-  @splicer.hold(report)
   @reports = proof_only(@reports + [report])
+}
+
+// Whether a splice that was made at `time` is late, and is from before the run, or is over ten
+// minutes behind the last count, or would have marked foil that has been handed out.
+spec fn Aligner.is_too_late(self, time: Int) -> Bool {
+  if time >= @settled_time { return false }
+  if time < @start.time or time < @roller.time - 600_000_000 { return true }
+  not @rolls.is_uncut() and any move in @settled {
+    move.has(time) and spots_spoiled(time, move).0 - @setup.splice_margin <= @rolls.cut_to
+  }
 }
 
 // Ends the run at the last count. `next_stretch` then gives the rest of the foil, up to the
@@ -475,6 +509,21 @@ export fn grade_name(grade: Grade) -> Str { grade.name }
 // Returns a problem's name, such as "late_reading".
 export fn problem_name(problem: Problem) -> Str { problem.name }
 
+// Returns the splice that a late report would have had in time, or none if it's too late for that.
+fn Aligner.locate_late(self, report: Report) -> Splice? {
+  proved require report.time < @settled_time
+  claim (result is none) == @is_too_late(report.time)
+  claim if result is some(splice) {
+    splice.report == report and any move in @settled {
+      is_placed(splice, move, @setup.splice_margin, @setup.bare_at)
+    }
+  }
+
+  if report.time < @roller.time - ten_minutes { return none }
+  splice = locate(report, try @trail.move_at(report.time), @setup.splice_margin, @setup.bare_at)
+  if @rolls.is_too_late_for(splice) { none } else { splice }
+}
+
 // Returns the position before which the foil can be graded, or none if that has to wait.
 fn Aligner.ready_to(self) -> Position? {
   if @is_finished { return @roller.position }
@@ -497,6 +546,7 @@ fn Aligner.settle_first(edit self) {
   move = @unsettled.pop_front() else never
   place_in_each(edit @lanes, move)
   @splicer.place(move, edit @rolls)
+  @trail.add(move)
   @settled_time = move.to_time
   @farthest = max(@farthest, move.to)
   @settled = proof_only(@settled + [move])

@@ -51,6 +51,9 @@ fn Bench.run(edit self, seconds: Int, millimeters_per_tick: Int = 250) {
   }
 }
 
+// After this, any splice that was made before it is too late to go where it was made.
+fn Bench.stand_over_ten_minutes(edit self) { @run(601, 0) }
+
 fn Bench.stretches(edit self) -> List<Stretch> {
   var stretches = List<Stretch>()
   while @aligner.next_stretch() is some(stretch) { stretches.push(stretch) }
@@ -216,15 +219,16 @@ test "a rollback that brings back no weighed foil costs a splice no weights" {
   expect bench.bare_weights() == "0 1 2 3"
 }
 
-test "a late splice may have cut off any weighed foil that was wound back" {
+test "a splice that's too late may have cut off any weighed foil that was wound back" {
   (seconds_back, expected) = each((1, "0 1 2 3 4"), (2, "- - - 3 4"))
   var bench = Bench {}
   bench.run(4)
   bench.run(seconds_back, -250)
   made_at = bench.time
-  bench.run(seconds_back + 1)
+  bench.run(seconds_back)
+  bench.stand_over_ten_minutes()
   expect bench.aligner.push_splice(made_at, 2) fails :late_splice
-  bench.run(6)
+  bench.run(7)
   expect bench.bare_weights() == expected
 }
 
@@ -238,45 +242,68 @@ test "a splice that's made while the counts are down could be anywhere that the 
     == "1:0-1000 mm, 1:1000-2000 ss, 1:2000-3000 ss, 1:3000-4000 ss, 2:0-1000 ss, 2:1000-2000 ss"
 }
 
-test "a late splice marks all the foil that it could be in" {
+test "a splice that's too late marks all the foil that it could be in" {
   var bench = Bench {}
-  bench.run(7)
+  bench.run(6)
+  bench.stand_over_ten_minutes()
   expect bench.report() == "1:0-1000 gg"
   expect bench.aligner.push_splice(3 * second, 2) fails :late_splice
-  bench.run(7)
+  bench.run(8)
   expect bench.report()
     == "1:1000-2000 ss, 1:2000-3000 ss, 1:3000-4000 ss, 1:4000-5000 ss, "
       + "1:5000-6000 ss, 2:0-1000 ss, 2:1000-2000 gg"
 }
 
-test "a late splice's margin reaches as far into the new roll as any other's" {
+test "a splice that's too late has a margin as far into the new roll as any other" {
   (margin, grades) = each((meter - 1, "gg"), (meter, "ss"))
   var bench = bench_of(Setup { ..small_line, splice_margin: margin })
-  bench.run(2)
+  bench.run(1)
+  bench.stand_over_ten_minutes()
   expect bench.aligner.push_splice(second / 2, 2) fails :late_splice
-  bench.run(8)
+  bench.run(9)
   expect bench.report() == "1:0-1000 ss, 2:0-1000 ss, 2:1000-2000 {grades}, 2:2000-3000 gg"
 }
 
-test "the newer of two late splices names the roll, whichever is reported first" {
+test "the newer of two splices that are too late names the roll, whichever is reported first" {
   var bench = Bench {}
-  bench.run(3)
+  bench.run(2)
+  bench.stand_over_ten_minutes()
   splices: List<(Int, RollId)> = [(second / 2, 2), (second, 3)]
   for (time, roll) in each(splices, splices.reversed()) {
     expect bench.aligner.push_splice(time, roll) fails :late_splice
   }
 
-  bench.run(7)
+  bench.run(8)
   expect bench.report() == "1:0-1000 ss, 1:1000-2000 ss, 3:0-1000 ss, 3:1000-2000 gg"
 }
 
-test "a late splice doesn't undo a newer one" {
+test "a splice that's too late doesn't undo a newer one" {
   var bench = Bench {}
   bench.aligner.push_splice(second, 3)
-  bench.run(3)
+  bench.run(2)
+  bench.stand_over_ten_minutes()
   expect bench.aligner.push_splice(each(Int.min_value(), second - 1), 2) fails :late_splice
-  bench.run(7)
+  bench.run(8)
   expect bench.report() == "1:0-1000 ss, 3:0-1000 ss, 3:1000-2000 ss, 3:2000-3000 gg"
+}
+
+test "a late splice may be from the run's first moment, and no earlier" {
+  var bench = Bench { aligner: Aligner.new(small_line, Start { ..on_first_roll, time: second }) }
+  bench.time = second
+  bench.run(3)
+  expect bench.aligner.push_splice(second, 2) succeeds
+  expect bench.aligner.push_splice(second - 1, 3) fails :late_splice
+  expect bench.aligner.push_splice(2 * second, 4) succeeds
+  bench.run(7)
+  expect bench.report() == "2:0-1000 ss, 4:0-1000 ss, 4:1000-2000 ss, 4:2000-3000 gg"
+}
+
+test "a splice from a long gap in the counts isn't late while the count that ended it is new" {
+  var bench = Bench {}
+  bench.aligner.push_count(700 * second, 2000)
+  expect bench.aligner.push_splice(70 * second, 2) succeeds
+  bench.aligner.finish()
+  expect bench.report() == "1:0-200 ss, 2:0-1000 ss, 2:1000-1800 ss"
 }
 
 test "a splice after the last count marks the end of the run" {
@@ -376,12 +403,13 @@ test "a roll that's spliced on behind the run's start is covered from its own st
     == [(2, 0, -2), (2, 1, -1), (2, 2, 0)]
 }
 
-test "after a late splice, fresh foil from behind the start of the run keeps its weights" {
+test "after a splice that's too late, fresh foil from behind the run's start keeps its weights" {
   var bench = Bench {}
   bench.run(2, -250)
   bench.aligner.push_splice(bench.time, 2)
-  bench.run(6)
+  bench.run(5)
+  bench.stand_over_ten_minutes()
   expect bench.aligner.push_splice(3 * second, 3) fails :late_splice
-  bench.run(4)
+  bench.run(5)
   expect bench.bare_weights() == "- 0 0 1"
 }

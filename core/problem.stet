@@ -17,8 +17,10 @@ pub type Problem =
   | late_reading
   // The reading is further ahead of the last count than any count that could place it.
   | early_reading
-  // The splice came more than `max_delay` behind the counts, so its place isn't known. It isn't
-  // refused, and needn't be sent again. All the foil that's in the line is graded as a splice.
+  // The splice came more than `max_delay` behind the counts, and can't go where it was made: it's
+  // from before the run, or is over ten minutes behind, or would have marked a stretch that has
+  // been handed out. It isn't refused, and needn't be sent again. All the foil that's in the line
+  // is graded as a splice.
   | late_splice
   // The run has been finished.
   | finished

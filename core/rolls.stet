@@ -78,6 +78,11 @@ pub type Rolls {
 
 pub fn Rolls.is_uncut(self) -> Bool { @cut_to == @origin }
 
+// Whether the pieces that have been cut reach as far as the foil that `splice` marks.
+pub fn Rolls.is_too_late_for(self, splice: Splice) -> Bool {
+  not @is_uncut() and splice.from <= @cut_to
+}
+
 // No piece will ever start before this.
 pub spec fn Rolls.floor(self) -> Int {
   if @is_uncut() { -max_position } else { @cut_to }

@@ -85,7 +85,7 @@ pub fn Splicer.place_rest(edit self, position: Position, edit rolls: Rolls) {
   @waiting.clear()
 }
 
-// The move that a late splice was made in is gone, so it could be anywhere up to `farthest`.
+// A splice that's too late to go where it was made is taken to be anywhere up to `farthest`.
 // Only the foil after that is sure to be from the new roll.
 pub fn Splicer.place_late(self, report: Report, farthest: Position, edit rolls: Rolls) {
   proved require @rewound_to <= farthest
@@ -107,7 +107,7 @@ pub fn Splicer.place_late(self, report: Report, farthest: Position, edit rolls: 
   })
 }
 
-fn locate(report: Report, move: Move, margin: Length, bare_at: Length) -> Splice {
+pub fn locate(report: Report, move: Move, margin: Length, bare_at: Length) -> Splice {
   proved require move.from_time <= report.time < move.to_time
   claim result.report == report and is_placed(result, move, margin, bare_at)
 
@@ -134,15 +134,21 @@ fn locate(report: Report, move: Move, margin: Length, bare_at: Length) -> Splice
 // It's where the line was at its time. Its margin is around all the foil that it could be in, and
 // all that had been wound back.
 pub spec fn is_placed(splice: Splice, move: Move, margin: Length, bare_at: Length) -> Bool {
-  first = if move.is_blind { min(move.from, move.to) } else { splice.at }
-  last = if move.is_blind { move.reach() } else { max(splice.at, move.farthest) }
+  if splice.is_late or not move.has(splice.report.time) { return false }
+  (first, last) = spots_spoiled(splice.report.time, move)
 
-  not splice.is_late
-    and move.has(splice.report.time)
-    and splice.at == move.position_at(splice.report.time)
+  splice.at == move.position_at(splice.report.time)
     and splice.from == first - margin
     and splice.to == last + margin
     and (splice.stale_from, splice.stale_to) == (first, move.farthest - bare_at)
+}
+
+// The first and the last spot that a splice made at `time` could be at, or have cut off.
+pub spec fn spots_spoiled(time: Int, move: Move) -> (Int, Int) {
+  require move.has(time)
+
+  if move.is_blind { return (min(move.from, move.to), move.reach()) }
+  (move.position_at(time), max(move.position_at(time), move.farthest))
 }
 
 // It's at the line's last position, and its margin is around that.

@@ -128,12 +128,13 @@ void test_names_match_the_library() {
   EXPECT_NAME(Problem, finished);
 }
 
-// It's the one push that both gives a problem and changes what's handed out.
+// It gives a problem, and yet changes what's handed out.
 void test_late_splice_still_counts() {
   constexpr uint64_t roll = UINT64_MAX;
   Aligner aligner(line(1), {});
-  for (int64_t i = 1; i <= 3; i++) EXPECT(!aligner.push_count(i * second, i * 100'000));
+  for (int64_t i = 1; i <= 601; i++) EXPECT(!aligner.push_count(i * second, 100'000));
   EXPECT(aligner.push_splice(second / 2, roll) == Problem::late_splice);
+  for (int64_t i = 2; i <= 3; i++) EXPECT(!aligner.push_count((600 + i) * second, i * 100'000));
   aligner.finish();
 
   for (uint64_t expected : {uint64_t{0}, roll}) {
@@ -274,12 +275,13 @@ long peak_kilobytes() {
 }
 
 // Eight lanes at 100 readings a second each, at 120 meters a minute, with a new roll every five
-// kilometers. The line stands trembling for the last ten minutes of every hour.
+// kilometers. Every other splice is pushed half a minute late. The line stands trembling for the
+// last ten minutes of every hour.
 void test_long_run(int64_t hours) {
   constexpr int64_t tick = 10 * millisecond, hour = 3600 * second, roll_length = 5000 * meter;
   Setup setup = line(8);
   Aligner aligner(setup, {});
-  int64_t travel = 0, covered = 0;
+  int64_t travel = 0, covered = 0, spliced_at = 0, push_at = -1;
   long after_first_hour = 0;
 
   for (int64_t time = 0; time < hours * hour; time += tick) {
@@ -293,8 +295,10 @@ void test_long_run(int64_t hours) {
     bool is_running = time % hour < 3000 * second;
     if (is_running) travel += 20 * millimeter;
     if (is_running && travel % roll_length == 0) {
-      EXPECT(!aligner.push_splice(time + tick, travel / roll_length));
+      spliced_at = time + tick;
+      push_at = time + travel / roll_length % 2 * 30 * second;
     }
+    if (time == push_at) EXPECT(!aligner.push_splice(spliced_at, travel / roll_length));
     int64_t tremble = !is_running && time / tick % 2 == 0;
     EXPECT(!aligner.push_count(time + tick, static_cast<uint32_t>(travel / 10 - tremble)));
 
