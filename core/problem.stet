@@ -24,3 +24,6 @@ pub type Problem =
   | late_splice
   // The run has been finished.
   | finished
+  // The splice is more than `max_delay` plus `max_count_gap` ahead of the last count, so its clock
+  // may be wrong. It isn't refused, since the counts may just be down, and it can't be withdrawn.
+  | early_splice

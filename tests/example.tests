@@ -178,3 +178,24 @@ test "a splice is too late after ten minutes" {
 
   expect line.run_start_of(102) == 100 * meter
 }
+
+test "a splice may be ahead of the counts by the delay and the longest gap" {
+  var line = Line {}
+  line.run_until(100 * second)
+  expect line.aligner.push_splice(103 * second, 102) succeeds
+  expect line.finish_at(300 * second)[..2] == ["101 0-102 good", "101 102-103 splice"]
+  expect line.run_start_of(102) == 103 * meter
+}
+
+test "a splice that's further ahead gives a problem, and still waits for its time" {
+  var line = Line {}
+  line.run_until(100 * second)
+  expect line.aligner.push_splice(103 * second + tick, 102) fails :early_splice
+  expect line.finish_at(300 * second) == [
+    "101 0-102 good",
+    "101 102-103.1 splice",
+    "102 0-1 splice",
+    "102 1-117 good",
+    "102 117-196.9 missing_gauge",
+  ]
+}

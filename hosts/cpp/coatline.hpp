@@ -46,6 +46,7 @@ enum class Problem : coatline_Problem {
   early_reading = coatline_Problem_early_reading,
   late_splice = coatline_Problem_late_splice,
   finished = coatline_Problem_finished,
+  early_splice = coatline_Problem_early_splice,
 };
 
 struct Segment {

@@ -126,6 +126,7 @@ void test_names_match_the_library() {
   EXPECT_NAME(Problem, early_reading);
   EXPECT_NAME(Problem, late_splice);
   EXPECT_NAME(Problem, finished);
+  EXPECT_NAME(Problem, early_splice);
 }
 
 // It gives a problem, and yet changes what's handed out.
