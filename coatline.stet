@@ -302,12 +302,13 @@ export fn Aligner.push_splice(edit self, time: Int, roll: RollId) fails Problem 
       and @late_reports == old @late_reports + [Report { time, roll }]
       and @reports == old @reports
   } else {
-    succeeds
+    is_early = time > @roller.time + @setup.max_delay + @setup.encoder.max_count_gap
+    (if is_early { fails :early_splice } else { succeeds })
       and @reports == old @reports + [Report { time, roll }]
       and @late_reports == old @late_reports
   }
 
-  claim if succeeds and time >= @settled_time {
+  claim if not @is_finished and time >= @settled_time {
     any report in @splicer.waiting { report.time == time and report.roll == roll }
   }
 
@@ -317,7 +318,7 @@ export fn Aligner.push_splice(edit self, time: Int, roll: RollId) fails Problem 
   }
 
   // One that's too late marks all the foil that had passed the splicing point by the settled time.
-  claim if fails and not @is_finished {
+  claim if fails :late_splice {
     any splice: Splice {
       @rolls.splices == old @rolls.splices + [splice]
         and is_placed_late(splice, @farthest, @setup.splice_margin)

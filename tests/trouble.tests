@@ -72,6 +72,11 @@ fn Model.settled(self) -> List<Count> {
 fn Model.settled_time(self) -> Int { @settled().map(count => count.time).max() else 0 }
 fn Model.farthest(self) -> Int { @settled().map(count => @run.position(count)).max() else 0 }
 
+// A push from after this is early.
+fn Model.latest_time(self) -> Int {
+  @last_count().time + @run.setup.max_delay + @run.setup.encoder.max_count_gap
+}
+
 fn is_too_fast(a: Count, b: Count) -> Bool {
   ((a.net - b.net).abs() - 1) * 7 / 3 > 25 * (a.time - b.time).abs()
 }
@@ -99,17 +104,17 @@ fn Model.count(edit self, count: Count) -> Answer {
 }
 
 fn Model.reading(edit self, reading: Reading) -> Answer {
-  latest = @last_count().time + @run.setup.max_delay + @run.setup.encoder.max_count_gap
   if not 0 <= reading.lane < @run.setup.lanes { return :problem(:unknown_lane) }
   if not 0 <= reading.weight <= 1_000_000_000 { return :problem(:impossible_weight) }
   if reading.time < @settled_time() { return :problem(:late_reading) }
-  if reading.time > latest { return :problem(:early_reading) }
+  if reading.time > @latest_time() { return :problem(:early_reading) }
   @run.readings.push(reading)
   :done
 }
 
 fn Model.splice(edit self, splice: Splice) -> Answer {
   @run.splices.push(splice)
+  if splice.time > @latest_time() { return :problem(:early_splice) }
   if splice.time >= @settled_time() { return :done }
 
   age = @last_count().time - splice.time
@@ -365,7 +370,7 @@ fn random_calls(edit rng: random.Rng, setup: Setup) -> List<Call> {
 
     if rng.below(20) == 0 { calls += random_splices(edit rng, setup, now) }
     if rng.below(40) == 0 {
-      calls += random_splices(edit rng, setup, now - rng.below(100))
+      calls += random_splices(edit rng, setup, now + 50 - rng.below(150))
     }
 
     // The line is wound back into foil that has been handed out, and is spliced there.
