@@ -19,9 +19,6 @@
 - **Is a splice late if it's from a gap in the counts that has only just ended?** We say not, until
   the count that ended the gap is `max_delay` old. So it goes where it was made, with no problem,
   even if the gap began over ten minutes ago. To give `late_splice` would mark the whole line.
-- **Should a splice that's stamped far ahead be a problem?** It waits without one, so if its time is
-  wrong, the real joint is graded like any other foil, under the old roll. We could warn of it, but
-  would also warn of a true one that's made while the counts are down, or is scheduled.
 - **Can the count freeze and then catch up?** That looks like a counter that jumped during a stop,
   so we give up the position, and the foil in the line never gets all its gauges. To believe it
   would risk pairing the wrong readings. A count that's known to be stale is best left unpushed.
@@ -63,7 +60,7 @@
 - Between counts that are more than `max_count_gap` apart, the length still counts but the readings
   don't. A splice from that time marks all the foil between the two counts.
 - A reading is refused if it's more than `max_delay` plus `max_count_gap` ahead of the last count.
-  A splice is never too early. It waits for its time, or goes at the end of the run.
+- A splice that's still waiting for its time at `finish` goes at the end of the run.
 - A splice that gives `late_splice` still counts. All the foil up to where the line had got
   `max_delay` ago is marked, apart from stretches that were handed out already, and the new roll
   starts after that. So its positions are short by the foil in between.

@@ -109,6 +109,12 @@ stretches that it would have given in time, if all of these hold:
 Any other late splice returns `late_splice`. It still counts, so don't send it again, but all the
 foil in the line is graded `splice`, and the new roll starts after that.
 
+A splice that's more than `max_delay` plus `max_count_gap` ahead of the last accepted count returns
+`early_splice`. It isn't refused, since the counts may just be down. It waits for its time, and
+**it can't be withdrawn**. If its time was wrong, push it again with the right one, or the real joint
+is graded like any other foil. The wrong one still marks a joint, and changes the roll, if the run
+lasts until its time. If not, it marks the end of the run.
+
 ### Speed and memory
 
 Eight hours of eight lanes, at 100 readings a second from each gauge in each lane, take about six

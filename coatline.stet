@@ -286,7 +286,7 @@ export fn Aligner.push_reading(edit self, time: Int, gauge: Gauge, lane: Int, we
   if time < @settled_time { fail :late_reading }
 
   // Without this, readings would pile up for as long as the counts were down.
-  if time - @roller.time > @setup.max_delay + @setup.encoder.max_count_gap { fail :early_reading }
+  if @is_early(time) { fail :early_reading }
   reading = Reading { time, weight: checked_weight }
   @lanes[lane].hold(gauge, reading)
   @pushes = proof_only(@pushes + [Push { gauge, lane, reading }])
@@ -339,6 +339,9 @@ export fn Aligner.push_splice(edit self, time: Int, roll: RollId) fails Problem 
   }
 
   @reports = proof_only(@reports + [report])
+
+  // It's kept all the same, since the counts may just be down.
+  if @is_early(time) { fail :early_splice }
 }
 
 // Whether a splice that was made at `time` is late, and is from before the run, or is over ten
@@ -509,6 +512,11 @@ export fn grade_name(grade: Grade) -> Str { grade.name }
 
 // Returns a problem's name, such as "late_reading".
 export fn problem_name(problem: Problem) -> Str { problem.name }
+
+// Whether `time` is further ahead than a sound line's pushes get from its last count.
+fn Aligner.is_early(self, time: Time) -> Bool {
+  time - @roller.time > @setup.max_delay + @setup.encoder.max_count_gap
+}
 
 // Returns the splice that a late report would have had in time, or none if it's too late for that.
 fn Aligner.locate_late(self, report: Report) -> Splice? {

@@ -170,11 +170,12 @@ test "a splice changes the roll when it's made, and not when it reaches the gaug
 
 test "splices can be reported in any order, and twice" {
   var bench = Bench {}
+  bench.run(1)
   for (time, roll) in [(3, 3), (2, 2), (3, 3)] {
     bench.aligner.push_splice(time * second, u64(roll))
   }
 
-  bench.run(11)
+  bench.run(10)
   expect bench.report() == "1:0-1000 gg, 1:1000-2000 ss, 2:0-1000 ss, 3:0-1000 ss, 3:1000-2000 gg"
 }
 
@@ -309,7 +310,12 @@ test "a splice from a long gap in the counts isn't late while the count that end
 test "a splice after the last count marks the end of the run" {
   var bench = Bench {}
   bench.run(2)
-  bench.aligner.push_splice(each(2 * second, Int.max_value()), 2)
+  if each(false, true) {
+    expect bench.aligner.push_splice(Int.max_value(), 2) fails :early_splice
+  } else {
+    bench.aligner.push_splice(2 * second, 2)
+  }
+
   bench.aligner.finish()
   expect bench.report() == "1:0-1000 mm, 1:1000-2000 ss"
 }
