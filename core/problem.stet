@@ -27,3 +27,5 @@ pub type Problem =
   // The splice is more than `max_delay` plus `max_count_gap` ahead of the last count, so its clock
   // may be wrong. It isn't refused, since the counts may just be down, and it can't be withdrawn.
   | early_splice
+  // The reading's gauge isn't one of the three. This comes before any other problem.
+  | unknown_gauge

@@ -47,6 +47,7 @@ enum class Problem : coatline_Problem {
   late_splice = coatline_Problem_late_splice,
   finished = coatline_Problem_finished,
   early_splice = coatline_Problem_early_splice,
+  unknown_gauge = coatline_Problem_unknown_gauge,
 };
 
 struct Segment {

@@ -52,6 +52,36 @@ Setup line(int64_t lanes) {
   return setup;
 }
 
+// The line in README.md's example, which runs at a meter a second.
+Setup example_line() {
+  Setup setup{};
+  setup.encoder = {meter, 1000, 5 * meter, second};
+  setup.lanes = 1;
+  setup.bare_at = 2 * meter;
+  setup.wet_at = 10 * meter;
+  setup.dry_at = 80 * meter;
+  setup.segment_length = meter;
+  setup.splice_margin = meter / 2;
+  setup.max_reading_gap = meter / 4;
+  setup.max_delay = 2 * second;
+  setup.recipe = {{290'000, 310'000}, {175'000, 185'000}};
+  return setup;
+}
+
+// Runs that line between two whole seconds, and returns the first letter of each stretch's grade.
+std::string run_example(Aligner &aligner, int from, int to) {
+  std::string grades;
+  for (int tick = from * 10 + 1; tick <= to * 10; tick++) {
+    int64_t time = tick * second / 10;
+    EXPECT(!aligner.push_count(time, tick * 100));
+    EXPECT(!aligner.push_reading(time, Gauge::bare, 0, 40'000));
+    EXPECT(!aligner.push_reading(time, Gauge::wet, 0, 340'000));
+    EXPECT(!aligner.push_reading(time, Gauge::dry, 0, 220'000));
+    while (auto stretch = aligner.next_stretch()) grades += name(stretch->segments[0].grade)[0];
+  }
+  return grades;
+}
+
 // Every meter of foil has its own weight, so only the right pairing gives these coats exactly.
 int64_t weight_at(const Setup &setup, Gauge gauge, int64_t lane, int64_t travel) {
   const int64_t distances[] = {setup.bare_at, setup.wet_at, setup.dry_at};
@@ -127,6 +157,7 @@ void test_names_match_the_library() {
   EXPECT_NAME(Problem, late_splice);
   EXPECT_NAME(Problem, finished);
   EXPECT_NAME(Problem, early_splice);
+  EXPECT_NAME(Problem, unknown_gauge);
 }
 
 // It gives a problem, and yet changes what's handed out.
@@ -146,10 +177,18 @@ void test_late_splice_still_counts() {
   EXPECT(aligner.next_stretch().value().segments[0].grade == Grade::missing_gauge);
 }
 
-void test_bad_gauge_throws() {
-  Aligner aligner(line(1), {});
-  EXPECT(error_of([&] { (void)aligner.push_reading(0, static_cast<Gauge>(3), 0, 0); }) != "");
-  EXPECT(error_of([&] { aligner.finish(); }) == "an earlier error ended this run");
+void test_unknown_gauge_changes_nothing() {
+  constexpr auto unknown = static_cast<Gauge>(3);
+  Aligner aligner(example_line(), {0, 0, 101, 0});
+  std::string grades = run_example(aligner, 0, 100);
+  EXPECT(aligner.push_reading(100 * second, unknown, 0, 40'000) == Problem::unknown_gauge);
+  EXPECT(aligner.push_reading(100 * second, unknown, 5, 40'000) == Problem::unknown_gauge);
+  grades += run_example(aligner, 100, 300);
+
+  aligner.finish();
+  EXPECT(aligner.push_reading(300 * second, unknown, 0, 40'000) == Problem::unknown_gauge);
+  while (auto stretch = aligner.next_stretch()) grades += name(stretch->segments[0].grade)[0];
+  EXPECT(grades == std::string(220, 'g') + std::string(80, 'm'));
 }
 
 // Each of a run's allocations fails in turn, and the caller just makes that call again.
@@ -323,7 +362,7 @@ int main() {
   test_bad_pushes_leave_the_run_going();
   test_names_match_the_library();
   test_late_splice_still_counts();
-  test_bad_gauge_throws();
+  test_unknown_gauge_changes_nothing();
   test_lack_of_memory_loses_no_stretch();
   test_each_instrument_on_its_own_thread();
   test_several_threads_collect();
