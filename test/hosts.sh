@@ -3,6 +3,12 @@
 set -eu
 
 stet build --lib c coatline.stet -o dist
+
+# A call stops if its entry point refuses an argument, so a push has to take any value of each.
+# The header says why each call may stop, and a push's only reason may be a lack of memory.
+grep 'Aligner.push_.* may stop' dist/coatline.h > dist/stops.txt
+if grep -v 'may stop: uses the heap' dist/stops.txt; then exit 1; fi
+
 (cd dist && cc -O2 -c coatline_rt.c coatline_try.c)
 
 build() {

@@ -6,6 +6,7 @@
 #include <cstdlib>
 #include <iostream>
 #include <new>
+#include <random>
 #include <string>
 #include <thread>
 #include <utility>
@@ -191,6 +192,32 @@ void test_unknown_gauge_changes_nothing() {
   EXPECT(grades == std::string(220, 'g') + std::string(80, 'm'));
 }
 
+// Every argument of every push takes odd values, and now and then the line makes a sound move.
+void test_no_push_throws() {
+  std::mt19937_64 random(1);
+  for (int run = 0; run < 2000; run++) {
+    int64_t now = run % 2 == 0 ? 0 : INT64_MAX - 300 * second, count = 0;
+    Aligner aligner(example_line(), {now, 0, 101, 0});
+    auto odd = [&] {
+      const int64_t values[] = {INT64_MIN, -256, -1, 0, 1, 2, 3, 255, 256, 1LL << 32, INT64_MAX,
+                                now - static_cast<int64_t>(random() % (700 * second)),
+                                static_cast<int64_t>(random())};
+      return values[random() % std::size(values)];
+    };
+
+    for (int step = 0; step < 200; step++) {
+      (void)aligner.push_count(now += second, count += 1000);
+      if (random() % 100 == 0) (void)aligner.push_count(odd(), odd());
+      if (random() % 10 == 0) (void)aligner.push_splice(odd(), odd());
+      int64_t gauge = odd();
+      auto problem = aligner.push_reading(odd(), static_cast<Gauge>(gauge), odd(), odd());
+      EXPECT((problem == Problem::unknown_gauge) == (gauge < 0 || gauge > 2));
+      if (step == 190) aligner.finish();
+      (void)aligner.next_stretch();
+    }
+  }
+}
+
 // Each of a run's allocations fails in turn, and the caller just makes that call again.
 void test_lack_of_memory_loses_no_stretch() {
   auto retry = [](auto call) {
@@ -363,6 +390,7 @@ int main() {
   test_names_match_the_library();
   test_late_splice_still_counts();
   test_unknown_gauge_changes_nothing();
+  test_no_push_throws();
   test_lack_of_memory_loses_no_stretch();
   test_each_instrument_on_its_own_thread();
   test_several_threads_collect();
