@@ -29,9 +29,6 @@
 - **Can a count be stamped minutes or hours ahead?** That looks like an outage, so it's accepted
   unless it's long enough to hide a wrap. Every true count is then `out_of_order`, and readings pile
   up, until the run is restarted. The line program could check the time against its own clock.
-- **Can a gauge's number come straight from an instrument?** We assume not. A value that's cast to
-  `Gauge`, and isn't one of the three, throws and loses the foil in the line, despite rule 6. It
-  could be refused instead, as an unknown lane is.
 
 ## Rules that must always hold
 1. Readings are combined only when they describe the same stretch of foil.
@@ -39,7 +36,7 @@
 3. Segments cover each roll, in every lane, without gaps or overlaps.
 4. A segment with a missing gauge or a splice is never graded good.
 5. Each segment names the roll that its foil came from.
-6. No reading or count, however bad, crashes the line program.
+6. No push, however bad, throws or crashes, short of a lack of memory.
 7. A late splice that meets README.md's three conditions gives the same stretches as if it had been
    pushed in time.
 

@@ -177,4 +177,4 @@ and reorders the pushes of a sound run. [tests/trouble.tests](tests/trouble.test
 counts and readings, late splices, splices still waiting at `finish`, and rollbacks into foil that
 was handed out, and compares the answer to every call.
 
-The setup's ranges, and that a `Gauge` is one of the three, are checked at run time.
+The setup's ranges are checked at run time.

@@ -259,9 +259,14 @@ export fn Aligner.push_count(edit self, time: Int, count: u32) fails Problem {
 
 // Takes what a gauge weighed at `time`, in milligrams per square meter. Lanes count from 0.
 // Readings may come in any order, before or after the counts around them.
-export fn Aligner.push_reading(edit self, time: Int, gauge: Gauge, lane: Int, weight: Int)
+//
+// `gauge` is the number of a `Gauge`. As a `Gauge` itself, a bad one would stop the call, and lose
+// the run.
+export fn Aligner.push_reading(edit self, time: Int, gauge: Int, lane: Int, weight: Int)
     fails Problem {
-  claim if @is_finished {
+  claim if not 0 <= gauge <= 2 {
+    fails :unknown_gauge
+  } else if @is_finished {
     fails :finished
   } else if not 0 <= lane < @setup.lanes {
     fails :unknown_lane
@@ -277,9 +282,14 @@ export fn Aligner.push_reading(edit self, time: Int, gauge: Gauge, lane: Int, we
 
   claim if fails { identical(self, old self) }
   claim if succeeds {
-    @pushes == old @pushes + [Push { gauge, lane, reading: Reading { time, weight } }]
+    any named: Gauge {
+      Int(named) == gauge
+        and @pushes
+          == old @pushes + [Push { gauge: named, lane, reading: Reading { time, weight } }]
+    }
   }
 
+  checked_gauge = Gauge.all.get(gauge) else fail :unknown_gauge
   if @is_finished { fail :finished }
   if not 0 <= lane < @lanes.size { fail :unknown_lane }
   checked_weight = Weight.of(weight) else fail :impossible_weight
@@ -288,8 +298,8 @@ export fn Aligner.push_reading(edit self, time: Int, gauge: Gauge, lane: Int, we
   // Without this, readings would pile up for as long as the counts were down.
   if @is_early(time) { fail :early_reading }
   reading = Reading { time, weight: checked_weight }
-  @lanes[lane].hold(gauge, reading)
-  @pushes = proof_only(@pushes + [Push { gauge, lane, reading }])
+  @lanes[lane].hold(checked_gauge, reading)
+  @pushes = proof_only(@pushes + [Push { gauge: checked_gauge, lane, reading }])
 }
 
 // Says that `roll` was joined on at the splicing point at `time`. For a joint within a roll, give
@@ -506,6 +516,9 @@ spec fn Aligner.keeps_weighed_foil(self, time: Int, start: Int, end: Int) -> Boo
     }
   }
 }
+
+// Returns a gauge's name, such as "wet". This also puts the gauges' numbers in the C header.
+export fn gauge_name(gauge: Gauge) -> Str { gauge.name }
 
 // Returns a grade's name, such as "missing_gauge".
 export fn grade_name(grade: Grade) -> Str { grade.name }

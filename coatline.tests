@@ -41,7 +41,7 @@ fn Bench.run(edit self, seconds: Int, millimeters_per_tick: Int = 250) {
     for lane in 0..2 {
       for (gauge, at, coat) in [(Gauge.bare, 1000, 0), (:wet, 2000, 200), (:dry, 5000, 100)] {
         weight = max(@millimeters - at, 0) / 1000 * 1000 + coat + lane
-        if @silent != (gauge, lane) { @aligner.push_reading(@time, gauge, lane, weight) }
+        if @silent != (gauge, lane) { @aligner.push_reading(@time, Int(gauge), lane, weight) }
       }
     }
 
@@ -109,7 +109,7 @@ test "a stretch waits for readings that are delayed" {
   bench.silent = (:dry, 0)
   bench.run(1)
   expect bench.report() == ""
-  bench.aligner.push_reading(5 * second + second / 2, :dry, 0, 100)
+  bench.aligner.push_reading(5 * second + second / 2, Int(Gauge.dry), 0, 100)
   bench.run(1)
   expect bench.report() == "1:0-1000 gg"
 }
@@ -126,7 +126,7 @@ test "finishing accounts for the foil that's still in the line" {
   bench.aligner.finish()
   expect bench.report() == ""
   expect bench.aligner.push_count(bench.time + 1, 6100) fails :finished
-  expect bench.aligner.push_reading(bench.time, :dry, 0, 100) fails :finished
+  expect bench.aligner.push_reading(bench.time, Int(Gauge.dry), 0, 100) fails :finished
   expect bench.aligner.push_splice(bench.time, 2) fails :finished
 }
 
@@ -142,21 +142,40 @@ test "a bad reading is refused" {
   var bench = Bench {}
   bench.run(3)
   edit aligner = bench.aligner
-  expect aligner.push_reading(3 * second, :bare, each(-1, 2), 0) fails :unknown_lane
+  expect aligner.push_reading(3 * second, Int(Gauge.bare), each(-1, 2), 0) fails :unknown_lane
   expect aligner.push_reading(
     3 * second,
-    :bare,
+    Int(Gauge.bare),
     0,
     each(-1, 1_000_000_001),
   ) fails :impossible_weight
-  expect aligner.push_reading(each(Int.min_value(), 2 * second - 1), :wet, 0, 0) fails :late_reading
+  expect aligner.push_reading(
+    each(Int.min_value(), 2 * second - 1),
+    Int(Gauge.wet),
+    0,
+    0,
+  ) fails :late_reading
   expect aligner.push_reading(
     each(Int.max_value(), 5 * second + 1),
-    :wet,
+    Int(Gauge.wet),
     0,
     0,
   ) fails :early_reading
-  expect aligner.push_reading(each(2 * second, 5 * second), :wet, 0, 0) succeeds
+  expect aligner.push_reading(each(2 * second, 5 * second), Int(Gauge.wet), 0, 0) succeeds
+}
+
+expect Gauge.all.map(gauge => "{Int(gauge)} {gauge_name(gauge)}") == ["0 bare", "1 wet", "2 dry"]
+
+test "an unknown gauge comes before any other problem" {
+  var bench = Bench {}
+  if each(false, true) { bench.aligner.finish() }
+  gauge = each(Int.min_value(), -1, 3, 256)
+  expect bench.aligner.push_reading(
+    each(-1, 0),
+    gauge,
+    each(0, 2),
+    each(-1, 0),
+  ) fails :unknown_gauge
 }
 
 test "a splice changes the roll when it's made, and not when it reaches the gauges" {

@@ -47,7 +47,7 @@ fn Line.run_until(edit self, time: Int, meters_per_second: Int = 1) {
     @millimeters += 100 * meters_per_second
     @aligner.push_count(@time, u32.wrap(@millimeters))
     for (gauge, weight) in [(Gauge.bare, 40_000), (:wet, 340_000), (:dry, 220_000)] {
-      @aligner.push_reading(@time, gauge, 0, weight)
+      @aligner.push_reading(@time, Int(gauge), 0, weight)
     }
 
     @collect()

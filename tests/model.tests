@@ -213,7 +213,7 @@ fn Run.actual(self, edit rng: random.Rng, has_late_splices: Bool) -> List<Stretc
       :count(count) => aligner.push_count(count.time, u32.wrap(first.count + count.net))
       :splice(splice) if has_late_splices and rng.below(4) > 0 => kept.push(splice)
       :splice(splice) => aligner.push_splice(splice.time, splice.roll)
-      :reading(r) => aligner.push_reading(r.time, r.gauge, r.lane, r.weight)
+      :reading(r) => aligner.push_reading(r.time, Int(r.gauge), r.lane, r.weight)
     }
 
     cut_to = stretches.last().map(last => last.run_start + last.end - last.start) else 0

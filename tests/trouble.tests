@@ -281,7 +281,7 @@ fn answer_of(edit aligner: Aligner, call: Call) -> Answer {
   {
     match call {
       :count(count) => aligner.push_count(count.time, u32.wrap(first.count + count.net))
-      :reading(r) => aligner.push_reading(r.time, r.gauge, r.lane, r.weight)
+      :reading(r) => aligner.push_reading(r.time, Int(r.gauge), r.lane, r.weight)
       :splice(splice) => aligner.push_splice(splice.time, splice.roll)
       :finish => aligner.finish()
       :next_stretch => return :stretch(aligner.next_stretch() else return :no_stretch)
@@ -423,7 +423,8 @@ test "the aligner answers each call as the model does, whatever goes wrong" (see
   expect aligner.next_stretch() is none
 }
 
-test "the random runs have every hard case, grade and problem, except a run that's too long" {
+// The model's gauges are always real ones, and its runs are short.
+test "the random runs have every hard case, grade and problem that the model knows" {
   var rng = random.new(1), cases = Set<Case>(), grades = Set<Grade>(), problems = Set<Problem>()
   for _ in 0..60 {
     setup = random_setup(edit rng)
@@ -438,5 +439,5 @@ test "the random runs have every hard case, grade and problem, except a run that
 
   expect Case.all.filter(each => not cases.has(each)) == []
   expect grades.size == Grade.all.size
-  expect Problem.all.filter(each => not problems.has(each)) == [:run_too_long]
+  expect Problem.all.filter(each => not problems.has(each)) == [:run_too_long, :unknown_gauge]
 }

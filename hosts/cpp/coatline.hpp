@@ -22,7 +22,8 @@ namespace coatline {
 using Setup = coatline_Setup;
 using Start = coatline_Start;
 
-enum class Gauge : coatline_Gauge {
+// It's wide, so that a bad number which is cast to it doesn't wrap around to a real gauge.
+enum class Gauge : int64_t {
   bare = coatline_Gauge_bare,
   wet = coatline_Gauge_wet,
   dry = coatline_Gauge_dry,
@@ -73,8 +74,8 @@ inline std::string_view name(Problem problem) {
 
 // One run of the line. Any thread may call it, so each instrument can have its own.
 //
-// A push returns its problem, if it had one. A call throws std::runtime_error only for a bad setup,
-// a Gauge that isn't one of the three, or a lack of memory. Every later call then throws too.
+// A push returns its problem, if it had one. A call throws std::runtime_error only for a bad setup
+// or a lack of memory. Every later call then throws too.
 // `next_stretch` may also throw std::bad_alloc, which loses nothing.
 class Aligner {
  public:
@@ -92,8 +93,7 @@ class Aligner {
 
   [[nodiscard]] std::optional<Problem> push_reading(int64_t time, Gauge gauge, int64_t lane,
                                                     int64_t weight) {
-    return push(coatline_try_Aligner_push_reading, time, static_cast<coatline_Gauge>(gauge), lane,
-                weight);
+    return push(coatline_try_Aligner_push_reading, time, static_cast<int64_t>(gauge), lane, weight);
   }
 
   [[nodiscard]] std::optional<Problem> push_splice(int64_t time, uint64_t roll) {
