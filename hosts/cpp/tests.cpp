@@ -1,5 +1,7 @@
 // Tests the built library through its C++ class.
 #include <sys/resource.h>
+#include <sys/wait.h>
+#include <unistd.h>
 
 #include <algorithm>
 #include <atomic>
@@ -341,17 +343,56 @@ long peak_kilobytes() {
   return usage.ru_maxrss;
 }
 
+// Keeps a test's peak in memory from hiding the next one's.
+void in_own_process(void (*test)()) {
+  pid_t child = fork();
+  if (child == 0) {
+    test();
+    std::exit(0);
+  }
+
+  int status;
+  EXPECT(child > 0 && waitpid(child, &status, 0) == child && status == 0);
+}
+
+void test_destroyed_aligners_give_back_their_memory() {
+  long after_100_runs = 0;
+  for (int run = 1; run <= 2000; run++) {
+    if (run == 101) after_100_runs = peak_kilobytes();
+    Aligner aligner(example_line(), {0, 0, 101, 0});
+    EXPECT(run_example(aligner, 0, 83) == "g");
+  }
+
+  EXPECT(peak_kilobytes() - after_100_runs < 2048);
+}
+
+// The roller trembles for eight hours, at 100 counts a second, and the gauges go on reading.
+void test_long_stop() {
+  Aligner aligner(example_line(), {0, 0, 101, 0});
+  run_example(aligner, 0, 100);
+  long after_first_hour = 0;
+  for (int64_t tick = 1; tick <= 8 * 360'000; tick++) {
+    if (tick == 360'000) after_first_hour = peak_kilobytes();
+    int64_t time = 100 * second + tick * 10 * millisecond;
+    EXPECT(!aligner.push_count(time, 99'999 + tick % 3));
+    for (Gauge gauge : gauges) EXPECT(!aligner.push_reading(time, gauge, 0, 40'000));
+    while (auto stretch = aligner.next_stretch()) EXPECT(stretch->end <= 20 * meter);
+  }
+
+  EXPECT(peak_kilobytes() - after_first_hour < 2048);
+}
+
 // Eight lanes at 100 readings a second each, at 120 meters a minute, with a new roll every five
 // kilometers. Every other splice is pushed half a minute late. The line stands trembling for the
 // last ten minutes of every hour.
-void test_long_run(int64_t hours) {
+void test_long_run() {
   constexpr int64_t tick = 10 * millisecond, hour = 3600 * second, roll_length = 5000 * meter;
   Setup setup = line(8);
   Aligner aligner(setup, {});
   int64_t travel = 0, covered = 0, spliced_at = 0, push_at = -1;
   long after_first_hour = 0;
 
-  for (int64_t time = 0; time < hours * hour; time += tick) {
+  for (int64_t time = 0; time < 8 * hour; time += tick) {
     if (time == hour) after_first_hour = peak_kilobytes();
     for (Gauge gauge : gauges) {
       for (int lane = 0; lane < 8; lane++) {
@@ -383,8 +424,11 @@ void test_long_run(int64_t hours) {
 }
 
 int main() {
-  // This goes first, so that no other test's peak in memory hides its own.
-  test_long_run(8);
+  // These go first, while this process has no freed memory that they could use unseen.
+  in_own_process(test_destroyed_aligners_give_back_their_memory);
+  in_own_process(test_long_stop);
+  in_own_process(test_long_run);
+
   test_bad_setup_throws();
   test_bad_pushes_leave_the_run_going();
   test_names_match_the_library();
