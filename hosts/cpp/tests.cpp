@@ -382,6 +382,22 @@ void test_long_stop() {
   EXPECT(peak_kilobytes() - after_first_hour < 2048);
 }
 
+// Two rolls take turns, with a joint in every other meter.
+void test_many_splices() {
+  Aligner aligner(example_line(), {0, 0, 101, 0});
+  long after_first_hour = 0;
+  for (int64_t i = 1; i <= 400'000; i++) {
+    if (i == 3600) after_first_hour = peak_kilobytes();
+    EXPECT(!aligner.push_count(i * second, i * 1000));
+    if (i % 2 == 0) EXPECT(!aligner.push_splice(i * second, 101 + i / 2 % 2));
+    while (auto stretch = aligner.next_stretch()) {
+      EXPECT(static_cast<int64_t>(stretch->roll) == 101 + stretch->run_start / meter / 2 % 2);
+    }
+  }
+
+  EXPECT(peak_kilobytes() - after_first_hour < 2048);
+}
+
 // Eight lanes at 100 readings a second each, at 120 meters a minute, with a new roll every five
 // kilometers. Every other splice is pushed half a minute late. The line stands trembling for the
 // last ten minutes of every hour.
@@ -427,6 +443,7 @@ int main() {
   // These go first, while this process has no freed memory that they could use unseen.
   in_own_process(test_destroyed_aligners_give_back_their_memory);
   in_own_process(test_long_stop);
+  in_own_process(test_many_splices);
   in_own_process(test_long_run);
 
   test_bad_setup_throws();
