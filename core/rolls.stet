@@ -147,6 +147,11 @@ pub fn Rolls.cut(edit self, limit: Position, is_end: Bool) -> Piece? {
     (is_end and piece.span.end == limit) or @has_splice_at(piece.span.end)
   }
 
+  // **Memory doesn't grow** with the splices. None is kept once all its foil has been cut.
+  claim if result is not none {
+    every splice in @splices { splice.to >= @cut_to }
+  }
+
   var end = @cut_to + @piece_length
   for i in @passed..@splices.size {
     invariant @cut_to < end <= @cut_to + @piece_length
