@@ -51,30 +51,39 @@ pub type Rolls {
   pub readonly start: ProofOnly<Report>,
   // What named the last piece's roll. That's a splice's report, or else the run's start.
   current: Report,
-  // In the order that they were placed, which may not be that of their times or their positions.
-  pub readonly splices: List<Splice> = [],
-  // How many of the first splices lie wholly in foil that has been cut, and needn't be searched.
-  passed: Size = 0,
+  // The splices from the first that may yet mark a piece. They're in the order that they were
+  // placed, which may not be that of their times or their positions.
+  ahead: List<Splice> = [],
+  // For claims, every splice that has been placed.
+  pub readonly splices: ProofOnly<List<Splice>> = proof_only([]),
   // Where the first piece starts. A splice that's made behind the run's start moves it back.
   pub readonly origin: Position = 0,
   pub readonly cut_to: Position = 0,
   // Where each roll's next piece starts. A roll that's spliced in again carries on from there.
   used: Map<RollId, Size>,
 }
-  claim @origin <= min(@cut_to, 0) and @passed <= @splices.size
+  claim @origin <= min(@cut_to, 0)
   claim @origin == 0 or @has_splice_at(@origin)
   claim if @is_uncut() {
     every splice in @splices { splice.at >= @origin }
   }
-  claim @current.time >= @start.time
-  claim every splice in @splices[..@passed] {
-    splice.to < @cut_to and splice.report.time <= @current.time and not @is_uncut()
+  claim every splice in @ahead { @splices.has(splice) }
+  // A splice that's been dropped can neither mark a piece nor name its roll.
+  claim every splice in @splices {
+    @ahead.has(splice)
+      or not @is_uncut() and splice.to < @cut_to and splice.report.time <= @current.time
   }
-  claim (@current == @start
-      and every splice in @splices[..@passed] { splice.report.time < @start.time })
-    or not @is_uncut()
-      and any splice in @splices { splice.report == @current and splice.at <= @cut_to }
+  claim @current.time >= @start.time and (@is_on_first_roll() or @is_on_spliced_roll())
   claim every _, length in @used { length <= max_position + @cut_to - @origin }
+
+spec fn Rolls.is_on_first_roll(self) -> Bool {
+  @current == @start
+    and every splice in @splices { @ahead.has(splice) or splice.report.time < @start.time }
+}
+
+spec fn Rolls.is_on_spliced_roll(self) -> Bool {
+  not @is_uncut() and any splice in @splices { splice.report == @current and splice.at <= @cut_to }
+}
 
 pub fn Rolls.is_uncut(self) -> Bool { @cut_to == @origin }
 
@@ -128,7 +137,8 @@ pub fn Rolls.add(edit self, splice: Splice) {
   claim @splices == old @splices + [splice] and @floor() == (old self).floor()
 
   if @is_uncut() and splice.at < @origin { (@origin, @cut_to) = (splice.at, splice.at) }
-  @splices.push(splice)
+  @ahead.push(splice)
+  @splices = proof_only(@splices + [splice])
 }
 
 // Cuts the next piece, if it ends by `limit`. If the foil ends there, the last piece may be short.
@@ -147,39 +157,49 @@ pub fn Rolls.cut(edit self, limit: Position, is_end: Bool) -> Piece? {
     (is_end and piece.span.end == limit) or @has_splice_at(piece.span.end)
   }
 
-  // **Memory doesn't grow** with the splices. None is kept once all its foil has been cut.
-  claim if result is not none {
-    every splice in @splices { splice.to >= @cut_to }
-  }
+  // **Memory doesn't grow** with the splices. They're only kept from the first that's still needed.
+  claim if result is not none and @ahead.first() is some(first) { first.to >= @cut_to }
 
   var end = @cut_to + @piece_length
-  for i in @passed..@splices.size {
+  for i, splice in @ahead {
     invariant @cut_to < end <= @cut_to + @piece_length
     invariant end == @cut_to + @piece_length or @has_splice_at(end)
-    invariant every splice in @splices[..i] { not @cut_to < splice.at < end }
+    invariant every earlier in @ahead[..i] { not @cut_to < earlier.at < end }
 
-    if @cut_to < @splices[i].at < end { end = @splices[i].at }
+    if @cut_to < splice.at < end { end = splice.at }
   }
 
   if is_end { end = min(end, limit) }
   if not @cut_to < end <= limit { return none }
 
   span = Span { start: @cut_to, end }
-  newest = newest_at(span.start, @current, @splices[@passed..])
+  newest = newest_at(span.start, @current, @ahead)
   roll = newest.roll
-  has_splice = @splices[@passed..].any(splice => splice.touches(span))
-  is_stale = @splices[@passed..].any(splice => splice.leaves_stale(span))
+  has_splice = @ahead.any(splice => splice.touches(span))
+  is_stale = @ahead.any(splice => splice.leaves_stale(span))
   start = @used_of(roll)
   piece = Piece { span, roll, start, end: start + span.length(), has_splice, is_stale }
 
   @used[roll] = piece.end
   (@cut_to, @current) = (span.end, newest)
-  while @splices.get(@passed) is some(splice) and splice.to < @cut_to { @passed += 1 }
+
+  // They go oldest first, or one that had lost a tie could outlast the winner.
+  passed = @ahead.find_where(splice => splice.to >= span.end) else @ahead.size
+  @ahead.remove_range(0, passed)
   piece
 }
 
 // Returns the newest of `known` and the splices at or before `position`. A tie goes to the last.
 fn newest_at(position: Position, known: Report, splices: [Splice]) -> Report {
+  claim result.time >= known.time
+  claim every splice in splices {
+    if splice.at <= position { splice.report.time <= result.time }
+  }
+
+  claim (any splice in splices { splice.at <= position and splice.report == result })
+    or result == known
+      and every splice in splices { splice.at > position or splice.report.time < known.time }
+
   var newest = known
   for splice in splices {
     if splice.at <= position and splice.report.time >= newest.time { newest = splice.report }
