@@ -1,34 +1,9 @@
 # Notes
 
 ## Open questions for the owner
-- **Is the foil's path always the same length?** We assume one measuring roller that doesn't slip,
-  and fixed distances from the splicing point to each gauge. An accumulator or a dancer with much
-  travel would break that, and would need an input of its own.
-- **What makes a segment good?** The spec gives no limits. We take a range for the wet coat and one
-  for the dry coat, the same for every lane and for the whole run, and compare the segment's means
-  with them. A short heavy spot that leaves the mean in range is good.
-- **When is a gauge missing?** We say it is when it has no reading in the segment, or leaves more
-  than `max_reading_gap` of the segment unread. The plant has to choose that length.
-- **Should foil that stood in the oven during a stop be marked?** The spec doesn't ask for it, so
-  it's graded by its weights like any other.
-- **Can the line be wound back by more than its whole length, and then spliced?** We assume that it
-  hardly ever is, since rules 3 to 5 don't hold then. Stretches that were handed out keep their
-  grade and the old roll, though the joint and the start of the new roll now lie there. The new
-  roll's positions are short by them. We could hand that length out again under the new roll, but
-  the caller would then have to replace its earlier records.
 - **Is a splice late if it's from a gap in the counts that has only just ended?** We say not, until
   the count that ended the gap is `max_delay` old. So it goes where it was made, with no problem,
   even if the gap began over ten minutes ago. To give `late_splice` would mark the whole line.
-- **Can the count freeze and then catch up?** That looks like a counter that jumped during a stop,
-  so we give up the position, and the foil in the line never gets all its gauges. To believe it
-  would risk pairing the wrong readings. A count that's known to be stale is best left unpushed.
-- **Is there a second signal that the line is moving?** Without one, some faults look just like a
-  working line, and pair the wrong readings in foil that may be graded good: a stuck encoder, and a
-  counter that jumps or is reset by no more than the line could go in two counts, or during an
-  outage or a burst of bad counts.
-- **Can a count be stamped minutes or hours ahead?** That looks like an outage, so it's accepted
-  unless it's long enough to hide a wrap. Every true count is then `out_of_order`, and readings pile
-  up, until the run is restarted. The line program could check the time against its own clock.
 
 ## Rules that must always hold
 1. Readings are combined only when they describe the same stretch of foil.
@@ -39,6 +14,9 @@
 6. No push, however bad, throws or crashes, short of a lack of memory.
 7. A late splice that meets README.md's three conditions gives the same stretches as if it had been
    pushed in time.
+8. Memory doesn't grow with the length of a run or of a stop, even if the roller trembles.
+
+Rules 1 to 5 hold within the limits that README.md gives.
 
 ## Other rules
 - A run covers the foil that passes the splicing point after it starts. `finish` reports up to that
@@ -50,6 +28,9 @@
 - Segments are measured off afresh from each splice, so the one before a splice may be short.
 - A roll is named by a number. If it's spliced in again during the run, or to itself, its positions
   carry on from where they stopped. Any other roll starts at 0.
+- The recipe is the same for every lane and for the whole run. It's compared with a segment's means,
+  so a short heavy spot that leaves them in range is good.
+- Foil that stood in the oven during a stop is graded like any other.
 - A weight is a mean by length, in which each reading stands for the part of the segment that's
   nearest to it. It's rounded to the nearest mg/m² before the subtraction and the grading.
 - Readings only count while fresh foil is passing the gauge. Those from a stop, from a rollback or
@@ -65,7 +46,6 @@
   the same time, it's the one that's pushed last. One from before the run is late, and changes no
   roll.
 - A splice after a rollback marks all the foil that had been wound back, since that was cut off.
-  Stretches that were handed out are never taken back, however far the line rolls back.
 - If the bare gauge had seen some of the foil that a splice cut off, the stretches there have no
   weights or coats. One that gives `late_splice` could have followed any rollback, so it does the
   same to all the foil in the line, up to the last spot that was weighed and then wound back.

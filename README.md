@@ -94,8 +94,7 @@ A segment gets the first of these grades that applies:
 
 A push returns a `Problem` if something was wrong, and [core/problem.stet](core/problem.stet)
 explains each. After `position_lost` or `run_too_long`, or if every count is `out_of_order`, finish
-the run and start another. A bad setup throws. [NOTES.md](NOTES.md) has the finer rules, and what
-we assume about the line.
+the run and start another. A bad setup throws. [NOTES.md](NOTES.md) has the finer rules.
 
 ### Splices
 
@@ -111,14 +110,37 @@ foil in the line is graded `splice`, and the new roll starts after that.
 
 A splice that's more than `max_delay` plus `max_count_gap` ahead of the last accepted count returns
 `early_splice`. It isn't refused, since the counts may just be down. It waits for its time, and
-**it can't be withdrawn**. If its time was wrong, push it again with the right one, or the real joint
-is graded like any other foil. The wrong one still marks a joint, and changes the roll, if the run
-lasts until its time. If not, it marks the end of the run.
+**it can't be withdrawn**. If its time was wrong, push the splice again with the right one, or the
+real joint is graded like any other foil. The wrong one still marks a joint and starts its roll when
+its time comes, or else marks the end of the run.
+
+### Limits
+
+- **The foil's path must be fixed, and the roller mustn't slip.** An accumulator, or a dancer with
+  much travel, would pair the wrong readings.
+- **A count that freezes and then catches up can lose the run, and a short freeze is enough.** At
+  100 counts a second, with `max_speed` at twice the line's speed, 30 ms does it. It looks like a
+  counter that jumped, so you get `impossible_jump` and then `position_lost`, and the foil in the
+  line never gets all its gauges. So stamp each count with the time that it was latched, and push
+  nothing in place of one that may be stale. A higher `max_speed` rides out a longer freeze, but
+  lets in a larger jump. After `position_lost`, finish the run and start another.
+- **Noticing a stuck encoder is your program's job,** since the counts are the only sign of
+  movement. It looks like a stop, and pairs the wrong readings in foil that may be graded good. So
+  does a counter that jumps or is reset by no more than the line could go in two counts, or during
+  an outage or a burst of bad counts.
+- **So is noticing a count that's stamped ahead.** Check its time against your own clock. It looks
+  like an outage, so it's accepted unless it could hide a wrap. Every true count is then
+  `out_of_order`, and readings pile up, until you finish the run.
+- **A stretch that has been handed out is never taken back,** even after a rollback that's longer
+  than the line. It keeps its grade and its roll if it's then cut off or spliced, or if a splice in
+  it is pushed too late. The new roll's positions are short by that foil.
 
 ### Speed and memory
 
-Eight hours of eight lanes, at 100 readings a second from each gauge in each lane, take about six
-seconds and 7 MB.
+Eight hours of eight lanes, at 100 readings a second from each gauge in each lane, take about seven
+seconds and 10 MB. The last ten minutes of counts are kept, which is 3 MB of that at 100 a second,
+and about 60 MB at 1000. Beyond that, a longer run or stop only costs one small entry for each new
+roll number. Destroying an aligner gives back all its memory.
 
 ## What's proved
 

@@ -3,6 +3,7 @@
 import ../coatline { Aligner, Stretch }
 import ../core/grading { Limits, Recipe }
 import ../core/lane { Gauge }
+import ../core/problem { Problem }
 import ../core/roller { Encoder }
 import ../core/setup { Setup, Start }
 
@@ -198,4 +199,27 @@ test "a splice that's further ahead gives a problem, and still waits for its tim
     "102 1-117 good",
     "102 117-196.9 missing_gauge",
   ]
+}
+
+// Pushes 100 counts a second from a line that's at half its top speed. The count freezes for
+// `frozen_ticks`, and then catches up. Returns the last count's problem.
+fn problem_after_freeze(frozen_ticks: Int, pushes_stale_counts: Bool) -> Problem? {
+  encoder = Encoder { ..example.encoder, max_speed: 2 * meter }
+  var aligner = Aligner.new(Setup { ..example, encoder }, on_roll_101), problem: Problem? = none
+  for i in 1..=300 {
+    is_stale = 100 < i <= 100 + frozen_ticks
+    if is_stale and not pushes_stale_counts { continue }
+    problem = none
+    aligner.push_count(i * second / 100, u32(if is_stale { 1000 } else { 10 * i })) catch e {
+      problem = e
+    }
+  }
+
+  problem
+}
+
+test "a count that freezes for 30 ms loses the run, unless it's left unpushed" {
+  expect problem_after_freeze(2, pushes_stale_counts: true) is none
+  expect problem_after_freeze(3, pushes_stale_counts: true) == :position_lost
+  expect problem_after_freeze(each(3, 150), pushes_stale_counts: false) is none
 }
