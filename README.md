@@ -164,39 +164,45 @@ were pushed. The claims are in [coatline.stet](coatline.stet).
 - **Never good with a missing gauge or a splice.** Grades follow the table above. A stretch that's
   handed out as good is clear of where the counts put every splice that has been pushed, even a
   late one. No splice is made up or forgotten, and each marks just the foil that NOTES.md says,
-  whether it's in time, late or still waiting at `finish`.
+  whether it's in time, late, too late or still waiting at `finish`.
 - **The right roll.** All of a stretch is from the roll of the run's newest splice, by its time,
-  that was placed at or before it, or else from the run's first roll. A splice that's in time is
-  placed where the line was at its time, and one after the last count at the line's last position.
-  A late one is placed as far as the counts that were at least `max_delay` old had taken the line.
-  The counts put any splice that's still waiting beyond the stretch.
-- **Which pushes are refused,** and with which problem. All the others are accepted. None is late
-  unless it's from before the run, or trails the last count by more than `max_delay`.
+  that was placed at or before it, or else from the run's first roll. A splice is placed where the
+  line was at its time, and one after the last count at the line's last position. One that returns
+  `late_splice` is placed as far as the counts that were at least `max_delay` old had taken the
+  line. The counts put any splice that's still waiting beyond the stretch.
+- **A late splice that meets the three conditions** returns no problem, is placed and marks foil by
+  the same rule as one in time, and is clear of all the foil that had been handed out.
+- **Which problem each push returns,** if any. None is late unless it's from before the run, or
+  trails the last count by more than `max_delay`. A reading that's refused changes nothing.
 - **No push can make the Stet code panic.** It can still run out of memory.
 
 The proofs stop here:
 
 - They know the line only from its counts. They take its speed as steady between two counts, and
   the setup's distances as true.
-- A stretch that has been handed out is never taken back. So it can be good though a splice that's
-  pushed afterward, too late, was in it, or though it's later wound back and cut off or spliced.
-- A late splice's true place isn't known, so the foil between there and where it's placed has the
-  old roll's name. It's graded `splice`.
+- They speak of a stretch as it's handed out. It can be good though a splice that's pushed
+  afterward, too late, was in it, or though it's later wound back and cut off or spliced.
+- A splice that returns `late_splice` isn't put in its true place, so the foil between there and
+  where it's placed has the old roll's name. It's graded `splice`.
 - A roll's positions count the foil that was handed out under its name. After either of the last two
   cases, they're short of the true distance from the roll's start.
 
 ## What's only tested
 
+- That a whole run with late splices gives the very stretches that it would with them in time. The
+  claims are about one run, and don't compare two.
 - Ties: which of two splices with the same time names the roll, and which of two readings with the
   same time is kept.
 - That the rule for refusing counts keeps out a counter that has jumped for good, and lets in one
   that comes back, in [core/roller.tests](core/roller.tests).
-- The C++ class, its use from several threads, its memory over a long run and a lack of memory, in
-  [hosts/cpp/tests.cpp](hosts/cpp/tests.cpp).
+- The C++ class, in [hosts/cpp/tests.cpp](hosts/cpp/tests.cpp): that no push throws, its use from
+  several threads, a lack of memory, and its memory over a long run, a long stop, many splices and
+  many runs.
 
 Random runs are also compared with two plain models. [tests/model.tests](tests/model.tests) delays
-and reorders the pushes of a sound run. [tests/trouble.tests](tests/trouble.tests) adds refused
-counts and readings, late splices, splices still waiting at `finish`, and rollbacks into foil that
-was handed out, and compares the answer to every call.
+and reorders the pushes of a sound run, and keeps splices back as long as it may.
+[tests/trouble.tests](tests/trouble.tests) adds refused counts and readings, splices that are early,
+too late or still waiting at `finish`, and rollbacks into foil that was handed out, and compares the
+answer to every call.
 
 The setup's ranges are checked at run time.
