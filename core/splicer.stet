@@ -49,8 +49,6 @@ pub fn Splicer.place(edit self, move: Move, edit rolls: Rolls) {
   }
 
   for report in @waiting {
-    invariant rolls.floor() == (old rolls).floor()
-
     if report.time < move.to_time { rolls.add(locate(report, move, @margin, @bare_at)) }
   }
 

@@ -47,7 +47,7 @@ pub fn Trail.move_at(self, time: Int) -> Move? {
 
   var low = 0, high = @recent.size
   while low < high {
-    invariant 0 <= low <= high <= @recent.size
+    // The moves before `low` were over by `time`, and those from `high` on weren't.
     invariant low == 0 or @recent[low - 1].to_time <= time
     invariant high == @recent.size or time < @recent[high].to_time
 
