@@ -106,7 +106,8 @@ stretches that it would have given in time, if all of these hold:
 - No stretch that it would have marked has been handed out.
 
 Any other late splice returns `late_splice`. It still counts, so don't send it again, but all the
-foil in the line is graded `splice`, and the new roll starts after that.
+foil in the line is graded `splice`, and the new roll starts after that. A splice from a gap in the
+counts isn't late until the count that ended the gap is `max_delay` old.
 
 A splice that's more than `max_delay` plus `max_count_gap` ahead of the last accepted count returns
 `early_splice`. It isn't refused, since the counts may just be down. It waits for its time, and
