@@ -1,9 +1,12 @@
 # Notes
 
 ## Open questions for the owner
-- **Is a splice late if it's from a gap in the counts that has only just ended?** We say not, until
-  the count that ended the gap is `max_delay` old. So it goes where it was made, with no problem,
-  even if the gap began over ten minutes ago. To give `late_splice` would mark the whole line.
+- **Which of several changes that are still waiting at `finish` names the recipe?** Each counts as
+  made at the last count, so we take their times as equal, and the last pushed wins. It only affects
+  foil that never reached the coater.
+- **Should a change begin sooner if coated foil was wound back and cut off by a splice?** We place
+  it by the counts alone, so the new foil keeps the recipe of the coated foil that it replaced. All
+  of that foil is graded `splice`.
 
 ## Rules that must always hold
 1. Readings are combined only when they describe the same stretch of foil.
@@ -12,11 +15,14 @@
 4. A segment with a missing gauge or a splice is never graded good.
 5. Each segment names the roll that its foil came from.
 6. No push, however bad, throws or crashes, short of a lack of memory.
-7. A late splice that meets README.md's three conditions gives the same stretches as if it had been
-   pushed in time.
-8. Memory doesn't grow with the length of a run or of a stop, even if the roller trembles.
+7. A late splice or change that meets README.md's three conditions for it gives the same stretches
+   as if it had been pushed in time.
+8. Memory doesn't grow with the length of a run or of a stop, even if the roller trembles, or with
+   the number of changes.
+9. Each stretch has one recipe. A segment is good only outside every changeover, and within its
+   lane's limits in the recipe that was in force when its foil first passed the coater.
 
-Rules 1 to 5 hold within the limits that README.md gives.
+Rules 1 to 5 and 9 hold within the limits that README.md gives.
 
 ## Other rules
 - A run covers the foil that passes the splicing point after it starts. `finish` reports up to that
@@ -25,11 +31,11 @@ Rules 1 to 5 hold within the limits that README.md gives.
 - If the line backs up past the run's start and is spliced there before any stretch is handed out,
   the run's foil begins at that splice, and `run_start` is negative at first.
 - A run doesn't know of a splice from before it began. If it begins at one, push that splice too.
-- Segments are measured off afresh from each splice, so the one before a splice may be short.
+- Segments are measured off afresh from each splice and change, so the one before may be short.
 - A roll is named by a number. If it's spliced in again during the run, or to itself, its positions
   carry on from where they stopped. Any other roll starts at 0.
-- The recipe is the same for every lane and for the whole run. It's compared with a segment's means,
-  so a short heavy spot that leaves them in range is good.
+- A lane's limits are compared with a segment's means, so a short heavy spot that leaves them in
+  range is good.
 - Foil that stood in the oven during a stop is graded like any other.
 - A weight is a mean by length, in which each reading stands for the part of the segment that's
   nearest to it. It's rounded to the nearest mg/m² before the subtraction and the grading.
@@ -37,6 +43,8 @@ Rules 1 to 5 hold within the limits that README.md gives.
   from going over the same foil again are dropped without a problem, as is a second one of a spot.
 - Between counts that are more than `max_count_gap` apart, the length still counts but the readings
   don't. A splice from that time marks all the foil between the two counts.
+- A splice or a change from a gap in the counts isn't late until the count that ended the gap is
+  `max_delay` old. Until then it goes where it was made, even if that was over ten minutes ago.
 - A reading is refused if it's more than `max_delay` plus `max_count_gap` ahead of the last count.
 - A splice that's still waiting for its time at `finish` goes at the end of the run.
 - A splice that gives `late_splice` still counts. All the foil up to where the line had got
@@ -57,3 +65,10 @@ Rules 1 to 5 hold within the limits that README.md gives.
   the counter has to jump back, so a count that could follow from the last of them is skipped too.
 - A count is skipped if it's so long after the last that, at `max_speed`, the counter could have
   got there by the longer way around. So an outage that long loses the position, even in a stop.
+- A run may begin on a recipe of its own even if the setup gives no coater.
+- Every change that isn't refused ends a stretch and has its changeover, even if it repeats the
+  recipe that's in force, loses to a newer one or is from before the run.
+- A change never extends the run backward. One that's placed behind the run's start gives its recipe
+  to the first stretch, and only the part of its changeover that's in the run counts.
+- A change with the time of the count that began a gap is in that gap, as a splice is. One with the
+  time of the count that ended it isn't.
