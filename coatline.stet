@@ -12,11 +12,12 @@ must not panic
 part proofs/aligner
 
 import ./core/channel { Reading, samples_are_final }
-import ./core/grading { Grade, Segment }
+import ./core/grading { Conditions, Grade, Segment }
 import ./core/lane { Gauge, Lane, is_segment_of, place_in_each }
 import ./core/path { Point, is_path }
 import ./core/problem { Problem }
 import ./core/pushes { Push, has_pushes, has_true_samples, has_true_weights }
+import ./core/recipe { NumberedRecipe }
 import ./core/roller { Move, Roller, is_advance, is_only_way, is_refusal }
 import ./core/rolls { Piece, Report, Rolls, Splice, is_next_piece }
 import ./core/setup { Setup, Start }
@@ -41,6 +42,8 @@ pub data Stretch {
   run_start: Int,
   // One for each lane, in order.
   segments: List<Segment>,
+  // The number of the recipe that it was graded by.
+  recipe: u64,
 }
 
 spec fn Stretch.run_end(self) -> Int { @run_start + @end - @start }
@@ -69,6 +72,7 @@ pub type Aligner {
   lanes: List<Lane>,
   splicer: Splicer,
   rolls: Rolls,
+  recipe: NumberedRecipe,
   is_finished: Bool = false,
   // The rest is the run's history, which only claims use. A build leaves it out.
   start: ProofOnly<Start>,
@@ -88,7 +92,7 @@ pub type Aligner {
   claim @splicer.bare_at == @setup.bare_at and @splicer.rewound_to <= @farthest
   claim every move in @settled { rewound_in(move, @setup.bare_at) <= @splicer.rewound_to }
   claim @rolls.start == Report { time: @start.time, roll: @start.roll }
-  claim @rolls.piece_length == @setup.segment_length
+  claim @rolls.piece_length == @setup.segment_length and @recipe.lanes.size == @setup.lanes
   // The moves account for all the time from the start to the last count.
   claim is_path(@settled, Point { time: @start.time, farthest: 0 }, @settled_point())
   claim is_path(@unsettled.items(), @settled_point(), @last_point())
@@ -180,16 +184,35 @@ spec fn Aligner.is_as_pushed(self, splice: Splice) -> Bool {
   }
 }
 
-// Begins a run. It covers the foil that passes the splicing point from now on, and not the foil
-// that's already in the line.
+// Whether it's a run that has been given nothing but its setup and its start.
+spec fn Aligner.is_new(self, setup: Setup, start: Start) -> Bool {
+  @setup == setup
+    and @start == start
+    and @moves() == []
+    and @pushes == []
+    and @reports == []
+    and @late_reports == []
+    and @roller.is_at_start(start.time, start.count)
+    and @roller.farthest == 0
+    and @rolls.is_uncut()
+    and not @is_finished
+    and every roll: RollId {
+      @rolls.used_of(roll) == if roll == start.roll { start.used } else { 0 }
+    }
+}
+
+// Begins a run on recipe 0, which has the setup's limits in every lane. It covers the foil that
+// passes the splicing point from now on, and not the foil that's already in the line.
 export fn Aligner.new(setup: Setup, start: Start) -> Aligner {
-  claim result.setup == setup and result.start == start and result.moves() == []
-  claim result.pushes == [] and result.reports == [] and result.late_reports == []
-  claim result.roller.is_at_start(start.time, start.count)
-  claim result.roller.farthest == 0 and result.rolls.is_uncut() and not result.is_finished
-  claim every roll: RollId {
-    result.rolls.used_of(roll) == if roll == start.roll { start.used } else { 0 }
-  }
+  claim result.is_new(setup, start)
+
+  Aligner.on_recipe(setup, start, setup.recipe.in_every_lane(setup.lanes))
+}
+
+// Begins a run as `new` does, but on `recipe`.
+export fn Aligner.on_recipe(setup: Setup, start: Start, recipe: NumberedRecipe) -> Aligner {
+  require recipe.is_valid_for(setup.lanes)
+  claim result.is_new(setup, start)
 
   Aligner {
     setup,
@@ -202,6 +225,7 @@ export fn Aligner.new(setup: Setup, start: Start) -> Aligner {
       Report { time: start.time, roll: start.roll },
       start.used,
     ),
+    recipe,
     start: proof_only(start),
   }
 }
@@ -384,7 +408,7 @@ export fn Aligner.next_stretch(edit self) -> Stretch? {
       stretch.is_at(piece)
         and is_next_piece(piece, old @rolls, @rolls)
         and every i, segment in stretch.segments {
-          is_segment_of(segment, (old @lanes)[i], piece, @setup)
+          is_segment_of(segment, (old @lanes)[i], piece, conditions_of(i, piece, @recipe), @setup)
         }
     }
   }
@@ -477,13 +501,14 @@ export fn Aligner.next_stretch(edit self) -> Stretch? {
   proof if not piece.has_splice { unmarked_foil_is_clear(old self, piece.span) }
   proof if not piece.is_stale { fresh_foil_was_not_cut_off(old self, piece.span) }
   proof ready_foil_has_its_samples(old self, piece.span)
-  segments = segment_each(edit @lanes, piece, @setup, @pushes, @settled)
+  segments = segment_each(edit @lanes, piece, @recipe, @setup, @pushes, @settled)
   Stretch {
     roll: piece.roll,
     start: piece.start,
     end: piece.end,
     run_start: piece.span.start,
     segments,
+    recipe: @recipe.number,
   }
 }
 
@@ -574,10 +599,17 @@ fn Aligner.settle_first(edit self) {
   @settled = proof_only(@settled + [move])
 }
 
+fn conditions_of(lane: Int, piece: Piece, recipe: NumberedRecipe) -> Conditions {
+  proved require 0 <= lane < recipe.lanes.size
+
+  Conditions { limits: recipe.lanes[lane], has_splice: piece.has_splice }
+}
+
 // `pushes` and `moves` are only for the claims.
 fn segment_each(
   edit lanes: [Lane],
   piece: Piece,
+  recipe: NumberedRecipe,
   setup: Setup,
   pushes: ProofOnly<List<Push>>,
   moves: ProofOnly<List<Move>>,
@@ -587,13 +619,17 @@ fn segment_each(
   }
 
   proved require every lane in lanes { lane.has_samples_from(piece.span.start) }
+  proved require recipe.lanes.size == lanes.size
   claim result.size == lanes.size and every lane in lanes { lane.has_samples_from(piece.span.end) }
   claim every i, segment in result {
-    is_segment_of(segment, (old lanes)[i], piece, setup)
+    is_segment_of(segment, (old lanes)[i], piece, conditions_of(i, piece, recipe), setup)
       and has_true_weights(segment, i, piece.span.start, piece.span.end, pushes, moves, setup)
   }
 
   var segments = List<Segment>()
-  for edit lane in lanes { segments.push(lane.segment(piece, setup)) }
+  for i, edit lane in lanes {
+    segments.push(lane.segment(piece, conditions_of(i, piece, recipe), setup))
+  }
+
   segments
 }

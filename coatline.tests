@@ -1,4 +1,4 @@
-import ./core/grading { Limits, Recipe }
+import ./core/recipe { Limits, Recipe }
 import ./core/roller { Encoder }
 
 const meter = 1_000_000

@@ -2,15 +2,11 @@
 
 must not panic
 
+import ./recipe { Bounds, LaneLimits }
 import ./units { Weight }
 
-// The lightest and the heaviest coat that's good, in milligrams per square meter.
-pub data Limits { low: Weight, high: Weight } where low <= high
-
-// The coat that the line is meant to put on, before and after the oven.
-pub data Recipe { wet: Limits, dry: Limits }
-
-// A segment gets the first of these that applies.
+// A segment gets the first that applies of `splice`, `unused`, `missing_gauge`, `out_of_limits` and
+// `good`. New grades go last here, so that the others keep their numbers in C.
 pub type Grade =
   // It's at or near a splice.
   | splice
@@ -19,6 +15,8 @@ pub type Grade =
   // Its wet or its dry coat is too light or too heavy.
   | out_of_limits
   | good
+  // Its recipe doesn't use its lane.
+  | unused
 
 // One lane of a stretch. Weights are means over its length, in milligrams per square meter.
 pub data Segment {
@@ -33,42 +31,57 @@ pub data Segment {
   dry_coat: Int?,
 }
 
-pub fn Recipe.judge(self, bare: Weight?, wet: Weight?, dry: Weight?, has_splice: Bool) -> Segment {
+// All that a segment's grade depends on, apart from its weights.
+pub data Conditions {
+  // None if its lane is unused.
+  limits: LaneLimits?,
+  has_splice: Bool,
+}
+
+pub fn Conditions.judge(self, bare: Weight?, wet: Weight?, dry: Weight?) -> Segment {
   claim result.bare == bare and result.wet == wet and result.dry == dry
-  claim is_graded_by(result, self, has_splice)
+  claim is_graded_by(result, self)
 
   wet_coat = coat(wet, bare)
   dry_coat = coat(dry, bare)
-  Segment { grade: @grade(wet_coat, dry_coat, has_splice), bare, wet, dry, wet_coat, dry_coat }
+  Segment { grade: @grade(wet_coat, dry_coat), bare, wet, dry, wet_coat, dry_coat }
 }
 
 fn coat(coated: Weight?, bare: Weight?) -> Int? { (try coated) - (try bare) }
 
-fn Recipe.grade(self, wet_coat: Int?, dry_coat: Int?, has_splice: Bool) -> Grade {
-  if has_splice { return :splice }
+fn Conditions.grade(self, wet_coat: Int?, dry_coat: Int?) -> Grade {
+  if @has_splice { return :splice }
+  limits = @limits else return :unused
   wet = wet_coat else return :missing_gauge
   dry = dry_coat else return :missing_gauge
-  if @wet.allows(wet) and @dry.allows(dry) { :good } else { :out_of_limits }
+  if allows(limits.wet, wet) and allows(limits.dry, dry) { :good } else { :out_of_limits }
 }
 
-fn Limits.allows(self, coat: Int) -> Bool { @low <= coat <= @high }
+fn allows(bounds: Bounds, coat: Int) -> Bool { bounds.low <= coat <= bounds.high }
 
-pub spec fn is_graded_by(segment: Segment, recipe: Recipe, has_splice: Bool) -> Bool {
+pub spec fn is_graded_by(segment: Segment, conditions: Conditions) -> Bool {
+  is_product = not conditions.has_splice and conditions.limits is not none
   is_complete = segment.bare is not none and segment.wet is not none and segment.dry is not none
-  is_in_limits = is_within(segment.wet_coat, recipe.wet) and is_within(segment.dry_coat, recipe.dry)
 
   is_difference(segment.wet_coat, segment.wet, segment.bare)
     and is_difference(segment.dry_coat, segment.dry, segment.bare)
     and match segment.grade {
-      :splice => has_splice
-      :missing_gauge => not has_splice and not is_complete
-      :out_of_limits => not has_splice and is_complete and not is_in_limits
-      :good => not has_splice and is_complete and is_in_limits
+      :splice => conditions.has_splice
+      :unused => not conditions.has_splice and conditions.limits is none
+      :missing_gauge => is_product and not is_complete
+      :out_of_limits => is_product and is_complete and not is_in_limits(segment, conditions.limits)
+      :good => is_product and is_complete and is_in_limits(segment, conditions.limits)
     }
 }
 
-spec fn is_within(coat: Int?, limits: Limits) -> Bool {
-  coat is some(weight) and limits.low <= weight <= limits.high
+pub spec fn is_in_limits(segment: Segment, lane: LaneLimits?) -> Bool {
+  lane is some(limits)
+    and is_within(segment.wet_coat, limits.wet)
+    and is_within(segment.dry_coat, limits.dry)
+}
+
+spec fn is_within(coat: Int?, bounds: Bounds) -> Bool {
+  coat is some(weight) and bounds.low <= weight <= bounds.high
 }
 
 spec fn is_difference(coat: Int?, coated: Weight?, bare: Weight?) -> Bool {

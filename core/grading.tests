@@ -1,7 +1,12 @@
-const recipe = Recipe { wet: Limits { low: 190, high: 210 }, dry: Limits { low: 95, high: 105 } }
+const limits = LaneLimits {
+  wet: Bounds { low: 190, high: 210 },
+  dry: Bounds { low: 95, high: 105 },
+}
+
+const plain = Conditions { limits, has_splice: false }
 
 fn grade_of(bare: Weight?, wet: Weight?, dry: Weight?, has_splice: Bool) -> Grade {
-  recipe.judge(bare, wet, dry, has_splice).grade
+  Conditions { ..plain, has_splice }.judge(bare, wet, dry).grade
 }
 
 test grade_of {
@@ -19,6 +24,12 @@ test grade_of {
 }
 
 test "a coat is given wherever both of its weights are known, even if it's negative" {
-  segment = recipe.judge(40, none, 38, false)
+  segment = plain.judge(40, none, 38)
   expect segment.wet_coat is none and segment.dry_coat == -2
+}
+
+test "an unused lane needs no readings, but gives those it has, and a splice comes first" {
+  (has_splice, grade) = each((false, Grade.unused), (true, Grade.splice))
+  segment = Conditions { ..plain, limits: none, has_splice }.judge(40, each(none, 240), 140)
+  expect segment.grade == grade and segment.dry_coat == 100
 }

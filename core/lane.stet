@@ -3,7 +3,7 @@
 must not panic
 
 import ./channel { Channel, Reading }
-import ./grading { Segment, is_graded_by }
+import ./grading { Conditions, Segment, is_graded_by }
 import ./roller { Move }
 import ./rolls { Piece }
 import ./setup { Setup }
@@ -101,24 +101,27 @@ pub fn place_in_each(edit lanes: [Lane], move: Move) {
   for edit lane in lanes { lane.place(move) }
 }
 
-pub fn Lane.segment(edit self, piece: Piece, setup: Setup) -> Segment {
-  claim is_segment_of(result, old self, piece, setup)
+pub fn Lane.segment(edit self, piece: Piece, conditions: Conditions, setup: Setup) -> Segment {
+  claim is_segment_of(result, old self, piece, conditions, setup)
 
   bare = @bare.weigh(piece.span, setup.max_reading_gap)
   wet = @wet.weigh(piece.span, setup.max_reading_gap)
   dry = @dry.weigh(piece.span, setup.max_reading_gap)
 
   // The bare gauge may have weighed one piece of foil, and the others the piece that replaced it.
-  if piece.is_stale {
-    return setup.recipe.judge(none, none, none, piece.has_splice)
-  }
-
-  setup.recipe.judge(bare, wet, dry, piece.has_splice)
+  if piece.is_stale { return conditions.judge(none, none, none) }
+  conditions.judge(bare, wet, dry)
 }
 
 // All three weights come from this lane's samples on this piece of foil, unless those are stale.
-pub spec fn is_segment_of(segment: Segment, lane: Lane, piece: Piece, setup: Setup) -> Bool {
-  is_graded_by(segment, setup.recipe, piece.has_splice)
+pub spec fn is_segment_of(
+  segment: Segment,
+  lane: Lane,
+  piece: Piece,
+  conditions: Conditions,
+  setup: Setup,
+) -> Bool {
+  is_graded_by(segment, conditions)
     and if piece.is_stale {
       segment.bare is none and segment.wet is none and segment.dry is none
     } else {

@@ -1,6 +1,6 @@
 // What the line program says about the line when it begins a run.
 
-import ./grading { Recipe }
+import ./recipe { Recipe }
 import ./roller { Encoder }
 import ./units { Length, Position, RollId, Time }
 
@@ -21,6 +21,7 @@ pub data Setup {
   max_reading_gap: Length,
   // Microseconds. How long a push may trail others of the same time. Results wait this long too.
   max_delay: Int where 0 <= it <= 3_600_000_000,
+  // The limits of recipe 0, which a run begins on unless it's given another.
   recipe: Recipe,
 } where bare_at < wet_at < dry_at, splice_margin < dry_at
 

@@ -1,17 +1,17 @@
 // Runs the line in README.md's example, at its real size.
 
 import ../coatline { Aligner, Stretch }
-import ../core/grading { Limits, Recipe }
 import ../core/lane { Gauge }
 import ../core/problem { Problem }
+import ../core/recipe { Limits, Recipe }
 import ../core/roller { Encoder }
 import ../core/setup { Setup, Start }
 
-const meter = 1_000_000
-const second = 1_000_000
-const tick = second / 10
+pub const meter = 1_000_000
+pub const second = 1_000_000
+pub const tick = second / 10
 
-const example = Setup {
+pub const example = Setup {
   encoder: Encoder {
     circumference: meter,
     counts_per_turn: 1000,
@@ -32,7 +32,7 @@ const example = Setup {
   },
 }
 
-const on_roll_101 = Start { time: 0, count: 0, roll: 101, used: 0 }
+pub const on_roll_101 = Start { time: 0, count: 0, roll: 101, used: 0 }
 
 type Line {
   aligner: Aligner = Aligner.new(example, on_roll_101),

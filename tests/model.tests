@@ -3,21 +3,42 @@
 
 import random
 import ../coatline { Aligner, Stretch }
-import ../core/grading { Grade, Limits, Recipe, Segment }
+import ../core/grading { Grade, Segment }
 import ../core/lane { Gauge }
+import ../core/recipe { Bounds, LaneLimits, Limits, NumberedRecipe, Recipe }
 import ../core/roller { Encoder }
 import ../core/setup { Setup, Start }
 
 pub data Count { time: Int, net: Int }
 pub data Reading { time: Int, gauge: Gauge, lane: Int, weight: Int }
 pub data Splice { time: Int, roll: u64 }
-pub data Run { setup: Setup, counts: List<Count>, readings: List<Reading>, splices: List<Splice> }
+
+pub data Run {
+  setup: Setup,
+  // What the run begins on, unless that's recipe 0.
+  own_recipe: NumberedRecipe?,
+  counts: List<Count> = [Count { time: 0, net: 0 }],
+  readings: List<Reading> = [],
+  splices: List<Splice> = [],
+}
 
 // The counter wraps early in most runs.
 pub const first = Start { time: 0, count: 4_294_967_280, roll: 0, used: 1000 }
 
 // Where the line was at some time, and what it was doing.
 pub data Place { at: Int, from: Int, to: Int, farthest: Int, is_blind: Bool }
+
+const usual = LaneLimits { wet: Bounds { low: 180, high: 220 }, dry: Bounds { low: 80, high: 120 } }
+
+pub fn Run.first_recipe(self) -> NumberedRecipe {
+  @own_recipe
+    else NumberedRecipe { number: 0, lanes: List<LaneLimits?>.filled(@setup.lanes, usual) }
+}
+
+pub fn Run.new_aligner(self) -> Aligner {
+  recipe = @own_recipe else return Aligner.new(@setup, first)
+  Aligner.on_recipe(@setup, first, recipe)
+}
 
 pub fn Run.position(self, count: Count) -> Int {
   (count.net * @setup.encoder.circumference).floor_div(@setup.encoder.counts_per_turn)
@@ -87,14 +108,26 @@ fn Run.is_stale(self, start: Int, end: Int) -> Bool {
   })
 }
 
-pub fn segment(bare: Int?, wet: Int?, dry: Int?, is_near_splice: Bool) -> Segment {
+pub const cut_off = Segment {
+  grade: :splice,
+  bare: none,
+  wet: none,
+  dry: none,
+  wet_coat: none,
+  dry_coat: none,
+}
+
+pub fn segment(weights: [Int?], limits: LaneLimits?, is_near_splice: Bool) -> Segment {
+  (bare, wet, dry) = (weights[0], weights[1], weights[2])
   wet_coat = if bare is some(foil) { wet.map(weight => weight - foil) } else { none }
   dry_coat = if bare is some(foil) { dry.map(weight => weight - foil) } else { none }
   var grade = Grade.missing_gauge
-  if wet_coat is some(w) and dry_coat is some(d) {
-    grade = if 180 <= w <= 220 and 80 <= d <= 120 { :good } else { :out_of_limits }
+  if wet_coat is some(w) and dry_coat is some(d) and limits is some(lane) {
+    is_good = lane.wet.low <= w <= lane.wet.high and lane.dry.low <= d <= lane.dry.high
+    grade = if is_good { :good } else { :out_of_limits }
   }
 
+  if limits is none { grade = :unused }
   if is_near_splice { grade = :splice }
   Segment { grade, bare, wet, dry, wet_coat, dry_coat }
 }
@@ -117,10 +150,11 @@ fn Run.expected(self) -> List<Stretch> {
 
     earlier = stretches.filter(other => other.roll == roll).sum(other => other.end - other.start)
     used = earlier + if roll == first.roll { first.used } else { 0 }
-    segments = tracks.map(track => {
-      if @is_stale(start, end) { return segment(none, none, none, true) }
-      weights = track.map(spots => weigh(spots, start, end, @setup.max_reading_gap))
-      segment(weights[0], weights[1], weights[2], @is_near_splice(start, end))
+    recipe = @first_recipe()
+    segments = List.filled_by(@setup.lanes, lane => {
+      if @is_stale(start, end) { return cut_off }
+      weights = tracks[lane].map(spots => weigh(spots, start, end, @setup.max_reading_gap))
+      segment(weights, recipe.lanes[lane], @is_near_splice(start, end))
     })
 
     stretches.push(Stretch {
@@ -129,12 +163,32 @@ fn Run.expected(self) -> List<Stretch> {
       end: used + end - start,
       run_start: start,
       segments,
+      recipe: recipe.number,
     })
 
     start = end
   }
 
   stretches
+}
+
+fn random_bounds(edit rng: random.Rng, middle: Int) -> Bounds {
+  Bounds { low: middle - rng.below(40), high: middle + rng.below(40) }
+}
+
+pub fn random_recipe(edit rng: random.Rng, lanes: Int) -> NumberedRecipe {
+  var recipe = NumberedRecipe { number: u64(rng.below(20)), lanes: [] }
+  for _ in 0..lanes {
+    limits = LaneLimits { wet: random_bounds(edit rng, 200), dry: random_bounds(edit rng, 100) }
+    recipe.lanes.push(if rng.below(5) == 0 { none } else { limits })
+  }
+
+  recipe
+}
+
+pub fn random_start(edit rng: random.Rng, setup: Setup) -> Run {
+  if rng.below(2) == 0 { return Run { setup, own_recipe: none } }
+  Run { setup, own_recipe: random_recipe(edit rng, setup.lanes) }
 }
 
 // The line runs, stops, trembles and rolls back, and now and then its counts drop out.
@@ -157,7 +211,7 @@ fn random_run(edit rng: random.Rng) -> Run {
     recipe: Recipe { wet: Limits { low: 180, high: 220 }, dry: Limits { low: 80, high: 120 } },
   }
 
-  var run = Run { setup, counts: [Count { time: 0, net: 0 }], readings: [], splices: [] }
+  var run = random_start(edit rng, setup)
   var time = 0, net = 0, farthest = 0, speed = 3
   for _ in 0..120 {
     if rng.below(8) == 0 { speed = rng.below(10) - 3 }
@@ -206,7 +260,7 @@ fn Run.actual(self, edit rng: random.Rng, has_late_splices: Bool) -> List<Stretc
     pushes.push((splice.time + rng.below(delays), :splice(splice)))
   }
 
-  var aligner = Aligner.new(@setup, first), stretches = List<Stretch>()
+  var aligner = @new_aligner(), stretches = List<Stretch>()
   var kept = List<Splice>()
   for (_, push) in pushes.sorted_by(each => each.0) {
     match push {

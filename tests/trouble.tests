@@ -4,12 +4,13 @@
 
 import random
 import ../coatline { Aligner, Stretch }
-import ../core/grading { Grade, Limits, Recipe }
+import ../core/grading { Grade }
 import ../core/lane { Gauge }
 import ../core/problem { Problem }
+import ../core/recipe { Limits, Recipe }
 import ../core/roller { Encoder }
 import ../core/setup { Setup }
-import ./model { Count, Reading, Run, Splice, first, segment, weigh }
+import ./model { Count, Reading, Run, Splice, cut_off, first, random_start, segment, weigh }
 
 const before_all_foil = -1_000_000
 const ten_minutes = 600_000_000
@@ -250,14 +251,23 @@ fn Model.answers(edit self, calls: [Call]) -> List<Answer> {
   var cuts = @cuts.reversed()
   answers.map(answer => answer else {
     cut = cuts.pop() else panic("each answer that was left open has a cut")
-    segments = tracks.map(track => {
-      if cut.is_stale { return segment(none, none, none, true) }
-      weights = track.map(spots => weigh(spots, cut.start, cut.end, @run.setup.max_reading_gap))
-      segment(weights[0], weights[1], weights[2], cut.is_near_splice)
+    recipe = @run.first_recipe()
+    segments = List.filled_by(@run.setup.lanes, lane => {
+      if cut.is_stale { return cut_off }
+      weights =
+        tracks[lane].map(spots => weigh(spots, cut.start, cut.end, @run.setup.max_reading_gap))
+      segment(weights, recipe.lanes[lane], cut.is_near_splice)
     })
 
     end = cut.used + cut.end - cut.start
-    Answer.stretch(Stretch { roll: cut.roll, start: cut.used, end, run_start: cut.start, segments })
+    Answer.stretch(Stretch {
+      roll: cut.roll,
+      start: cut.used,
+      end,
+      run_start: cut.start,
+      segments,
+      recipe: recipe.number,
+    })
   })
 }
 
@@ -271,10 +281,6 @@ fn Model.answer(edit self, call: Call) -> Answer? {
     :reading(reading) => @reading(reading)
     :splice(splice) => @splice(splice)
   }
-}
-
-fn model_of(setup: Setup) -> Model {
-  Model { run: Run { setup, counts: [Count { time: 0, net: 0 }], readings: [], splices: [] } }
 }
 
 fn answer_of(edit aligner: Aligner, call: Call) -> Answer {
@@ -415,7 +421,7 @@ test "the aligner answers each call as the model does, whatever goes wrong" (see
   var rng = random.new(seed)
   setup = random_setup(edit rng)
   calls = random_calls(edit rng, setup)
-  var model = model_of(setup), aligner = Aligner.new(setup, first)
+  var model = Model { run: random_start(edit rng, setup) }, aligner = model.run.new_aligner()
   for i, expected in model.answers(calls) {
     expect (i, answer_of(edit aligner, calls[i])) == (i, expected)
   }
@@ -428,7 +434,7 @@ test "the random runs have every hard case, grade and problem that the model kno
   var rng = random.new(1), cases = Set<Case>(), grades = Set<Grade>(), problems = Set<Problem>()
   for _ in 0..60 {
     setup = random_setup(edit rng)
-    var model = model_of(setup)
+    var model = Model { run: random_start(edit rng, setup) }
     for answer in model.answers(random_calls(edit rng, setup)) {
       if answer is :problem(problem) { problems.add(problem) }
       if answer is :stretch(stretch) { grades.add(stretch.segments[0].grade) }

@@ -21,6 +21,12 @@ namespace coatline {
 
 using Setup = coatline_Setup;
 using Start = coatline_Start;
+using LaneLimits = coatline_LaneLimits;  // {{wet low, wet high}, {dry low, dry high}}
+
+struct Recipe {
+  uint64_t number;                               // Only a label.
+  std::vector<std::optional<LaneLimits>> lanes;  // One for each lane. An empty one is unused.
+};
 
 // It's wide, so that a bad number which is cast to it doesn't wrap around to a real gauge.
 enum class Gauge : int64_t {
@@ -34,6 +40,7 @@ enum class Grade : coatline_Grade {
   missing_gauge = coatline_Grade_missing_gauge,
   out_of_limits = coatline_Grade_out_of_limits,
   good = coatline_Grade_good,
+  unused = coatline_Grade_unused,
 };
 
 enum class Problem : coatline_Problem {
@@ -60,6 +67,7 @@ struct Stretch {
   uint64_t roll;
   int64_t start, end, run_start;
   std::vector<Segment> segments;  // One for each lane.
+  uint64_t recipe;                // Its recipe's number.
 };
 
 inline std::string_view name(Grade grade) {
@@ -79,8 +87,15 @@ inline std::string_view name(Problem problem) {
 // `next_stretch` may also throw std::bad_alloc, which loses nothing.
 class Aligner {
  public:
+  // Begins on recipe 0, which has the setup's limits in every lane.
   Aligner(const Setup &setup, const Start &start) : lanes_(setup.lanes) {
     check(coatline_try_Aligner_new(&heap_, &setup, &start, &handle_));
+  }
+
+  Aligner(const Setup &setup, const Start &start, const Recipe &recipe) : lanes_(setup.lanes) {
+    auto lanes = raw_lanes(recipe);
+    coatline_NumberedRecipe raw{recipe.number, {lanes.data(), lanes.size(), 0}};
+    check(coatline_try_Aligner_on_recipe(&heap_, &setup, &start, &raw, &handle_));
   }
 
   Aligner(const Aligner &) = delete;
@@ -116,7 +131,7 @@ class Aligner {
     if (!next.is_some) return std::nullopt;
 
     const coatline_Stretch &raw = next.value;
-    Stretch stretch{raw.roll, raw.start, raw.end, raw.run_start, std::move(segments)};
+    Stretch stretch{raw.roll, raw.start, raw.end, raw.run_start, std::move(segments), raw.recipe};
     for (size_t lane = 0; lane < raw.segments.size; lane++) {
       const coatline_Segment &s = raw.segments.data[lane];
       stretch.segments.push_back({static_cast<Grade>(s.grade), value(s.bare), value(s.wet),
@@ -144,6 +159,15 @@ class Aligner {
 
   static std::optional<int64_t> value(coatline_IntOrNone weight) {
     return weight.is_some ? std::optional(weight.value) : std::nullopt;
+  }
+
+  static std::vector<coatline_LaneLimitsOrNone> raw_lanes(const Recipe &recipe) {
+    std::vector<coatline_LaneLimitsOrNone> lanes;
+    lanes.reserve(recipe.lanes.size());
+    for (const auto &lane : recipe.lanes) {
+      lanes.push_back({lane.has_value(), lane.value_or(LaneLimits{})});
+    }
+    return lanes;
   }
 
   const size_t lanes_;

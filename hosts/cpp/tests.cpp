@@ -71,6 +71,9 @@ Setup example_line() {
   return setup;
 }
 
+constexpr LaneLimits light{{290'000, 310'000}, {175'000, 185'000}};
+constexpr LaneLimits heavy{{320'000, 340'000}, {190'000, 206'000}};
+
 // Runs that line between two whole seconds, and returns the first letter of each stretch's grade.
 std::string run_example(Aligner &aligner, int from, int to) {
   std::string grades;
@@ -122,6 +125,25 @@ void test_bad_setup_throws() {
   EXPECT(error_of([] { Aligner(line(0), {}); }).find("lanes") != std::string::npos);
 }
 
+void test_bad_first_recipe_throws() {
+  const Recipe recipes[] = {
+      {7, {}}, {7, {light, light}}, {7, {{{{2, 1}, light.dry}}}}, {7, {{{light.wet, {-1, 1}}}}}};
+  for (const Recipe &recipe : recipes) {
+    EXPECT(error_of([&] { Aligner(line(1), {}, recipe); }).find("recipe") != std::string::npos);
+  }
+}
+
+void test_run_begins_on_its_own_recipe() {
+  const std::pair<std::optional<LaneLimits>, std::string> cases[] = {
+      {light, "g"}, {heavy, "o"}, {std::nullopt, "u"}};
+  for (const auto &[limits, grade] : cases) {
+    Aligner aligner(example_line(), {0, 0, 101, 0}, {UINT64_MAX, {limits}});
+    EXPECT(run_example(aligner, 0, 83) == grade);
+    aligner.finish();
+    EXPECT(aligner.next_stretch().value().recipe == UINT64_MAX);
+  }
+}
+
 void test_bad_pushes_leave_the_run_going() {
   Aligner aligner(line(2), {second, 0, 7, 30 * meter});
   EXPECT(aligner.push_count(second, 0) == Problem::out_of_order);
@@ -149,6 +171,7 @@ void test_names_match_the_library() {
   EXPECT_NAME(Grade, missing_gauge);
   EXPECT_NAME(Grade, out_of_limits);
   EXPECT_NAME(Grade, good);
+  EXPECT_NAME(Grade, unused);
   EXPECT_NAME(Problem, out_of_order);
   EXPECT_NAME(Problem, impossible_jump);
   EXPECT_NAME(Problem, position_lost);
@@ -447,6 +470,8 @@ int main() {
   in_own_process(test_long_run);
 
   test_bad_setup_throws();
+  test_bad_first_recipe_throws();
+  test_run_begins_on_its_own_recipe();
   test_bad_pushes_leave_the_run_going();
   test_names_match_the_library();
   test_late_splice_still_counts();

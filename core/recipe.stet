@@ -1,0 +1,42 @@
+// Says what coat the line is meant to put on, in milligrams per square meter.
+
+must not panic
+
+import ./units { Weight, max_weight }
+
+// The lightest and the heaviest coat that's good.
+pub data Limits { low: Weight, high: Weight } where low <= high
+
+// The setup's coat for every lane, before and after the oven.
+pub data Recipe { wet: Limits, dry: Limits }
+
+// Limits that may not have been checked. In a push, bad `Limits` would stop the call, and lose the
+// run.
+pub data Bounds { low: Int, high: Int }
+
+// One lane's coat, before and after the oven.
+pub data LaneLimits { wet: Bounds, dry: Bounds }
+
+pub data NumberedRecipe {
+  // This is only a label. Two recipes with different limits may have the same one.
+  number: u64,
+  // One for each lane, in order. A lane that has none is unused.
+  lanes: List<LaneLimits?>,
+}
+
+// Returns recipe 0, which has these limits in every lane.
+pub fn Recipe.in_every_lane(self, lanes: Size) -> NumberedRecipe {
+  wet = Bounds { low: @wet.low, high: @wet.high }
+  dry = Bounds { low: @dry.low, high: @dry.high }
+  NumberedRecipe { number: 0, lanes: List<LaneLimits?>.filled(lanes, LaneLimits { wet, dry }) }
+}
+
+// Whether a line with this many lanes can use it.
+pub fn NumberedRecipe.is_valid_for(self, lanes: Int) -> Bool {
+  @lanes.size == lanes
+    and @lanes.all(lane => if lane is some(used) { used.is_valid() } else { true })
+}
+
+fn LaneLimits.is_valid(self) -> Bool { @wet.is_valid() and @dry.is_valid() }
+
+fn Bounds.is_valid(self) -> Bool { 0 <= @low <= @high <= max_weight }
