@@ -23,7 +23,15 @@ pub data Setup {
   max_delay: Int where 0 <= it <= 3_600_000_000,
   // The limits of recipe 0, which a run begins on unless it's given another.
   recipe: Recipe,
-} where bare_at < wet_at < dry_at, splice_margin < dry_at
+  // How far the foil travels from the splicing point to the coater. A run needs this to change its
+  // recipe.
+  coater_at: Length? = none,
+  // How much foil the coat takes to settle after a change.
+  run_in: Int where it >= 0 = 0,
+}
+  where bare_at < wet_at < dry_at,
+    splice_margin < dry_at,
+    if coater_at is some(coater) { bare_at < coater < wet_at } else { true }
 
 // The state of the line when a run begins.
 pub data Start {

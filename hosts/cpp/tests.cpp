@@ -125,6 +125,21 @@ void test_bad_setup_throws() {
   EXPECT(error_of([] { Aligner(line(0), {}); }).find("lanes") != std::string::npos);
 }
 
+void test_coater_lies_between_the_first_two_gauges() {
+  auto error_with = [](int64_t coater_at, int64_t run_in) {
+    Setup setup = example_line();
+    setup.coater_at = {true, coater_at};
+    setup.run_in = run_in;
+    return error_of([&] { Aligner(setup, {}); });
+  };
+
+  EXPECT(error_with(2 * meter + 1, 0) == "" && error_with(10 * meter - 1, INT64_MAX) == "");
+  for (int64_t coater_at : {int64_t{-1}, int64_t{0}, 2 * meter, 10 * meter, INT64_MAX}) {
+    EXPECT(error_with(coater_at, 0) != "");
+  }
+  EXPECT(error_with(7 * meter, -1).find("run_in") != std::string::npos);
+}
+
 void test_bad_first_recipe_throws() {
   const Recipe recipes[] = {
       {7, {}}, {7, {light, light}}, {7, {{{{2, 1}, light.dry}}}}, {7, {{{light.wet, {-1, 1}}}}}};
@@ -470,6 +485,7 @@ int main() {
   in_own_process(test_long_run);
 
   test_bad_setup_throws();
+  test_coater_lies_between_the_first_two_gauges();
   test_bad_first_recipe_throws();
   test_run_begins_on_its_own_recipe();
   test_bad_pushes_leave_the_run_going();
