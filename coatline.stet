@@ -1,9 +1,11 @@
 // Turns timed readings from the gauges on a coating line into one record for each stretch of foil.
 //
 // Counts and readings come from different instruments, so they arrive out of step. Each move of
-// the line is held back for `max_delay`, and then *settled*: its readings and splices are placed
-// on the foil. A stretch is ready once the settled moves have taken all of it past the last gauge.
-// It waits longer if the line has been wound back so far that a splice could still be made in it.
+// the line is held back for `max_delay`, and then *settled*: its readings, splices and changes of
+// recipe are placed on the foil. A stretch is ready once the settled moves have taken all of it
+// past the last gauge. It waits longer if the line has been wound back so far that a splice could
+// still be made in it.
+//
 // Settled moves are remembered for a while, since operators key in a splice after they've made it.
 
 // A panic would take the line program down with it.
@@ -12,6 +14,7 @@ must not panic
 part proofs/aligner
 
 import ./core/channel { Reading, samples_are_final }
+import ./core/coater { Coater }
 import ./core/grading { Conditions, Grade, Segment }
 import ./core/lane { Gauge, Lane, is_segment_of, place_in_each }
 import ./core/path { Point, is_path }
@@ -20,6 +23,7 @@ import ./core/pushes { Push, has_pushes, has_true_samples, has_true_weights }
 import ./core/recipe { NumberedRecipe }
 import ./core/roller { Move, Roller, is_advance, is_only_way, is_refusal }
 import ./core/rolls { Piece, Report, Rolls, Splice, is_next_piece }
+import ./core/schedule { Change, Schedule }
 import ./core/setup { Setup, Start }
 import ./core/splicer {
   Splicer, is_placed, is_placed_at_end, is_placed_late, locate, rewound_in, spots_spoiled,
@@ -72,7 +76,8 @@ pub type Aligner {
   lanes: List<Lane>,
   splicer: Splicer,
   rolls: Rolls,
-  recipe: NumberedRecipe,
+  coater: Coater?,
+  schedule: Schedule,
   is_finished: Bool = false,
   // The rest is the run's history, which only claims use. A build leaves it out.
   start: ProofOnly<Start>,
@@ -92,7 +97,7 @@ pub type Aligner {
   claim @splicer.bare_at == @setup.bare_at and @splicer.rewound_to <= @farthest
   claim every move in @settled { rewound_in(move, @setup.bare_at) <= @splicer.rewound_to }
   claim @rolls.start == Report { time: @start.time, roll: @start.roll }
-  claim @rolls.piece_length == @setup.segment_length and @recipe.lanes.size == @setup.lanes
+  claim @rolls.piece_length == @setup.segment_length
   // The moves account for all the time from the start to the last count.
   claim is_path(@settled, Point { time: @start.time, farthest: 0 }, @settled_point())
   claim is_path(@unsettled.items(), @settled_point(), @last_point())
@@ -225,7 +230,8 @@ export fn Aligner.on_recipe(setup: Setup, start: Start, recipe: NumberedRecipe) 
       Report { time: start.time, roll: start.roll },
       start.used,
     ),
-    recipe,
+    coater: setup.coater_at.map(distance => Coater.new(distance)),
+    schedule: Schedule.new(setup.run_in, Change { time: start.time, recipe }),
     start: proof_only(start),
   }
 }
@@ -388,6 +394,24 @@ spec fn Aligner.is_too_late(self, time: Int) -> Bool {
   }
 }
 
+// Says that the coater went over to `recipe` at `time`.
+export fn Aligner.push_change(edit self, time: Int, recipe: NumberedRecipe) fails Problem {
+  if @is_finished { fail :finished }
+  if @coater is none { fail :no_coater }
+  if not recipe.is_valid_for(@setup.lanes) { fail :bad_recipe }
+  if time >= @settled_time and @is_early(time) { fail :early_change }
+
+  edit coater = @coater else never
+  change = Change { time, recipe }
+  if time >= @settled_time {
+    coater.hold(change)
+  } else {
+    // To refuse it would grade the new product by the old recipe.
+    coater.place_late(change, @farthest, edit @schedule)
+    fail :late_change
+  }
+}
+
 // Ends the run at the last count. `next_stretch` then gives the rest of the foil, up to the
 // splicing point, without the weights from gauges that it never reached.
 export fn Aligner.finish(edit self) {
@@ -395,6 +419,7 @@ export fn Aligner.finish(edit self) {
 
   @settle(@roller.time)
   @splicer.place_rest(@roller.position, edit @rolls)
+  if edit @coater is some(coater) { coater.place_rest(@roller.time, @farthest, edit @schedule) }
   @is_finished = true
 }
 
@@ -404,11 +429,13 @@ export fn Aligner.next_stretch(edit self) -> Stretch? {
   // **No gaps or overlaps, the right roll, and the same stretch.** It's the next piece of foil, and
   // each lane's segment is worked out from that lane's samples on that piece.
   claim if result is some(stretch) {
-    stretch.segments.size == @setup.lanes and any piece: Piece {
+    recipe = @schedule.current.recipe
+    stretch.segments.size == @setup.lanes and any piece: Piece, is_changeover: Bool {
       stretch.is_at(piece)
         and is_next_piece(piece, old @rolls, @rolls)
         and every i, segment in stretch.segments {
-          is_segment_of(segment, (old @lanes)[i], piece, conditions_of(i, piece, @recipe), @setup)
+          conditions = conditions_of(i, piece, recipe, is_changeover)
+          is_segment_of(segment, (old @lanes)[i], piece, conditions, @setup)
         }
     }
   }
@@ -449,9 +476,10 @@ export fn Aligner.next_stretch(edit self) -> Stretch? {
       and every move in @unsettled.items() { beyond < min(move.from, move.to) }
   }
 
-  // Only a splice or the end of the run makes a stretch short.
+  // Only a splice, a change or the end of the run makes a stretch short.
   claim if result is some(stretch) and stretch.end - stretch.start != @setup.segment_length {
     @rolls.has_splice_at(stretch.run_end())
+      or (old @schedule).next_after(stretch.run_start) == stretch.run_end()
       or @is_finished and stretch.run_end() == @roller.position
   }
 
@@ -497,18 +525,26 @@ export fn Aligner.next_stretch(edit self) -> Stretch? {
     }
   }
 
-  piece = try @rolls.cut(try @ready_to(), is_end: @is_finished)
+  ready_to = try @ready_to()
+  piece = if @schedule.next_after(@rolls.cut_to) is some(change_at) and change_at <= ready_to {
+    try @rolls.cut(change_at, is_end: true)
+  } else {
+    try @rolls.cut(ready_to, is_end: @is_finished)
+  }
+
   proof if not piece.has_splice { unmarked_foil_is_clear(old self, piece.span) }
   proof if not piece.is_stale { fresh_foil_was_not_cut_off(old self, piece.span) }
   proof ready_foil_has_its_samples(old self, piece.span)
-  segments = segment_each(edit @lanes, piece, @recipe, @setup, @pushes, @settled)
+  is_changeover = @schedule.enter(piece.span)
+  recipe = @schedule.current.recipe
+  segments = segment_each(edit @lanes, piece, recipe, is_changeover, @setup, @pushes, @settled)
   Stretch {
     roll: piece.roll,
     start: piece.start,
     end: piece.end,
     run_start: piece.span.start,
     segments,
-    recipe: @recipe.number,
+    recipe: recipe.number,
   }
 }
 
@@ -593,16 +629,22 @@ fn Aligner.settle_first(edit self) {
   move = @unsettled.pop_front() else never
   place_in_each(edit @lanes, move)
   @splicer.place(move, edit @rolls)
+  if edit @coater is some(coater) { coater.place(move, edit @schedule) }
   @trail.add(move)
   @settled_time = move.to_time
   @farthest = max(@farthest, move.to)
   @settled = proof_only(@settled + [move])
 }
 
-fn conditions_of(lane: Int, piece: Piece, recipe: NumberedRecipe) -> Conditions {
+fn conditions_of(
+  lane: Int,
+  piece: Piece,
+  recipe: NumberedRecipe,
+  is_changeover: Bool,
+) -> Conditions {
   proved require 0 <= lane < recipe.lanes.size
 
-  Conditions { limits: recipe.lanes[lane], has_splice: piece.has_splice }
+  Conditions { limits: recipe.lanes[lane], has_splice: piece.has_splice, is_changeover }
 }
 
 // `pushes` and `moves` are only for the claims.
@@ -610,6 +652,7 @@ fn segment_each(
   edit lanes: [Lane],
   piece: Piece,
   recipe: NumberedRecipe,
+  is_changeover: Bool,
   setup: Setup,
   pushes: ProofOnly<List<Push>>,
   moves: ProofOnly<List<Move>>,
@@ -622,13 +665,18 @@ fn segment_each(
   proved require recipe.lanes.size == lanes.size
   claim result.size == lanes.size and every lane in lanes { lane.has_samples_from(piece.span.end) }
   claim every i, segment in result {
-    is_segment_of(segment, (old lanes)[i], piece, conditions_of(i, piece, recipe), setup)
-      and has_true_weights(segment, i, piece.span.start, piece.span.end, pushes, moves, setup)
+    is_segment_of(
+      segment,
+      (old lanes)[i],
+      piece,
+      conditions_of(i, piece, recipe, is_changeover),
+      setup,
+    ) and has_true_weights(segment, i, piece.span.start, piece.span.end, pushes, moves, setup)
   }
 
   var segments = List<Segment>()
   for i, edit lane in lanes {
-    segments.push(lane.segment(piece, conditions_of(i, piece, recipe), setup))
+    segments.push(lane.segment(piece, conditions_of(i, piece, recipe, is_changeover), setup))
   }
 
   segments

@@ -5,8 +5,8 @@ must not panic
 import ./recipe { Bounds, LaneLimits }
 import ./units { Weight }
 
-// A segment gets the first that applies of `splice`, `unused`, `missing_gauge`, `out_of_limits` and
-// `good`. New grades go last here, so that the others keep their numbers in C.
+// A segment gets the first that applies of `splice`, `unused`, `missing_gauge`, `changeover`,
+// `out_of_limits` and `good`. New grades go last here, so that the others keep their numbers in C.
 pub type Grade =
   // It's at or near a splice.
   | splice
@@ -17,6 +17,8 @@ pub type Grade =
   | good
   // Its recipe doesn't use its lane.
   | unused
+  // The coat may not have settled after a change of recipe.
+  | changeover
 
 // One lane of a stretch. Weights are means over its length, in milligrams per square meter.
 pub data Segment {
@@ -36,6 +38,7 @@ pub data Conditions {
   // None if its lane is unused.
   limits: LaneLimits?,
   has_splice: Bool,
+  is_changeover: Bool,
 }
 
 pub fn Conditions.judge(self, bare: Weight?, wet: Weight?, dry: Weight?) -> Segment {
@@ -54,6 +57,7 @@ fn Conditions.grade(self, wet_coat: Int?, dry_coat: Int?) -> Grade {
   limits = @limits else return :unused
   wet = wet_coat else return :missing_gauge
   dry = dry_coat else return :missing_gauge
+  if @is_changeover { return :changeover }
   if allows(limits.wet, wet) and allows(limits.dry, dry) { :good } else { :out_of_limits }
 }
 
@@ -62,6 +66,7 @@ fn allows(bounds: Bounds, coat: Int) -> Bool { bounds.low <= coat <= bounds.high
 pub spec fn is_graded_by(segment: Segment, conditions: Conditions) -> Bool {
   is_product = not conditions.has_splice and conditions.limits is not none
   is_complete = segment.bare is not none and segment.wet is not none and segment.dry is not none
+  is_settled = is_product and is_complete and not conditions.is_changeover
 
   is_difference(segment.wet_coat, segment.wet, segment.bare)
     and is_difference(segment.dry_coat, segment.dry, segment.bare)
@@ -69,8 +74,9 @@ pub spec fn is_graded_by(segment: Segment, conditions: Conditions) -> Bool {
       :splice => conditions.has_splice
       :unused => not conditions.has_splice and conditions.limits is none
       :missing_gauge => is_product and not is_complete
-      :out_of_limits => is_product and is_complete and not is_in_limits(segment, conditions.limits)
-      :good => is_product and is_complete and is_in_limits(segment, conditions.limits)
+      :changeover => is_product and is_complete and conditions.is_changeover
+      :out_of_limits => is_settled and not is_in_limits(segment, conditions.limits)
+      :good => is_settled and is_in_limits(segment, conditions.limits)
     }
 }
 

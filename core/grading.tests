@@ -3,7 +3,7 @@ const limits = LaneLimits {
   dry: Bounds { low: 95, high: 105 },
 }
 
-const plain = Conditions { limits, has_splice: false }
+const plain = Conditions { limits, has_splice: false, is_changeover: false }
 
 fn grade_of(bare: Weight?, wet: Weight?, dry: Weight?, has_splice: Bool) -> Grade {
   Conditions { ..plain, has_splice }.judge(bare, wet, dry).grade
@@ -32,4 +32,13 @@ test "an unused lane needs no readings, but gives those it has, and a splice com
   (has_splice, grade) = each((false, Grade.unused), (true, Grade.splice))
   segment = Conditions { ..plain, limits: none, has_splice }.judge(40, each(none, 240), 140)
   expect segment.grade == grade and segment.dry_coat == 100
+}
+
+test "a changeover gives its weights, and only comes before the limits" {
+  changeover = Conditions { ..plain, is_changeover: true }
+  segment = changeover.judge(40, each(240, 999), 140)
+  expect segment.grade is :changeover and segment.dry_coat == 100
+  expect changeover.judge(40, none, 140).grade is :missing_gauge
+  expect Conditions { ..changeover, limits: none }.judge(40, 240, 140).grade is :unused
+  expect Conditions { ..changeover, has_splice: true }.judge(40, 240, 140).grade is :splice
 }

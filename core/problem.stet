@@ -29,3 +29,14 @@ pub type Problem =
   | early_splice
   // The reading's gauge isn't one of the three. This comes before any other problem.
   | unknown_gauge
+  // The recipe can't be changed, since the setup gave no coater.
+  | no_coater
+  // The recipe has the wrong number of lanes, a low limit above its high one, or a limit that isn't
+  // a possible weight.
+  | bad_recipe
+  // The change is more than `max_delay` plus `max_count_gap` ahead of the last count. It's refused,
+  // and can be pushed again later.
+  | early_change
+  // The change came more than `max_delay` behind the counts. It isn't refused, and needn't be sent
+  // again. All the coated foil that's in the line is in its changeover.
+  | late_change

@@ -141,7 +141,8 @@ pub fn Rolls.add(edit self, splice: Splice) {
   @splices = proof_only(@splices + [splice])
 }
 
-// Cuts the next piece, if it ends by `limit`. If the foil ends there, the last piece may be short.
+// Cuts the next piece, if it ends by `limit`. With `is_end`, a piece has to end there, even if
+// that makes it short.
 pub fn Rolls.cut(edit self, limit: Position, is_end: Bool) -> Piece? {
   claim @splices == old @splices
   claim if result is none { identical(self, old self) }

@@ -12,6 +12,7 @@ import ../core/setup { Setup, Start }
 pub data Count { time: Int, net: Int }
 pub data Reading { time: Int, gauge: Gauge, lane: Int, weight: Int }
 pub data Splice { time: Int, roll: u64 }
+pub data Change { time: Int, recipe: NumberedRecipe }
 
 pub data Run {
   setup: Setup,
@@ -20,6 +21,7 @@ pub data Run {
   counts: List<Count> = [Count { time: 0, net: 0 }],
   readings: List<Reading> = [],
   splices: List<Splice> = [],
+  changes: List<Change> = [],
 }
 
 // The counter wraps early in most runs.
@@ -108,6 +110,30 @@ fn Run.is_stale(self, start: Int, end: Int) -> Bool {
   })
 }
 
+// Where a change begins, and its changeover, with the run-in.
+pub data Switch { change: Change, at: Int, from: Int, to: Int }
+
+pub fn Run.coater_at(self) -> Int { @setup.coater_at else panic("a change needs a coater") }
+
+// Where `change` goes if it's pushed in time.
+pub fn Run.switch(self, change: Change) -> Switch {
+  place = @place(change.time)
+  at = max(place.farthest, place.at) - @coater_at()
+  from = if place.is_blind { place.farthest - @coater_at() } else { at }
+  to = if place.is_blind { max(place.farthest, place.to) - @coater_at() } else { at }
+  Switch { change, at, from, to: to + @setup.run_in }
+}
+
+// `switches` are in the order that they were pushed.
+pub fn Run.recipe_at(self, position: Int, switches: [Switch]) -> NumberedRecipe {
+  begun = switches.filter(each => each.at <= position and each.change.time >= first.time)
+  begun.sorted_by(each => each.change.time).last()?.change.recipe else @first_recipe()
+}
+
+pub fn is_changeover(start: Int, end: Int, switches: [Switch]) -> Bool {
+  switches.any(switch => max(start, switch.from) < min(end, switch.to))
+}
+
 pub const cut_off = Segment {
   grade: :splice,
   bare: none,
@@ -117,7 +143,12 @@ pub const cut_off = Segment {
   dry_coat: none,
 }
 
-pub fn segment(weights: [Int?], limits: LaneLimits?, is_near_splice: Bool) -> Segment {
+pub fn segment(
+  weights: [Int?],
+  limits: LaneLimits?,
+  is_near_splice: Bool,
+  is_in_changeover: Bool,
+) -> Segment {
   (bare, wet, dry) = (weights[0], weights[1], weights[2])
   wet_coat = if bare is some(foil) { wet.map(weight => weight - foil) } else { none }
   dry_coat = if bare is some(foil) { dry.map(weight => weight - foil) } else { none }
@@ -125,6 +156,7 @@ pub fn segment(weights: [Int?], limits: LaneLimits?, is_near_splice: Bool) -> Se
   if wet_coat is some(w) and dry_coat is some(d) and limits is some(lane) {
     is_good = lane.wet.low <= w <= lane.wet.high and lane.dry.low <= d <= lane.dry.high
     grade = if is_good { :good } else { :out_of_limits }
+    if is_in_changeover { grade = :changeover }
   }
 
   if limits is none { grade = :unused }
@@ -135,13 +167,14 @@ pub fn segment(weights: [Int?], limits: LaneLimits?, is_near_splice: Bool) -> Se
 fn Run.expected(self) -> List<Stretch> {
   last = @position(@counts[@counts.size - 1])
   joints = @splices.map(splice => (@place(splice.time).at, splice.roll))
+  switches = @changes.map(change => @switch(change))
   origin = min(joints.map(joint => joint.0).min() else 0, 0)
   tracks = List.filled_by(@setup.lanes, lane => Gauge.all.map(gauge => @spots(gauge, lane)))
 
   var stretches = List<Stretch>(), start = origin
   for end in origin + 1..=last {
     is_cut = end == last or end - start == @setup.segment_length or joints.any(j => j.0 == end)
-    if not is_cut { continue }
+    if not is_cut and not switches.any(switch => switch.at == end) { continue }
 
     var roll = first.roll
     for (at, next) in joints {
@@ -150,11 +183,16 @@ fn Run.expected(self) -> List<Stretch> {
 
     earlier = stretches.filter(other => other.roll == roll).sum(other => other.end - other.start)
     used = earlier + if roll == first.roll { first.used } else { 0 }
-    recipe = @first_recipe()
+    recipe = @recipe_at(start, switches)
     segments = List.filled_by(@setup.lanes, lane => {
       if @is_stale(start, end) { return cut_off }
       weights = tracks[lane].map(spots => weigh(spots, start, end, @setup.max_reading_gap))
-      segment(weights, recipe.lanes[lane], @is_near_splice(start, end))
+      segment(
+        weights,
+        recipe.lanes[lane],
+        @is_near_splice(start, end),
+        is_changeover(start, end, switches),
+      )
     })
 
     stretches.push(Stretch {
@@ -186,6 +224,17 @@ pub fn random_recipe(edit rng: random.Rng, lanes: Int) -> NumberedRecipe {
   recipe
 }
 
+// Most lines get a coater, if there's room for one.
+pub fn with_random_coater(edit rng: random.Rng, setup: Setup) -> Setup {
+  room = setup.wet_at - setup.bare_at - 1
+  if room == 0 or rng.below(5) == 0 { return setup }
+  Setup {
+    ..setup,
+    coater_at: setup.bare_at + 1 + rng.below(room),
+    run_in: max(rng.below(40) - 10, 0),
+  }
+}
+
 pub fn random_start(edit rng: random.Rng, setup: Setup) -> Run {
   if rng.below(2) == 0 { return Run { setup, own_recipe: none } }
   Run { setup, own_recipe: random_recipe(edit rng, setup.lanes) }
@@ -211,13 +260,18 @@ fn random_run(edit rng: random.Rng) -> Run {
     recipe: Recipe { wet: Limits { low: 180, high: 220 }, dry: Limits { low: 80, high: 120 } },
   }
 
-  var run = random_start(edit rng, setup)
+  var run = random_start(edit rng, with_random_coater(edit rng, setup))
   var time = 0, net = 0, farthest = 0, speed = 3
   for _ in 0..120 {
     if rng.below(8) == 0 { speed = rng.below(10) - 3 }
     elapsed = if rng.below(30) == 0 { 10 } else { 1 + rng.below(9) }
     if rng.below(25) == 0 {
       run.splices.push(Splice { time: time + rng.below(elapsed), roll: u64(rng.below(3)) })
+    }
+
+    if run.setup.coater_at is not none and rng.below(if elapsed == 10 { 3 } else { 25 }) == 0 {
+      recipe = random_recipe(edit rng, setup.lanes)
+      run.changes.push(Change { time: time + rng.below(elapsed), recipe })
     }
 
     for _ in 0..rng.below(12 * setup.lanes) {
@@ -240,7 +294,7 @@ fn random_run(edit rng: random.Rng) -> Run {
   run
 }
 
-type Push = count(Count) | reading(Reading) | splice(Splice)
+type Push = count(Count) | reading(Reading) | splice(Splice) | change(Change)
 
 // Delays each push by as much as the setup allows, and collects stretches at random times. With
 // `has_late_splices`, a splice may then be kept back until the next stretch could be one it marks.
@@ -260,6 +314,10 @@ fn Run.actual(self, edit rng: random.Rng, has_late_splices: Bool) -> List<Stretc
     pushes.push((splice.time + rng.below(delays), :splice(splice)))
   }
 
+  for change in @changes {
+    pushes.push((change.time + rng.below(delays), :change(change)))
+  }
+
   var aligner = @new_aligner(), stretches = List<Stretch>()
   var kept = List<Splice>()
   for (_, push) in pushes.sorted_by(each => each.0) {
@@ -267,6 +325,7 @@ fn Run.actual(self, edit rng: random.Rng, has_late_splices: Bool) -> List<Stretc
       :count(count) => aligner.push_count(count.time, u32.wrap(first.count + count.net))
       :splice(splice) if has_late_splices and rng.below(4) > 0 => kept.push(splice)
       :splice(splice) => aligner.push_splice(splice.time, splice.roll)
+      :change(change) => aligner.push_change(change.time, change.recipe)
       :reading(r) => aligner.push_reading(r.time, Int(r.gauge), r.lane, r.weight)
     }
 

@@ -7,15 +7,25 @@ import ../coatline { Aligner, Stretch }
 import ../core/grading { Grade }
 import ../core/lane { Gauge }
 import ../core/problem { Problem }
-import ../core/recipe { Limits, Recipe }
+import ../core/recipe { Bounds, LaneLimits, Limits, NumberedRecipe, Recipe }
 import ../core/roller { Encoder }
 import ../core/setup { Setup }
-import ./model { Count, Reading, Run, Splice, cut_off, first, random_start, segment, weigh }
+import ./model {
+  Change, Count, Reading, Run, Splice, Switch, cut_off, first, is_changeover, random_recipe,
+  random_start, segment, weigh, with_random_coater,
+}
 
 const before_all_foil = -1_000_000
 const ten_minutes = 600_000_000
 
-type Call = count(Count) | reading(Reading) | splice(Splice) | next_stretch | finish
+type Call =
+  | count(Count)
+  | reading(Reading)
+  | splice(Splice)
+  | change(Change)
+  | next_stretch
+  | finish
+
 type Answer = done | problem(Problem) | stretch(Stretch) | no_stretch
 
 // The cases that are hard to reach. A test checks that the runs have each of them.
@@ -39,17 +49,35 @@ type Case =
   | splice_in_foil_handed_out
   | weighed_foil_cut_off
   | finish_in_foil_handed_out
+  | change_with_same_time
+  | change_after_rollback
+  | change_behind_start
+  | changes_waiting_at_finish
+  | late_change_before_run
 
 // Where a splice changes the roll, and the first and last spots that its joint could be at. The
 // foil from `low` to `weighed_to` may have been cut off after the bare gauge had seen it.
 data Joint { splice: Splice, at: Int, low: Int, high: Int, weighed_to: Int }
-data Cut { roll: u64, used: Int, start: Int, end: Int, is_near_splice: Bool, is_stale: Bool }
+
+data Cut {
+  roll: u64,
+  used: Int,
+  start: Int,
+  end: Int,
+  is_near_splice: Bool,
+  is_stale: Bool,
+  recipe: NumberedRecipe,
+  is_changeover: Bool,
+}
 
 type Model {
   run: Run,
   // For each splice that was too late, by its place in `run.splices`, the counts that had settled
   // when it came.
   late: Map<Int, List<Count>> = Map(),
+  // For each change that was too late, by its place in `run.changes`, the farthest that the settled
+  // counts had got when it came.
+  late_changes: Map<Int, Int> = Map(),
   cuts: List<Cut> = [],
   // The counts that have been refused as jumps since the last that was accepted.
   jumps: List<Count> = [],
@@ -145,8 +173,60 @@ fn Model.splice(edit self, splice: Splice) -> Answer {
   :problem(:late_splice)
 }
 
+fn Model.change(edit self, change: Change) -> Answer {
+  if @run.setup.coater_at is none { return :problem(:no_coater) }
+  if change.recipe.lanes.size != @run.setup.lanes { return :problem(:bad_recipe) }
+  for lane in change.recipe.lanes {
+    limits = lane else continue
+    for bounds in [limits.wet, limits.dry] {
+      if not [0, bounds.low, bounds.high, 1_000_000_000].is_sorted() {
+        return :problem(:bad_recipe)
+      }
+    }
+  }
+
+  if change.time > @latest_time() { return :problem(:early_change) }
+  if @run.changes.any(other => other.time == change.time) { @cases.add(:change_with_same_time) }
+  @run.changes.push(change)
+  if change.time >= @settled_time() { return :done }
+
+  if change.time < first.time { @cases.add(:late_change_before_run) }
+  @late_changes[@run.changes.size - 1] = @farthest()
+  :problem(:late_change)
+}
+
+// The changes whose place is known by now, in the order that they were pushed.
+fn Model.switches(edit self) -> List<Switch> {
+  var switches = List<Switch>()
+  for i, change in @run.changes {
+    if @late_changes.get(i) is some(farthest) {
+      at = farthest - @run.coater_at()
+      switches.push(Switch { change, at, from: before_all_foil, to: at + @run.setup.run_in })
+    } else if change.time < @settled_time() {
+      place = @run.place(change.time)
+      if place.at < place.farthest { @cases.add(:change_after_rollback) }
+      switches.push(@run.switch(change))
+    } else if @is_finished {
+      (time, at) = (@last_count().time, @farthest() - @run.coater_at())
+      switches.push(Switch {
+        change: Change { ..change, time },
+        at,
+        from: at,
+        to: at + @run.setup.run_in,
+      })
+    }
+  }
+
+  if switches.any(switch => switch.at < 0) { @cases.add(:change_behind_start) }
+  switches
+}
+
 fn Model.finish(edit self) -> Answer {
   @is_finished = true
+  if @run.changes.count(change => change.time >= @last_count().time) > 1 {
+    @cases.add(:changes_waiting_at_finish)
+  }
+
   if @position() < @handed_out() { @cases.add(:finish_in_foil_handed_out) }
   if @run.splices.any(splice => splice.time >= @last_count().time) {
     @cases.add(:splice_waiting_at_finish)
@@ -208,8 +288,9 @@ fn Model.is_wound_back(self) -> Bool {
 
 fn Model.cut(edit self) -> Bool {
   start = @handed_out()
-  joints = @joints()
+  (joints, switches) = (@joints(), @switches())
   var ends: List<Int> = [start + @run.setup.segment_length] + joints.map(joint => joint.at)
+  ends += switches.map(switch => switch.at)
   if @is_finished { ends.push(@ready_to()) }
   end = ends.filter(each => each > start).min() else panic("a segment has a length")
   if end > @ready_to() { return false }
@@ -232,6 +313,8 @@ fn Model.cut(edit self) -> Bool {
     end,
     is_near_splice: joints.any(joint => joint.low - margin <= end and start <= joint.high + margin),
     is_stale,
+    recipe: @run.recipe_at(start, switches),
+    is_changeover: is_changeover(start, end, switches),
   })
 
   if @cuts.any(cut => not cut.is_near_splice and joints.any(j => cut.start < j.at < cut.end)) {
@@ -251,12 +334,11 @@ fn Model.answers(edit self, calls: [Call]) -> List<Answer> {
   var cuts = @cuts.reversed()
   answers.map(answer => answer else {
     cut = cuts.pop() else panic("each answer that was left open has a cut")
-    recipe = @run.first_recipe()
     segments = List.filled_by(@run.setup.lanes, lane => {
       if cut.is_stale { return cut_off }
       weights =
         tracks[lane].map(spots => weigh(spots, cut.start, cut.end, @run.setup.max_reading_gap))
-      segment(weights, recipe.lanes[lane], cut.is_near_splice)
+      segment(weights, cut.recipe.lanes[lane], cut.is_near_splice, cut.is_changeover)
     })
 
     end = cut.used + cut.end - cut.start
@@ -266,7 +348,7 @@ fn Model.answers(edit self, calls: [Call]) -> List<Answer> {
       end,
       run_start: cut.start,
       segments,
-      recipe: recipe.number,
+      recipe: cut.recipe.number,
     })
   })
 }
@@ -280,6 +362,7 @@ fn Model.answer(edit self, call: Call) -> Answer? {
     :count(count) => @count(count)
     :reading(reading) => @reading(reading)
     :splice(splice) => @splice(splice)
+    :change(change) => @change(change)
   }
 }
 
@@ -289,6 +372,7 @@ fn answer_of(edit aligner: Aligner, call: Call) -> Answer {
       :count(count) => aligner.push_count(count.time, u32.wrap(first.count + count.net))
       :reading(r) => aligner.push_reading(r.time, Int(r.gauge), r.lane, r.weight)
       :splice(splice) => aligner.push_splice(splice.time, splice.roll)
+      :change(change) => aligner.push_change(change.time, change.recipe)
       :finish => aligner.finish()
       :next_stretch => return :stretch(aligner.next_stretch() else return :no_stretch)
     }
@@ -301,7 +385,7 @@ fn answer_of(edit aligner: Aligner, call: Call) -> Answer {
 
 // The line is short, so that a rollback often brings back foil that has been handed out.
 fn random_setup(edit rng: random.Rng) -> Setup {
-  Setup {
+  setup = Setup {
     encoder: Encoder {
       circumference: 7,
       counts_per_turn: 3,
@@ -318,6 +402,8 @@ fn random_setup(edit rng: random.Rng) -> Setup {
     max_delay: rng.below(30),
     recipe: Recipe { wet: Limits { low: 180, high: 220 }, dry: Limits { low: 80, high: 120 } },
   }
+
+  with_random_coater(edit rng, setup)
 }
 
 fn random_reading(edit rng: random.Rng, setup: Setup, now: Int) -> Reading {
@@ -344,6 +430,22 @@ fn random_splices(edit rng: random.Rng, setup: Setup, now: Int) -> List<Call> {
   around = now + 10 - rng.below(2 * setup.max_delay + 30)
   List.filled_by(1 + rng.below(3), _ => {
     Call.splice(Splice { time: around + rng.below(6), roll: u64(rng.below(4)) })
+  })
+}
+
+// So do changes, and a few have a bad recipe.
+fn random_changes(edit rng: random.Rng, setup: Setup, around: Int) -> List<Call> {
+  List.filled_by(1 + rng.below(3), _ => {
+    var recipe = random_recipe(edit rng, setup.lanes)
+    odd = [-1, 0, 200, 1_000_000_000, 1_000_000_001]
+    bounds = Bounds { low: odd[rng.below(5)], high: odd[rng.below(5)] }
+    match rng.below(20) {
+      0 => recipe = random_recipe(edit rng, rng.below(5))
+      1 => recipe.lanes[rng.below(setup.lanes)] = LaneLimits { wet: bounds, dry: bounds }
+      else => {}
+    }
+
+    Call.change(Change { time: around + rng.below(6), recipe })
   })
 }
 
@@ -379,6 +481,10 @@ fn random_calls(edit rng: random.Rng, setup: Setup) -> List<Call> {
       calls += random_splices(edit rng, setup, now + 50 - rng.below(150))
     }
 
+    if rng.below(25) == 0 {
+      calls += random_changes(edit rng, setup, now + 60 - rng.below(160))
+    }
+
     // The line is wound back into foil that has been handed out, and is spliced there.
     if net > 40 and rng.below(30) == 0 {
       calls.grow_by(4, :next_stretch)
@@ -407,9 +513,11 @@ fn random_calls(edit rng: random.Rng, setup: Setup) -> List<Call> {
     calls.push(:splice(Splice { time: now + rng.below(3), roll: 9 }))
   }
 
+  if rng.below(2) == 0 { calls += random_changes(edit rng, setup, now - 1) }
   calls += [:finish, :next_stretch, :count(Count { time: now + 1, net })]
   calls.push(:reading(random_reading(edit rng, setup, now)))
   calls += random_splices(edit rng, setup, now)
+  calls += random_changes(edit rng, setup, now)
   calls.push(:finish)
 
   // This is more than the longest run can have left.
