@@ -6,7 +6,8 @@
 // past the last gauge. It waits longer if the line has been wound back so far that a splice could
 // still be made in it.
 //
-// Settled moves are remembered for a while, since operators key in a splice after they've made it.
+// Settled moves are remembered for a while, since operators key in a splice or a change after
+// they've made it.
 
 // A panic would take the line program down with it.
 must not panic
@@ -23,7 +24,7 @@ import ./core/pushes { Push, has_pushes, has_true_samples, has_true_weights }
 import ./core/recipe { NumberedRecipe }
 import ./core/roller { Move, Roller, is_advance, is_only_way, is_refusal }
 import ./core/rolls { Piece, Report, Rolls, Splice, is_next_piece }
-import ./core/schedule { Change, Schedule }
+import ./core/schedule { Change, Placement, Schedule }
 import ./core/setup { Setup, Start }
 import ./core/splicer {
   Splicer, is_placed, is_placed_at_end, is_placed_late, locate, rewound_in, spots_spoiled,
@@ -32,7 +33,7 @@ import ./core/track { Span }
 import ./core/trail { Trail }
 import ./core/units { Position, RollId, Time, Weight }
 
-// How far a splice may trail the last count, and still go where it was made.
+// How far a splice or a change may trail the last count, and still go where it was made.
 const ten_minutes = 600_000_000
 
 // A piece of the foil across its whole width. It includes its start and not its end.
@@ -401,13 +402,15 @@ export fn Aligner.push_change(edit self, time: Int, recipe: NumberedRecipe) fail
   if not recipe.is_valid_for(@setup.lanes) { fail :bad_recipe }
   if time >= @settled_time and @is_early(time) { fail :early_change }
 
-  edit coater = @coater else never
   change = Change { time, recipe }
   if time >= @settled_time {
+    edit coater = @coater else never
     coater.hold(change)
+  } else if @locate_late_change(change) is some(placement) {
+    @schedule.add(placement)
   } else {
     // To refuse it would grade the new product by the old recipe.
-    coater.place_late(change, @farthest, edit @schedule)
+    (@coater else never).place_late(change, @farthest, edit @schedule)
     fail :late_change
   }
 }
@@ -602,9 +605,19 @@ fn Aligner.locate_late(self, report: Report) -> Splice? {
     }
   }
 
-  if report.time < @roller.time - ten_minutes { return none }
-  splice = locate(report, try @trail.move_at(report.time), @setup.splice_margin, @setup.bare_at)
+  splice = locate(report, try @recent_move_at(report.time), @setup.splice_margin, @setup.bare_at)
   if @rolls.is_too_late_for(splice) { none } else { splice }
+}
+
+// Returns the place that a late change would have had in time, or none if it's too late for that.
+fn Aligner.locate_late_change(self, change: Change) -> Placement? {
+  placement = (try @coater).locate(change, try @recent_move_at(change.time))
+  if @rolls.is_uncut() or @rolls.cut_to <= placement.from { placement } else { none }
+}
+
+// Returns the settled move that the line was making at `time`, if that's in the last ten minutes.
+fn Aligner.recent_move_at(self, time: Int) -> Move? {
+  if time < @roller.time - ten_minutes { none } else { @trail.move_at(time) }
 }
 
 // Returns the position before which the foil can be graded, or none if that has to wait.

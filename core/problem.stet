@@ -37,6 +37,8 @@ pub type Problem =
   // The change is more than `max_delay` plus `max_count_gap` ahead of the last count. It's refused,
   // and can be pushed again later.
   | early_change
-  // The change came more than `max_delay` behind the counts. It isn't refused, and needn't be sent
-  // again. All the coated foil that's in the line is in its changeover.
+  // The change came more than `max_delay` behind the counts, and can't go where it was made: it's
+  // from before the run, or is over ten minutes behind, or foil has been handed out beyond where
+  // its changeover begins. It isn't refused, and needn't be sent again. All the coated foil that's
+  // in the line is in its changeover.
   | late_change

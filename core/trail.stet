@@ -1,4 +1,5 @@
-// Remembers the line's recent moves, so that a late splice can still go where it was made.
+// Remembers the line's recent moves, so that a late splice or change can still go where it was
+// made.
 
 must not panic
 

@@ -213,3 +213,82 @@ test "a change that's still waiting at the end counts as made at the last count"
   expect line.aligner.push_change(each(300, 303) * second, recipe_7) succeeds
   expect line.finish()[1..] == ["101 #0 missing_gauge 220-293", "101 #7 missing_gauge 293-300"]
 }
+
+test "a late change goes where it was made, until foil beyond that is handed out" {
+  var line = Line { heavy_from: 93_500 }
+  line.run_until(1759 * tick)
+  expect line.stretches.size == 93
+  expect line.aligner.push_change(1005 * tick, recipe_7) succeeds
+  expect line.finish() == changed_at_93_5_meters
+
+  var in_time = Line { heavy_from: 93_500 }
+  in_time.run_until(1005 * tick)
+  in_time.aligner.push_change(1005 * tick, recipe_7)
+  _ = in_time.finish()
+  expect line.stretches == in_time.stretches
+}
+
+test "a change that's too late has all the coated foil in the line in its changeover" {
+  var line = Line { heavy_from: 93_500 }
+  line.run_until(176 * second)
+  expect line.stretches.size == 94
+  expect line.aligner.push_change(1005 * tick, recipe_7) fails :late_change
+  expect line.finish() == [
+    "101 #0 good 0-93",
+    "101 #0 out_of_limits 93-94",
+    "101 #0 changeover 94-167",
+    "101 #7 changeover 167-170",
+    "101 #7 good 170-220",
+    "101 #7 missing_gauge 220-300",
+  ]
+}
+
+test "foil may have been handed out right up to where a late change's changeover begins" {
+  var line = Line { heavy_from: 93_000 }
+  line.run_until(175 * second)
+  expect line.aligner.push_change(100 * second, recipe_7) succeeds
+  expect line.aligner.push_change(100 * second - 1, recipe_7) fails :late_change
+}
+
+test "coated foil keeps its recipe after a rollback, and the newest change wins" {
+  var line = Line { heavy_from: 93_000 }
+  line.run_until(100 * second)
+  line.run_until(105 * second, -1)
+  line.run_until(108 * second, 0)
+  expect line.aligner.push_change(108 * second, recipe_7) succeeds
+  line.run_until(110 * second, 0)
+  line.run_until(120 * second)
+  recipe_9 = NumberedRecipe { number: 9, lanes: [light] }
+  expect line.aligner.push_change(106 * second, recipe_9) succeeds
+  expect line.finish() == [
+    "101 #0 good 0-93",
+    "101 #7 changeover 93-96",
+    "101 #7 good 96-205",
+    "101 #7 missing_gauge 205-285",
+  ]
+}
+
+test "a change may be ten minutes late, and no more" {
+  var line = Line { heavy_from: 93_000 }
+  line.run_until(100 * second)
+  line.run_until(710 * second, 0)
+  expect line.aligner.push_change(110 * second, recipe_7) succeeds
+  expect line.aligner.push_change(110 * second - 1, recipe_7) fails :late_change
+}
+
+test "a change from a long gap in the counts isn't late until the count that ended it is old" {
+  var aligner = Aligner.new(with_coater, on_roll_101)
+  aligner.push_count(700 * second, 20_000)
+  aligner.push_count(702 * second - 1, 20_000)
+  expect aligner.push_change(70 * second, recipe_7) succeeds
+  aligner.push_count(702 * second, 20_000)
+  expect aligner.push_change(70 * second, recipe_7) fails :late_change
+}
+
+test "a change from before the run has a changeover, and changes no recipe" {
+  var line = Line { heavy_from: never_heavy }
+  line.run_until(20 * second)
+  expect line.aligner.push_change(each(-1, Int.min_value()), recipe_7) fails :late_change
+  expect line.finish()
+    == ["101 #0 changeover 0-14", "101 #0 good 14-220", "101 #0 missing_gauge 220-300"]
+}

@@ -297,8 +297,9 @@ fn random_run(edit rng: random.Rng) -> Run {
 type Push = count(Count) | reading(Reading) | splice(Splice) | change(Change)
 
 // Delays each push by as much as the setup allows, and collects stretches at random times. With
-// `has_late_splices`, a splice may then be kept back until the next stretch could be one it marks.
-fn Run.actual(self, edit rng: random.Rng, has_late_splices: Bool) -> List<Stretch> {
+// `has_late_pushes`, a splice or a change may then be kept back until the next stretch could be one
+// that it affects.
+fn Run.actual(self, edit rng: random.Rng, has_late_pushes: Bool) -> List<Stretch> {
   delays = @setup.max_delay + 1
   var pushes = List<(Int, Push)>(), count_arrival = 0
   for count in @counts[1..] {
@@ -319,12 +320,13 @@ fn Run.actual(self, edit rng: random.Rng, has_late_splices: Bool) -> List<Stretc
   }
 
   var aligner = @new_aligner(), stretches = List<Stretch>()
-  var kept = List<Splice>()
+  var kept = List<Splice>(), kept_changes = List<Change>()
   for (_, push) in pushes.sorted_by(each => each.0) {
     match push {
       :count(count) => aligner.push_count(count.time, u32.wrap(first.count + count.net))
-      :splice(splice) if has_late_splices and rng.below(4) > 0 => kept.push(splice)
+      :splice(splice) if has_late_pushes and rng.below(4) > 0 => kept.push(splice)
       :splice(splice) => aligner.push_splice(splice.time, splice.roll)
+      :change(change) if has_late_pushes and rng.below(4) > 0 => kept_changes.push(change)
       :change(change) => aligner.push_change(change.time, change.recipe)
       :reading(r) => aligner.push_reading(r.time, Int(r.gauge), r.lane, r.weight)
     }
@@ -336,10 +338,17 @@ fn Run.actual(self, edit rng: random.Rng, has_late_splices: Bool) -> List<Stretc
       not is_due
     })
 
+    kept_changes.retain(change => {
+      is_due = @switch(change).from < cut_to + @setup.segment_length or rng.below(300) == 0
+      if is_due { aligner.push_change(change.time, change.recipe) }
+      not is_due
+    })
+
     if rng.below(4) == 0 and aligner.next_stretch() is some(stretch) { stretches.push(stretch) }
   }
 
   for splice in kept.reversed() { aligner.push_splice(splice.time, splice.roll) }
+  for change in kept_changes.reversed() { aligner.push_change(change.time, change.recipe) }
   aligner.finish()
   while aligner.next_stretch() is some(stretch) { stretches.push(stretch) }
   stretches
@@ -348,13 +357,13 @@ fn Run.actual(self, edit rng: random.Rng, has_late_splices: Bool) -> List<Stretc
 test "the aligner agrees with the model, in whatever order its pushes arrive" (seed: u64) {
   var rng = random.new(seed)
   run = random_run(edit rng)
-  expect run.actual(edit rng, has_late_splices: false) == run.expected()
+  expect run.actual(edit rng, has_late_pushes: false) == run.expected()
 }
 
-test "a late splice gives the stretches that it would have given in time" (seed: u64) {
+test "a late splice or change gives the stretches that it would have given in time" (seed: u64) {
   var rng = random.new(seed)
   run = random_run(edit rng)
-  expect run.actual(edit rng, has_late_splices: true) == run.expected()
+  expect run.actual(edit rng, has_late_pushes: true) == run.expected()
 }
 
 test "the random runs have every grade" {

@@ -53,6 +53,12 @@ type Case =
   | change_after_rollback
   | change_behind_start
   | changes_waiting_at_finish
+  | late_change_put_in_place
+  | late_change_put_behind_too_late_one
+  | late_change_put_in_gap_in_counts
+  | late_change_of_ten_minutes
+  | late_change_over_ten_minutes
+  | late_change_in_foil_handed_out
   | late_change_before_run
 
 // Where a splice changes the roll, and the first and last spots that its joint could be at. The
@@ -190,7 +196,21 @@ fn Model.change(edit self, change: Change) -> Answer {
   @run.changes.push(change)
   if change.time >= @settled_time() { return :done }
 
-  if change.time < first.time { @cases.add(:late_change_before_run) }
+  age = @last_count().time - change.time
+  if change.time < first.time {
+    @cases.add(:late_change_before_run)
+  } else if @cuts.any(cut => cut.end > @run.switch(change).from) {
+    @cases.add(:late_change_in_foil_handed_out)
+  } else if age > ten_minutes {
+    @cases.add(:late_change_over_ten_minutes)
+  } else {
+    @cases.add(:late_change_put_in_place)
+    if age == ten_minutes { @cases.add(:late_change_of_ten_minutes) }
+    if @run.place(change.time).is_blind { @cases.add(:late_change_put_in_gap_in_counts) }
+    if @late_changes.size > 0 { @cases.add(:late_change_put_behind_too_late_one) }
+    return :done
+  }
+
   @late_changes[@run.changes.size - 1] = @farthest()
   :problem(:late_change)
 }
@@ -503,6 +523,7 @@ fn random_calls(edit rng: random.Rng, setup: Setup) -> List<Call> {
       for _ in 0..3 {
         time = now - ten_minutes + 1 - rng.below(3)
         calls.push(:splice(Splice { time, roll: u64(rng.below(4)) }))
+        calls.push(:change(Change { time, recipe: random_recipe(edit rng, setup.lanes) }))
       }
     }
 
