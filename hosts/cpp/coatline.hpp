@@ -41,6 +41,7 @@ enum class Grade : coatline_Grade {
   out_of_limits = coatline_Grade_out_of_limits,
   good = coatline_Grade_good,
   unused = coatline_Grade_unused,
+  changeover = coatline_Grade_changeover,
 };
 
 enum class Problem : coatline_Problem {
@@ -56,6 +57,10 @@ enum class Problem : coatline_Problem {
   finished = coatline_Problem_finished,
   early_splice = coatline_Problem_early_splice,
   unknown_gauge = coatline_Problem_unknown_gauge,
+  no_coater = coatline_Problem_no_coater,
+  bad_recipe = coatline_Problem_bad_recipe,
+  early_change = coatline_Problem_early_change,
+  late_change = coatline_Problem_late_change,
 };
 
 struct Segment {
@@ -84,7 +89,7 @@ inline std::string_view name(Problem problem) {
 //
 // A push returns its problem, if it had one. A call throws std::runtime_error only for a bad setup
 // or a lack of memory. Every later call then throws too.
-// `next_stretch` may also throw std::bad_alloc, which loses nothing.
+// `next_stretch` and `push_change` may also throw std::bad_alloc, which changes nothing.
 class Aligner {
  public:
   // Begins on recipe 0, which has the setup's limits in every lane.
@@ -113,6 +118,12 @@ class Aligner {
 
   [[nodiscard]] std::optional<Problem> push_splice(int64_t time, uint64_t roll) {
     return push(coatline_try_Aligner_push_splice, time, roll);
+  }
+
+  [[nodiscard]] std::optional<Problem> push_change(int64_t time, const Recipe &recipe) {
+    auto lanes = raw_lanes(recipe);
+    coatline_NumberedRecipe raw{recipe.number, {lanes.data(), lanes.size(), 0}};
+    return push(coatline_try_Aligner_push_change, time, &raw);
   }
 
   void finish() {

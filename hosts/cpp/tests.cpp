@@ -71,6 +71,12 @@ Setup example_line() {
   return setup;
 }
 
+Setup with_coater(Setup setup) {
+  setup.coater_at = {true, 7 * meter};
+  setup.run_in = 3 * meter;
+  return setup;
+}
+
 constexpr LaneLimits light{{290'000, 310'000}, {175'000, 185'000}};
 constexpr LaneLimits heavy{{320'000, 340'000}, {190'000, 206'000}};
 
@@ -187,6 +193,7 @@ void test_names_match_the_library() {
   EXPECT_NAME(Grade, out_of_limits);
   EXPECT_NAME(Grade, good);
   EXPECT_NAME(Grade, unused);
+  EXPECT_NAME(Grade, changeover);
   EXPECT_NAME(Problem, out_of_order);
   EXPECT_NAME(Problem, impossible_jump);
   EXPECT_NAME(Problem, position_lost);
@@ -199,6 +206,10 @@ void test_names_match_the_library() {
   EXPECT_NAME(Problem, finished);
   EXPECT_NAME(Problem, early_splice);
   EXPECT_NAME(Problem, unknown_gauge);
+  EXPECT_NAME(Problem, no_coater);
+  EXPECT_NAME(Problem, bad_recipe);
+  EXPECT_NAME(Problem, early_change);
+  EXPECT_NAME(Problem, late_change);
 }
 
 // It gives a problem, and yet changes what's handed out.
@@ -232,12 +243,34 @@ void test_unknown_gauge_changes_nothing() {
   EXPECT(grades == std::string(220, 'g') + std::string(80, 'm'));
 }
 
+// The caller's recipe is gone long before its foil is graded.
+void test_change_of_recipe() {
+  EXPECT(Aligner(example_line(), {}).push_change(0, {7, {heavy}}) == Problem::no_coater);
+
+  Aligner aligner(with_coater(example_line()), {0, 0, 101, 0});
+  std::string grades = run_example(aligner, 0, 20);
+  EXPECT(aligner.push_change(20 * second, {7, {}}) == Problem::bad_recipe);
+  EXPECT(aligner.push_change(24 * second, {7, {heavy}}) == Problem::early_change);
+  EXPECT(!aligner.push_change(9 * second, {7, {heavy}}));
+  EXPECT(!aligner.push_change(14 * second, {8, {std::nullopt}}));
+  EXPECT(!aligner.push_change(20 * second, {9, {light}}));
+  grades += run_example(aligner, 20, 100);
+  EXPECT(grades == "ggcccoouuuuuucccgg");
+
+  EXPECT(aligner.push_change(21 * second, {10, {light}}) == Problem::late_change);
+  EXPECT(run_example(aligner, 100, 177) == std::string(76, 'c') + "g");
+  aligner.finish();
+  EXPECT(aligner.next_stretch().value().recipe == 10);
+}
+
 // Every argument of every push takes odd values, and now and then the line makes a sound move.
 void test_no_push_throws() {
   std::mt19937_64 random(1);
   for (int run = 0; run < 2000; run++) {
     int64_t now = run % 2 == 0 ? 0 : INT64_MAX - 300 * second, count = 0;
-    Aligner aligner(example_line(), {now, 0, 101, 0});
+    Setup setup = run % 3 == 0 ? example_line() : with_coater(example_line());
+    if (run % 5 == 0) setup.run_in = INT64_MAX;
+    Aligner aligner(setup, {now, 0, 101, 0});
     auto odd = [&] {
       const int64_t values[] = {INT64_MIN, -256, -1, 0, 1, 2, 3, 255, 256, 1LL << 32, INT64_MAX,
                                 now - static_cast<int64_t>(random() % (700 * second)),
@@ -249,6 +282,12 @@ void test_no_push_throws() {
       (void)aligner.push_count(now += second, count += 1000);
       if (random() % 100 == 0) (void)aligner.push_count(odd(), odd());
       if (random() % 10 == 0) (void)aligner.push_splice(odd(), odd());
+      if (random() % 5 == 0) {
+        LaneLimits limits = random() % 2 ? light : LaneLimits{{odd(), odd()}, {odd(), odd()}};
+        Recipe recipe{random(), {}};
+        recipe.lanes.resize(random() % 3, limits);
+        (void)aligner.push_change(odd(), recipe);
+      }
       int64_t gauge = odd();
       auto problem = aligner.push_reading(odd(), static_cast<Gauge>(gauge), odd(), odd());
       EXPECT((problem == Problem::unknown_gauge) == (gauge < 0 || gauge > 2));
@@ -270,14 +309,17 @@ void test_lack_of_memory_loses_no_stretch() {
 
   bool has_failed = true;
   for (int64_t failing = 0; has_failed; failing++) {
-    Aligner aligner(line(2), {});
+    Aligner aligner(with_coater(line(2)), {});
+    const Recipe recipe{7, {light, heavy}};
     int64_t covered = 0;
     allocations_left = failing;
     for (int64_t i = 1; i <= 130; i++) {
       EXPECT(!retry([&] { return aligner.push_count(i * second, i * 100'000); }));
+      if (i == 20) EXPECT(!retry([&] { return aligner.push_change(i * second, recipe); }));
       if (i == 130) retry([&] { aligner.finish(); });
       while (auto stretch = retry([&] { return aligner.next_stretch(); })) {
         EXPECT(stretch->start == covered && stretch->segments.size() == 2);
+        EXPECT(stretch->recipe == (covered < 13 * meter ? 0 : 7));
         covered = stretch->end;
       }
     }
@@ -352,13 +394,38 @@ void test_several_threads_collect() {
   EXPECT(std::count(times_given.begin(), times_given.end(), 1) == meters);
 }
 
+// Three threads push changes while a fourth pushes counts, so each may be early, in time or late.
+void test_several_threads_change_the_recipe() {
+  Aligner aligner(with_coater(example_line()), {0, 0, 101, 0});
+  std::vector<std::thread> threads;
+  for (uint64_t first = 1; first <= 3; first++) {
+    threads.emplace_back([&, first] {
+      for (uint64_t number = first; number < 300; number += 3) {
+        std::optional<Problem> problem;
+        while ((problem = aligner.push_change((number + 7) * second, {number, {light}}))) {
+          EXPECT(problem == Problem::early_change);
+          std::this_thread::yield();
+        }
+      }
+    });
+  }
+  for (int64_t i = 1; i <= 3070; i++) EXPECT(!aligner.push_count(i * second / 10, i * 100));
+  for (auto &thread : threads) thread.join();
+
+  aligner.finish();
+  for (uint64_t i = 0; i < 300; i++) EXPECT(aligner.next_stretch().value().recipe == i);
+}
+
 // The most lanes, the longest line, the longest segments and the heaviest weights that are allowed.
 void test_largest_setup() {
   constexpr int64_t kilometer = 1000 * meter, heaviest = 1'000'000'000;
   Setup setup = line(10'000);
   setup.dry_at = setup.segment_length = setup.max_reading_gap = kilometer;
   setup.encoder.max_count_gap = setup.max_delay = 3600 * second;
-  Aligner aligner(setup, {});
+  Aligner aligner(with_coater(setup), {});
+  Recipe recipe{7, {10'000, LaneLimits{{0, heaviest}, {0, heaviest}}}};
+  recipe.lanes.back().reset();
+  EXPECT(!aligner.push_change(1007 * second, recipe));
   for (int64_t time = 0; time < 2000 * second; time += 20 * second) {
     for (int lane = 0; lane < 10'000; lane++) {
       for (Gauge gauge : gauges) {
@@ -373,6 +440,8 @@ void test_largest_setup() {
   EXPECT(stretch.end == kilometer && stretch.segments.size() == 10'000);
   EXPECT(stretch.segments.back().dry_coat == 9999 - heaviest);
   EXPECT(stretch.segments.back().grade == Grade::out_of_limits);
+  stretch = aligner.next_stretch().value();
+  EXPECT(stretch.recipe == 7 && stretch.segments.back().grade == Grade::unused);
 }
 
 long peak_kilobytes() {
@@ -436,6 +505,33 @@ void test_many_splices() {
   EXPECT(peak_kilobytes() - after_first_hour < 2048);
 }
 
+// There's a change in every meter, then at every count of a trembling stop, and then over and over
+// while the counts are down. In the stop, each comes with a late one and one that's too late.
+void test_many_changes() {
+  constexpr int64_t many = 400'000;
+  Aligner aligner(with_coater(example_line()), {0, 0, 101, 0});
+  long after_first_hour = 0;
+  for (int64_t i = 1; i <= many; i++) {
+    if (i == 3600) after_first_hour = peak_kilobytes();
+    EXPECT(!aligner.push_count(i * second, i * 1000));
+    EXPECT(!aligner.push_change(i * second, {static_cast<uint64_t>(i), {light}}));
+    while (auto stretch = aligner.next_stretch()) {
+      EXPECT(static_cast<int64_t>(stretch->recipe) == stretch->run_start / meter + 7);
+    }
+  }
+
+  for (int64_t i = many + 1; i <= 2 * many; i++) {
+    EXPECT(!aligner.push_count(i * second, many * 1000 - 1 + i % 3));
+    EXPECT(!aligner.push_change(i * second, {1, {light}}));
+    EXPECT(!aligner.push_change((i - 30) * second, {2, {light}}));
+    EXPECT(aligner.push_change((i - 700) * second, {3, {light}}) == Problem::late_change);
+    while (aligner.next_stretch()) continue;
+  }
+
+  for (int64_t i = 0; i < many; i++) EXPECT(!aligner.push_change(2 * many * second, {4, {light}}));
+  EXPECT(peak_kilobytes() - after_first_hour < 2048);
+}
+
 // Eight lanes at 100 readings a second each, at 120 meters a minute, with a new roll every five
 // kilometers. Every other splice is pushed half a minute late. The line stands trembling for the
 // last ten minutes of every hour.
@@ -482,6 +578,7 @@ int main() {
   in_own_process(test_destroyed_aligners_give_back_their_memory);
   in_own_process(test_long_stop);
   in_own_process(test_many_splices);
+  in_own_process(test_many_changes);
   in_own_process(test_long_run);
 
   test_bad_setup_throws();
@@ -492,10 +589,12 @@ int main() {
   test_names_match_the_library();
   test_late_splice_still_counts();
   test_unknown_gauge_changes_nothing();
+  test_change_of_recipe();
   test_no_push_throws();
   test_lack_of_memory_loses_no_stretch();
   test_each_instrument_on_its_own_thread();
   test_several_threads_collect();
+  test_several_threads_change_the_recipe();
   test_largest_setup();
   std::cout << "The C++ tests passed.\n";
 }
