@@ -15,8 +15,8 @@ must not panic
 part proofs/aligner
 
 import ./core/channel { Reading, samples_are_final }
-import ./core/coater { Coater }
-import ./core/grading { Conditions, Grade, Segment }
+import ./core/coater { Coater, begins_at, begins_in, begins_late, reach_at, reaches_around }
+import ./core/grading { Conditions, Grade, Segment, is_in_limits }
 import ./core/lane { Gauge, Lane, is_segment_of, place_in_each }
 import ./core/path { Point, is_path }
 import ./core/problem { Problem }
@@ -87,6 +87,9 @@ pub type Aligner {
   // The splices that go where they were made, and those that were too late for that.
   reports: ProofOnly<List<Report>> = proof_only([]),
   late_reports: ProofOnly<List<Report>> = proof_only([]),
+  // The same for changes.
+  changes: ProofOnly<List<Change>> = proof_only([]),
+  late_changes: ProofOnly<List<Change>> = proof_only([]),
 }
   // Its parts all have the run's setup, and have all got to the same point.
   claim @lanes.size == @setup.lanes and @roller.encoder == @setup.encoder
@@ -99,6 +102,9 @@ pub type Aligner {
   claim every move in @settled { rewound_in(move, @setup.bare_at) <= @splicer.rewound_to }
   claim @rolls.start == Report { time: @start.time, roll: @start.roll }
   claim @rolls.piece_length == @setup.segment_length
+  claim @coater?.distance == @setup.coater_at and @schedule.run_in == @setup.run_in
+  claim @schedule.start.time == @start.time and @schedule.start.recipe.lanes.size == @setup.lanes
+  claim @schedule.entered_at <= @rolls.floor()
   // The moves account for all the time from the start to the last count.
   claim is_path(@settled, Point { time: @start.time, farthest: 0 }, @settled_point())
   claim is_path(@unsettled.items(), @settled_point(), @last_point())
@@ -125,6 +131,29 @@ pub type Aligner {
   claim every splice in @rolls.splices { @is_as_pushed(splice) }
   // **A splice is never forgotten** once it's been placed.
   claim every method { (old @rolls.splices).is_prefix_of(@rolls.splices) }
+  // **A change is never lost,** or made up. One that's waiting may have given way to a later push
+  // with the same time.
+  claim every change in @changes {
+    (any other in @waiting_changes() { other.time == change.time })
+      or any placement in @schedule.placements {
+        placement.change.time == min(change.time, @settled_time) and @is_where_made(placement)
+      }
+  }
+  claim every change in @late_changes {
+    any placement in @schedule.placements {
+      placement.change == change and @is_beyond_where_made(placement)
+    }
+  }
+  claim every change in @waiting_changes() {
+    @changes.has(change)
+      and change.time >= @settled_time
+      and not @is_finished
+      and @schedule.has_lanes_of(change)
+  }
+  claim every placement in @schedule.placements { @is_pushed_change(placement) }
+  claim every method {
+    (old @schedule.placements).is_prefix_of(@schedule.placements)
+  }
   // **No gaps or overlaps.** Foil is only ever accounted for by handing it out.
   claim every method except [next_stretch] {
     @rolls.is_uncut() == (old @rolls).is_uncut()
@@ -134,11 +163,16 @@ pub type Aligner {
   // **A stopped line adds no length,** since nothing but a count can move it.
   claim every method except [push_count] { identical(@roller, old @roller) }
   // The history is true. Only the call that it records can change each part of it.
-  claim every method { @setup == old @setup and @start == old @start }
+  claim every method {
+    @setup == old @setup and @start == old @start and @schedule.start == old @schedule.start
+  }
   claim every method except [push_count] { @moves() == (old self).moves() }
   claim every method except [push_reading] { @pushes == old @pushes }
   claim every method except [push_splice] {
     @reports == old @reports and @late_reports == old @late_reports
+  }
+  claim every method except [push_change] {
+    @changes == old @changes and @late_changes == old @late_changes
   }
   claim every method except [finish] { @is_finished == old @is_finished }
   claim every method except [push_count, finish, settle, settle_first] {
@@ -190,6 +224,42 @@ spec fn Aligner.is_as_pushed(self, splice: Splice) -> Bool {
   }
 }
 
+spec fn Aligner.waiting_changes(self) -> [Change] {
+  if @coater is some(coater) { coater.waiting } else { [] }
+}
+
+// Whether a change is where the counts say that the coater was at its time.
+spec fn Aligner.is_where_made(self, placement: Placement) -> Bool {
+  coater_at = @setup.coater_at else return false
+  if placement.change.time < @settled_time {
+    any move in @settled { begins_in(placement, move, coater_at) }
+  } else {
+    @is_finished
+      and placement.change.time == @settled_time
+      and begins_at(placement, @farthest - coater_at)
+  }
+}
+
+// Whether a change that was too late has all the foil that it could have been made in behind it,
+// and in its changeover.
+spec fn Aligner.is_beyond_where_made(self, placement: Placement) -> Bool {
+  coater_at = @setup.coater_at else return false
+  placement.change.time < @settled_time
+    and begins_late(placement, placement.at)
+    and every move in @settled {
+      if move.has(placement.change.time) { move.reach() <= placement.at + coater_at }
+    }
+}
+
+// Whether a change was pushed, and is where the counts say that it belongs.
+spec fn Aligner.is_pushed_change(self, placement: Placement) -> Bool {
+  (@late_changes.has(placement.change) and @is_beyond_where_made(placement))
+    or @is_where_made(placement) and any change in @changes {
+      change.recipe == placement.change.recipe
+        and min(change.time, @settled_time) == placement.change.time
+    }
+}
+
 // Whether it's a run that has been given nothing but its setup and its start.
 spec fn Aligner.is_new(self, setup: Setup, start: Start) -> Bool {
   @setup == setup
@@ -198,6 +268,8 @@ spec fn Aligner.is_new(self, setup: Setup, start: Start) -> Bool {
     and @pushes == []
     and @reports == []
     and @late_reports == []
+    and @changes == []
+    and @late_changes == []
     and @roller.is_at_start(start.time, start.count)
     and @roller.farthest == 0
     and @rolls.is_uncut()
@@ -211,6 +283,7 @@ spec fn Aligner.is_new(self, setup: Setup, start: Start) -> Bool {
 // passes the splicing point from now on, and not the foil that's already in the line.
 export fn Aligner.new(setup: Setup, start: Start) -> Aligner {
   claim result.is_new(setup, start)
+  claim result.schedule.start.recipe.is_plain(setup.recipe, setup.lanes)
 
   Aligner.on_recipe(setup, start, setup.recipe.in_every_lane(setup.lanes))
 }
@@ -218,7 +291,7 @@ export fn Aligner.new(setup: Setup, start: Start) -> Aligner {
 // Begins a run as `new` does, but on `recipe`.
 export fn Aligner.on_recipe(setup: Setup, start: Start, recipe: NumberedRecipe) -> Aligner {
   require recipe.is_valid_for(setup.lanes)
-  claim result.is_new(setup, start)
+  claim result.is_new(setup, start) and result.schedule.start.recipe == recipe
 
   Aligner {
     setup,
@@ -397,6 +470,34 @@ spec fn Aligner.is_too_late(self, time: Int) -> Bool {
 
 // Says that the coater went over to `recipe` at `time`.
 export fn Aligner.push_change(edit self, time: Int, recipe: NumberedRecipe) fails Problem {
+  claim if @is_finished {
+    fails :finished
+  } else if @setup.coater_at is none {
+    fails :no_coater
+  } else if not recipe.is_sound(@setup.lanes) {
+    fails :bad_recipe
+  } else if time > @roller.time + @setup.max_delay + @setup.encoder.max_count_gap {
+    fails :early_change
+  } else if (old self).is_too_late_to_change(time) {
+    (fails :late_change)
+      and @late_changes == old @late_changes + [Change { time, recipe }]
+      and @changes == old @changes
+  } else {
+    succeeds
+      and @changes == old @changes + [Change { time, recipe }]
+      and @late_changes == old @late_changes
+  }
+
+  claim if fails and not (fails :late_change) { identical(self, old self) }
+
+  // One that's too late goes after all the foil that had passed the coater by the settled time.
+  claim if fails :late_change {
+    @setup.coater_at is some(coater_at) and any placement: Placement {
+      @schedule.placements == old @schedule.placements + [placement]
+        and begins_late(placement, @farthest - coater_at)
+    }
+  }
+
   if @is_finished { fail :finished }
   if @coater is none { fail :no_coater }
   if not recipe.is_valid_for(@setup.lanes) { fail :bad_recipe }
@@ -411,7 +512,20 @@ export fn Aligner.push_change(edit self, time: Int, recipe: NumberedRecipe) fail
   } else {
     // To refuse it would grade the new product by the old recipe.
     (@coater else never).place_late(change, @farthest, edit @schedule)
+    @late_changes = proof_only(@late_changes + [change])
     fail :late_change
+  }
+
+  @changes = proof_only(@changes + [change])
+}
+
+// Whether a change that was made at `time` is late, and is from before the run, or is over ten
+// minutes behind the last count, or has a changeover that begins in foil that has been handed out.
+spec fn Aligner.is_too_late_to_change(self, time: Int) -> Bool {
+  if time >= @settled_time { return false }
+  if time < @start.time or time < @roller.time - 600_000_000 { return true }
+  not @rolls.is_uncut() and @setup.coater_at is some(coater_at) and any move in @settled {
+    move.has(time) and reaches_around(time, move).0 - coater_at < @rolls.cut_to
   }
 }
 
@@ -433,7 +547,8 @@ export fn Aligner.next_stretch(edit self) -> Stretch? {
   // each lane's segment is worked out from that lane's samples on that piece.
   claim if result is some(stretch) {
     recipe = @schedule.current.recipe
-    stretch.segments.size == @setup.lanes and any piece: Piece, is_changeover: Bool {
+    is_changeover = @schedule.has_changeover_in(stretch.run_start, stretch.run_end())
+    stretch.segments.size == @setup.lanes and any piece: Piece {
       stretch.is_at(piece)
         and is_next_piece(piece, old @rolls, @rolls)
         and every i, segment in stretch.segments {
@@ -479,10 +594,21 @@ export fn Aligner.next_stretch(edit self) -> Stretch? {
       and every move in @unsettled.items() { beyond < min(move.from, move.to) }
   }
 
+  // **One recipe,** which is that of the newest change that's placed at or before it.
+  claim if result is some(stretch) {
+    stretch.recipe == @schedule.current.recipe.number
+      and @schedule.is_ruled_by(@schedule.current, stretch.run_start, stretch.run_end())
+  }
+
+  // A change that's still to be placed can't alter that, since the stretch was coated before it.
+  claim if result is some(stretch) {
+    every change in @waiting_changes() { @was_coated_by(change.time, stretch.run_end()) }
+  }
+
   // Only a splice, a change or the end of the run makes a stretch short.
   claim if result is some(stretch) and stretch.end - stretch.start != @setup.segment_length {
     @rolls.has_splice_at(stretch.run_end())
-      or (old @schedule).next_after(stretch.run_start) == stretch.run_end()
+      or @schedule.has_change_at(stretch.run_end())
       or @is_finished and stretch.run_end() == @roller.position
   }
 
@@ -528,6 +654,19 @@ export fn Aligner.next_stretch(edit self) -> Stretch? {
     }
   }
 
+  // **Never good** in a changeover, or by the wrong recipe. That goes by when each change was made,
+  // and not by where it was placed, so it's true even of one that's too late or still waiting.
+  claim if result is some(stretch) {
+    (start, end, recipe) = (stretch.run_start, stretch.run_end(), @schedule.current.recipe)
+    every i, segment in stretch.segments {
+      if segment.grade is :good {
+        @has_settled_coat(start, end)
+          and @was_in_force(recipe, start, end)
+          and is_in_limits(segment, recipe.lanes[i])
+      }
+    }
+  }
+
   ready_to = try @ready_to()
   piece = if @schedule.next_after(@rolls.cut_to) is some(change_at) and change_at <= ready_to {
     try @rolls.cut(change_at, is_end: true)
@@ -539,6 +678,10 @@ export fn Aligner.next_stretch(edit self) -> Stretch? {
   proof if not piece.is_stale { fresh_foil_was_not_cut_off(old self, piece.span) }
   proof ready_foil_has_its_samples(old self, piece.span)
   is_changeover = @schedule.enter(piece.span)
+  proof if not is_changeover {
+    settled_foil_has_its_recipe(old self, @schedule.current, piece.span)
+  }
+
   recipe = @schedule.current.recipe
   segments = segment_each(edit @lanes, piece, recipe, is_changeover, @setup, @pushes, @settled)
   Stretch {
@@ -581,6 +724,50 @@ spec fn Aligner.keeps_weighed_foil(self, time: Int, start: Int, end: Int) -> Boo
   }
 }
 
+// Whether all the foil before `end` had passed the coater by `time`.
+spec fn Aligner.was_coated_by(self, time: Int, end: Int) -> Bool {
+  coater_at = @setup.coater_at else return false
+  if time >= @roller.time { return end + coater_at <= @roller.farthest }
+  time >= @start.time and every move in @moves() {
+    if move.has(time) { end + coater_at <= reach_at(time, move) }
+  }
+}
+
+// Whether none of the foil from `start` on had passed the coater by `time`.
+spec fn Aligner.was_uncoated_at(self, time: Int, start: Int) -> Bool {
+  coater_at = @setup.coater_at else return false
+  if time >= @roller.time { return @roller.farthest <= start + coater_at }
+  every move in @moves() {
+    if move.has(time) { reach_at(time, move) <= start + coater_at }
+  }
+}
+
+// Whether each change was made after the foil from `start` to `end` was coated, or at least the
+// run-in before it.
+spec fn Aligner.has_settled_coat(self, start: Int, end: Int) -> Bool {
+  every change in @changes + @late_changes {
+    @was_coated_by(change.time, end) or @was_uncoated_at(change.time, start - @setup.run_in)
+  }
+}
+
+// Whether the coater was on `recipe` for all the time that the foil from `start` to `end` was first
+// passing it. A change from after the last count is taken as made then.
+spec fn Aligner.was_in_force(self, recipe: NumberedRecipe, start: Int, end: Int) -> Bool {
+  changes = @changes + @late_changes
+  is_first = recipe == @schedule.start.recipe and every change in changes {
+    change.time < @start.time or @was_coated_by(change.time, end)
+  }
+
+  is_first or any newest in changes {
+    newest.recipe == recipe
+      and newest.time >= @start.time
+      and @was_uncoated_at(newest.time, start)
+      and every change in changes {
+        min(change.time, @roller.time) <= newest.time or @was_coated_by(change.time, end)
+      }
+  }
+}
+
 // Returns a gauge's name, such as "wet". This also puts the gauges' numbers in the C header.
 export fn gauge_name(gauge: Gauge) -> Str { gauge.name }
 
@@ -611,6 +798,10 @@ fn Aligner.locate_late(self, report: Report) -> Splice? {
 
 // Returns the place that a late change would have had in time, or none if it's too late for that.
 fn Aligner.locate_late_change(self, change: Change) -> Placement? {
+  proved require change.time < @settled_time and @coater is not none
+  claim (result is none) == @is_too_late_to_change(change.time)
+  claim if result is some(placement) { placement.change == change and @is_where_made(placement) }
+
   placement = (try @coater).locate(change, try @recent_move_at(change.time))
   if @rolls.is_uncut() or @rolls.cut_to <= placement.from { placement } else { none }
 }

@@ -26,6 +26,8 @@ pub data NumberedRecipe {
 
 // Returns recipe 0, which has these limits in every lane.
 pub fn Recipe.in_every_lane(self, lanes: Size) -> NumberedRecipe {
+  claim result.is_plain(self, lanes)
+
   wet = Bounds { low: @wet.low, high: @wet.high }
   dry = Bounds { low: @dry.low, high: @dry.high }
   NumberedRecipe { number: 0, lanes: List<LaneLimits?>.filled(lanes, LaneLimits { wet, dry }) }
@@ -33,6 +35,8 @@ pub fn Recipe.in_every_lane(self, lanes: Size) -> NumberedRecipe {
 
 // Whether a line with this many lanes can use it.
 pub fn NumberedRecipe.is_valid_for(self, lanes: Int) -> Bool {
+  claim result == @is_sound(lanes)
+
   @lanes.size == lanes
     and @lanes.all(lane => if lane is some(used) { used.is_valid() } else { true })
 }
@@ -40,3 +44,21 @@ pub fn NumberedRecipe.is_valid_for(self, lanes: Int) -> Bool {
 fn LaneLimits.is_valid(self) -> Bool { @wet.is_valid() and @dry.is_valid() }
 
 fn Bounds.is_valid(self) -> Bool { 0 <= @low <= @high <= max_weight }
+
+pub spec fn NumberedRecipe.is_sound(self, lanes: Int) -> Bool {
+  @lanes.size == lanes and every lane in @lanes {
+    if lane is some(limits) {
+      0 <= limits.wet.low <= limits.wet.high <= 1_000_000_000
+        and 0 <= limits.dry.low <= limits.dry.high <= 1_000_000_000
+    }
+  }
+}
+
+// Whether it's number 0, and has the limits of `recipe` in every lane.
+pub spec fn NumberedRecipe.is_plain(self, recipe: Recipe, lanes: Int) -> Bool {
+  @number == 0 and @lanes.size == lanes and every lane in @lanes {
+    lane is some(limits)
+      and (limits.wet.low, limits.wet.high) == (recipe.wet.low, recipe.wet.high)
+      and (limits.dry.low, limits.dry.high) == (recipe.dry.low, recipe.dry.high)
+  }
+}

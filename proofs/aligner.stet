@@ -29,3 +29,33 @@ proof fn fresh_foil_was_not_cut_off(aligner: Aligner, span: Span) {
     aligner.keeps_weighed_foil(report.time, span.start, span.end)
   }
 }
+
+// `newest` is the change that names the recipe, by where the changes were placed. Outside every
+// changeover, their times say the same.
+proof fn settled_foil_has_its_recipe(aligner: Aligner, newest: Change, span: Span) {
+  require not aligner.schedule.has_changeover_in(span.start, span.end)
+  require aligner.schedule.is_ruled_by(newest, span.start, span.end)
+  require aligner.ready_to() is some(limit) and span.end <= limit
+  claim aligner.has_settled_coat(span.start, span.end)
+  claim aligner.was_in_force(newest.recipe, span.start, span.end)
+
+  changes = aligner.changes + aligner.late_changes
+  prove every change in changes {
+    min(change.time, aligner.roller.time) <= newest.time
+      or aligner.was_coated_by(change.time, span.end)
+  }
+
+  if any placement in aligner.schedule.placements {
+    placement.at <= span.start and placement.change == newest
+  } {
+    prove any change in changes {
+      change.recipe == newest.recipe
+        and change.time >= newest.time
+        and aligner.was_uncoated_at(change.time, span.start)
+    }
+  } else {
+    prove every change in changes {
+      change.time < aligner.start.time or aligner.was_coated_by(change.time, span.end)
+    }
+  }
+}
