@@ -552,7 +552,12 @@ export fn Aligner.next_stretch(edit self) -> Stretch? {
       stretch.is_at(piece)
         and is_next_piece(piece, old @rolls, @rolls)
         and every i, segment in stretch.segments {
-          conditions = conditions_of(i, piece, recipe, is_changeover)
+          conditions = Conditions {
+            limits: recipe.lanes[i],
+            has_splice: piece.has_splice,
+            is_changeover,
+          }
+
           is_segment_of(segment, (old @lanes)[i], piece, conditions, @setup)
         }
     }
