@@ -2,8 +2,8 @@
 
 A library for the C++ program that runs a coating line. Foil passes one gauge bare, a second with
 its wet coat, and a third after the oven, so each spot is weighed three times, minutes apart. You
-push timed readings, roller counts and splices. You get back one record for each stretch of foil,
-with its source roll and, for each lane, the coat's weight and a grade.
+push timed readings, roller counts, splices and changes of recipe. You get back one record for each
+stretch of foil, with its source roll, its recipe and, for each lane, the coat's weight and a grade.
 
 ## Build it and run the demo
 
@@ -17,15 +17,18 @@ c++ -std=c++17 -O2 -isystem dist -Ihosts/cpp hosts/cpp/demo.cpp \
 dist/demo
 ```
 
-The [demo](hosts/cpp/demo.cpp) simulates a line with a stop, a splice, a heavy patch and a gauge
-that drops out. Among its lines, in meters and g/m², are these:
+The [demo](hosts/cpp/demo.cpp) simulates a line with a stop, a splice, a heavy patch, a gauge that
+drops out and a change of product. Among its lines, in meters and g/m², are these:
 
 ```
-roll,start,end,lane,bare,wet_coat,dry_coat,grade
-101,20.00,30.00,0,41.0,300.0,180.0,good
-101,20.00,30.00,1,41.0,320.0,192.0,out_of_limits
-101,40.00,45.00,0,37.0,300.0,180.0,splice
-102,20.00,30.00,0,42.8,300.0,,missing_gauge
+roll,start,end,recipe,lane,bare,wet_coat,dry_coat,grade
+101,20.00,30.00,0,0,41.0,300.0,180.0,good
+101,20.00,30.00,0,1,41.0,320.0,192.0,out_of_limits
+101,40.00,45.00,0,0,37.0,300.0,180.0,splice
+102,20.00,30.00,0,0,42.8,300.0,,missing_gauge
+102,55.01,65.01,7,0,37.8,315.0,189.0,changeover
+102,65.01,75.01,7,0,40.6,315.0,189.0,good
+102,65.01,75.01,7,1,40.6,0.0,0.0,unused
 ```
 
 ## Call it
@@ -80,6 +83,7 @@ int main() {
 | `push_count(time, count)` | At a steady rate, even during a stop. The counter has 32 bits, and may wrap or run backward. |
 | `push_reading(time, gauge, lane, weight)` | For each reading, in any order. While a gauge is faulty or calibrating, push nothing for it. |
 | `push_splice(time, roll)` | When a roll is joined on at the splicing point. |
+| `push_change(time, recipe)` | When the coater goes over to another product. |
 | `next_stretch()` | After each count, until it gives nothing. A stretch comes `max_delay` after its end passes the last gauge, or later if the line is wound far back. |
 | `finish()` | When the run ends. `next_stretch` then gives the foil that's still in the line. |
 
@@ -88,8 +92,10 @@ A segment gets the first of these grades that applies:
 | Grade | Meaning |
 |-|-|
 | `splice` | It's within `splice_margin` of where a splice could be, or of foil that one cut off. |
+| `unused` | Its recipe doesn't use its lane, which needs no readings. |
 | `missing_gauge` | A gauge has no reading in it, or skipped more than `max_reading_gap` of it. |
-| `out_of_limits` | Its mean wet or dry coat is outside the recipe. The limits themselves are good. |
+| `changeover` | It shares more than a point with the changeover of a change of recipe. |
+| `out_of_limits` | Its mean wet or dry coat is outside its lane's limits. The limits themselves are good. |
 | `good` | None of those. |
 
 A push returns a `Problem` if something was wrong, and [core/problem.stet](core/problem.stet)
@@ -115,6 +121,52 @@ A splice that's more than `max_delay` plus `max_count_gap` ahead of the last acc
 real joint is graded like any other foil. The wrong one still marks a joint and starts its roll when
 its time comes, or else marks the end of the run.
 
+### Changing the product
+
+A recipe has a number, which is only a label, and for each lane either wet and dry limits or
+`std::nullopt` for unused. Every stretch gives its recipe's number as `recipe`. A run begins on
+number 0, with the setup's limits in every lane, unless you write `Aligner(setup, start, recipe)`.
+To change it during the run, the setup has to say where the coater is:
+
+```cpp
+setup.coater_at = {true, 7 * meter};  // Strictly between the bare and the wet gauge.
+setup.run_in = 3 * meter;             // The coat takes this much foil to settle. It may be 0.
+Aligner aligner(setup, Start{/*time=*/0, /*count=*/0, /*roll=*/101, /*used=*/0});
+
+// Later, when the coater is switched at 100.5 seconds:
+LaneLimits heavier{/*wet=*/{320'000, 340'000}, /*dry=*/{190'000, 206'000}};
+log(aligner.push_change(100'500'000, Recipe{/*number=*/7, /*lanes=*/{heavier}}));
+```
+
+On the line above, recipe 0 then ends at 93.5 m, with a stretch of half a meter. Recipe 7 begins
+there, and is `changeover` up to 96.5 m. `changeover` and `unused` give whatever weights were read.
+
+A change begins at the first foil that hadn't yet passed the coater at its time, even after a
+rollback. A stretch ends there, segments are measured afresh, and the roll's positions carry on.
+Foil takes the recipe of the newest change, by time, that's placed at or before it, and of equal
+times the last pushed wins. One that's still waiting at `finish` counts as made at the last count.
+
+Its changeover is the run-in from its place. One that's made in a gap in the counts is placed by
+steady speed, and its changeover is all the foil that first passed the coater in that gap, plus the
+run-in.
+
+A change is refused, and changes nothing, with the first that applies of `finished`, `no_coater`,
+`bad_recipe` and `early_change`. An early one is more than `max_delay` plus `max_count_gap` ahead of
+the last accepted count, and you can push it again later.
+
+A change may trail the counts by more than `max_delay`. It returns no problem, and gives just the
+stretches that it would have given in time, if all of these hold:
+
+- Its time isn't before the run's start.
+- Its time is at most ten minutes before the last accepted count.
+- No foil has been handed out beyond where its changeover begins.
+
+Any other late change returns `late_change`. It still counts, so don't send it again. It's placed at
+the farthest foil that had passed the coater by the counts that are at least `max_delay` old. Its
+changeover is all the foil up to there that hasn't been handed out, plus the run-in. One from before
+the run changes no recipe. As with a splice, a change from a gap in the counts isn't late until the
+count that ended the gap is `max_delay` old.
+
 ### Limits
 
 - **The foil's path must be fixed, and the roller mustn't slip.** An accumulator, or a dancer with
@@ -135,18 +187,22 @@ its time comes, or else marks the end of the run.
 - **A stretch that has been handed out is never taken back,** even after a rollback that's longer
   than the line. It keeps its grade and its roll if it's then cut off or spliced, or if a splice in
   it is pushed too late. The new roll's positions are short by that foil.
+- **Stretches that are handed out before a change is pushed keep their recipe and grade,** even if
+  they were coated after it was made. They may be `good` by the old limits, so push each change
+  before its foil reaches the last gauge.
 
 ### Speed and memory
 
 Eight hours of eight lanes, at 100 readings a second from each gauge in each lane, take about seven
 seconds and 10 MB. The last ten minutes of counts are kept, which is 3 MB of that at 100 a second,
 and about 60 MB at 1000. Beyond that, a longer run or stop only costs one small entry for each new
-roll number. Destroying an aligner gives back all its memory.
+roll number. A change is only kept until its foil is handed out, and all those of one stop take the
+room of one. Destroying an aligner gives back all its memory.
 
 ## What's proved
 
-These hold for any order of calls, and are stated in terms of the counts, readings and splices that
-were pushed. The claims are in [coatline.stet](coatline.stet).
+These hold for any order of calls, and are stated in terms of the counts, readings, splices and
+changes that were pushed. The claims are in [coatline.stet](coatline.stet).
 
 - **The same stretch.** Each of a segment's three weights is the mean of the usable readings that
   were taken for that lane and gauge while that stretch was under the gauge, and of no others. The
@@ -161,7 +217,7 @@ were pushed. The claims are in [coatline.stet](coatline.stet).
 - **No gaps or overlaps.** The first stretch starts at the run's start, or at a splice behind it.
   Each of the others starts where the last one ended, both in the run and on its roll, and all have
   a segment for every lane. After `finish`, they reach the line's last position. A stretch is a full
-  `segment_length` unless a splice or the end of the run cuts it short.
+  `segment_length` unless a splice, a change or the end of the run cuts it short.
 - **Never good with a missing gauge or a splice.** Grades follow the table above. A stretch that's
   handed out as good is clear of where the counts put every splice that has been pushed, even a
   late one. No splice is made up or forgotten, and each marks just the foil that NOTES.md says,
@@ -173,8 +229,18 @@ were pushed. The claims are in [coatline.stet](coatline.stet).
   line. The counts put any splice that's still waiting beyond the stretch.
 - **A late splice that meets the three conditions** returns no problem, is placed and marks foil by
   the same rule as one in time, and is clear of all the foil that had been handed out.
+- **Never good in a changeover, or by the wrong recipe.** A segment that's handed out as good is
+  within its lane's limits in the recipe that was in force when its foil first passed the coater.
+  Each change that has been pushed, even a late one, was made after that foil was coated, or at
+  least the run-in before it. Changes from before the run are left out of both.
+- **One recipe.** All of a stretch has the recipe of the newest change, by its time, that was placed
+  at or before it, or else the run's first recipe, and each lane is graded by its own limits in
+  that. No change is made up, or lost except to one with the same time. Each has the place and the
+  changeover that are given above, whether it's in time, late, too late or still waiting at
+  `finish`. The counts put any change that's still waiting beyond the stretch.
 - **Which problem each push returns,** if any. None is late unless it's from before the run, or
-  trails the last count by more than `max_delay`. A reading that's refused changes nothing.
+  trails the last count by more than `max_delay`. A reading or a change that's refused changes
+  nothing.
 - **No push can make the Stet code panic.** It can still run out of memory.
 
 The proofs stop here:
@@ -182,28 +248,34 @@ The proofs stop here:
 - They know the line only from its counts. They take its speed as steady between two counts, and
   the setup's distances as true.
 - They speak of a stretch as it's handed out. It can be good though a splice that's pushed
-  afterward, too late, was in it, or though it's later wound back and cut off or spliced.
+  afterward, too late, was in it, or though it's later wound back and cut off or spliced. The same
+  goes for a change that's pushed afterward, too late.
 - A splice that returns `late_splice` isn't put in its true place, so the foil between there and
   where it's placed has the old roll's name. It's graded `splice`.
-- A roll's positions count the foil that was handed out under its name. After either of the last two
-  cases, they're short of the true distance from the roll's start.
+- Nor is a change that returns `late_change`, so the foil between has the old recipe's number. None
+  of it that's still to be handed out is good.
+- They place a change by the counts alone. If coated foil is wound back and cut off, the foil that
+  replaces it counts as coated when that was. It's graded `splice`.
+- A roll's positions count the foil that was handed out under its name. After a splice that was
+  too late, or was in foil that had been handed out, they're short of the true distance from the
+  roll's start.
 
 ## What's only tested
 
-- That a whole run with late splices gives the very stretches that it would with them in time. The
-  claims are about one run, and don't compare two.
-- Ties: which of two splices with the same time names the roll, and which of two readings with the
-  same time is kept.
+- That a whole run with late splices or changes gives the very stretches that it would with them in
+  time. The claims are about one run, and don't compare two.
+- Ties: which of two splices with the same time names the roll, which of two changes names the
+  recipe, and which of two readings is kept.
 - That the rule for refusing counts keeps out a counter that has jumped for good, and lets in one
   that comes back, in [core/roller.tests](core/roller.tests).
 - The C++ class, in [hosts/cpp/tests.cpp](hosts/cpp/tests.cpp): that no push throws, its use from
-  several threads, a lack of memory, and its memory over a long run, a long stop, many splices and
-  many runs.
+  several threads, a lack of memory, and its memory over a long run, a long stop, many splices, many
+  changes and many runs.
 
 Random runs are also compared with two plain models. [tests/model.tests](tests/model.tests) delays
-and reorders the pushes of a sound run, and keeps splices back as long as it may.
-[tests/trouble.tests](tests/trouble.tests) adds refused counts and readings, splices that are early,
-too late or still waiting at `finish`, and rollbacks into foil that was handed out, and compares the
-answer to every call.
+and reorders the pushes of a sound run, and keeps splices and changes back as long as it may.
+[tests/trouble.tests](tests/trouble.tests) adds refused counts, readings and recipes, splices and
+changes that are early, too late or still waiting at `finish`, and rollbacks into foil that was
+handed out, and compares the answer to every call.
 
-The setup's ranges are checked at run time.
+The setup's ranges and the first recipe are checked at run time.
