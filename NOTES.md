@@ -1,12 +1,11 @@
 # Notes
 
 ## Open questions for the owner
-- **Which of several changes that are still waiting at `finish` names the recipe?** Each counts as
-  made at the last count, so we take their times as equal, and the last pushed wins. It only affects
-  foil that never reached the coater.
-- **Should a change begin sooner if coated foil was wound back and cut off by a splice?** We place
-  it by the counts alone, so the new foil keeps the recipe of the coated foil that it replaced. All
-  of that foil is graded `splice`.
+- **Should a splice's length move a roll that already has foil in this run?** The ticket says that
+  the roll's positions begin at that length. But unless it's just where they stopped, that leaves a
+  gap or an overlap on the roll, against SPEC.md and rule 3. So we keep the rule: the positions
+  carry on, the length has no effect, and there's no problem. If a roll is used elsewhere, or cut
+  back, between two turns in one run, its later records still need correcting by hand.
 
 ## Rules that must always hold
 1. Readings are combined only when they describe the same stretch of foil.
@@ -21,6 +20,7 @@
    the number of changes.
 9. Each stretch has one recipe. A segment is good only outside every changeover, and within its
    lane's limits in the recipe that was in force when its foil first passed the coater.
+10. The length that a splice gives changes nothing in a stretch but its start and end on its roll.
 
 Rules 1 to 5 and 9 hold within the limits that README.md gives.
 
@@ -33,7 +33,13 @@ Rules 1 to 5 and 9 hold within the limits that README.md gives.
 - A run doesn't know of a splice from before it began. If it begins at one, push that splice too.
 - Segments are measured off afresh from each splice and change, so the one before may be short.
 - A roll is named by a number. If it's spliced in again during the run, or to itself, its positions
-  carry on from where they stopped. Any other roll starts at 0.
+  carry on from where they stopped, whatever length the splice gives.
+- A roll's first stretch in the run starts at the length given by the splice that names that foil.
+  If that gives none, it starts at 0, or at the start's `used` for the run's first roll. A splice
+  that names no foil has no effect on any roll's positions.
+- A length outside 0 to a million kilometers counts as none. It returns `bad_used`, unless the
+  splice returns `finished`, `late_splice` or `early_splice`.
+- If a splice is in foil that has been handed out, its length applies at the next stretch.
 - A lane's limits are compared with a segment's means, so a short heavy spot that leaves them in
   range is good.
 - Foil that stood in the oven during a stop is graded like any other.
@@ -49,7 +55,7 @@ Rules 1 to 5 and 9 hold within the limits that README.md gives.
 - A splice that's still waiting for its time at `finish` goes at the end of the run.
 - A splice that gives `late_splice` still counts. All the foil up to where the line had got
   `max_delay` ago is marked, apart from stretches that were handed out already, and the new roll
-  starts after that. So its positions are short by the foil in between.
+  starts after that, at any length that it gave. So its positions are short by the foil in between.
 - The roll is that of the newest splice by its time, whatever order they're pushed in. Of two with
   the same time, it's the one that's pushed last. One from before the run is late, and changes no
   roll.
@@ -72,3 +78,7 @@ Rules 1 to 5 and 9 hold within the limits that README.md gives.
   to the first stretch, and only the part of its changeover that's in the run counts.
 - A change with the time of the count that began a gap is in that gap, as a splice is. One with the
   time of the count that ended it isn't.
+- Changes that are still waiting at `finish` all count as made at the last count, so the last pushed
+  wins, whatever their times.
+- A change is placed by the counts alone. If coated foil is wound back and cut off by a splice, the
+  foil that replaces it keeps its recipe, and is graded `splice`.
