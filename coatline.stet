@@ -100,7 +100,7 @@ pub type Aligner {
   claim @splicer.margin == @setup.splice_margin and @splicer.placed_until == @settled_time
   claim @splicer.bare_at == @setup.bare_at and @splicer.rewound_to <= @farthest
   claim every move in @settled { rewound_in(move, @setup.bare_at) <= @splicer.rewound_to }
-  claim @rolls.start == Report { time: @start.time, roll: @start.roll }
+  claim @rolls.start == Report { time: @start.time, roll: @start.roll, used: @start.used }
   claim @rolls.piece_length == @setup.segment_length
   claim @coater?.distance == @setup.coater_at and @schedule.run_in == @setup.run_in
   claim @schedule.start.time == @start.time and @schedule.start.recipe.lanes.size == @setup.lanes
@@ -158,7 +158,10 @@ pub type Aligner {
   claim every method except [next_stretch] {
     @rolls.is_uncut() == (old @rolls).is_uncut()
       and (@rolls.is_uncut() or @rolls.cut_to == old @rolls.cut_to)
-      and every roll: RollId { @rolls.used_of(roll) == (old @rolls).used_of(roll) }
+      and every roll: RollId {
+        @rolls.used_of(roll) == (old @rolls).used_of(roll)
+          and @rolls.has_piece_of(roll) == (old @rolls).has_piece_of(roll)
+      }
   }
   // **A stopped line adds no length,** since nothing but a count can move it.
   claim every method except [push_count] { identical(@roller, old @roller) }
@@ -275,7 +278,8 @@ spec fn Aligner.is_new(self, setup: Setup, start: Start) -> Bool {
     and @rolls.is_uncut()
     and not @is_finished
     and every roll: RollId {
-      @rolls.used_of(roll) == if roll == start.roll { start.used } else { 0 }
+      not @rolls.has_piece_of(roll)
+        and @rolls.used_of(roll) == if roll == start.roll { start.used } else { 0 }
     }
 }
 
@@ -299,11 +303,11 @@ export fn Aligner.on_recipe(setup: Setup, start: Start, recipe: NumberedRecipe) 
     settled_time: start.time,
     lanes: List.filled_by(setup.lanes, _ => Lane.new(setup, start.time)),
     splicer: Splicer.new(setup.splice_margin, setup.bare_at, start.time),
-    rolls: Rolls.new(
-      setup.segment_length,
-      Report { time: start.time, roll: start.roll },
-      start.used,
-    ),
+    rolls: Rolls.new(setup.segment_length, Report {
+      time: start.time,
+      roll: start.roll,
+      used: start.used,
+    }),
     coater: setup.coater_at.map(distance => Coater.new(distance)),
     schedule: Schedule.new(setup.run_in, Change { time: start.time, recipe }),
     start: proof_only(start),
@@ -587,8 +591,8 @@ export fn Aligner.next_stretch(edit self) -> Stretch? {
 
   // **The right roll,** by the times and the rolls that were pushed.
   claim if result is some(stretch) {
-    every position in stretch.run_start..stretch.run_end() {
-      @rolls.comes_from(position, stretch.roll)
+    stretch.roll == @rolls.current.roll and every position in stretch.run_start..stretch.run_end() {
+      @rolls.comes_from(position, @rolls.current)
     }
   }
 

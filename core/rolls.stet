@@ -3,10 +3,11 @@
 must not panic
 
 import ./track { Span }
-import ./units { Length, Position, RollId, max_position }
+import ./units { Length, Position, RollId, UsedLength, max_position }
 
-// At `time`, `roll` was joined on at the splicing point.
-pub data Report { time: Int, roll: RollId }
+// At `time`, `roll` was joined on at the splicing point. The report may say how much of it had
+// gone.
+pub data Report { time: Int, roll: RollId, used: UsedLength? = none }
 
 // The reported roll begins at `at`. The joint itself is somewhere from `from` to `to`.
 pub data Splice {
@@ -47,10 +48,10 @@ pub data Piece {
 
 pub type Rolls {
   pub readonly piece_length: Length where it > 0,
-  // When the run began, and on which roll.
-  pub readonly start: ProofOnly<Report>,
+  // When the run began, on which roll, and how far into it.
+  pub readonly start: Report,
   // What named the last piece's roll. That's a splice's report, or else the run's start.
-  current: Report,
+  pub readonly current: Report,
   // The splices from the first that may yet mark a piece. They're in the order that they were
   // placed, which may not be that of their times or their positions.
   ahead: List<Splice> = [],
@@ -59,8 +60,8 @@ pub type Rolls {
   // Where the first piece starts. A splice that's made behind the run's start moves it back.
   pub readonly origin: Position = 0,
   pub readonly cut_to: Position = 0,
-  // Where each roll's next piece starts. A roll that's spliced in again carries on from there.
-  used: Map<RollId, Size>,
+  // Where each roll's last piece ended. A roll that's spliced in again carries on from there.
+  ends: Map<RollId, Size> = Map(),
 }
   claim @origin <= min(@cut_to, 0)
   claim @origin == 0 or @has_splice_at(@origin)
@@ -74,7 +75,7 @@ pub type Rolls {
       or not @is_uncut() and splice.to < @cut_to and splice.report.time <= @current.time
   }
   claim @current.time >= @start.time and (@is_on_first_roll() or @is_on_spliced_roll())
-  claim every _, length in @used { length <= max_position + @cut_to - @origin }
+  claim every _, length in @ends { length <= max_position + @cut_to - @origin }
 
 spec fn Rolls.is_on_first_roll(self) -> Bool {
   @current == @start
@@ -101,18 +102,24 @@ pub spec fn Rolls.has_splice_at(self, position: Int) -> Bool {
   any splice in @splices { splice.at == position }
 }
 
-pub fn Rolls.used_of(self, roll: RollId) -> Size { @used.get(roll) else 0 }
+pub spec fn Rolls.has_piece_of(self, roll: RollId) -> Bool { @ends.has(roll) }
+
+// Where the next piece of `roll` starts, unless it's the roll's first and its splice gave a length.
+pub spec fn Rolls.used_of(self, roll: RollId) -> Int {
+  if @ends.get(roll) is some(end) { return end }
+  if roll == @start.roll and @start.used is some(used) { used } else { 0 }
+}
 
 pub spec fn Rolls.has(self, report: Report, is_late: Bool) -> Bool {
   any splice in @splices { splice.report == report and splice.is_late == is_late }
 }
 
-// Whether `roll` is the one that was joined on last, by the time in its report, at or before
-// `position`. A splice from before the run changes no roll.
-pub spec fn Rolls.comes_from(self, position: Int, roll: RollId) -> Bool {
-  (roll == @start.roll and every splice in @splices { not @is_behind(splice, position) })
+// Whether `report` is of the roll that was joined on last, by its time, at or before `position`. A
+// splice from before the run changes no roll.
+pub spec fn Rolls.comes_from(self, position: Int, report: Report) -> Bool {
+  (report == @start and every splice in @splices { not @is_behind(splice, position) })
     or any newest in @splices {
-      newest.report.roll == roll and @is_behind(newest, position) and every splice in @splices {
+      newest.report == report and @is_behind(newest, position) and every splice in @splices {
         if @is_behind(splice, position) { splice.report.time <= newest.report.time }
       }
     }
@@ -122,15 +129,10 @@ spec fn Rolls.is_behind(self, splice: Splice, position: Int) -> Bool {
   splice.at <= position and splice.report.time >= @start.time
 }
 
-pub fn Rolls.new(piece_length: Length, start: Report, used: Position) -> Rolls {
-  require piece_length > 0 and used >= 0
+pub fn Rolls.new(piece_length: Length, start: Report) -> Rolls {
+  require piece_length > 0
 
-  Rolls {
-    piece_length,
-    start: proof_only(start),
-    current: start,
-    used: Map.of_pairs([(start.roll, Size(used))]),
-  }
+  Rolls { piece_length, start, current: start }
 }
 
 pub fn Rolls.add(edit self, splice: Splice) {
@@ -178,16 +180,24 @@ pub fn Rolls.cut(edit self, limit: Position, is_end: Bool) -> Piece? {
   roll = newest.roll
   has_splice = @ahead.any(splice => splice.touches(span))
   is_stale = @ahead.any(splice => splice.leaves_stale(span))
-  start = @used_of(roll)
+  start = @next_start(newest)
   piece = Piece { span, roll, start, end: start + span.length(), has_splice, is_stale }
 
-  @used[roll] = piece.end
+  @ends[roll] = piece.end
   (@cut_to, @current) = (span.end, newest)
 
   // They go oldest first, or one that had lost a tie could outlast the winner.
   passed = @ahead.find_where(splice => splice.to >= span.end) else @ahead.size
   @ahead.remove_range(0, passed)
   piece
+}
+
+// Returns where the next piece starts on its roll, if `report` names it. A length only counts for
+// a roll's first piece, since after that it would leave a gap or an overlap.
+fn Rolls.next_start(self, report: Report) -> Size {
+  if @ends.get(report.roll) is some(end) { return end }
+  if report.used is some(used) { return used }
+  if report.roll == @start.roll { @start.used else 0 } else { 0 }
 }
 
 // Returns the newest of `known` and the splices at or before `position`. A tie goes to the last.
@@ -210,20 +220,26 @@ fn newest_at(position: Position, known: Report, splices: [Splice]) -> Report {
 }
 
 pub spec fn is_next_piece(piece: Piece, before: Rolls, after: Rolls) -> Bool {
-  span = piece.span
+  (span, report) = (piece.span, after.current)
+  given = if before.has_piece_of(piece.roll) { none } else { report.used }
 
-  // It takes up where the last piece left off, both in the run and on its roll.
+  // It takes up where the last piece left off, both in the run and on its roll. Only a roll's first
+  // piece starts at a length that was given.
   span.start == before.cut_to
     and span.end == after.cut_to
     and not after.is_uncut()
-    and piece.start == before.used_of(piece.roll)
+    and piece.roll == report.roll
+    and piece.start == (given else before.used_of(piece.roll))
     and piece.end == after.used_of(piece.roll)
     and piece.end - piece.start == span.end - span.start
     and span.end - span.start <= before.piece_length
     and (every other: RollId {
       other == piece.roll or after.used_of(other) == before.used_of(other)
     })
-    and (every position in span.start..span.end { before.comes_from(position, piece.roll) })
+    and (every roll: RollId {
+      after.has_piece_of(roll) == (roll == piece.roll or before.has_piece_of(roll))
+    })
+    and (every position in span.start..span.end { before.comes_from(position, report) })
     and piece.has_splice == (any splice in before.splices { splice.touches(span) })
     and piece.is_stale == any splice in before.splices { splice.leaves_stale(span) }
 }

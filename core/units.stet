@@ -16,6 +16,9 @@ pub type Length = Int where 0 <= it <= max_length
 // run began. The line's own position is that of the spot that's at the splicing point now.
 pub type Position = Int where -max_position <= it <= max_position
 
+// How many micrometers of a roll had gone when a run took it up.
+pub type UsedLength = Int where 0 <= it <= max_position
+
 // Weight per area, in milligrams per square meter.
 pub type Weight = Int where 0 <= it <= max_weight
 
