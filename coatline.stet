@@ -31,7 +31,7 @@ import ./core/splicer {
 }
 import ./core/track { Span }
 import ./core/trail { Trail }
-import ./core/units { Position, RollId, Time, Weight }
+import ./core/units { Position, RollId, Time, UsedLength, Weight }
 
 // How far a splice or a change may trail the last count, and still go where it was made.
 const ten_minutes = 600_000_000
@@ -171,7 +171,7 @@ pub type Aligner {
   }
   claim every method except [push_count] { @moves() == (old self).moves() }
   claim every method except [push_reading] { @pushes == old @pushes }
-  claim every method except [push_splice] {
+  claim every method except [push_splice, push_splice_used] {
     @reports == old @reports and @late_reports == old @late_reports
   }
   claim every method except [push_change] {
@@ -426,12 +426,32 @@ export fn Aligner.push_splice(edit self, time: Int, roll: RollId) fails Problem 
       and @late_reports == old @late_reports
   }
 
-  claim if not @is_finished and time >= @settled_time {
-    any report in @splicer.waiting { report.time == time and report.roll == roll }
+  @push_splice_used(time, roll, none)
+}
+
+// Does as `push_splice` does, and may also say how many micrometers of `roll` had been used. The
+// roll's positions begin there, unless it already has foil in this run.
+export fn Aligner.push_splice_used(edit self, time: Int, roll: RollId, used: Int?) fails Problem {
+  spec is_bad = used is some(length) and not 0 <= length <= 1_000_000_000_000_000
+  spec pushed = Report { time, roll, used: if is_bad { none } else { used } }
+
+  claim if @is_finished {
+    (fails :finished) and identical(self, old self)
+  } else if (old self).is_too_late(time) {
+    (fails :late_splice)
+      and @late_reports == old @late_reports + [pushed]
+      and @reports == old @reports
+  } else {
+    is_early = time > @roller.time + @setup.max_delay + @setup.encoder.max_count_gap
+    (if is_early { fails :early_splice } else if is_bad { fails :bad_used } else { succeeds })
+      and @reports == old @reports + [pushed]
+      and @late_reports == old @late_reports
   }
 
-  // A late one that gives no problem would have changed none of the stretches so far.
-  claim if succeeds and time < @settled_time and not @rolls.is_uncut() {
+  claim if not @is_finished and time >= @settled_time { @splicer.waiting.has(pushed) }
+
+  // A late one that goes where it was made would have changed none of the stretches so far.
+  claim if (succeeds or fails :bad_used) and time < @settled_time and not @rolls.is_uncut() {
     @is_clear_of(time, @rolls.origin, @rolls.cut_to)
   }
 
@@ -444,7 +464,12 @@ export fn Aligner.push_splice(edit self, time: Int, roll: RollId) fails Problem 
   }
 
   if @is_finished { fail :finished }
-  report = Report { time, roll }
+  report = Report {
+    time,
+    roll,
+    used: if used is some(length) { UsedLength.of(length) } else { none },
+  }
+
   if time >= @settled_time {
     @splicer.hold(report)
   } else if @locate_late(report) is some(splice) {
@@ -460,6 +485,7 @@ export fn Aligner.push_splice(edit self, time: Int, roll: RollId) fails Problem 
 
   // It's kept all the same, since the counts may just be down.
   if @is_early(time) { fail :early_splice }
+  if used is not none and report.used is none { fail :bad_used }
 }
 
 // Whether a splice that was made at `time` is late, and is from before the run, or is over ten

@@ -42,3 +42,6 @@ pub type Problem =
   // its changeover begins. It isn't refused, and needn't be sent again. All the coated foil that's
   // in the line is in its changeover.
   | late_change
+  // The splice's used length is negative, or over a million kilometers. The splice isn't refused,
+  // and counts as if it gave no length. Any other problem comes before this one.
+  | bad_used

@@ -11,7 +11,7 @@ import ../core/setup { Setup, Start }
 
 pub data Count { time: Int, net: Int }
 pub data Reading { time: Int, gauge: Gauge, lane: Int, weight: Int }
-pub data Splice { time: Int, roll: u64 }
+pub data Splice { time: Int, roll: u64, used: Int? = none }
 pub data Change { time: Int, recipe: NumberedRecipe }
 
 pub data Run {
@@ -110,6 +110,15 @@ fn Run.is_stale(self, start: Int, end: Int) -> Bool {
   })
 }
 
+pub fn is_possible(used: Int) -> Bool { 0 <= used <= 1_000_000_000_000_000 }
+
+// Where a roll's positions begin, if `splice` names its first foil. With none, it's the first roll.
+pub fn first_position(splice: Splice?) -> Int {
+  Splice { roll, used, .. } = splice else return first.used
+  if used is some(length) and is_possible(length) { return length }
+  if roll == first.roll { first.used } else { 0 }
+}
+
 // Where a change begins, and its changeover, with the run-in.
 pub data Switch { change: Change, at: Int, from: Int, to: Int }
 
@@ -166,7 +175,7 @@ pub fn segment(
 
 fn Run.expected(self) -> List<Stretch> {
   last = @position(@counts[@counts.size - 1])
-  joints = @splices.map(splice => (@place(splice.time).at, splice.roll))
+  joints = @splices.map(splice => (@place(splice.time).at, splice))
   switches = @changes.map(change => @switch(change))
   origin = min(joints.map(joint => joint.0).min() else 0, 0)
   tracks = List.filled_by(@setup.lanes, lane => Gauge.all.map(gauge => @spots(gauge, lane)))
@@ -176,13 +185,9 @@ fn Run.expected(self) -> List<Stretch> {
     is_cut = end == last or end - start == @setup.segment_length or joints.any(j => j.0 == end)
     if not is_cut and not switches.any(switch => switch.at == end) { continue }
 
-    var roll = first.roll
-    for (at, next) in joints {
-      if at <= start { roll = next }
-    }
-
-    earlier = stretches.filter(other => other.roll == roll).sum(other => other.end - other.start)
-    used = earlier + if roll == first.roll { first.used } else { 0 }
+    newest = joints.last_where(joint => joint.0 <= start).map(joint => joint.1)
+    roll = newest?.roll else first.roll
+    used = stretches.last_where(other => other.roll == roll)?.end else first_position(newest)
     recipe = @recipe_at(start, switches)
     segments = List.filled_by(@setup.lanes, lane => {
       if @is_stale(start, end) { return cut_off }
@@ -266,7 +271,8 @@ fn random_run(edit rng: random.Rng) -> Run {
     if rng.below(8) == 0 { speed = rng.below(10) - 3 }
     elapsed = if rng.below(30) == 0 { 10 } else { 1 + rng.below(9) }
     if rng.below(25) == 0 {
-      run.splices.push(Splice { time: time + rng.below(elapsed), roll: u64(rng.below(3)) })
+      used: Int? = if rng.below(2) == 0 { none } else { rng.below(2000) }
+      run.splices.push(Splice { time: time + rng.below(elapsed), roll: u64(rng.below(3)), used })
     }
 
     if run.setup.coater_at is not none and rng.below(if elapsed == 10 { 3 } else { 25 }) == 0 {
@@ -292,6 +298,11 @@ fn random_run(edit rng: random.Rng) -> Run {
   }
 
   run
+}
+
+pub fn push_splice(edit aligner: Aligner, splice: Splice) {
+  used = splice.used else return aligner.push_splice(splice.time, splice.roll)
+  aligner.push_splice_used(splice.time, splice.roll, used)
 }
 
 type Push = count(Count) | reading(Reading) | splice(Splice) | change(Change)
@@ -325,7 +336,7 @@ fn Run.actual(self, edit rng: random.Rng, has_late_pushes: Bool) -> List<Stretch
     match push {
       :count(count) => aligner.push_count(count.time, u32.wrap(first.count + count.net))
       :splice(splice) if has_late_pushes and rng.below(4) > 0 => kept.push(splice)
-      :splice(splice) => aligner.push_splice(splice.time, splice.roll)
+      :splice(splice) => push_splice(edit aligner, splice)
       :change(change) if has_late_pushes and rng.below(4) > 0 => kept_changes.push(change)
       :change(change) => aligner.push_change(change.time, change.recipe)
       :reading(r) => aligner.push_reading(r.time, Int(r.gauge), r.lane, r.weight)
@@ -334,7 +345,7 @@ fn Run.actual(self, edit rng: random.Rng, has_late_pushes: Bool) -> List<Stretch
     cut_to = stretches.last().map(last => last.run_start + last.end - last.start) else 0
     kept.retain(splice => {
       is_due = @marks(splice, cut_to, cut_to + @setup.segment_length) or rng.below(300) == 0
-      if is_due { aligner.push_splice(splice.time, splice.roll) }
+      if is_due { push_splice(edit aligner, splice) }
       not is_due
     })
 
@@ -347,7 +358,7 @@ fn Run.actual(self, edit rng: random.Rng, has_late_pushes: Bool) -> List<Stretch
     if rng.below(4) == 0 and aligner.next_stretch() is some(stretch) { stretches.push(stretch) }
   }
 
-  for splice in kept.reversed() { aligner.push_splice(splice.time, splice.roll) }
+  for splice in kept.reversed() { push_splice(edit aligner, splice) }
   for change in kept_changes.reversed() { aligner.push_change(change.time, change.recipe) }
   aligner.finish()
   while aligner.next_stretch() is some(stretch) { stretches.push(stretch) }

@@ -11,8 +11,8 @@ import ../core/recipe { Bounds, LaneLimits, Limits, NumberedRecipe, Recipe }
 import ../core/roller { Encoder }
 import ../core/setup { Setup }
 import ./model {
-  Change, Count, Reading, Run, Splice, Switch, cut_off, first, is_changeover, random_recipe,
-  random_start, segment, weigh, with_random_coater,
+  Change, Count, Reading, Run, Splice, Switch, cut_off, first, first_position, is_changeover,
+  is_possible, push_splice, random_recipe, random_start, segment, weigh, with_random_coater,
 }
 
 const before_all_foil = -1_000_000
@@ -49,6 +49,10 @@ type Case =
   | splice_in_foil_handed_out
   | weighed_foil_cut_off
   | finish_in_foil_handed_out
+  | length_of_new_roll
+  | length_of_too_late_splice
+  | length_of_first_roll
+  | length_of_roll_with_foil
   | change_with_same_time
   | change_after_rollback
   | change_behind_start
@@ -150,7 +154,8 @@ fn Model.reading(edit self, reading: Reading) -> Answer {
 fn Model.splice(edit self, splice: Splice) -> Answer {
   @run.splices.push(splice)
   if splice.time > @latest_time() { return :problem(:early_splice) }
-  if splice.time >= @settled_time() { return :done }
+  answer: Answer = if is_possible(splice.used else 0) { :done } else { :problem(:bad_used) }
+  if splice.time >= @settled_time() { return answer }
 
   age = @last_count().time - splice.time
   if splice.time < first.time {
@@ -168,7 +173,7 @@ fn Model.splice(edit self, splice: Splice) -> Answer {
       @cases.add(:late_splice_put_before_newer_one)
     }
 
-    return :done
+    return answer
   }
 
   if @late.any((i, _) => @run.splices[i].time > splice.time >= first.time) {
@@ -322,13 +327,22 @@ fn Model.cut(edit self) -> Bool {
   if start < 0 { @cases.add(:splice_behind_start) }
   newest = joints.last_where(joint => joint.at <= start and joint.splice.time >= first.time)
   roll = newest?.splice.roll else first.roll
-  earlier = @cuts.filter(cut => cut.roll == roll).sum(cut => cut.end - cut.start)
+  stopped_at = @cuts.last_where(cut => cut.roll == roll).map(cut => cut.used + cut.end - cut.start)
+  if newest is some(joint) and joint.splice.used is some(used) and is_possible(used) {
+    if stopped_at is none {
+      @cases.add(if roll == first.roll { :length_of_first_roll } else { :length_of_new_roll })
+      if joint.low == before_all_foil { @cases.add(:length_of_too_late_splice) }
+    } else if joint.at == start {
+      @cases.add(:length_of_roll_with_foil)
+    }
+  }
+
   margin = @run.setup.splice_margin
   is_stale = joints.any(joint => max(start, joint.low) < min(end, joint.weighed_to))
   if is_stale { @cases.add(:weighed_foil_cut_off) }
   @cuts.push(Cut {
     roll,
-    used: earlier + if roll == first.roll { first.used } else { 0 },
+    used: stopped_at else first_position(newest?.splice),
     start,
     end,
     is_near_splice: joints.any(joint => joint.low - margin <= end and start <= joint.high + margin),
@@ -391,7 +405,7 @@ fn answer_of(edit aligner: Aligner, call: Call) -> Answer {
     match call {
       :count(count) => aligner.push_count(count.time, u32.wrap(first.count + count.net))
       :reading(r) => aligner.push_reading(r.time, Int(r.gauge), r.lane, r.weight)
-      :splice(splice) => aligner.push_splice(splice.time, splice.roll)
+      :splice(splice) => push_splice(edit aligner, splice)
       :change(change) => aligner.push_change(change.time, change.recipe)
       :finish => aligner.finish()
       :next_stretch => return :stretch(aligner.next_stretch() else return :no_stretch)
@@ -445,12 +459,22 @@ fn random_reading(edit rng: random.Rng, setup: Setup, now: Int) -> Reading {
   reading
 }
 
+// Half of them give a length, and some of those are at or beyond its limits.
+fn random_splice(edit rng: random.Rng, time: Int) -> Call {
+  odd = [Int.min_value(), -1, 0, 1_000_000_000_000_000, 1_000_000_000_000_001, Int.max_value()]
+  used: Int? = match rng.below(6) {
+    0 => odd[rng.below(6)]
+    1 | 2 => rng.below(2000)
+    else => none
+  }
+
+  :splice(Splice { time, roll: u64(rng.below(4)), used })
+}
+
 // Splices come in bursts, so that they often tie or overtake each other.
 fn random_splices(edit rng: random.Rng, setup: Setup, now: Int) -> List<Call> {
   around = now + 10 - rng.below(2 * setup.max_delay + 30)
-  List.filled_by(1 + rng.below(3), _ => {
-    Call.splice(Splice { time: around + rng.below(6), roll: u64(rng.below(4)) })
-  })
+  List.filled_by(1 + rng.below(3), _ => random_splice(edit rng, around + rng.below(6)))
 }
 
 // So do changes, and a few have a bad recipe.
@@ -509,7 +533,7 @@ fn random_calls(edit rng: random.Rng, setup: Setup) -> List<Call> {
     if net > 40 and rng.below(30) == 0 {
       calls.grow_by(4, :next_stretch)
       calls.push(:count(Count { time: now + 10, net: net - 35 }))
-      calls.push(:splice(Splice { time: now + 10, roll: u64(rng.below(4)) }))
+      calls.push(random_splice(edit rng, now + 10))
       now += 20
     }
 
@@ -522,9 +546,20 @@ fn random_calls(edit rng: random.Rng, setup: Setup) -> List<Call> {
 
       for _ in 0..3 {
         time = now - ten_minutes + 1 - rng.below(3)
-        calls.push(:splice(Splice { time, roll: u64(rng.below(4)) }))
+        calls.push(random_splice(edit rng, time))
         calls.push(:change(Change { time, recipe: random_recipe(edit rng, setup.lanes) }))
       }
+    }
+
+    // It stands for longer, and only then is the part-used roll that it's now on keyed in.
+    if rng.below(200) == 0 {
+      splice = Splice { time: now, roll: u64(10 + tick), used: rng.below(2000) }
+      for _ in 0..5 {
+        now += ten_minutes / 4
+        calls.push(:count(Count { time: now, net }))
+      }
+
+      calls.push(:splice(splice))
     }
 
     if rng.below(collects_one_in) == 0 { calls.grow_by(2, :next_stretch) }
