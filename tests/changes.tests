@@ -292,3 +292,20 @@ test "a change from before the run has a changeover, and changes no recipe" {
   expect line.finish()
     == ["101 #0 changeover 0-14", "101 #0 good 14-220", "101 #0 missing_gauge 220-300"]
 }
+
+test "a part-used roll's positions carry on through a change" {
+  var line = Line { heavy_from: 1_000_000 }
+  line.run_until(100 * second)
+  line.aligner.push_splice_used(100 * second, 102, 250 * meter)
+  line.run_until(127_500_000)
+  line.aligner.push_change(127_500_000, NumberedRecipe { number: 7, lanes: [light] })
+  expect line.finish() == [
+    "101 #0 good 0-99",
+    "101 #0 splice 99-100",
+    "102 #0 splice 250-251",
+    "102 #0 good 251-270.5",
+    "102 #7 changeover 270.5-273.5",
+    "102 #7 good 273.5-369.5",
+    "102 #7 missing_gauge 369.5-450",
+  ]
+}

@@ -593,6 +593,33 @@ test "the aligner answers each call as the model does, whatever goes wrong" (see
   expect aligner.next_stretch() is none
 }
 
+fn without_length(call: Call) -> Call {
+  if call is :splice(splice) { :splice(Splice { ..splice, used: none }) } else { call }
+}
+
+test "a splice's length changes nothing but where stretches lie on their rolls" (seed: u64) {
+  var rng = random.new(seed)
+  setup = random_setup(edit rng)
+  run = random_start(edit rng, setup)
+  var aligner = run.new_aligner(), plain = run.new_aligner()
+  var plain_ends = Map.of_pairs([(first.roll, Int(first.used))])
+  for call in random_calls(edit rng, setup) {
+    expected: Answer = match answer_of(edit aligner, call) {
+      :problem(:bad_used) => :done
+      :stretch(stretch) => {
+        // With no lengths, a roll's positions just count its foil.
+        start = plain_ends.get(stretch.roll) else 0
+        end = start + stretch.end - stretch.start
+        plain_ends[stretch.roll] = end
+        :stretch(Stretch { ..stretch, start, end })
+      }
+      other => other
+    }
+
+    expect answer_of(edit plain, without_length(call)) == expected
+  }
+}
+
 // The model's gauges are always real ones, and its runs are short.
 test "the random runs have every hard case, grade and problem that the model knows" {
   var rng = random.new(1), cases = Set<Case>(), grades = Set<Grade>(), problems = Set<Problem>()
