@@ -61,6 +61,7 @@ enum class Problem : coatline_Problem {
   bad_recipe = coatline_Problem_bad_recipe,
   early_change = coatline_Problem_early_change,
   late_change = coatline_Problem_late_change,
+  bad_used = coatline_Problem_bad_used,
 };
 
 struct Segment {
@@ -116,8 +117,11 @@ class Aligner {
     return push(coatline_try_Aligner_push_reading, time, static_cast<int64_t>(gauge), lane, weight);
   }
 
-  [[nodiscard]] std::optional<Problem> push_splice(int64_t time, uint64_t roll) {
-    return push(coatline_try_Aligner_push_splice, time, roll);
+  // `used` is how much of the roll had gone. Its positions begin there, if it's new to the run.
+  [[nodiscard]] std::optional<Problem> push_splice(int64_t time, uint64_t roll,
+                                                   std::optional<int64_t> used = std::nullopt) {
+    coatline_IntOrNone raw{used.has_value(), used.value_or(0)};
+    return push(coatline_try_Aligner_push_splice_used, time, roll, raw);
   }
 
   [[nodiscard]] std::optional<Problem> push_change(int64_t time, const Recipe &recipe) {

@@ -210,6 +210,7 @@ void test_names_match_the_library() {
   EXPECT_NAME(Problem, bad_recipe);
   EXPECT_NAME(Problem, early_change);
   EXPECT_NAME(Problem, late_change);
+  EXPECT_NAME(Problem, bad_used);
 }
 
 // It gives a problem, and yet changes what's handed out.
@@ -227,6 +228,30 @@ void test_late_splice_still_counts() {
     EXPECT(stretch.segments[0].grade == Grade::splice);
   }
   EXPECT(aligner.next_stretch().value().segments[0].grade == Grade::missing_gauge);
+}
+
+// The run starts 30 m into roll 101 and is spliced to it at once, so a length of 0 isn't like none.
+void test_splice_gives_a_used_length() {
+  constexpr int64_t most = 1'000'000'000'000'000;
+  const struct {
+    std::optional<int64_t> used;
+    std::optional<Problem> problem;
+    int64_t start;
+  } cases[] = {{std::nullopt, std::nullopt, 30 * meter},
+               {0, std::nullopt, 0},
+               {250 * meter, std::nullopt, 250 * meter},
+               {most, std::nullopt, most},
+               {-1, Problem::bad_used, 30 * meter},
+               {most + 1, Problem::bad_used, 30 * meter}};
+  for (const auto &[used, problem, start] : cases) {
+    Aligner aligner(example_line(), {0, 0, 101, 30 * meter});
+    EXPECT(aligner.push_splice(0, 101, used) == problem);
+    EXPECT(run_example(aligner, 0, 84) == "sg");
+    aligner.finish();
+    Stretch stretch = aligner.next_stretch().value();
+    EXPECT(stretch.run_start == 2 * meter);
+    EXPECT(stretch.start == start + 2 * meter && stretch.end == start + 3 * meter);
+  }
 }
 
 void test_unknown_gauge_changes_nothing() {
@@ -282,6 +307,7 @@ void test_no_push_throws() {
       (void)aligner.push_count(now += second, count += 1000);
       if (random() % 100 == 0) (void)aligner.push_count(odd(), odd());
       if (random() % 10 == 0) (void)aligner.push_splice(odd(), odd());
+      if (random() % 10 == 0) (void)aligner.push_splice(odd(), odd(), odd());
       if (random() % 5 == 0) {
         LaneLimits limits = random() % 2 ? light : LaneLimits{{odd(), odd()}, {odd(), odd()}};
         Recipe recipe{random(), {}};
@@ -588,6 +614,7 @@ int main() {
   test_bad_pushes_leave_the_run_going();
   test_names_match_the_library();
   test_late_splice_still_counts();
+  test_splice_gives_a_used_length();
   test_unknown_gauge_changes_nothing();
   test_change_of_recipe();
   test_no_push_throws();
