@@ -629,6 +629,14 @@ export fn Aligner.next_stretch(edit self) -> Stretch? {
       and every move in @unsettled.items() { beyond < min(move.from, move.to) }
   }
 
+  // **No gaps or overlaps,** whatever lengths the splices give. Only a roll's first stretch can be
+  // moved, and only to a length that was pushed for that roll during the run.
+  claim if result is some(stretch) and stretch.start != (old @rolls).used_of(stretch.roll) {
+    not (old @rolls).has_piece_of(stretch.roll) and any report in @reports + @late_reports {
+      report.roll == stretch.roll and report.used == stretch.start and report.time >= @start.time
+    }
+  }
+
   // **One recipe,** which is that of the newest change that's placed at or before it.
   claim if result is some(stretch) {
     stretch.recipe == @schedule.current.recipe.number
