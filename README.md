@@ -82,7 +82,7 @@ int main() {
 |-|-|
 | `push_count(time, count)` | At a steady rate, even during a stop. The counter has 32 bits, and may wrap or run backward. |
 | `push_reading(time, gauge, lane, weight)` | For each reading, in any order. While a gauge is faulty or calibrating, push nothing for it. |
-| `push_splice(time, roll)` | When a roll is joined on at the splicing point. |
+| `push_splice(time, roll)` | When a roll is joined on at the splicing point. If it's part used, add that length: `push_splice(time, roll, used)`. |
 | `push_change(time, recipe)` | When the coater goes over to another product. |
 | `next_stretch()` | After each count, until it gives nothing. A stretch comes `max_delay` after its end passes the last gauge, or later if the line is wound far back. |
 | `finish()` | When the run ends. `next_stretch` then gives the foil that's still in the line. |
@@ -104,8 +104,8 @@ the run and start another. A bad setup throws. [NOTES.md](NOTES.md) has the fine
 
 ### Splices
 
-A splice may trail the counts by more than `max_delay`. It returns no problem, and gives just the
-stretches that it would have given in time, if all of these hold:
+A splice may trail the counts by more than `max_delay`. It returns just what it would have in time,
+and gives the same stretches, if all of these hold:
 
 - Its time isn't before the run's start.
 - Its time is at most ten minutes before the last accepted count.
@@ -120,6 +120,26 @@ A splice that's more than `max_delay` plus `max_count_gap` ahead of the last acc
 **it can't be withdrawn**. If its time was wrong, push the splice again with the right one, or the
 real joint is graded like any other foil. The wrong one still marks a joint and starts its roll when
 its time comes, or else marks the end of the run.
+
+### Part-used rolls
+
+A splice may say how much of its roll has been used, so that the records match the supplier's map:
+
+```cpp
+log(aligner.push_splice(100 * second, /*roll=*/102, /*used=*/250 * meter));
+```
+
+On the line above, roll 102's first stretch is then 250–251 m, and begins at 100 m of the run. The
+length changes only each stretch's `start` and `end`. Segments are still measured from the splice.
+
+- A late splice keeps its length. After `late_splice`, it applies where the new roll starts.
+- A splice that names no foil, as when it loses a tie or is from before the run, moves no roll.
+- The length may be from 0 to a million kilometers. With any other, the splice still counts, as if
+  it gave none, and returns `bad_used`. `finished`, `late_splice` and `early_splice` come first.
+- **A roll that already has foil in this run carries on from where it stopped.** A length for it has
+  no effect and returns no problem. To follow it would leave a gap or an overlap on the roll.
+
+In coatline.h, the call that takes a length is `push_splice_used`.
 
 ### Changing the product
 
@@ -215,9 +235,13 @@ changes that were pushed. The claims are in [coatline.stet](coatline.stet).
 - **The counter never wraps unseen.** A count is accepted only if just one distance fits both it and
   `max_speed`, however long the counts were down.
 - **No gaps or overlaps.** The first stretch starts at the run's start, or at a splice behind it.
-  Each of the others starts where the last one ended, both in the run and on its roll, and all have
-  a segment for every lane. After `finish`, they reach the line's last position. A stretch is a full
-  `segment_length` unless a splice, a change or the end of the run cuts it short.
+  Each of the others starts where the last one ended. So does each of a roll's stretches on that
+  roll, after its first, whatever lengths the splices give. All have a segment for every lane. After
+  `finish`, they reach the line's last position. A stretch is a full `segment_length` unless a
+  splice, a change or the end of the run cuts it short.
+- **Where a roll begins.** Its first stretch starts at the length that was pushed with the splice
+  that names that foil, even a late one. If that gave none, or a bad one, it starts at 0, or at the
+  start's `used` for the run's first roll.
 - **Never good with a missing gauge or a splice.** Grades follow the table above. A stretch that's
   handed out as good is clear of where the counts put every splice that has been pushed, even a
   late one. No splice is made up or forgotten, and each marks just the foil that NOTES.md says,
@@ -227,8 +251,8 @@ changes that were pushed. The claims are in [coatline.stet](coatline.stet).
   line was at its time, and one after the last count at the line's last position. One that returns
   `late_splice` is placed as far as the counts that were at least `max_delay` old had taken the
   line. The counts put any splice that's still waiting beyond the stretch.
-- **A late splice that meets the three conditions** returns no problem, is placed and marks foil by
-  the same rule as one in time, and is clear of all the foil that had been handed out.
+- **A late splice that meets the three conditions** returns no problem but `bad_used`, is placed and
+  marks foil by the same rule as one in time, and is clear of all the foil that had been handed out.
 - **Never good in a changeover, or by the wrong recipe.** A segment that's handed out as good is
   within its lane's limits in the recipe that was in force when its foil first passed the coater.
   Each change that has been pushed, even a late one, was made after that foil was coated, or at
@@ -256,16 +280,18 @@ The proofs stop here:
   of it that's still to be handed out is good.
 - They place a change by the counts alone. If coated foil is wound back and cut off, the foil that
   replaces it counts as coated when that was. It's graded `splice`.
-- A roll's positions count the foil that was handed out under its name. After a splice that was
-  too late, or was in foil that had been handed out, they're short of the true distance from the
-  roll's start.
+- A roll's positions count the foil that was handed out under its name, from where it began. After
+  a splice that was too late, or was in foil that had been handed out, they're short of the true
+  distance from the roll's start.
 
 ## What's only tested
 
 - That a whole run with late splices or changes gives the very stretches that it would with them in
   time. The claims are about one run, and don't compare two.
-- Ties: which of two splices with the same time names the roll, which of two changes names the
-  recipe, and which of two readings is kept.
+- That a run gives the same answers without its splices' lengths, apart from `bad_used` and each
+  stretch's `start` and `end`.
+- Ties: which of two splices with the same time names the roll and gives its length, which of two
+  changes names the recipe, and which of two readings is kept.
 - That the rule for refusing counts keeps out a counter that has jumped for good, and lets in one
   that comes back, in [core/roller.tests](core/roller.tests).
 - The C++ class, in [hosts/cpp/tests.cpp](hosts/cpp/tests.cpp): that no push throws, its use from
