@@ -224,33 +224,35 @@ room of one. Destroying an aligner gives back all its memory.
 These hold for any order of calls, and are stated in terms of the counts, readings, splices and
 changes that were pushed. The claims are in [coatline.stet](coatline.stet).
 
-- **The same stretch.** Each of a segment's three weights is the mean of the usable readings that
-  were taken for that lane and gauge while that stretch was under the gauge, and of no others. The
-  coats are those weights less the bare one. No usable reading is left out: each spot has its
-  earliest one, and none is still waiting when the stretch is handed out. Where a splice that has
-  been pushed cut off weighed foil, there are no weights at all.
+- **The same stretch.** Each weight is the mean, by length, of the usable readings that its gauge
+  took of that lane and stretch, and of no others. Each spot counts once, by its earliest usable
+  reading. The coats are the wet and dry weights less the bare one. Where a splice that has been
+  pushed cut off weighed foil, there are no weights at all. A reading is *usable* if it was
+  accepted, is of fresh foil, and falls between two counts that went up and are at most
+  `max_count_gap` apart.
 - **A stopped line adds no length.** A count that hasn't changed moves nothing and places no
   readings, the position depends only on the net count, and no foil is handed out while the last
   count has it on its roll.
 - **The counter never wraps unseen.** A count is accepted only if just one distance fits both it and
   `max_speed`, however long the counts were down.
 - **No gaps or overlaps.** The first stretch starts at the run's start, or at a splice behind it.
-  Each of the others starts where the last one ended. So does each of a roll's stretches on that
-  roll, after its first, whatever lengths the splices give. All have a segment for every lane. After
+  Each of the others starts where the last one ended. On each roll, too, a stretch starts where that
+  roll's last one ended, whatever lengths the splices give. All have a segment for every lane. After
   `finish`, they reach the line's last position. A stretch is a full `segment_length` unless a
   splice, a change or the end of the run cuts it short.
 - **Where a roll begins.** Its first stretch starts at the length that was pushed with the splice
   that names that foil, even a late one. If that gave none, or a bad one, it starts at 0, or at the
   start's `used` for the run's first roll.
-- **Never good with a missing gauge or a splice.** Grades follow the table above. A stretch that's
-  handed out as good is clear of where the counts put every splice that has been pushed, even a
-  late one. No splice is made up or forgotten, and each marks just the foil that NOTES.md says,
-  whether it's in time, late, too late or still waiting at `finish`.
+- **Never good with a missing gauge or a splice.** Grades follow the table above, counting only
+  usable readings. A stretch that's handed out as good is clear of where the counts put every splice
+  that has been pushed, even a late one. No splice is made up or forgotten, and each marks just the
+  foil that NOTES.md says, whether it's in time, late, too late or still waiting at `finish`.
 - **The right roll.** All of a stretch is from the roll of the run's newest splice, by its time,
   that was placed at or before it, or else from the run's first roll. A splice is placed where the
-  line was at its time, and one after the last count at the line's last position. One that returns
-  `late_splice` is placed as far as the counts that were at least `max_delay` old had taken the
-  line. The counts put any splice that's still waiting beyond the stretch.
+  counts put the line at its time, or at the line's last position if it's still waiting at `finish`.
+  One that returns `late_splice` is placed at the farthest that the line had got by the counts that
+  are at least `max_delay` old. By the counts so far, any splice that's still waiting is beyond the
+  stretch.
 - **A late splice that meets the three conditions** returns no problem but `bad_used`, is placed and
   marks foil by the same rule as one in time, and is clear of all the foil that had been handed out.
 - **Never good in a changeover, or by the wrong recipe.** A segment that's handed out as good is
@@ -261,7 +263,7 @@ changes that were pushed. The claims are in [coatline.stet](coatline.stet).
   at or before it, or else the run's first recipe, and each lane is graded by its own limits in
   that. No change is made up, or lost except to one with the same time. Each has the place and the
   changeover that are given above, whether it's in time, late, too late or still waiting at
-  `finish`. The counts put any change that's still waiting beyond the stretch.
+  `finish`. By the counts so far, any change that's still waiting is beyond the stretch.
 - **Which problem each push returns,** if any. None is late unless it's from before the run, or
   trails the last count by more than `max_delay`. A reading or a change that's refused changes
   nothing.
@@ -270,7 +272,12 @@ changes that were pushed. The claims are in [coatline.stet](coatline.stet).
 The proofs stop here:
 
 - They know the line only from its counts. They take its speed as steady between two counts, and
-  the setup's distances as true.
+  the setup's distances as true. So a splice in a gap in the counts is placed by a guess. The foil
+  of that gap is graded `splice`, but some of it may have the wrong roll's name.
+- **A reading between two equal counts isn't usable, even if the line is moving.** So if you push
+  counts faster than the counter changes, as in a crawl, readings are dropped with no problem. Sound
+  foil can then be `missing_gauge`, and foil whose bad readings were dropped can be `good`.
+  [REVIEWS.md](REVIEWS.md) lists this as a bug.
 - They speak of a stretch as it's handed out. It can be good though a splice that's pushed
   afterward, too late, was in it, or though it's later wound back and cut off or spliced. The same
   goes for a change that's pushed afterward, too late.
@@ -280,9 +287,10 @@ The proofs stop here:
   of it that's still to be handed out is good.
 - They place a change by the counts alone. If coated foil is wound back and cut off, the foil that
   replaces it counts as coated when that was. It's graded `splice`.
-- A roll's positions count the foil that was handed out under its name, from where it began. After
-  a splice that was too late, or was in foil that had been handed out, they're short of the true
-  distance from the roll's start.
+- A roll's positions count the foil that was handed out under its name, from where it began. That
+  may not be the true distance from the roll's start. They can be off for the rest of the roll after
+  a splice that was too late, in a gap in the counts or in foil that had been handed out. They also
+  leave out foil that was cut off or used elsewhere before the roll was spliced in again.
 
 ## What's only tested
 
@@ -291,7 +299,8 @@ The proofs stop here:
 - That a run gives the same answers without its splices' lengths, apart from `bad_used` and each
   stretch's `start` and `end`.
 - Ties: which of two splices with the same time names the roll and gives its length, which of two
-  changes names the recipe, and which of two readings is kept.
+  changes names the recipe, and which of two readings is kept. All the changes that are still
+  waiting at `finish` count as a tie.
 - That the rule for refusing counts keeps out a counter that has jumped for good, and lets in one
   that comes back, in [core/roller.tests](core/roller.tests).
 - The C++ class, in [hosts/cpp/tests.cpp](hosts/cpp/tests.cpp): that no push throws, its use from
