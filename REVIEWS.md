@@ -73,3 +73,73 @@ that a longer stop only costs an entry for each new roll number.
   late. The largest and smallest times and lengths, and the largest roll number and run-in.
 - Eight hours of eight lanes, in 4 s and 10 MB. 10,000 lanes, 100,000 splices with one time, and
   1,000 early ones. Aligners on eight threads at once, among bad setups that throw.
+
+## 2027-01-07, second review, at 497a560
+
+The code is the same, so the bug and the gaps above still stand. I looked at other setups, tied
+readings, the encoder's limits and the edges of a run, again from C++. The cases use README.md's
+example line, with its coater and run-in, unless they say otherwise.
+
+### Bug: of readings that share a time, the lightest is kept, so heavy foil is graded good
+
+Readings share a time when a gauge sends several under one stamp, or is faster than the clock's
+tick. No call below returns a problem.
+
+- **Exact input.** Push a count every 0.1 s for 180 s, and readings every 10 ms with their times
+  rounded down to 50 ms. Bare is 40,000 and dry is 220,000. The five wet readings of each stamp are
+  353,000, 357,000, 351,000, 355,000 and 349,000, in that order.
+  - Right: 0–100 m is `out_of_limits`, with a wet coat of 313,000. That's the answer by the first
+    reading of each stamp, and by the mean of all five. With exact times the program gives 312,980.
+  - Seen: all of it is `good`, with a wet coat of 309,000.
+- **Ordinary noise.** Each gauge reads 1,000 times a second with 1% of normal noise, and the clock
+  ticks every 10 ms. With exact times, or just the first reading of each tick, both of these are
+  graded rightly.
+  - A wet coat of 313,000 is reported as about 308,200, and all 98 stretches are `good`.
+  - One of 292,000 is reported as about 287,500, and all 98 are `out_of_limits`.
+
+Why it's wrong: NOTES.md says that the second reading of a spot is dropped, but here the first is
+dropped and the fifth is kept. Neither it nor README.md says that the lightest wins, or that each
+reading needs a time of its own. The choice looks deliberate, so that the order of pushes doesn't
+matter. But it always errs to the light side, so it doesn't average out over a stretch or a roll.
+
+### More known gaps that could hurt, for the owner to decide
+
+README.md or NOTES.md allows each of these. I ran each one.
+
+1. **A counter that's reset in an outage, as by a power cut, passes bad foil with no problem.** The
+   line stops at 100 m, and the counts are down for a minute and come back from 0. It's taken as a
+   rollback of 100 m. The foil at 30–90 m has a dry coat of 110,000, and is reported `good` with
+   180,000. The run's 440 m are reported as 340 m. This needs a count that was within `max_speed`
+   times the outage of 0, as it is early in a run that begins at 0.
+2. **An encoder that counts down as the foil goes forward gives nothing, and no problem.** 300 m
+   give no stretch, even after `finish`. README.md's "may wrap or run backward" can be read as
+   allowing such an encoder.
+3. **A gauge can skip almost twice `max_reading_gap` in good foil.** With a reading every centimeter,
+   the dry gauge skips 20.76–21.24 m, and both stretches are `good`. The same 48 cm inside one
+   stretch is `missing_gauge`.
+4. **A bare patch can be averaged into good foil.** With segments of 10 m, as in the demo, one with
+   20 cm of no coat is `good`, with coats of 294,000 and 176,400.
+5. **A change that's made while the counts are down is lost unless it's pushed again.** The counts
+   are down from 100 s to 110 s. A change at 105 s returns `early_change`, and a caller that only
+   logs problems, as both examples do, grades the rest of the run by the old recipe.
+6. **A splice or a change from 1 µs before the start doesn't name the roll or the recipe.** They
+   return `late_splice` and `late_change`, which README.md says still count. The whole run keeps the
+   start's roll and recipe, and is graded `good`. This can hit a restart during a roll change.
+7. **A splice can't be corrected to an earlier time and another roll.** Roll 201 is keyed in at
+   110 s by mistake, and then roll 102 is pushed stamped 100 s. There's no problem. Roll 102 gets
+   10 m, and the rest of it is `good` as roll 201.
+8. **Small faults in the counts cost the 80 m in the line.** One bad count and then a second of
+   silence give `position_lost`. So does README.md's freeze of 30 ms.
+
+### Tried, with nothing wrong
+
+- 3,000 random runs on random setups, built from a known foil in which a splice cuts off what was
+  wound back. They had encoders of up to 2²³ counts a turn, uneven times, gauges 1 µm from the
+  coater, segments from 7 cm to longer than the line, and margins, run-ins and delays from 0 up.
+  All 1,861,085 stretches had the right roll, place and recipe, and every good one the right coats.
+- Each of those again with times since 1970, another first count, the lanes reversed, pushes delayed
+  by up to `max_delay`, and stretches taken seldom or only at the end. The answers were the same.
+- Thirty days of one lane, with late splices and changes, in 7 s and a steady 3 MB. An hour at 1,000
+  counts a second took 59 MB, as README.md says.
+- An aligner that's made, used and destroyed on different threads, and a bad first recipe, under
+  valgrind. Changes with no lanes and with a million. README.md's example, as it's printed.
