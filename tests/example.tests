@@ -38,16 +38,19 @@ type Line {
   aligner: Aligner = Aligner.new(example, on_roll_101),
   time: Int = 0,
   millimeters: Int = 0,
+  // What the first two gauges read.
+  bare: Int = 40_000,
+  wet: Int = 340_000,
   stretches: List<Stretch> = [],
 }
 
-// Each tick has a count and three good readings, and then takes the stretches that are ready.
+// Each tick has a count and three readings, and then takes the stretches that are ready.
 fn Line.run_until(edit self, time: Int, meters_per_second: Int = 1) {
   while @time < time {
     @time += tick
     @millimeters += 100 * meters_per_second
     @aligner.push_count(@time, u32.wrap(@millimeters))
-    for (gauge, weight) in [(Gauge.bare, 40_000), (:wet, 340_000), (:dry, 220_000)] {
+    for (gauge, weight) in [(Gauge.bare, @bare), (Gauge.wet, @wet), (:dry, 220_000)] {
       @aligner.push_reading(@time, Int(gauge), 0, weight)
     }
 
@@ -59,12 +62,15 @@ fn Line.collect(edit self) {
   while @aligner.next_stretch() is some(stretch) { @stretches.push(stretch) }
 }
 
-// Ends the run, and gives the roll, the meters and the grade of each series of like stretches.
 fn Line.finish_at(edit self, time: Int) -> List<Text> {
   @run_until(time)
   @aligner.finish()
   @collect()
+  @report()
+}
 
+// Gives the roll, the meters and the grade of each series of like stretches.
+fn Line.report(self) -> List<Text> {
   var report = List<Text>(), start = 0
   for i, stretch in @stretches {
     (roll, grade) = kind_of(stretch)
@@ -357,4 +363,55 @@ test "a count that freezes for 30 ms loses the run, unless it's left unpushed" {
   expect problem_after_freeze(2, pushes_stale_counts: true) is none
   expect problem_after_freeze(3, pushes_stale_counts: true) == :position_lost
   expect problem_after_freeze(each(3, 150), pushes_stale_counts: false) is none
+}
+
+// Runs at a steady speed, with two counts pushed for each millimeter. The wet and the dry gauge
+// find no coat at the times in `uncoated`.
+fn crawl(until: Int, count_every: Int, read_every: Int, uncoated: [(Gauge, Int)] = []) -> Line {
+  var line = Line {}
+  for time in 0..=until by count_every {
+    if time > 0 { line.aligner.push_count(time, u32(time / (2 * count_every))) }
+    if time % read_every == 0 {
+      for (gauge, usual) in [(Gauge.bare, 40_000), (:wet, 340_000), (:dry, 220_000)] {
+        weight = if uncoated.has((gauge, time)) { 40_000 } else { usual }
+        line.aligner.push_reading(time, Int(gauge), 0, weight)
+      }
+    }
+
+    line.collect()
+  }
+
+  line
+}
+
+test "an uncoated patch is found when counts come faster than they change" {
+  line = crawl(360 * second, 1000, 101_000, [(:wet, 61_004_000), (:dry, 200_990_000)])
+  expect line.report() == ["101 0-20 good", "101 20-21 out_of_limits", "101 21-99 good"]
+  patch = line.stretches[20].segments[0]
+  expect patch.wet_coat == 284_850 and patch.dry_coat == 170_910
+}
+
+test "sound foil is good when counts come faster than they change" {
+  expect crawl(360 * second, 1000, tick).report() == ["101 0-99 good"]
+  expect crawl(1802 * second, 10_000, tick).report() == ["101 0-10 good"]
+}
+
+test "the spot where the line stops keeps its earliest reading" {
+  var line = Line {}
+  line.run_until(100_500_000)
+  line.wet = 40_000
+  line.run_until(160_500_000, 0)
+  line.wet = 340_000
+  expect line.finish_at(300 * second)[0] == "101 0-160 good"
+  expect line.stretches[90].segments[0].wet_coat == 300_000
+}
+
+test "the spot where the line turns back keeps its earliest reading" {
+  var line = Line {}
+  line.run_until(100_400_000)
+  line.wet = 40_000
+  line.run_until(100_500_000)
+  line.wet = 340_000
+  line.run_until(101 * second, -1)
+  expect line.finish_at(300 * second)[1] == "101 90-91 out_of_limits"
 }
