@@ -123,11 +123,14 @@ pub spec fn is_placed(sample: Sample, reading: Reading, move: Move, distance: Le
     and sample.weight == reading.weight
 }
 
+// Whether `time` is in `move`, outside a gap in the counts, and the line had never been farther.
+spec fn is_fresh(time: Int, move: Move) -> Bool {
+  move.has(time) and not move.is_blind and move.position_at(time) >= move.farthest
+}
+
 // Whether a reading that was taken at `time` counts, and the line was at `position` just then.
 pub spec fn lands_at(time: Int, moves: [Move], position: Int) -> Bool {
-  any move in moves {
-    move.has(time) and move.reading_position(time) is some(at) and at == position
-  }
+  any move in moves { is_fresh(time, move) and move.position_at(time) == position }
 }
 
 // Whether `weight` is from the lightest to the heaviest of the readings that were taken while the
@@ -173,11 +176,9 @@ spec fn is_kept(
   start: Int,
 ) -> Bool {
   every move in moves {
-    if move.has(reading.time)
-        and move.reading_position(reading.time) is some(at)
-        and at - distance >= start {
+    if is_fresh(reading.time, move) and move.position_at(reading.time) - distance >= start {
       any sample in samples {
-        sample.position == at - distance
+        sample.position == move.position_at(reading.time) - distance
           and is_read_by(reading.time, sample, readings, moves, distance)
       }
     }

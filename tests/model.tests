@@ -59,14 +59,14 @@ pub fn Run.place(self, time: Int) -> Place {
   }
 }
 
-// The first weight that a gauge read at each spot, while fresh foil was passing it.
+// The first weight that a gauge read at each spot, while the line had never been farther.
 pub fn Run.spots(self, gauge: Gauge, lane: Int) -> Map<Int, Int> {
   distance = [@setup.bare_at, @setup.wet_at, @setup.dry_at][Int(gauge)]
   var spots = Map<Int, Int>()
   own = @readings.filter(reading => reading.gauge == gauge and reading.lane == lane)
   for reading in own.sorted_by(each => (each.time, each.weight)) {
     place = @place(reading.time)
-    is_fresh = not place.is_blind and place.to > place.from and place.at >= place.farthest
+    is_fresh = not place.is_blind and place.at >= place.farthest
     if is_fresh { _ = spots.get_or_insert(place.at - distance, reading.weight) }
   }
 

@@ -620,6 +620,41 @@ test "a splice's length changes nothing but where stretches lie on their rolls" 
   }
 }
 
+// The same calls are made again, with the gauges reading far more up to the last count before one
+// of the splices. That's the old roll's weight, and the foil after the joint mustn't show it.
+test "no reading from before a splice is used for the foil that comes after it" (seed: u64) {
+  var rng = random.new(seed)
+  setup = random_setup(edit rng)
+  calls = random_calls(edit rng, setup)
+  var model = Model { run: random_start(edit rng, setup) }
+  for call in calls { _ = model.answer(call) }
+
+  for pushed_at, pushed in calls[..calls.find(:finish) else 0] {
+    :splice(splice) = pushed else continue
+    last_count = model.run.counts.last_where(count => count.time <= splice.time) else continue
+    next_count = model.run.counts.first_where(count => count.time > splice.time) else continue
+    joint = model.run.place(splice.time).at
+
+    // A stretch is never taken back, so one that comes before the splice or its count is left out.
+    known_at = max(pushed_at, calls.find(:count(next_count)) else panic("it was pushed"))
+
+    var aligner = model.run.new_aligner(), heavier = model.run.new_aligner()
+    for i, call in calls {
+      answer = answer_of(edit aligner, call)
+      other = answer_of(edit heavier, heavier_before(last_count.time, call))
+      if i > known_at and answer is :stretch(stretch) and stretch.run_start >= joint {
+        expect other == answer
+      }
+    }
+  }
+}
+
+fn heavier_before(time: Int, call: Call) -> Call {
+  :reading(reading) = call else return call
+  if reading.time >= time or not 0 <= reading.weight < 1000 { return call }
+  :reading(Reading { ..reading, weight: reading.weight + 1_000_000 })
+}
+
 // The model's gauges are always real ones, and its runs are short.
 test "the random runs have every hard case, grade and problem that the model knows" {
   var rng = random.new(1), cases = Set<Case>(), grades = Set<Grade>(), problems = Set<Problem>()
