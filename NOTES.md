@@ -21,6 +21,8 @@
 9. Each stretch has one recipe. A segment is good only outside every changeover, and within its
    lane's limits in the recipe that was in force when its foil first passed the coater.
 10. The length that a splice gives changes nothing in a stretch but its start and end on its roll.
+11. An accepted reading of fresh foil, outside a gap in the counts, always counts, unless its spot
+    has an earlier one or is cut off.
 
 Rules 1 to 5 and 9 hold within the limits that README.md gives.
 
@@ -45,8 +47,11 @@ Rules 1 to 5 and 9 hold within the limits that README.md gives.
 - Foil that stood in the oven during a stop is graded like any other.
 - A weight is a mean by length, in which each reading stands for the part of the segment that's
   nearest to it. It's rounded to the nearest mg/m² before the subtraction and the grading.
-- Readings only count while fresh foil is passing the gauge. Those from a stop, from a rollback or
-  from going over the same foil again are dropped without a problem, as is a second one of a spot.
+- A reading counts if the counts put the line at its farthest so far, even if it's standing or just
+  turning back. Those from a rollback or from going over the same foil again are dropped without a
+  problem, as is a later one of a spot.
+- A reading with the time of the count that began a gap is in that gap. So is one at or after the
+  run's last count, since no count follows it.
 - Between counts that are more than `max_count_gap` apart, the length still counts but the readings
   don't. A splice from that time marks all the foil between the two counts.
 - A splice or a change from a gap in the counts isn't late until the count that ended the gap is
@@ -62,7 +67,9 @@ Rules 1 to 5 and 9 hold within the limits that README.md gives.
 - A splice after a rollback marks all the foil that had been wound back, since that was cut off.
 - If the bare gauge had seen some of the foil that a splice cut off, the stretches there have no
   weights or coats. One that gives `late_splice` could have followed any rollback, so it does the
-  same to all the foil in the line, up to the last spot that was weighed and then wound back.
+  same to all the foil in the line, up to the last spot that was weighed and then wound back to the
+  splicing point. A stretch that only begins at the last such spot keeps its weights, but a bare
+  reading of that spot isn't used.
 - While the line is wound back by `dry_at` less `splice_margin` or more, and for `max_delay` after,
   no stretch is handed out, since a splice could still be made in it.
 - At `finish`, foil that has been wound back onto its roll isn't reported, even if it was weighed.

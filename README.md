@@ -191,6 +191,9 @@ count that ended the gap is `max_delay` old.
 
 - **The foil's path must be fixed, and the roller mustn't slip.** An accumulator, or a dancer with
   much travel, would pair the wrong readings.
+- **Readings less than one count apart may count as one spot,** which keeps only the earliest. All
+  those between two equal counts are of the spot that the counts give, so a stop adds at most one
+  for each gauge and lane.
 - **A count that freezes and then catches up can lose the run, and a short freeze is enough.** At
   100 counts a second, with `max_speed` at twice the line's speed, 30 ms does it. It looks like a
   counter that jumped, so you get `impossible_jump` and then `position_lost`, and the foil in the
@@ -227,12 +230,12 @@ changes that were pushed. The claims are in [coatline.stet](coatline.stet).
 - **The same stretch.** Each weight is the mean, by length, of the usable readings that its gauge
   took of that lane and stretch, and of no others. Each spot counts once, by its earliest usable
   reading. The coats are the wet and dry weights less the bare one. Where a splice that has been
-  pushed cut off weighed foil, there are no weights at all. A reading is *usable* if it was
-  accepted, is of fresh foil, and falls between two counts that went up and are at most
-  `max_count_gap` apart.
-- **A stopped line adds no length.** A count that hasn't changed moves nothing and places no
-  readings, the position depends only on the net count, and no foil is handed out while the last
-  count has it on its roll.
+  pushed cut off weighed foil, there are no weights at all. If that foil ends at a stretch's first
+  spot, just the bare reading of that spot is left out. A reading is *usable* if it was accepted,
+  falls between two counts that are at most `max_count_gap` apart, and the line had never been
+  farther than they put it.
+- **A stopped line adds no length.** A count that hasn't changed moves nothing, the position depends
+  only on the net count, and no foil is handed out while the last count has it on its roll.
 - **The counter never wraps unseen.** A count is accepted only if just one distance fits both it and
   `max_speed`, however long the counts were down.
 - **No gaps or overlaps.** The first stretch starts at the run's start, or at a splice behind it.
@@ -274,10 +277,6 @@ The proofs stop here:
 - They know the line only from its counts. They take its speed as steady between two counts, and
   the setup's distances as true. So a splice in a gap in the counts is placed by a guess. The foil
   of that gap is graded `splice`, but some of it may have the wrong roll's name.
-- **A reading between two equal counts isn't usable, even if the line is moving.** So if you push
-  counts faster than the counter changes, as in a crawl, readings are dropped with no problem. Sound
-  foil can then be `missing_gauge`, and foil whose bad readings were dropped can be `good`.
-  [REVIEWS.md](REVIEWS.md) lists this as a bug.
 - They speak of a stretch as it's handed out. It can be good though a splice that's pushed
   afterward, too late, was in it, or though it's later wound back and cut off or spliced. The same
   goes for a change that's pushed afterward, too late.
@@ -298,6 +297,7 @@ The proofs stop here:
   time. The claims are about one run, and don't compare two.
 - That a run gives the same answers without its splices' lengths, apart from `bad_used` and each
   stretch's `start` and `end`.
+- That a splice's foil never shows a bare reading from before it, at the last spot that it cut off.
 - Ties: which of two splices with the same time names the roll and gives its length, which of two
   changes names the recipe, and which of two readings is kept. All the changes that are still
   waiting at `finish` count as a tie.

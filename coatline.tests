@@ -240,12 +240,13 @@ test "a rollback that brings back no weighed foil costs a splice no weights" {
 }
 
 test "a splice that's too late may have cut off any weighed foil that was wound back" {
-  (seconds_back, expected) = each((1, "0 1 2 3 4"), (2, "- - - 3 4"))
+  // Going back by a meter just brings the last weighed spot to the splicing point.
+  (step, expected) = each((249, "0 1 2 3 4"), (250, "- - - 3 4"), (500, "- - - 3 4"))
   var bench = Bench {}
   bench.run(4)
-  bench.run(seconds_back, -250)
+  bench.run(1, -step)
   made_at = bench.time
-  bench.run(seconds_back)
+  bench.run(1, step)
   bench.stand_over_ten_minutes()
   expect bench.aligner.push_splice(made_at, 2) fails :late_splice
   bench.run(7)

@@ -71,8 +71,12 @@ pub fn Channel.place(edit self, move: Move) {
       or any reading in old @readings() { is_placed(sample, reading, move, @distance) }
   }
 
-  // **A stopped line** adds no readings either.
-  claim if move.to == move.from { identical(@track, old @track) }
+  // **A stopped line** adds at most one sample, and none if its spot has one.
+  claim if move.to == move.from {
+    @track.all() == old @track.all() or any sample: Sample {
+      @track.all() == old @track.all() + [sample] and sample.position + @distance == move.to
+    }
+  }
 
   @moves = proof_only(@moves + [move])
   spec var done_to = move.from_time
@@ -106,15 +110,15 @@ pub fn Channel.place(edit self, move: Move) {
   @placed_until = move.to_time
 }
 
-pub fn Channel.weigh(edit self, span: Span, max_gap: Length) -> Weight? {
-  claim result == (old @track).weight_of(span, max_gap)
+pub fn Channel.weigh(edit self, span: Span, max_gap: Length, skips_start: Bool = false) -> Weight? {
+  claim result == (old @track).weight_of(span, max_gap, skips_start)
   claim @weighed_to == max(old @weighed_to, span.end)
   claim if result is some(weight) {
     is_witnessed(weight, @pushed, @moves, span.start + @distance, span.end + @distance)
   }
 
   @weighed_to = proof_only(max(@weighed_to, span.end))
-  @track.weigh(span, max_gap)
+  @track.weigh(span, max_gap, skips_start)
 }
 
 pub spec fn is_placed(sample: Sample, reading: Reading, move: Move, distance: Length) -> Bool {

@@ -20,8 +20,8 @@ test "a reading lands on the spot that was under its gauge" {
   expect channel.weigh(Span { start: 200, end: 300 }, 100) is none
 }
 
-test "readings from a stop are dropped" {
-  var channel = channel_after([(10, 999), (499, 999), (500, 7)])
+test "a stop's spot keeps only its earliest reading" {
+  var channel = channel_after([(each(10, 498), 7), (499, 999), (500, 999)])
   expect channel.weigh(Span { start: 100, end: 200 }, 100) == 7
 }
 

@@ -104,7 +104,7 @@ pub fn place_in_each(edit lanes: [Lane], move: Move) {
 pub fn Lane.segment(edit self, piece: Piece, conditions: Conditions, setup: Setup) -> Segment {
   claim is_segment_of(result, old self, piece, conditions, setup)
 
-  bare = @bare.weigh(piece.span, setup.max_reading_gap)
+  bare = @bare.weigh(piece.span, setup.max_reading_gap, skips_start: piece.has_stale_start)
   wet = @wet.weigh(piece.span, setup.max_reading_gap)
   dry = @dry.weigh(piece.span, setup.max_reading_gap)
 
@@ -121,12 +121,13 @@ pub spec fn is_segment_of(
   conditions: Conditions,
   setup: Setup,
 ) -> Bool {
+  (span, max_gap) = (piece.span, setup.max_reading_gap)
   is_graded_by(segment, conditions)
     and if piece.is_stale {
       segment.bare is none and segment.wet is none and segment.dry is none
     } else {
-      segment.bare == lane.bare.track.weight_of(piece.span, setup.max_reading_gap)
-        and segment.wet == lane.wet.track.weight_of(piece.span, setup.max_reading_gap)
-        and segment.dry == lane.dry.track.weight_of(piece.span, setup.max_reading_gap)
+      segment.bare == lane.bare.track.weight_of(span, max_gap, piece.has_stale_start)
+        and segment.wet == lane.wet.track.weight_of(span, max_gap, false)
+        and segment.dry == lane.dry.track.weight_of(span, max_gap, false)
     }
 }

@@ -51,14 +51,14 @@ pub fn Move.position_at(self, time: Time) -> Position {
 }
 
 // Returns the line's position for a reading that was taken at `time`, or none if the reading
-// shouldn't be used. A gauge only counts while fresh foil is passing it. Otherwise a stop would
-// measure one spot over and over, and a rollback could show coated foil to the bare gauge.
+// shouldn't be used. A gauge only counts while the line is at its farthest, since a rollback could
+// show coated foil to the bare gauge. Equal counts don't mean a stop, as the line may be crawling.
 pub fn Move.reading_position(self, time: Time) -> Position? {
   require @from_time <= time <= @to_time
   claim if result is some(position) { position == @position_at(time) }
-  claim (result is none) == (@is_blind or @to <= @from or @position_at(time) < @farthest)
+  claim (result is none) == (@is_blind or @position_at(time) < @farthest)
 
-  if @is_blind or @to <= @from { return none }
+  if @is_blind { return none }
   position = @position_at(time)
   if position >= @farthest { position } else { none }
 }

@@ -30,7 +30,7 @@ test "rounding doesn't build up" {
   expect roller.position == 1_000_000
 }
 
-test "a roller that trembles at a stop adds no length, and places no readings" {
+test "a roller that trembles at a stop adds no length, and only reads its farthest spot" {
   var roller = Roller.new(millimeters, 0, 0)
   _ = roller.advance(1, 1)
   for i in 2..=101 {
@@ -39,7 +39,7 @@ test "a roller that trembles at a stop adds no length, and places no readings" {
   }
 
   expect roller.position == 1000
-  expect roller.advance(second, 1).reading_position(second - 1) is none
+  expect roller.advance(second, 1).reading_position(second - 1) == 1000
 }
 
 test "after a rollback, readings count again once the foil is fresh" {

@@ -17,8 +17,8 @@ pub data Splice {
   at: Position,
   from: Int,
   to: Int,
-  // The foil between these may have been weighed, wound back and cut off, so the readings there
-  // may be of foil that's gone. Usually `stale_to` is the smaller, and there's no such foil.
+  // The foil between these, and at both, may have been weighed, wound back and cut off, so the
+  // readings there may be of foil that's gone. Usually `stale_to` is the smaller, and there's none.
   stale_from: Int,
   stale_to: Int,
 } where from <= at <= to, from <= stale_from, stale_to <= to
@@ -30,10 +30,16 @@ pub fn Splice.touches(self, span: Span) -> Bool {
   @from <= span.end and span.start <= @to
 }
 
+// Whether it leaves some of `span` stale, and the stale foil goes on past the span's first spot.
 pub fn Splice.leaves_stale(self, span: Span) -> Bool {
-  claim result == (@stale_from < @stale_to and @stale_from < span.end and span.start < @stale_to)
+  claim result == (@stale_from <= @stale_to and @stale_from < span.end and span.start < @stale_to)
 
-  max(@stale_from, span.start) < min(@stale_to, span.end)
+  max(@stale_from, span.start) <= min(@stale_to, span.end - 1) and span.start < @stale_to
+}
+
+// Whether the last spot that it leaves stale is the first of `span`. Only the bare gauge saw that.
+pub fn Splice.leaves_stale_start(self, span: Span) -> Bool {
+  @stale_from <= @stale_to == span.start
 }
 
 // A span of the run, and where it lay on its roll.
@@ -44,6 +50,7 @@ pub data Piece {
   end: Size,
   has_splice: Bool,
   is_stale: Bool,
+  has_stale_start: Bool,
 }
 
 pub type Rolls {
@@ -180,8 +187,17 @@ pub fn Rolls.cut(edit self, limit: Position, is_end: Bool) -> Piece? {
   roll = newest.roll
   has_splice = @ahead.any(splice => splice.touches(span))
   is_stale = @ahead.any(splice => splice.leaves_stale(span))
+  has_stale_start = @ahead.any(splice => splice.leaves_stale_start(span))
   start = @next_start(newest)
-  piece = Piece { span, roll, start, end: start + span.length(), has_splice, is_stale }
+  piece = Piece {
+    span,
+    roll,
+    start,
+    end: start + span.length(),
+    has_splice,
+    is_stale,
+    has_stale_start,
+  }
 
   @ends[roll] = piece.end
   (@cut_to, @current) = (span.end, newest)
@@ -241,5 +257,6 @@ pub spec fn is_next_piece(piece: Piece, before: Rolls, after: Rolls) -> Bool {
     })
     and (every position in span.start..span.end { before.comes_from(position, report) })
     and piece.has_splice == (any splice in before.splices { splice.touches(span) })
-    and piece.is_stale == any splice in before.splices { splice.leaves_stale(span) }
+    and piece.is_stale == (any splice in before.splices { splice.leaves_stale(span) })
+    and piece.has_stale_start == any splice in before.splices { splice.leaves_stale_start(span) }
 }

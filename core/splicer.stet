@@ -10,7 +10,7 @@ pub type Splicer {
   pub readonly margin: Length,
   // How far the first gauge is from the splicing point.
   pub readonly bare_at: Length,
-  // No foil from here on has been weighed and then wound back past the splicing point.
+  // No foil beyond this has been weighed and then wound back to the splicing point.
   pub readonly rewound_to: Position = -max_position,
   // Every report from before this time has been placed.
   pub readonly placed_until: Time,
@@ -55,7 +55,7 @@ pub fn Splicer.place(edit self, move: Move, edit rolls: Rolls) {
   @waiting.retain(report => report.time >= move.to_time)
   @placed_until = move.to_time
   weighed_to = move.farthest - @bare_at
-  if min(move.from, move.to) < weighed_to { @rewound_to = max(@rewound_to, weighed_to) }
+  if move.from < weighed_to or move.to <= weighed_to { @rewound_to = max(@rewound_to, weighed_to) }
 }
 
 // No more counts will come, so the splices that are still waiting go where the line last was. No
@@ -166,10 +166,10 @@ pub spec fn is_placed_late(splice: Splice, farthest: Int, margin: Length) -> Boo
     and splice.to == farthest + margin
 }
 
-// Where the weighed foil ends, if some of it was behind the splicing point during `move`, or
-// else the lowest position.
+// Where the weighed foil ends, if some of it was behind the splicing point during `move`, or was at
+// it by the end. Otherwise it's the lowest position.
 pub spec fn rewound_in(move: Move, bare_at: Length) -> Int {
-  if min(move.from, move.to) + bare_at < move.farthest {
+  if move.from + bare_at < move.farthest or move.to + bare_at <= move.farthest {
     move.farthest - bare_at
   } else {
     -max_position

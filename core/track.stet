@@ -19,13 +19,17 @@ pub type Track { samples: Deque<Sample> = Deque() }
 
 pub spec fn Track.all(self) -> [Sample] { @samples.items() }
 
-pub spec fn Track.inside(self, span: Span) -> [Sample] {
-  @all().filter(sample => span.has(sample.position))
+spec fn is_used(sample: Sample, span: Span, skips_start: Bool) -> Bool {
+  span.has(sample.position) and not (skips_start and sample.position == span.start)
+}
+
+pub spec fn Track.inside(self, span: Span, skips_start: Bool) -> [Sample] {
+  @all().filter(sample => is_used(sample, span, skips_start))
 }
 
 // What the gauge says of `span`. It depends on no sample from anywhere else.
-pub spec fn Track.weight_of(self, span: Span, max_gap: Length) -> Int? {
-  inside = @inside(span)
+pub spec fn Track.weight_of(self, span: Span, max_gap: Length, skips_start: Bool) -> Int? {
+  inside = @inside(span, skips_start)
   if has_no_gap(inside, span, max_gap) { exact_mean(inside, span) } else { none }
 }
 
@@ -42,38 +46,40 @@ pub fn Track.add(edit self, sample: Sample) {
 }
 
 // Returns the mean weight of `span`, or none if the gauge missed it or more than `max_gap` of it
-// in one piece. It forgets every sample before the span's end.
-pub fn Track.weigh(edit self, span: Span, max_gap: Length) -> Weight? {
-  claim result == (old self).weight_of(span, max_gap)
+// in one piece. With `skips_start`, a sample of the span's very first spot isn't used. It forgets
+// every sample before the span's end.
+pub fn Track.weigh(edit self, span: Span, max_gap: Length, skips_start: Bool = false) -> Weight? {
+  claim result == (old self).weight_of(span, max_gap, skips_start)
   claim @all() == (old @all()).filter(sample => sample.position >= span.end)
 
   // A weight is never made up. The gauge read something as light, and as heavy, on this very foil.
-  claim if result is some(weight) { is_among(weight, (old self).inside(span)) }
+  claim if result is some(weight) { is_among(weight, (old self).inside(span, skips_start)) }
 
-  inside = @remove_through(span)
+  inside = @remove_through(span, skips_start)
   if is_covered(inside, span, max_gap) { mean(inside, span) } else { none }
 }
 
-// Removes every sample before the span's end, and returns those that are inside it.
-fn Track.remove_through(edit self, span: Span) -> List<Sample> {
-  claim result == (old self).inside(span)
+// Removes every sample before the span's end, and returns those that it's weighed by.
+fn Track.remove_through(edit self, span: Span, skips_start: Bool) -> List<Sample> {
+  claim result == (old self).inside(span, skips_start)
   claim @all() == (old @all()).filter(sample => sample.position >= span.end)
   claim is_rising(result)
 
   spec all = @all()
   spec var removed = 0
+  from = if skips_start { span.start + 1 } else { span.start }
   var inside = List<Sample>()
   while @samples.first() is some(first) and first.position < span.end {
     invariant 0 <= removed <= all.size and @all() == all[removed..]
-    invariant inside == all[..removed].filter(sample => span.has(sample.position))
+    invariant inside == all[..removed].filter(sample => is_used(sample, span, skips_start))
 
-    if first.position >= span.start { inside.push(first) }
+    if first.position >= from { inside.push(first) }
     @samples.pop_front()
     spec removed += 1
   }
 
   prove all == all[..removed] + all[removed..]
-  prove all[removed..].filter(sample => span.has(sample.position)) == []
+  prove all[removed..].filter(sample => is_used(sample, span, skips_start)) == []
   prove all[..removed].filter(sample => sample.position >= span.end) == []
   prove all[removed..].filter(sample => sample.position >= span.end) == all[removed..]
   inside

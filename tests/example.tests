@@ -415,3 +415,23 @@ test "the spot where the line turns back keeps its earliest reading" {
   line.run_until(101 * second, -1)
   expect line.finish_at(300 * second)[1] == "101 90-91 out_of_limits"
 }
+
+test "the reading of a stop's spot isn't used once a splice has cut that spot off" {
+  // The spot is at 98 meters, so backing up by 2 leaves it just on the far side of the joint.
+  back = each(5, 2)
+  var line = Line { bare: 45_000 }
+  line.run_until(100 * second)
+  line.run_until(110 * second, 0)
+  line.run_until((110 + back) * second, -1)
+  line.run_until(117 * second - tick, 0)
+  line.bare = 40_000
+  line.run_until(each(117, 120) * second, 0)
+  line.aligner.push_splice(117 * second, 102)
+  line.run_until(120 * second, 0)
+
+  expect line.finish_at(300 * second).has("102 {back + 1}-100 good")
+  new_roll = line.stretches.filter(stretch => stretch.roll == 102)
+  expect new_roll[..back + 1].all(stretch => stretch.segments[0].grade is :splice)
+  expect new_roll.all(stretch => stretch.segments[0].bare is none | some(40_000))
+  expect new_roll[back - 2].segments[0].bare == 40_000
+}

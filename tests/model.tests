@@ -73,7 +73,7 @@ pub fn Run.spots(self, gauge: Gauge, lane: Int) -> Map<Int, Int> {
   spots
 }
 
-pub fn weigh(spots: Map<Int, Int>, start: Int, end: Int, max_gap: Int) -> Int? {
+fn weigh(spots: Map<Int, Int>, start: Int, end: Int, max_gap: Int) -> Int? {
   inside = spots.keys().filter(spot => start <= spot < end).sorted()
   edges = [start] + inside + [end]
   for i in 1..edges.size {
@@ -101,13 +101,27 @@ fn Run.is_near_splice(self, start: Int, end: Int) -> Bool {
   @splices.any(splice => @marks(splice, start, end))
 }
 
-// Whether a splice may have cut off any of this foil after the bare gauge had seen it.
-fn Run.is_stale(self, start: Int, end: Int) -> Bool {
-  @splices.any(splice => {
+// For each splice that may have cut off some of this foil after the bare gauge had seen it, the
+// last spot that the gauge had seen.
+fn Run.last_spots_cut_off(self, start: Int, end: Int) -> List<Int> {
+  @splices.filter_map(splice => {
     place = @place(splice.time)
     low = if place.is_blind { min(place.from, place.to) } else { place.at }
-    max(start, low) < min(end, place.farthest - @setup.bare_at)
+    last = place.farthest - @setup.bare_at
+    if max(start, low) <= min(end - 1, last) { last } else { none }
   })
+}
+
+// The weights of one lane from `start` to `end`, from each gauge's spots.
+pub fn weigh_each(
+  tracks: [Map<Int, Int>],
+  start: Int,
+  end: Int,
+  setup: Setup,
+  is_start_cut_off: Bool,
+) -> List<Int?> {
+  bare = tracks[0].filter((spot, _) => spot != start or not is_start_cut_off)
+  [bare, tracks[1], tracks[2]].map(spots => weigh(spots, start, end, setup.max_reading_gap))
 }
 
 pub fn is_possible(used: Int) -> Bool { 0 <= used <= 1_000_000_000_000_000 }
@@ -189,9 +203,10 @@ fn Run.expected(self) -> List<Stretch> {
     roll = newest?.roll else first.roll
     used = stretches.last_where(other => other.roll == roll)?.end else first_position(newest)
     recipe = @recipe_at(start, switches)
+    last_spots = @last_spots_cut_off(start, end)
     segments = List.filled_by(@setup.lanes, lane => {
-      if @is_stale(start, end) { return cut_off }
-      weights = tracks[lane].map(spots => weigh(spots, start, end, @setup.max_reading_gap))
+      if last_spots.any(spot => spot > start) { return cut_off }
+      weights = weigh_each(tracks[lane], start, end, @setup, last_spots.has(start))
       segment(
         weights,
         recipe.lanes[lane],

@@ -12,7 +12,7 @@ import ../core/roller { Encoder }
 import ../core/setup { Setup }
 import ./model {
   Change, Count, Reading, Run, Splice, Switch, cut_off, first, first_position, is_changeover,
-  is_possible, push_splice, random_recipe, random_start, segment, weigh, with_random_coater,
+  is_possible, push_splice, random_recipe, random_start, segment, weigh_each, with_random_coater,
 }
 
 const before_all_foil = -1_000_000
@@ -48,6 +48,7 @@ type Case =
   | splice_behind_start
   | splice_in_foil_handed_out
   | weighed_foil_cut_off
+  | first_spot_cut_off
   | finish_in_foil_handed_out
   | length_of_new_roll
   | length_of_too_late_splice
@@ -76,6 +77,7 @@ data Cut {
   end: Int,
   is_near_splice: Bool,
   is_stale: Bool,
+  is_start_cut_off: Bool,
   recipe: NumberedRecipe,
   is_changeover: Bool,
 }
@@ -270,9 +272,9 @@ fn Model.joints(self) -> List<Joint> {
   for i, splice in @run.splices {
     if @late.get(i) is some(counts) {
       var farthest = 0, weighed_to = before_all_foil
-      for position in counts.map(count => @run.position(count)) {
+      for position in counts[1..].map(count => @run.position(count)) {
+        if position <= farthest - bare_at { weighed_to = farthest - bare_at }
         farthest = max(farthest, position)
-        if position < farthest - bare_at { weighed_to = farthest - bare_at }
       }
 
       joints.push(Joint { splice, at: farthest, low: before_all_foil, high: farthest, weighed_to })
@@ -338,8 +340,11 @@ fn Model.cut(edit self) -> Bool {
   }
 
   margin = @run.setup.splice_margin
-  is_stale = joints.any(joint => max(start, joint.low) < min(end, joint.weighed_to))
+  cutting = joints.filter(joint => max(start, joint.low) <= min(end - 1, joint.weighed_to))
+  is_stale = cutting.any(joint => joint.weighed_to > start)
+  is_start_cut_off = cutting.any(joint => joint.weighed_to == start)
   if is_stale { @cases.add(:weighed_foil_cut_off) }
+  if is_start_cut_off and not is_stale { @cases.add(:first_spot_cut_off) }
   @cuts.push(Cut {
     roll,
     used: stopped_at else first_position(newest?.splice),
@@ -347,6 +352,7 @@ fn Model.cut(edit self) -> Bool {
     end,
     is_near_splice: joints.any(joint => joint.low - margin <= end and start <= joint.high + margin),
     is_stale,
+    is_start_cut_off,
     recipe: @run.recipe_at(start, switches),
     is_changeover: is_changeover(start, end, switches),
   })
@@ -370,8 +376,7 @@ fn Model.answers(edit self, calls: [Call]) -> List<Answer> {
     cut = cuts.pop() else panic("each answer that was left open has a cut")
     segments = List.filled_by(@run.setup.lanes, lane => {
       if cut.is_stale { return cut_off }
-      weights =
-        tracks[lane].map(spots => weigh(spots, cut.start, cut.end, @run.setup.max_reading_gap))
+      weights = weigh_each(tracks[lane], cut.start, cut.end, @run.setup, cut.is_start_cut_off)
       segment(weights, cut.recipe.lanes[lane], cut.is_near_splice, cut.is_changeover)
     })
 
