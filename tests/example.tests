@@ -435,3 +435,40 @@ test "the reading of a stop's spot isn't used once a splice has cut that spot of
   expect new_roll.all(stretch => stretch.segments[0].bare is none | some(40_000))
   expect new_roll[back - 2].segments[0].bare == 40_000
 }
+
+// Runs for 182 seconds. Each time that it's read, the wet gauge gives all of `wet`.
+fn line_with_tied_readings(wet: [Int], read_every: Int) -> Line {
+  var line = Line {}
+  for time in 0..=182 * second by read_every {
+    if time > 0 and time % tick == 0 { line.aligner.push_count(time, u32(time / 1000)) }
+    for weight in wet {
+      line.aligner.push_reading(time, Int(Gauge.bare), 0, 40_000)
+      line.aligner.push_reading(time, Int(Gauge.dry), 0, 220_000)
+      if weight >= 0 {
+        line.aligner.push_reading(time, Int(Gauge.wet), 0, weight)
+      } else {
+        expect line.aligner.push_reading(time, Int(Gauge.wet), 0, weight) fails :impossible_weight
+      }
+    }
+
+    line.collect()
+  }
+
+  line
+}
+
+test "a heavy coat is out of limits when its readings share a time, in any order" {
+  wet: List<Int> = [353_000, 357_000, 351_000, 355_000, 349_000]
+  line = line_with_tied_readings(each(wet, wet.reversed(), wet.sorted()), 50_000)
+  expect line.report() == ["101 0-100 out_of_limits"]
+  expect line.stretches.all(stretch => stretch.segments[0].wet_coat == 313_000)
+}
+
+test "the mean of one time's readings has a half rounded up, and leaves out a refused one" {
+  cases: List<(List<Int>, Int)> = [([340_000, 340_001], 300_001), ([340_000, -1, 340_004], 300_002)]
+  for (wet, coat) in cases {
+    line = line_with_tied_readings(wet, tick)
+    expect line.report() == ["101 0-100 good"]
+    expect line.stretches.all(stretch => stretch.segments[0].wet_coat == coat)
+  }
+}
