@@ -68,7 +68,7 @@ pub fn Channel.place(edit self, move: Move) {
   // Each new sample is a reading from this move, at the spot that was under the gauge just then.
   claim every sample in @track.all() {
     (old @track.all()).has(sample)
-      or any reading in old @readings() { is_placed(sample, reading, move, @distance) }
+      or any reading in old @readings() { @is_placed(sample, reading.time, move) }
   }
 
   // **A stopped line** adds at most one sample, and none if its spot has one.
@@ -121,10 +121,24 @@ pub fn Channel.weigh(edit self, span: Span, max_gap: Length, skips_start: Bool =
   @track.weigh(span, max_gap, skips_start)
 }
 
-pub spec fn is_placed(sample: Sample, reading: Reading, move: Move, distance: Length) -> Bool {
-  move.from_time <= reading.time < move.to_time
-    and sample.position + distance == move.position_at(reading.time)
-    and sample.weight == reading.weight
+spec fn Channel.is_placed(self, sample: Sample, time: Int, move: Move) -> Bool {
+  move.has(time)
+    and sample.position + @distance == move.position_at(time)
+    and sample.weight == mean_at(time, @pushed)
+}
+
+spec fn count_at(time: Int, readings: [Reading]) -> Int {
+  readings.count(reading => reading.time == time)
+}
+
+spec fn total_at(time: Int, readings: [Reading]) -> Int {
+  readings.sum(reading => if reading.time == time { reading.weight } else { 0 })
+}
+
+// The one weight that all the readings of `time` count as. It's their mean, with a half rounded up.
+spec fn mean_at(time: Int, readings: [Reading]) -> Int {
+  count = max(count_at(time, readings), 1)
+  (2 * total_at(time, readings) + count) / (2 * count)
 }
 
 // Whether `time` is in `move`, outside a gap in the counts, and the line had never been farther.
@@ -147,10 +161,10 @@ pub spec fn is_witnessed(
   end: Int,
 ) -> Bool {
   (any reading in readings, at in start..end {
-    lands_at(reading.time, moves, at) and reading.weight <= weight
+    lands_at(reading.time, moves, at) and mean_at(reading.time, readings) <= weight
   })
     and any reading in readings, at in start..end {
-      lands_at(reading.time, moves, at) and reading.weight >= weight
+      lands_at(reading.time, moves, at) and mean_at(reading.time, readings) >= weight
     }
 }
 
@@ -164,7 +178,7 @@ pub spec fn is_read_by(
 ) -> Bool {
   any reading in readings {
     reading.time <= time
-      and reading.weight == sample.weight
+      and mean_at(reading.time, readings) == sample.weight
       and lands_at(reading.time, moves, sample.position + distance)
   }
 }

@@ -59,15 +59,19 @@ pub fn Run.place(self, time: Int) -> Place {
   }
 }
 
-// The first weight that a gauge read at each spot, while the line had never been farther.
+// The first weight that a gauge read at each spot, while the line had never been farther. The
+// readings of one time count as their mean.
 pub fn Run.spots(self, gauge: Gauge, lane: Int) -> Map<Int, Int> {
   distance = [@setup.bare_at, @setup.wet_at, @setup.dry_at][Int(gauge)]
   var spots = Map<Int, Int>()
   own = @readings.filter(reading => reading.gauge == gauge and reading.lane == lane)
-  for reading in own.sorted_by(each => (each.time, each.weight)) {
+  for reading in own.sorted_by(each => each.time) {
     place = @place(reading.time)
     is_fresh = not place.is_blind and place.at >= place.farthest
-    if is_fresh { _ = spots.get_or_insert(place.at - distance, reading.weight) }
+    tied = own.filter(other => other.time == reading.time)
+    mean =
+      tied.sum(each => each.weight).mul_div(1, tied.size, :half_up) else panic("it's one of them")
+    if is_fresh { _ = spots.get_or_insert(place.at - distance, mean) }
   }
 
   spots
