@@ -47,6 +47,9 @@ Rules 1 to 5 and 9 hold within the limits that README.md gives.
 - Foil that stood in the oven during a stop is graded like any other.
 - A weight is a mean by length, in which each reading stands for the part of the segment that's
   nearest to it. It's rounded to the nearest mg/m² before the subtraction and the grading.
+- All the accepted readings with one gauge, lane and time count as one, in any order. Its weight is
+  their mean, to the nearest mg/m², with a half rounded up. So one that's pushed twice weighs twice
+  in that mean.
 - A reading counts if the counts put the line at its farthest so far, even if it's standing or just
   turning back. Those from a rollback or from going over the same foil again are dropped without a
   problem, as is a later one of a spot.

@@ -81,7 +81,7 @@ int main() {
 | Call | When |
 |-|-|
 | `push_count(time, count)` | At a steady rate, even during a stop. The counter has 32 bits, and may wrap or run backward. |
-| `push_reading(time, gauge, lane, weight)` | For each reading, in any order. While a gauge is faulty or calibrating, push nothing for it. |
+| `push_reading(time, gauge, lane, weight)` | For each reading, in any order. Those with one gauge, lane and time count as their mean. While a gauge is faulty or calibrating, push nothing for it. |
 | `push_splice(time, roll)` | When a roll is joined on at the splicing point. If it's part used, add that length: `push_splice(time, roll, used)`. |
 | `push_change(time, recipe)` | When the coater goes over to another product. |
 | `next_stretch()` | After each count, until it gives nothing. A stretch comes `max_delay` after its end passes the last gauge, or later if the line is wound far back. |
@@ -228,8 +228,8 @@ These hold for any order of calls, and are stated in terms of the counts, readin
 changes that were pushed. The claims are in [coatline.stet](coatline.stet).
 
 - **The same stretch.** Each weight is the mean, by length, of the usable readings that its gauge
-  took of that lane and stretch, and of no others. Each spot counts once, by its earliest usable
-  reading. The coats are the wet and dry weights less the bare one. Where a splice that has been
+  took of that lane and stretch, and of no others. Each spot counts once, by the rounded mean of
+  its earliest time's readings. The coats are the wet and dry weights less the bare one. Where a splice that has been
   pushed cut off weighed foil, there are no weights at all. If that foil ends at a stretch's first
   spot, just the bare reading of that spot is left out. A reading is *usable* if it was accepted,
   falls between two counts that are at most `max_count_gap` apart, and the line had never been
@@ -298,9 +298,8 @@ The proofs stop here:
 - That a run gives the same answers without its splices' lengths, apart from `bad_used` and each
   stretch's `start` and `end`.
 - That a splice's foil never shows a bare reading from before it, at the last spot that it cut off.
-- Ties: which of two splices with the same time names the roll and gives its length, which of two
-  changes names the recipe, and which of two readings is kept. All the changes that are still
-  waiting at `finish` count as a tie.
+- Ties: which of two splices with the same time names the roll and gives its length, and which of
+  two changes names the recipe. All the changes that are still waiting at `finish` count as a tie.
 - That the rule for refusing counts keeps out a counter that has jumped for good, and lets in one
   that comes back, in [core/roller.tests](core/roller.tests).
 - The C++ class, in [hosts/cpp/tests.cpp](hosts/cpp/tests.cpp): that no push throws, its use from

@@ -5,7 +5,7 @@ must not panic
 import ./path { is_in_order }
 import ./roller { Move }
 import ./track { Sample, Span, Track }
-import ./units { Length, Time, Weight, max_position }
+import ./units { Length, Time, Weight, max_position, max_weight }
 
 pub data Reading { time: Time, weight: Weight }
 
@@ -24,6 +24,9 @@ pub type Channel {
 }
   claim is_heap(@waiting.items(), is_earlier)
   claim every reading in @waiting.items() { reading.time >= @placed_until and @pushed.has(reading) }
+  claim every time: Int {
+    if time >= @placed_until { agree_at(time, @waiting.items(), @pushed) }
+  }
   // No sample is made up.
   claim every sample in @track.all() {
     is_read_by(@placed_until, sample, @pushed, @moves, @distance)
@@ -40,10 +43,7 @@ pub type Channel {
 
 pub spec fn Channel.readings(self) -> [Reading] { @waiting.items() }
 
-// Ties go by weight, so that the order of arrival never matters.
-fn is_earlier(a: Reading, b: Reading) -> Bool {
-  a.time < b.time or (a.time == b.time and a.weight < b.weight)
-}
+fn is_earlier(a: Reading, b: Reading) -> Bool { a.time < b.time }
 
 pub fn Channel.new(distance: Length, time: Time) -> Channel {
   Channel { distance, placed_until: time }
@@ -95,8 +95,13 @@ pub fn Channel.place(edit self, move: Move) {
 
     invariant every reading in @waiting.items() { (old @readings()).has(reading) }
 
-    reading = copy first
-    @waiting.pop(is_earlier)
+    invariant every time: Int {
+      if time >= move.to_time or any reading in @waiting.items() { reading.time == time } {
+        agree_at(time, @waiting.items(), @pushed)
+      }
+    }
+
+    reading = pop_earliest(edit @waiting)
     spec done_to = reading.time
     if move.reading_position(reading.time) is some(position) {
       prove every sample in @track.all() { sample.position + @distance <= position } by {
@@ -108,6 +113,33 @@ pub fn Channel.place(edit self, move: Move) {
   }
 
   @placed_until = move.to_time
+}
+
+// Removes all the readings that have the earliest time, and returns the one that they count as.
+fn pop_earliest(edit waiting: Heap<Reading>) -> Reading {
+  proved require waiting.size > 0 and is_heap(waiting.items(), is_earlier)
+  spec all = old waiting.items()
+
+  claim result.time == all[0].time and result.weight == mean_at(result.time, all)
+  claim is_heap(waiting.items(), is_earlier)
+  claim every reading in waiting.items() { reading.time > result.time and all.has(reading) }
+  claim every reading in all { reading.time == result.time or waiting.items().has(reading) }
+  claim every time: Int { time == result.time or agree_at(time, waiting.items(), all) }
+
+  first = waiting.pop(is_earlier) else never
+  var total = i128(first.weight), count = 1
+  while waiting.peek() is some(next) and next.time == first.time {
+    invariant 1 <= count and count + waiting.size == all.size and 0 <= total <= count * max_weight
+    invariant count + count_at(first.time, waiting.items()) == count_at(first.time, all)
+    invariant total + total_at(first.time, waiting.items()) == total_at(first.time, all)
+    invariant every time: Int { time == first.time or agree_at(time, waiting.items(), all) }
+
+    total += i128(next.weight)
+    count += 1
+    waiting.pop(is_earlier)
+  }
+
+  Reading { time: first.time, weight: Int((2 * total + i128(count)) / i128(2 * count)) }
 }
 
 pub fn Channel.weigh(edit self, span: Span, max_gap: Length, skips_start: Bool = false) -> Weight? {
@@ -133,6 +165,10 @@ spec fn count_at(time: Int, readings: [Reading]) -> Int {
 
 spec fn total_at(time: Int, readings: [Reading]) -> Int {
   readings.sum(reading => if reading.time == time { reading.weight } else { 0 })
+}
+
+spec fn agree_at(time: Int, a: [Reading], b: [Reading]) -> Bool {
+  count_at(time, a) == count_at(time, b) and total_at(time, a) == total_at(time, b)
 }
 
 // The one weight that all the readings of `time` count as. It's their mean, with a half rounded up.

@@ -28,5 +28,10 @@ test "a stop's spot keeps only its earliest reading" {
 test "the order of arrival doesn't matter" {
   readings: List<(Time, Weight)> = [(540, 10), (540, 30), (660, 20)]
   var channel = channel_after(each(readings, readings.reversed()))
-  expect channel.weigh(Span { start: 100, end: 200 }, 100) == 15
+  expect channel.weigh(Span { start: 100, end: 200 }, 100) == 20
+}
+
+test "only a spot's earliest time counts, with the mean of its readings" {
+  var channel = channel_after([(20, 999), (10, 1_000_000_000), (10, 0), (10, 2), (20, 0)])
+  expect channel.weigh(Span { start: 100, end: 101 }, 1) == 333_333_334
 }
