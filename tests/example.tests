@@ -472,3 +472,24 @@ test "the mean of one time's readings has a half rounded up, and leaves out a re
     expect line.stretches.all(stretch => stretch.segments[0].wet_coat == coat)
   }
 }
+
+test "a counter that's reset in an outage loses the position" {
+  var line = Line {}
+  line.run_until(100 * second)
+  expect line.aligner.push_count(160 * second, 0) fails :impossible_jump
+  for i in 1..=2000 {
+    expect line.aligner.push_count(160 * second + i * tick, u32(i * 100)) fails :position_lost
+  }
+
+  expect line.finish_at(100 * second) == ["101 0-20 good", "101 20-100 missing_gauge"]
+}
+
+test "the line may be up to a meter behind after an outage" {
+  var line = Line {}
+  line.run_until(100 * second)
+  if each(true, false) {
+    expect line.aligner.push_count(110 * second, 99_000) succeeds
+  } else {
+    expect line.aligner.push_count(110 * second, 98_999) fails :impossible_jump
+  }
+}
