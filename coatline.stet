@@ -338,6 +338,11 @@ export fn Aligner.push_count(edit self, time: Int, count: u32) fails Problem {
   // **The same stretch.** The counter never wraps unseen, however long the counts were down.
   claim if succeeds { is_only_way(old @roller, @roller) }
 
+  // Nor does the line ever go back by over a meter while they're down, as a reset would look.
+  claim if time - old @roller.time > @setup.encoder.max_count_gap {
+    @roller.position >= old @roller.position - 1_000_000
+  }
+
   // A push that trails the counts by no more than `max_delay` is never late, and nothing is held
   // back for longer than that.
   claim @settled_time == old @settled_time or succeeds and @settled_time <= time - @setup.max_delay

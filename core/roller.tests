@@ -131,3 +131,29 @@ test "a counter that comes back from a burst of wild counts is believed again" (
     expect roller.advance(line.time, u32.wrap(line.millimeters)).to == line.millimeters * 1000
   }
 }
+
+test "only an outage limits how far back a count may put the line" (seed: u64) {
+  var rng = random.new(seed)
+  encoder = Encoder {
+    ..millimeters,
+    circumference: 10_000 + rng.below(9_990_001),
+    counts_per_turn: 1 + rng.below(10_000),
+    max_speed: 1_000_000_000,
+  }
+
+  // The counter may wrap on the way, and the line may be behind the run's start, or its farthest.
+  (first, net) = (rng.below(1 << 32), rng.below(81) - 40)
+  counts_per_meter = 1_000_000 * encoder.counts_per_turn / encoder.circumference
+  var roller = Roller.new(encoder, 0, u32.wrap(first))
+  _ = roller.advance(second / 2, u32.wrap(first + 5))
+  before = roller.advance(second, u32.wrap(first + net)).to
+
+  (elapsed, later) = (second + each(0, 1), net - counts_per_meter + each(-2..3))
+  position = (later * encoder.circumference).floor_div(encoder.counts_per_turn)
+  if elapsed > second and before - position > 1_000_000 {
+    expect roller.advance(second + elapsed, u32.wrap(first + later)) fails :impossible_jump
+    expect roller.advance(second + elapsed + 1, u32.wrap(first + net)) fails :position_lost
+  } else {
+    expect roller.advance(second + elapsed, u32.wrap(first + later)).to == position
+  }
+}

@@ -33,6 +33,7 @@ type Case =
   | count_after_jump
   | count_after_several_jumps
   | count_following_jumps
+  | count_far_back_after_outage
   | late_splice_put_in_place
   | late_splice_put_before_newer_one
   | late_splice_put_behind_too_late_one
@@ -131,8 +132,11 @@ fn Model.count(edit self, count: Count) -> Answer {
 
   is_jump = is_too_fast(@last_count(), count)
   is_following = @jumps.size > 1 and not is_too_fast(@jumps[@jumps.size - 1], count)
-  if is_jump or is_following {
-    if not is_jump { @cases.add(:count_following_jumps) }
+  is_reset =
+    elapsed > @run.setup.encoder.max_count_gap and @position() - @run.position(count) > 1_000_000
+  if is_jump or is_following or is_reset {
+    if is_following and not is_jump { @cases.add(:count_following_jumps) }
+    if is_reset and not is_jump { @cases.add(:count_far_back_after_outage) }
     @jumps.push(count)
     return :problem(:impossible_jump)
   }
@@ -568,6 +572,12 @@ fn random_calls(edit rng: random.Rng, setup: Setup) -> List<Call> {
     }
 
     if rng.below(collects_one_in) == 0 { calls.grow_by(2, :next_stretch) }
+  }
+
+  // The counts go down, and come back over a meter behind.
+  if rng.below(4) == 0 {
+    calls.push(:count(Count { time: now + 1_000_000, net: net - 430_000 - rng.below(1_000_000) }))
+    calls.push(:count(Count { time: now + 1_000_001, net }))
   }
 
   if rng.below(2) == 0 {
