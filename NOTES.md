@@ -81,6 +81,8 @@ Rules 1 to 5 and 9 hold within the limits that README.md gives.
   the counter has to jump back, so a count that could follow from the last of them is skipped too.
 - A count is skipped if it's so long after the last that, at `max_speed`, the counter could have
   got there by the longer way around. So an outage that long loses the position, even in a stop.
+- The meter that the line may go back in an outage is measured from the last accepted count, and
+  not from the farthest one.
 - A run may begin on a recipe of its own even if the setup gives no coater.
 - Every change that isn't refused ends a stretch and has its changeover, even if it repeats the
   recipe that's in force, loses to a newer one or is from before the run.

@@ -203,7 +203,11 @@ count that ended the gap is `max_delay` old.
 - **Noticing a stuck encoder is your program's job,** since the counts are the only sign of
   movement. It looks like a stop, and pairs the wrong readings in foil that may be graded good. So
   does a counter that jumps or is reset by no more than the line could go in two counts, or during
-  an outage or a burst of bad counts.
+  a burst of bad counts.
+- **Going back over a meter in an outage ends the run.** A count that's more than `max_count_gap`
+  after the last accepted one, and puts the line more than a meter behind it, is taken as a reset.
+  It returns `impossible_jump`, and the later ones `position_lost`. A real rollback of that size in
+  an outage also ends the run. A reset that lands nearer, or ahead, still goes unseen.
 - **So is noticing a count that's stamped ahead.** Check its time against your own clock. It looks
   like an outage, so it's accepted unless it could hide a wrap. Every true count is then
   `out_of_order`, and readings pile up, until you finish the run.
@@ -237,7 +241,8 @@ changes that were pushed. The claims are in [coatline.stet](coatline.stet).
 - **A stopped line adds no length.** A count that hasn't changed moves nothing, the position depends
   only on the net count, and no foil is handed out while the last count has it on its roll.
 - **The counter never wraps unseen.** A count is accepted only if just one distance fits both it and
-  `max_speed`, however long the counts were down.
+  `max_speed`, however long the counts were down. Nor is one accepted that ends a gap in the counts
+  and puts the line over a meter back.
 - **No gaps or overlaps.** The first stretch starts at the run's start, or at a splice behind it.
   Each of the others starts where the last one ended. On each roll, too, a stretch starts where that
   roll's last one ended, whatever lengths the splices give. All have a segment for every lane. After

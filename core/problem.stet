@@ -4,7 +4,8 @@ pub type Problem =
   // The count's time isn't after that of the last count that was accepted.
   | out_of_order
   // The foil can't have moved that fast, or the count is so long after the last that the counter
-  // may have wrapped unseen. If the counts come back to where they should be, the run carries on.
+  // may have wrapped unseen, or it ends a gap in the counts and puts the line over a meter back.
+  // If the counts come back within `max_count_gap` of the last good one, the run carries on.
   | impossible_jump
   // The counts didn't come back, as after a reset or a long outage. Finish the run and start again.
   | position_lost

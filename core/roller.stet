@@ -5,6 +5,9 @@ must not panic
 import ./problem { Problem }
 import ./units { Position, Time, max_position }
 
+// How far the line may go back in a gap in the counts. Any more is taken as a reset of the counter.
+const max_unseen_rollback = 1_000_000
+
 // The measuring roller and its encoder.
 pub data Encoder {
   // Micrometers of foil for each turn of the roller.
@@ -99,6 +102,10 @@ pub spec fn Roller.refusal(self, time: Int, count: u32) -> Problem? {
   if @encoder.allows((1 << 32) - step.abs(), time - @time) { return :impossible_jump }
   if @stray is some(stray)
       and @encoder.allows(shortest_step(stray.count, count), (time - stray.time).abs()) {
+    return :impossible_jump
+  }
+
+  if time - @time > @encoder.max_count_gap and @position - position > 1_000_000 {
     return :impossible_jump
   }
 
@@ -200,7 +207,8 @@ pub fn Roller.advance(edit self, time: Int, count: u32) -> Move fails Problem {
   if @has_jumped and is_blind { fail :position_lost }
 
   step = counts_between(@count, count)
-  if not @encoder.is_sure(step, elapsed) or @follows_stray(time, count) {
+  is_reset = is_blind and @leads_far_back(step)
+  if is_reset or not @encoder.is_sure(step, elapsed) or @follows_stray(time, count) {
     if @has_jumped { @stray = Stray { time, count } }
     @has_jumped = true
     fail :impossible_jump
@@ -221,6 +229,14 @@ pub fn Roller.advance(edit self, time: Int, count: u32) -> Move fails Problem {
   @farthest = max(@farthest, position)
   (@has_jumped, @stray) = (false, none)
   move
+}
+
+// It doesn't work out the new position, which may be out of range.
+fn Roller.leads_far_back(self, step: i32) -> Bool {
+  claim result == (@position - @encoder.position_of(@net_counts + step) > max_unseen_rollback)
+
+  (i128(@net_counts) + i128(step)) * i128(@encoder.circumference)
+    < i128(@position - max_unseen_rollback) * i128(@encoder.counts_per_turn)
 }
 
 // A counter that jumped has to jump back. If it just carries on from where it went, it's still
