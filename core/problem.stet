@@ -44,5 +44,9 @@ pub type Problem =
   // in the line is in its changeover.
   | late_change
   // The splice's used length is negative, or over a million kilometers. The splice isn't refused,
-  // and counts as if it gave no length. Any other problem comes before this one.
+  // and counts as if it gave no length. Any problem above comes before this one.
   | bad_used
+  // The splice gives a length, but its roll was already named with an earlier time, by the run's
+  // start or by another splice. It's only a warning that the length may have no effect, and the
+  // splice counts. Any other problem comes before this one.
+  | repeated_roll

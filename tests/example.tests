@@ -330,8 +330,36 @@ test "a roll that comes back carries on from where it stopped, whatever length i
   var line = Line {}
   line.splice_at(100 * second, 102, 250 * meter)
   line.splice_at(150 * second, 103, none)
-  expect line.splice_at(180 * second, 102, each(0, 250, 300, 400) * meter) succeeds
+  expect line.splice_at(180 * second, 102, each(0, 250, 300, 400) * meter) fails :repeated_roll
   expect line.finish_by_roll() == ["101 0-100", "102 250-300", "103 0-30", "102 300-420"]
+}
+
+test "a roll that's spliced to itself gives a warning if there's a length" {
+  var line = Line {}
+  match each(0..3) {
+    0 => expect line.splice_at(100 * second, 101, 120 * meter) fails :repeated_roll
+    1 => expect line.splice_at(100 * second, 101, none) succeeds
+    else => expect line.splice_at(100 * second, 101, -1) fails :bad_used
+  }
+
+  expect line.finish_by_roll() == ["101 0-300"]
+}
+
+test "a length that gives the warning still counts if its roll has had no foil" {
+  var line = line_stopped_until(105 * second)
+  line.aligner.push_splice(105 * second, 102)
+  line.run_until(120 * second, 0)
+  expect line.aligner.push_splice_used(120 * second, 102, 250 * meter) fails :repeated_roll
+  line.run_until(130 * second, 0)
+  expect line.finish_by_roll() == ["101 0-100", "102 250-420"]
+}
+
+test "a splice is corrected by pushing it again with the same time" {
+  var line = Line {}
+  line.splice_at(100 * second, 102, none)
+  line.run_until(120 * second)
+  expect line.aligner.push_splice_used(100 * second, 102, 250 * meter) succeeds
+  expect line.finish_by_roll() == ["101 0-100", "102 250-450"]
 }
 
 test "a splice that's pushed again, too late, doesn't report its roll's foil twice" {

@@ -62,6 +62,7 @@ enum class Problem : coatline_Problem {
   early_change = coatline_Problem_early_change,
   late_change = coatline_Problem_late_change,
   bad_used = coatline_Problem_bad_used,
+  repeated_roll = coatline_Problem_repeated_roll,
 };
 
 struct Segment {

@@ -211,6 +211,7 @@ void test_names_match_the_library() {
   EXPECT_NAME(Problem, early_change);
   EXPECT_NAME(Problem, late_change);
   EXPECT_NAME(Problem, bad_used);
+  EXPECT_NAME(Problem, repeated_roll);
 }
 
 // It gives a problem, and yet changes what's handed out.
@@ -252,6 +253,15 @@ void test_splice_gives_a_used_length() {
     EXPECT(stretch.run_start == 2 * meter);
     EXPECT(stretch.start == start + 2 * meter && stretch.end == start + 3 * meter);
   }
+}
+
+void test_length_for_a_repeated_roll_gives_a_warning() {
+  Aligner aligner(example_line(), {0, 0, 101, 0});
+  std::string grades = run_example(aligner, 0, 3);
+  EXPECT(aligner.push_splice(3 * second, 101, 120 * meter) == Problem::repeated_roll);
+  EXPECT(grades + run_example(aligner, 3, 87) == "ggssg");
+  aligner.finish();
+  EXPECT(aligner.next_stretch().value().start == 5 * meter);
 }
 
 void test_unknown_gauge_changes_nothing() {
@@ -615,6 +625,7 @@ int main() {
   test_names_match_the_library();
   test_late_splice_still_counts();
   test_splice_gives_a_used_length();
+  test_length_for_a_repeated_roll_gives_a_warning();
   test_unknown_gauge_changes_nothing();
   test_change_of_recipe();
   test_no_push_throws();
