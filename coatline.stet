@@ -448,15 +448,26 @@ export fn Aligner.push_splice_used(edit self, time: Int, roll: RollId, used: Int
       and @reports == old @reports
   } else {
     is_early = time > @roller.time + @setup.max_delay + @setup.encoder.max_count_gap
-    (if is_early { fails :early_splice } else if is_bad { fails :bad_used } else { succeeds })
-      and @reports == old @reports + [pushed]
-      and @late_reports == old @late_reports
+    has_right_answer = if is_early {
+      fails :early_splice
+    } else if is_bad {
+      fails :bad_used
+    } else if used is not none and (old self).was_named_before(roll, time) {
+      fails :repeated_roll
+    } else {
+      succeeds
+    }
+
+    has_right_answer and @reports == old @reports + [pushed] and @late_reports == old @late_reports
   }
+
+  // A length is never taken in silence for a roll that's rejoined after its foil was handed out.
+  claim if used is not none and @rolls.has_piece_of(roll) and time > @rolls.current.time { fails }
 
   claim if not @is_finished and time >= @settled_time { @splicer.waiting.has(pushed) }
 
   // A late one that goes where it was made would have changed none of the stretches so far.
-  claim if (succeeds or fails :bad_used) and time < @settled_time and not @rolls.is_uncut() {
+  claim if @reports != old @reports and time < @settled_time and not @rolls.is_uncut() {
     @is_clear_of(time, @rolls.origin, @rolls.cut_to)
   }
 
@@ -491,6 +502,12 @@ export fn Aligner.push_splice_used(edit self, time: Int, roll: RollId, used: Int
   // It's kept all the same, since the counts may just be down.
   if @is_early(time) { fail :early_splice }
   if used is not none and report.used is none { fail :bad_used }
+}
+
+// Whether the run's start, or any splice that has been pushed, names `roll` with an earlier time.
+spec fn Aligner.was_named_before(self, roll: RollId, time: Int) -> Bool {
+  (@start.roll == roll and @start.time < time)
+    or any report in @reports + @late_reports { report.roll == roll and report.time < time }
 }
 
 // Whether a splice that was made at `time` is late, and is from before the run, or is over ten

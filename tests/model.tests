@@ -324,6 +324,24 @@ pub fn push_splice(edit aligner: Aligner, splice: Splice) {
   aligner.push_splice_used(splice.time, splice.roll, used)
 }
 
+// Whether `splice` gives a length for a roll that the start or one of `pushed` names earlier.
+pub fn needs_warning(splice: Splice, pushed: [Splice]) -> Bool {
+  namings = pushed + [Splice { time: first.time, roll: first.roll }]
+  splice.used is not none
+    and namings.any(other => other.roll == splice.roll and other.time < splice.time)
+}
+
+// Pushes a sound splice after those in `pushed`, and adds it to them.
+fn push_next_splice(edit aligner: Aligner, splice: Splice, edit pushed: List<Splice>) {
+  if needs_warning(splice, pushed) {
+    expect push_splice(edit aligner, splice) fails :repeated_roll
+  } else {
+    push_splice(edit aligner, splice)
+  }
+
+  pushed.push(splice)
+}
+
 type Push = count(Count) | reading(Reading) | splice(Splice) | change(Change)
 
 // Delays each push by as much as the setup allows, and collects stretches at random times. With
@@ -350,12 +368,12 @@ fn Run.actual(self, edit rng: random.Rng, has_late_pushes: Bool) -> List<Stretch
   }
 
   var aligner = @new_aligner(), stretches = List<Stretch>()
-  var kept = List<Splice>(), kept_changes = List<Change>()
+  var pushed = List<Splice>(), kept = List<Splice>(), kept_changes = List<Change>()
   for (_, push) in pushes.sorted_by(each => each.0) {
     match push {
       :count(count) => aligner.push_count(count.time, u32.wrap(first.count + count.net))
       :splice(splice) if has_late_pushes and rng.below(4) > 0 => kept.push(splice)
-      :splice(splice) => push_splice(edit aligner, splice)
+      :splice(splice) => push_next_splice(edit aligner, splice, edit pushed)
       :change(change) if has_late_pushes and rng.below(4) > 0 => kept_changes.push(change)
       :change(change) => aligner.push_change(change.time, change.recipe)
       :reading(r) => aligner.push_reading(r.time, Int(r.gauge), r.lane, r.weight)
@@ -364,7 +382,7 @@ fn Run.actual(self, edit rng: random.Rng, has_late_pushes: Bool) -> List<Stretch
     cut_to = stretches.last().map(last => last.run_start + last.end - last.start) else 0
     kept.retain(splice => {
       is_due = @marks(splice, cut_to, cut_to + @setup.segment_length) or rng.below(300) == 0
-      if is_due { push_splice(edit aligner, splice) }
+      if is_due { push_next_splice(edit aligner, splice, edit pushed) }
       not is_due
     })
 
@@ -377,7 +395,7 @@ fn Run.actual(self, edit rng: random.Rng, has_late_pushes: Bool) -> List<Stretch
     if rng.below(4) == 0 and aligner.next_stretch() is some(stretch) { stretches.push(stretch) }
   }
 
-  for splice in kept.reversed() { push_splice(edit aligner, splice) }
+  for splice in kept.reversed() { push_next_splice(edit aligner, splice, edit pushed) }
   for change in kept_changes.reversed() { aligner.push_change(change.time, change.recipe) }
   aligner.finish()
   while aligner.next_stretch() is some(stretch) { stretches.push(stretch) }

@@ -12,7 +12,8 @@ import ../core/roller { Encoder }
 import ../core/setup { Setup }
 import ./model {
   Change, Count, Reading, Run, Splice, Switch, cut_off, first, first_position, is_changeover,
-  is_possible, push_splice, random_recipe, random_start, segment, weigh_each, with_random_coater,
+  is_possible, needs_warning, push_splice, random_recipe, random_start, segment, weigh_each,
+  with_random_coater,
 }
 
 const before_all_foil = -1_000_000
@@ -157,10 +158,15 @@ fn Model.reading(edit self, reading: Reading) -> Answer {
   :done
 }
 
+fn Model.answer_to_length(self, splice: Splice) -> Answer {
+  if not is_possible(splice.used else 0) { return :problem(:bad_used) }
+  if needs_warning(splice, @run.splices) { :problem(:repeated_roll) } else { :done }
+}
+
 fn Model.splice(edit self, splice: Splice) -> Answer {
   @run.splices.push(splice)
   if splice.time > @latest_time() { return :problem(:early_splice) }
-  answer: Answer = if is_possible(splice.used else 0) { :done } else { :problem(:bad_used) }
+  answer = @answer_to_length(splice)
   if splice.time >= @settled_time() { return answer }
 
   age = @last_count().time - splice.time
@@ -620,7 +626,7 @@ test "a splice's length changes nothing but where stretches lie on their rolls" 
   var plain_ends = Map.of_pairs([(first.roll, Int(first.used))])
   for call in random_calls(edit rng, setup) {
     expected: Answer = match answer_of(edit aligner, call) {
-      :problem(:bad_used) => :done
+      :problem(:bad_used | :repeated_roll) => :done
       :stretch(stretch) => {
         // With no lengths, a roll's positions just count its foil.
         start = plain_ends.get(stretch.roll) else 0
