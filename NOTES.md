@@ -1,11 +1,10 @@
 # Notes
 
 ## Open questions for the owner
-- **Should a splice's length move a roll that already has foil in this run?** The ticket says that
-  the roll's positions begin at that length. But unless it's just where they stopped, that leaves a
-  gap or an overlap on the roll, against SPEC.md and rule 3. So we keep the rule: the positions
-  carry on, the length has no effect, and there's no problem. If a roll is used elsewhere, or cut
-  back, between two turns in one run, its later records still need correcting by hand.
+- **Should a late splice warn if it takes the effect from a length that was pushed before it?** Roll
+  102 is spliced at 120 s with a length, and is then keyed in again stamped 100 s. It begins at the
+  earlier splice, so that length has no effect. Neither push meets the rule for `repeated_roll`, so
+  neither returns it.
 
 ## Rules that must always hold
 1. Readings are combined only when they describe the same stretch of foil.
@@ -20,7 +19,8 @@
    the number of changes.
 9. Each stretch has one recipe. A segment is good only outside every changeover, and within its
    lane's limits in the recipe that was in force when its foil first passed the coater.
-10. The length that a splice gives changes nothing in a stretch but its start and end on its roll.
+10. The length that a splice gives changes nothing in a stretch but its start and end on its roll,
+    and never moves a roll that already has foil in the run.
 11. An accepted reading of fresh foil, outside a gap in the counts, always counts, unless its spot
     has an earlier one or is cut off.
 
@@ -41,6 +41,8 @@ Rules 1 to 5 and 9 hold within the limits that README.md gives.
   that names no foil has no effect on any roll's positions.
 - A length outside 0 to a million kilometers counts as none. It returns `bad_used`, unless the
   splice returns `finished`, `late_splice` or `early_splice`.
+- For `repeated_roll`, every splice names its roll, even one that's early, too late, from before the
+  run or beaten in a tie.
 - If a splice is in foil that has been handed out, its length applies at the next stretch.
 - A lane's limits are compared with a segment's means, so a short heavy spot that leaves them in
   range is good.

@@ -104,8 +104,8 @@ the run and start another. A bad setup throws. [NOTES.md](NOTES.md) has the fine
 
 ### Splices
 
-A splice may trail the counts by more than `max_delay`. It returns just what it would have in time,
-and gives the same stretches, if all of these hold:
+A splice may trail the counts by more than `max_delay`. It returns no problem for that, and gives
+just the stretches that it would have given in time, if all of these hold:
 
 - Its time isn't before the run's start.
 - Its time is at most ten minutes before the last accepted count.
@@ -137,7 +137,13 @@ length changes only each stretch's `start` and `end`. Segments are still measure
 - The length may be from 0 to a million kilometers. With any other, the splice still counts, as if
   it gave none, and returns `bad_used`. `finished`, `late_splice` and `early_splice` come first.
 - **A roll that already has foil in this run carries on from where it stopped.** A length for it has
-  no effect and returns no problem. To follow it would leave a gap or an overlap on the roll.
+  no effect. To follow it would leave a gap or an overlap on the roll.
+- A splice that gives a length returns `repeated_roll` if its roll was already named with an earlier
+  time, by the run's start or by any splice pushed before it. Every other problem comes first. It's
+  only a warning that the length may have no effect: the splice counts, and no stretch changes. If
+  the roll has had no foil, the length still applies.
+- **To correct a splice, push it again with the same time.** The last one pushed gives the roll and
+  the length. With another time, it's a second splice.
 
 In coatline.h, the call that takes a length is `push_splice_used`.
 
@@ -250,7 +256,8 @@ changes that were pushed. The claims are in [coatline.stet](coatline.stet).
   splice, a change or the end of the run cuts it short.
 - **Where a roll begins.** Its first stretch starts at the length that was pushed with the splice
   that names that foil, even a late one. If that gave none, or a bad one, it starts at 0, or at the
-  start's `used` for the run's first roll.
+  start's `used` for the run's first roll. A length for a roll that has had foil handed out always
+  returns a problem, if its splice is newer than whatever named the last stretch's roll.
 - **Never good with a missing gauge or a splice.** Grades follow the table above, counting only
   usable readings. A stretch that's handed out as good is clear of where the counts put every splice
   that has been pushed, even a late one. No splice is made up or forgotten, and each marks just the
@@ -261,8 +268,9 @@ changes that were pushed. The claims are in [coatline.stet](coatline.stet).
   One that returns `late_splice` is placed at the farthest that the line had got by the counts that
   are at least `max_delay` old. By the counts so far, any splice that's still waiting is beyond the
   stretch.
-- **A late splice that meets the three conditions** returns no problem but `bad_used`, is placed and
-  marks foil by the same rule as one in time, and is clear of all the foil that had been handed out.
+- **A late splice that meets the three conditions** returns no problem but `bad_used` or
+  `repeated_roll`, is placed and marks foil by the same rule as one in time, and is clear of all the
+  foil that had been handed out.
 - **Never good in a changeover, or by the wrong recipe.** A segment that's handed out as good is
   within its lane's limits in the recipe that was in force when its foil first passed the coater.
   Each change that has been pushed, even a late one, was made after that foil was coated, or at
@@ -300,8 +308,8 @@ The proofs stop here:
 
 - That a whole run with late splices or changes gives the very stretches that it would with them in
   time. The claims are about one run, and don't compare two.
-- That a run gives the same answers without its splices' lengths, apart from `bad_used` and each
-  stretch's `start` and `end`.
+- That a run gives the same answers without its splices' lengths, apart from `bad_used`,
+  `repeated_roll` and each stretch's `start` and `end`.
 - That a splice's foil never shows a bare reading from before it, at the last spot that it cut off.
 - Ties: which of two splices with the same time names the roll and gives its length, and which of
   two changes names the recipe. All the changes that are still waiting at `finish` count as a tie.

@@ -77,6 +77,8 @@ pub type Aligner {
   lanes: List<Lane>,
   splicer: Splicer,
   rolls: Rolls,
+  // The earliest time with which the run's start or a splice has named each roll.
+  first_named: Map<RollId, Int>,
   coater: Coater?,
   schedule: Schedule,
   is_finished: Bool = false,
@@ -129,6 +131,9 @@ pub type Aligner {
   claim every report in @late_reports { @rolls.has(report, true) }
   claim every report in @splicer.waiting { @reports.has(report) and not @is_finished }
   claim every splice in @rolls.splices { @is_as_pushed(splice) }
+  claim every roll: RollId, time: Int {
+    @was_named_before(roll, time) == (@first_named.get(roll) is some(first) and first < time)
+  }
   // **A splice is never forgotten** once it's been placed.
   claim every method { (old @rolls.splices).is_prefix_of(@rolls.splices) }
   // **A change is never lost,** or made up. One that's waiting may have given way to a later push
@@ -308,6 +313,7 @@ export fn Aligner.on_recipe(setup: Setup, start: Start, recipe: NumberedRecipe) 
       roll: start.roll,
       used: start.used,
     }),
+    first_named: Map.of_pairs([(start.roll, Int(start.time))]),
     coater: setup.coater_at.map(distance => Coater.new(distance)),
     schedule: Schedule.new(setup.run_in, Change { time: start.time, recipe }),
     start: proof_only(start),
@@ -435,7 +441,8 @@ export fn Aligner.push_splice(edit self, time: Int, roll: RollId) fails Problem 
 }
 
 // Does as `push_splice` does, and may also say how many micrometers of `roll` had been used. The
-// roll's positions begin there, unless it already has foil in this run.
+// roll's positions begin there, unless it already has foil in this run. `repeated_roll` warns of
+// that.
 export fn Aligner.push_splice_used(edit self, time: Int, roll: RollId, used: Int?) fails Problem {
   spec is_bad = used is some(length) and not 0 <= length <= 1_000_000_000_000_000
   spec pushed = Report { time, roll, used: if is_bad { none } else { used } }
@@ -486,9 +493,13 @@ export fn Aligner.push_splice_used(edit self, time: Int, roll: RollId, used: Int
     used: if used is some(length) { UsedLength.of(length) } else { none },
   }
 
+  located = if time < @settled_time { @locate_late(report) } else { none }
+  named_at = min(@first_named.get(roll) else time, time)
+  @first_named[roll] = named_at
+
   if time >= @settled_time {
     @splicer.hold(report)
-  } else if @locate_late(report) is some(splice) {
+  } else if located is some(splice) {
     @rolls.add(splice)
   } else {
     // To refuse it would let the splice through as good foil, and under the wrong roll.
@@ -502,6 +513,7 @@ export fn Aligner.push_splice_used(edit self, time: Int, roll: RollId, used: Int
   // It's kept all the same, since the counts may just be down.
   if @is_early(time) { fail :early_splice }
   if used is not none and report.used is none { fail :bad_used }
+  if used is not none and named_at < time { fail :repeated_roll }
 }
 
 // Whether the run's start, or any splice that has been pushed, names `roll` with an earlier time.

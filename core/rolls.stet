@@ -83,6 +83,11 @@ pub type Rolls {
   }
   claim @current.time >= @start.time and (@is_on_first_roll() or @is_on_spliced_roll())
   claim every _, length in @ends { length <= max_position + @cut_to - @origin }
+  claim every roll, _ in @ends {
+    roll == @start.roll or any splice in @splices {
+      splice.report.roll == roll and splice.report.time <= @current.time
+    }
+  }
 
 spec fn Rolls.is_on_first_roll(self) -> Bool {
   @current == @start
