@@ -525,6 +525,34 @@ void test_long_stop() {
   EXPECT(peak_kilobytes() - after_first_hour < 2048);
 }
 
+// The splicer's signal stays on through a stop of eight hours, in which the count takes `spots`
+// values in turn. Each of those is a joint, and ends a stretch.
+template <int spots>
+void test_splice_repeated_through_a_stop() {
+  constexpr int64_t hour = 36'000, stops_at = 1000, restarts_at = stops_at + 8 * hour;
+  Aligner aligner(example_line(), {0, 0, 101, 0});
+  std::string old_roll = run_example(aligner, 0, 100), new_roll;
+  long after_first_hour = 0;
+  for (int64_t tick = stops_at + 1; tick <= restarts_at + 2000; tick++) {
+    if (tick == stops_at + hour) after_first_hour = peak_kilobytes();
+    int64_t time = tick * second / 10;
+    bool is_stopped = tick <= restarts_at;
+    int64_t beyond = is_stopped ? tick % spots : (tick - restarts_at) * 100;
+    EXPECT(!aligner.push_count(time, 100'000 + beyond));
+    if (is_stopped) EXPECT(!aligner.push_splice(time, 102));
+    EXPECT(!aligner.push_reading(time, Gauge::bare, 0, 40'000));
+    EXPECT(!aligner.push_reading(time, Gauge::wet, 0, 340'000));
+    EXPECT(!aligner.push_reading(time, Gauge::dry, 0, 220'000));
+    while (auto stretch = aligner.next_stretch()) {
+      (stretch->roll == 101 ? old_roll : new_roll) += name(stretch->segments[0].grade)[0];
+    }
+  }
+
+  EXPECT(old_roll == std::string(99, 'g') + "s");
+  EXPECT(new_roll == std::string(spots, 's') + std::string(spots == 1 ? 117 : 116, 'g'));
+  EXPECT(peak_kilobytes() - after_first_hour < 2048);
+}
+
 // Two rolls take turns, with a joint in every other meter.
 void test_many_splices() {
   Aligner aligner(example_line(), {0, 0, 101, 0});
@@ -613,6 +641,8 @@ int main() {
   // These go first, while this process has no freed memory that they could use unseen.
   in_own_process(test_destroyed_aligners_give_back_their_memory);
   in_own_process(test_long_stop);
+  in_own_process(test_splice_repeated_through_a_stop<1>);
+  in_own_process(test_splice_repeated_through_a_stop<3>);
   in_own_process(test_many_splices);
   in_own_process(test_many_changes);
   in_own_process(test_long_run);
