@@ -42,6 +42,12 @@ pub fn Splice.leaves_stale_start(self, span: Span) -> Bool {
   @stale_from <= @stale_to == span.start
 }
 
+// Whether the two begin at one spot, and spoil just the same foil.
+fn Splice.coincides_with(self, other: Splice) -> Bool {
+  (@at, @from, @to) == (other.at, other.from, other.to)
+    and (@stale_from, @stale_to) == (other.stale_from, other.stale_to)
+}
+
 // A span of the run, and where it lay on its roll.
 pub data Piece {
   span: Span,
@@ -76,6 +82,8 @@ pub type Rolls {
     every splice in @splices { splice.at >= @origin }
   }
   claim every splice in @ahead { @splices.has(splice) }
+  // **Memory doesn't grow** with the splices at one place.
+  claim every j in 0..@ahead.size, i in 0..j { not @ahead[i].coincides_with(@ahead[j]) }
   // A splice that's been dropped can neither mark a piece nor name its roll.
   claim every splice in @splices {
     @ahead.has(splice)

@@ -19,6 +19,8 @@ pub type Splicer {
 }
   claim every report in @waiting { report.time >= @placed_until }
   claim every j in 0..@waiting.size, i in 0..j { @waiting[i].time <= @waiting[j].time }
+  // **Memory doesn't grow** with a report that's pushed over and over.
+  claim every j in 0..@waiting.size, i in 0..j { @waiting[i] != @waiting[j] }
 
 pub fn Splicer.new(margin: Length, bare_at: Length, time: Time) -> Splicer {
   Splicer { margin, bare_at, placed_until: time }

@@ -602,16 +602,44 @@ fn random_calls(edit rng: random.Rng, setup: Setup) -> List<Call> {
   calls
 }
 
-test "the aligner answers each call as the model does, whatever goes wrong" (seed: u64) {
-  var rng = random.new(seed)
-  setup = random_setup(edit rng)
-  calls = random_calls(edit rng, setup)
-  var model = Model { run: random_start(edit rng, setup) }, aligner = model.run.new_aligner()
+// The line stands and trembles at a few places, and comes back to some. Every count has splices.
+fn random_stops(edit rng: random.Rng, setup: Setup) -> List<Call> {
+  var calls = List<Call>(), now = 0, net = 0
+  for _ in 0..40 {
+    now += if rng.below(10) == 0 { 21 } else { 2 + rng.below(5) }
+    if rng.below(3) == 0 { net += [-8, 8, 8][rng.below(3)] }
+    calls.push(:count(Count { time: now, net: net + rng.below(2) }))
+    for _ in 0..10 { calls.push(:reading(random_reading(edit rng, setup, now))) }
+    calls += random_splices(edit rng, setup, now)
+    calls.grow_by(2, :next_stretch)
+  }
+
+  calls += [:count(Count { time: now + 10, net: net + 40 }), :finish]
+  calls.grow_by(400, :next_stretch)
+  calls
+}
+
+fn compare_with_model(run: Run, calls: [Call]) {
+  var model = Model { run }, aligner = run.new_aligner()
   for i, expected in model.answers(calls) {
     expect (i, answer_of(edit aligner, calls[i])) == (i, expected)
   }
 
   expect aligner.next_stretch() is none
+}
+
+test "the aligner answers each call as the model does, whatever goes wrong" (seed: u64) {
+  var rng = random.new(seed)
+  setup = random_setup(edit rng)
+  calls = random_calls(edit rng, setup)
+  compare_with_model(random_start(edit rng, setup), calls)
+}
+
+test "splices that are repeated through stops give the model's stretches" (seed: u64) {
+  var rng = random.new(seed)
+  setup = random_setup(edit rng)
+  calls = random_stops(edit rng, setup)
+  compare_with_model(random_start(edit rng, setup), calls)
 }
 
 fn without_length(call: Call) -> Call {
