@@ -15,8 +15,9 @@
 6. No push, however bad, throws or crashes, short of a lack of memory.
 7. A late splice or change that meets README.md's three conditions for it gives the same stretches
    as if it had been pushed in time.
-8. Memory doesn't grow with the length of a run or of a stop, even if the roller trembles, or with
-   the number of changes.
+8. Memory doesn't grow with the length of a run or of a stop, even if the roller trembles or a
+   splice is repeated, or with the number of changes. Nor does the time that a push takes. Each new
+   roll number does take a small entry.
 9. Each stretch has one recipe. A segment is good only outside every changeover, and within its
    lane's limits in the recipe that was in force when its foil first passed the coater.
 10. The length that a splice gives changes nothing in a stretch but its start and end on its roll,

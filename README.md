@@ -230,7 +230,8 @@ Eight hours of eight lanes, at 100 readings a second from each gauge in each lan
 seconds and 10 MB. The last ten minutes of counts are kept, which is 3 MB of that at 100 a second,
 and about 60 MB at 1000. Beyond that, a longer run or stop only costs one small entry for each new
 roll number. A change is only kept until its foil is handed out, and all those of one stop take the
-room of one. Destroying an aligner gives back all its memory.
+room of one. A splice that's repeated through a stop is kept once for each spot that the counts put
+it at, since each of those ends a stretch. Destroying an aligner gives back all its memory.
 
 ## What's proved
 
@@ -283,6 +284,9 @@ changes that were pushed. The claims are in [coatline.stet](coatline.stet).
 - **Which problem each push returns,** if any. None is late unless it's from before the run, or
   trails the last count by more than `max_delay`. A reading or a change that's refused changes
   nothing.
+- **Repeated splices don't pile up.** No two that are kept begin at the same spot and spoil the same
+  foil, and no two that are waiting have the same time, roll and length. These claims are in
+  [core/rolls.stet](core/rolls.stet) and [core/splicer.stet](core/splicer.stet).
 - **No push can make the Stet code panic.** It can still run out of memory.
 
 The proofs stop here:
@@ -315,9 +319,11 @@ The proofs stop here:
   two changes names the recipe. All the changes that are still waiting at `finish` count as a tie.
 - That the rule for refusing counts keeps out a counter that has jumped for good, and lets in one
   that comes back, in [core/roller.tests](core/roller.tests).
+- That the aligner as a whole takes no more memory as a stop goes on, with a trembling roller and
+  repeated splices, in [tests/stops.tests](tests/stops.tests). The time for a push is only measured.
 - The C++ class, in [hosts/cpp/tests.cpp](hosts/cpp/tests.cpp): that no push throws, its use from
-  several threads, a lack of memory, and its memory over a long run, a long stop, many splices, many
-  changes and many runs.
+  several threads, a lack of memory, and its memory over a long run, a long stop with and without a
+  repeated splice, many splices, many changes and many runs.
 
 Random runs are also compared with two plain models. [tests/model.tests](tests/model.tests) delays
 and reorders the pushes of a sound run, and keeps splices and changes back as long as it may.

@@ -84,9 +84,9 @@ pub type Rolls {
   claim every splice in @ahead { @splices.has(splice) }
   // **Memory doesn't grow** with the splices at one place.
   claim every j in 0..@ahead.size, i in 0..j { not @ahead[i].coincides_with(@ahead[j]) }
-  // A splice that's been dropped can neither mark a piece nor name its roll.
+  // A splice that nothing stands for can neither mark a piece nor name its roll.
   claim every splice in @splices {
-    @ahead.has(splice)
+    @stands_for(splice)
       or not @is_uncut() and splice.to < @cut_to and splice.report.time <= @current.time
   }
   claim @current.time >= @start.time and (@is_on_first_roll() or @is_on_spliced_roll())
@@ -97,9 +97,16 @@ pub type Rolls {
     }
   }
 
+// Whether it still has `splice`, or one that coincides with it and is at least as new.
+spec fn Rolls.stands_for(self, splice: Splice) -> Bool {
+  any kept in @ahead {
+    kept.coincides_with(splice) and kept.report.time >= splice.report.time
+  }
+}
+
 spec fn Rolls.is_on_first_roll(self) -> Bool {
   @current == @start
-    and every splice in @splices { @ahead.has(splice) or splice.report.time < @start.time }
+    and every splice in @splices { @stands_for(splice) or splice.report.time < @start.time }
 }
 
 spec fn Rolls.is_on_spliced_roll(self) -> Bool {
@@ -159,8 +166,16 @@ pub fn Rolls.add(edit self, splice: Splice) {
   claim @splices == old @splices + [splice] and @floor() == (old self).floor()
 
   if @is_uncut() and splice.at < @origin { (@origin, @cut_to) = (splice.at, splice.at) }
-  @ahead.push(splice)
   @splices = proof_only(@splices + [splice])
+
+  // The splices of a stop would pile up if each were kept, and only the newest can name any foil.
+  // It goes at the end, so that it still wins a tie with a splice that's placed elsewhere.
+  if @ahead.find_last_where(other => other.coincides_with(splice)) is some(i) {
+    if splice.report.time < @ahead[i].report.time { return }
+    _ = @ahead.remove(i)
+  }
+
+  @ahead.push(splice)
 }
 
 // Cuts the next piece, if it ends by `limit`. With `is_end`, a piece has to end there, even if

@@ -62,6 +62,10 @@ test "the newest splice names the roll, in whatever order they're added" {
   expect pieces(each(splices, splices.reversed()), 100) == expected
 }
 
+test "a splice that's added again wins its tie" {
+  expect pieces([joint(50, 2), joint(40, 3), joint(50, 2)], 100) == "1:0-40* 3:0-10* 2:0-50*"
+}
+
 test "a run can begin partway through a roll" {
   var rolls = Rolls.new(100, Report { time: 0, roll: 7, used: 1234 })
   expect rolls.cut(100, false) is some(piece) and (piece.start, piece.end) == (1234, 1334)

@@ -32,7 +32,8 @@ pub fn Splicer.hold(edit self, report: Report) {
   claim @waiting.has(report) and every other in old @waiting { @waiting.has(other) }
   claim every other in @waiting { other == report or (old @waiting).has(other) }
 
-  at = @waiting.find_where(other => other.time > report.time) else @waiting.size
+  @waiting.retain(other => other != report)
+  at = @waiting.partition_point(other => other.time <= report.time)
   @waiting.insert(at, report)
 }
 
