@@ -143,7 +143,8 @@ length changes only each stretch's `start` and `end`. Segments are still measure
   only a warning that the length may have no effect: the splice counts, and no stretch changes. If
   the roll has had no foil, the length still applies.
 - **To correct a splice, push it again with the same time.** The last one pushed gives the roll and
-  the length. With another time, it's a second splice.
+  the length. With another time, it's a second splice. If that time is earlier, the roll may begin
+  there, and the first push's length then has no effect, with no warning.
 
 In coatline.h, the call that takes a length is `push_splice_used`.
 
@@ -239,12 +240,12 @@ These hold for any order of calls, and are stated in terms of the counts, readin
 changes that were pushed. The claims are in [coatline.stet](coatline.stet).
 
 - **The same stretch.** Each weight is the mean, by length, of the usable readings that its gauge
-  took of that lane and stretch, and of no others. Each spot counts once, by the rounded mean of
-  its earliest time's readings. The coats are the wet and dry weights less the bare one. Where a splice that has been
-  pushed cut off weighed foil, there are no weights at all. If that foil ends at a stretch's first
-  spot, just the bare reading of that spot is left out. A reading is *usable* if it was accepted,
-  falls between two counts that are at most `max_count_gap` apart, and the line had never been
-  farther than they put it.
+  took of that lane and stretch, and of no others. Each spot counts once, by the rounded mean of its
+  earliest time's readings. The coats are the wet and dry weights less the bare one. Where a splice
+  that has been pushed cut off weighed foil, there are no weights at all. If that foil ends at a
+  stretch's first spot, just the bare reading of that spot is left out. A reading is *usable* if it
+  was accepted, falls between two counts that are at most `max_count_gap` apart, and the line had
+  never been farther than they put it.
 - **A stopped line adds no length.** A count that hasn't changed moves nothing, the position depends
   only on the net count, and no foil is handed out while the last count has it on its roll.
 - **The counter never wraps unseen.** A count is accepted only if just one distance fits both it and

@@ -362,6 +362,13 @@ test "a splice is corrected by pushing it again with the same time" {
   expect line.finish_by_roll() == ["101 0-100", "102 250-450"]
 }
 
+test "a splice that's pushed again with an earlier time begins the roll, with no warning" {
+  var line = Line {}
+  expect line.splice_at(120 * second, 102, 250 * meter) succeeds
+  expect line.aligner.push_splice(100 * second, 102) succeeds
+  expect line.finish_by_roll() == ["101 0-100", "102 0-200"]
+}
+
 test "a splice that's pushed again, too late, doesn't report its roll's foil twice" {
   var line = Line {}
   line.splice_at(100 * second, 102, 250 * meter)
