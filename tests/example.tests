@@ -1,92 +1,10 @@
 // Runs the line in README.md's example, at its real size.
 
-import ../coatline { Aligner, Stretch }
-import ../core/lane { Gauge }
+import ../coatline { Aligner }
 import ../core/problem { Problem }
-import ../core/recipe { Limits, Recipe }
 import ../core/roller { Encoder }
-import ../core/setup { Setup, Start }
-
-pub const meter = 1_000_000
-pub const second = 1_000_000
-pub const tick = second / 10
-
-pub const example = Setup {
-  encoder: Encoder {
-    circumference: meter,
-    counts_per_turn: 1000,
-    max_speed: 5 * meter,
-    max_count_gap: second,
-  },
-  lanes: 1,
-  bare_at: 2 * meter,
-  wet_at: 10 * meter,
-  dry_at: 80 * meter,
-  segment_length: meter,
-  splice_margin: meter / 2,
-  max_reading_gap: meter / 4,
-  max_delay: 2 * second,
-  recipe: Recipe {
-    wet: Limits { low: 290_000, high: 310_000 },
-    dry: Limits { low: 175_000, high: 185_000 },
-  },
-}
-
-pub const on_roll_101 = Start { time: 0, count: 0, roll: 101, used: 0 }
-
-type Line {
-  aligner: Aligner = Aligner.new(example, on_roll_101),
-  time: Int = 0,
-  millimeters: Int = 0,
-  // What the first two gauges read.
-  bare: Int = 40_000,
-  wet: Int = 340_000,
-  stretches: List<Stretch> = [],
-}
-
-// Each tick has a count and three readings, and then takes the stretches that are ready.
-fn Line.run_until(edit self, time: Int, meters_per_second: Int = 1) {
-  while @time < time {
-    @time += tick
-    @millimeters += 100 * meters_per_second
-    @aligner.push_count(@time, u32.wrap(@millimeters))
-    for (gauge, weight) in [(Gauge.bare, @bare), (Gauge.wet, @wet), (:dry, 220_000)] {
-      @aligner.push_reading(@time, Int(gauge), 0, weight)
-    }
-
-    @collect()
-  }
-}
-
-fn Line.collect(edit self) {
-  while @aligner.next_stretch() is some(stretch) { @stretches.push(stretch) }
-}
-
-fn Line.finish_at(edit self, time: Int) -> List<Text> {
-  @run_until(time)
-  @aligner.finish()
-  @collect()
-  @report()
-}
-
-// Gives the roll, the meters and the grade of each series of like stretches.
-fn Line.report(self) -> List<Text> {
-  var report = List<Text>(), start = 0
-  for i, stretch in @stretches {
-    (roll, grade) = kind_of(stretch)
-    if i == 0 or kind_of(@stretches[i - 1]) != (roll, grade) { start = stretch.start }
-    if @stretches.get(i + 1) is some(next) and kind_of(next) == (roll, grade) { continue }
-    report.push("{roll} {F64(start) / 1e6}-{F64(stretch.end) / 1e6} {grade}")
-  }
-
-  report
-}
-
-fn kind_of(stretch: Stretch) -> (u64, Text) {
-  segment = stretch.segments[0]
-  is_unweighed = segment.grade is :splice and segment.bare is none
-  (stretch.roll, "{segment.grade.name}{if is_unweighed { " unweighed" } else { "" }}")
-}
+import ../core/setup { Setup }
+import ./line { Line, example, meter, on_roll_101, second, tick }
 
 fn Line.run_start_of(self, roll: u64) -> Int? {
   @stretches.first_where(stretch => stretch.roll == roll)?.run_start
@@ -106,7 +24,7 @@ test "a late splice goes where it was made, until foil that it marks is handed o
   line.run_until(pushed_at)
   expect line.stretches.size == handed_out
   expect line.aligner.push_splice(100 * second, 102) succeeds
-  expect line.finish_at(300 * second) == spliced_at_100_meters
+  expect line.finish() == spliced_at_100_meters
   expect line.run_start_of(102) == 100 * meter
 }
 
@@ -115,7 +33,7 @@ test "a splice is too late once foil that it marks has been handed out" {
   line.run_until(182 * second)
   expect line.stretches.size == 100
   expect line.aligner.push_splice(100 * second, 102) fails :late_splice
-  expect line.finish_at(300 * second) == [
+  expect line.finish() == [
     "101 0-100 good",
     "101 100-180 splice",
     "102 0-1 splice",
@@ -132,7 +50,7 @@ test "a late splice gets its roll in before a newer one that was pushed in time"
   line.aligner.push_splice(120 * second, 103)
   line.run_until(130 * second)
   expect line.aligner.push_splice(100 * second, 102) succeeds
-  expect line.finish_at(300 * second) == [
+  expect line.finish() == [
     "101 0-99 good",
     "101 99-100 splice",
     "102 0-1 splice",
@@ -147,11 +65,11 @@ test "a late splice gets its roll in before a newer one that was pushed in time"
 test "a late splice after a rollback marks just the foil that it cut off" {
   var line = Line {}
   line.run_until(100 * second)
-  line.run_until(105 * second, -1)
+  line.run_until(105 * second, -meter)
   line.run_until(110 * second, 0)
   line.run_until(130 * second)
   expect line.aligner.push_splice(107 * second, 102) succeeds
-  expect line.finish_at(300 * second) == [
+  expect line.finish() == [
     "101 0-94 good",
     "101 94-95 splice",
     "102 0-3 splice unweighed",
@@ -172,7 +90,7 @@ test "a splice may be ten minutes late" {
   var line = line_stopped_until(710 * second)
   expect line.aligner.push_splice(110 * second, 102) succeeds
   line.run_until(800 * second, 0)
-  expect line.finish_at(1000 * second) == spliced_at_100_meters
+  expect line.finish(at: 1000 * second) == spliced_at_100_meters
   expect line.run_start_of(102) == 100 * meter
 }
 
@@ -180,7 +98,7 @@ test "a splice is too late after ten minutes" {
   var line = line_stopped_until(710 * second + tick)
   expect line.aligner.push_splice(110 * second, 102) fails :late_splice
   line.run_until(800 * second, 0)
-  expect line.finish_at(1000 * second)
+  expect line.finish(at: 1000 * second)
     == ["101 0-20 good", "101 20-100 splice"] + spliced_at_100_meters[2..]
 
   expect line.run_start_of(102) == 100 * meter
@@ -190,7 +108,7 @@ test "a splice may be ahead of the counts by the delay and the longest gap" {
   var line = Line {}
   line.run_until(100 * second)
   expect line.aligner.push_splice(103 * second, 102) succeeds
-  expect line.finish_at(300 * second)[..2] == ["101 0-102 good", "101 102-103 splice"]
+  expect line.finish()[..2] == ["101 0-102 good", "101 102-103 splice"]
   expect line.run_start_of(102) == 103 * meter
 }
 
@@ -198,7 +116,7 @@ test "a splice that's further ahead gives a problem, and still waits for its tim
   var line = Line {}
   line.run_until(100 * second)
   expect line.aligner.push_splice(103 * second + tick, 102) fails :early_splice
-  expect line.finish_at(300 * second) == [
+  expect line.finish() == [
     "101 0-102 good",
     "101 102-103.1 splice",
     "102 0-1 splice",
@@ -222,7 +140,7 @@ test "a part-used roll begins at its length, whether its splice is in time or la
   var line = Line {}
   line.run_until(each(100, 150) * second)
   expect line.aligner.push_splice_used(100 * second, 102, 250 * meter) succeeds
-  expect line.finish_at(300 * second) == [
+  expect line.finish() == [
     "101 0-99 good",
     "101 99-100 splice",
     "102 250-251 splice",
@@ -236,7 +154,7 @@ test "a part-used roll begins at its length, whether its splice is in time or la
 test "a part-used roll's segments are measured from the splice" {
   var line = Line {}
   line.splice_at(100_300_000, 102, 250_400_000)
-  expect line.finish_at(300 * second) == [
+  expect line.finish() == [
     "101 0-99 good",
     "101 99-100.3 splice",
     "102 250.4-251.4 splice",
@@ -254,7 +172,7 @@ test "the length of a splice that's too late applies where the new roll starts" 
   var line = Line {}
   line.run_until(190 * second)
   expect line.aligner.push_splice_used(100 * second, 102, used) fails :late_splice
-  expect line.finish_at(300 * second) == [
+  expect line.finish() == [
     "101 0-108 good",
     "101 108-188 splice",
     "102 {start}-{start + 1} splice",
@@ -263,29 +181,12 @@ test "the length of a splice that's too late applies where the new roll starts" 
   ]
 }
 
-// Ends the run at 300 seconds, and gives the roll and the meters of each unbroken series.
-fn Line.finish_by_roll(edit self) -> List<Text> {
-  _ = @finish_at(300 * second)
-  var report = List<Text>(), start = 0
-  for i, stretch in @stretches {
-    if i == 0 or not follows(stretch, @stretches[i - 1]) { start = stretch.start }
-    if @stretches.get(i + 1) is some(next) and follows(next, stretch) { continue }
-    report.push("{stretch.roll} {F64(start) / 1e6}-{F64(stretch.end) / 1e6}")
-  }
-
-  report
-}
-
-fn follows(stretch: Stretch, last: Stretch) -> Bool {
-  stretch.roll == last.roll and stretch.start == last.end
-}
-
 test "each splice has its own length, or none" {
   var line = Line {}
   line.splice_at(100 * second, 102, 250 * meter)
   line.splice_at(150 * second, 103, none)
   line.splice_at(180 * second, 104, 12 * meter)
-  expect line.finish_by_roll() == ["101 0-100", "102 250-300", "103 0-30", "104 12-132"]
+  expect line.finish(:rolls) == ["101 0-100", "102 250-300", "103 0-30", "104 12-132"]
 }
 
 test "the length of a splice that loses a tie has no effect" {
@@ -293,14 +194,14 @@ test "the length of a splice that loses a tie has no effect" {
   line.splice_at(100 * second, 102, 250 * meter)
   line.splice_at(100 * second, 103, 40 * meter)
   line.splice_at(150 * second, 102, none)
-  expect line.finish_by_roll() == ["101 0-100", "103 40-90", "102 0-150"]
+  expect line.finish(:rolls) == ["101 0-100", "103 40-90", "102 0-150"]
 }
 
 test "the length of a splice from before the run has no effect" {
   var line = Line {}
   expect line.aligner.push_splice_used(-1, each(101, 102), 250 * meter) fails :late_splice
   line.splice_at(100 * second, 102, none)
-  expect line.finish_by_roll() == ["101 0-100", "102 0-200"]
+  expect line.finish(:rolls) == ["101 0-100", "102 0-200"]
 }
 
 const million_kilometers = 1_000_000_000_000_000
@@ -308,21 +209,21 @@ const million_kilometers = 1_000_000_000_000_000
 test "a splice with a bad length counts as one that gave none" {
   var line = Line {}
   expect line.splice_at(100 * second, 102, each(-1, million_kilometers + 1)) fails :bad_used
-  expect line.finish_at(300 * second) == spliced_at_100_meters
+  expect line.finish() == spliced_at_100_meters
 }
 
 test "a length may be from 0 to a million kilometers" {
   used = each(0, million_kilometers)
   var line = Line {}
   expect line.splice_at(100 * second, 102, used) succeeds
-  _ = line.finish_at(300 * second)
+  _ = line.finish()
   expect line.spans_of(102) == List.filled_by(200, i => (used + i * meter, used + (i + 1) * meter))
 }
 
 test "any other problem comes before a bad length" {
   var line = Line {}
   expect line.aligner.push_splice_used(100 * second, 102, -1) fails :early_splice
-  expect line.finish_at(300 * second) == spliced_at_100_meters
+  expect line.finish() == spliced_at_100_meters
   expect line.aligner.push_splice_used(300 * second, 103, -1) fails :finished
 }
 
@@ -331,7 +232,7 @@ test "a roll that comes back carries on from where it stopped, whatever length i
   line.splice_at(100 * second, 102, 250 * meter)
   line.splice_at(150 * second, 103, none)
   expect line.splice_at(180 * second, 102, each(0, 250, 300, 400) * meter) fails :repeated_roll
-  expect line.finish_by_roll() == ["101 0-100", "102 250-300", "103 0-30", "102 300-420"]
+  expect line.finish(:rolls) == ["101 0-100", "102 250-300", "103 0-30", "102 300-420"]
 }
 
 test "a roll that's spliced to itself gives a warning if there's a length" {
@@ -342,7 +243,7 @@ test "a roll that's spliced to itself gives a warning if there's a length" {
     else => expect line.splice_at(100 * second, 101, -1) fails :bad_used
   }
 
-  expect line.finish_by_roll() == ["101 0-300"]
+  expect line.finish(:rolls) == ["101 0-300"]
 }
 
 test "a length that gives the warning still counts if its roll has had no foil" {
@@ -351,7 +252,7 @@ test "a length that gives the warning still counts if its roll has had no foil" 
   line.run_until(120 * second, 0)
   expect line.aligner.push_splice_used(120 * second, 102, 250 * meter) fails :repeated_roll
   line.run_until(130 * second, 0)
-  expect line.finish_by_roll() == ["101 0-100", "102 250-420"]
+  expect line.finish(:rolls) == ["101 0-100", "102 250-420"]
 }
 
 test "a splice is corrected by pushing it again with the same time" {
@@ -359,14 +260,14 @@ test "a splice is corrected by pushing it again with the same time" {
   line.splice_at(100 * second, 102, none)
   line.run_until(120 * second)
   expect line.aligner.push_splice_used(100 * second, 102, 250 * meter) succeeds
-  expect line.finish_by_roll() == ["101 0-100", "102 250-450"]
+  expect line.finish(:rolls) == ["101 0-100", "102 250-450"]
 }
 
 test "a splice that's pushed again with an earlier time begins the roll, with no warning" {
   var line = Line {}
   expect line.splice_at(120 * second, 102, 250 * meter) succeeds
   expect line.aligner.push_splice(100 * second, 102) succeeds
-  expect line.finish_by_roll() == ["101 0-100", "102 0-200"]
+  expect line.finish(:rolls) == ["101 0-100", "102 0-200"]
 }
 
 test "a splice that's pushed again, too late, doesn't report its roll's foil twice" {
@@ -374,7 +275,7 @@ test "a splice that's pushed again, too late, doesn't report its roll's foil twi
   line.splice_at(100 * second, 102, 250 * meter)
   line.run_until(190 * second)
   expect line.aligner.push_splice_used(100 * second, 102, 250 * meter) fails :late_splice
-  expect line.finish_by_roll() == ["101 0-100", "102 250-450"]
+  expect line.finish(:rolls) == ["101 0-100", "102 250-450"]
 }
 
 // Pushes 100 counts a second from a line that's at half its top speed. The count freezes for
@@ -400,95 +301,83 @@ test "a count that freezes for 30 ms loses the run, unless it's left unpushed" {
   expect problem_after_freeze(each(3, 150), pushes_stale_counts: false) is none
 }
 
-// Runs at a steady speed, with two counts pushed for each millimeter. The wet and the dry gauge
-// find no coat at the times in `uncoated`.
-fn crawl(until: Int, count_every: Int, read_every: Int, uncoated: [(Gauge, Int)] = []) -> Line {
-  var line = Line {}
-  for time in 0..=until by count_every {
-    if time > 0 { line.aligner.push_count(time, u32(time / (2 * count_every))) }
-    if time % read_every == 0 {
-      for (gauge, usual) in [(Gauge.bare, 40_000), (:wet, 340_000), (:dry, 220_000)] {
-        weight = if uncoated.has((gauge, time)) { 40_000 } else { usual }
-        line.aligner.push_reading(time, Int(gauge), 0, weight)
-      }
-    }
-
-    line.collect()
-  }
-
-  line
-}
-
 test "an uncoated patch is found when counts come faster than they change" {
-  line = crawl(360 * second, 1000, 101_000, [(:wet, 61_004_000), (:dry, 200_990_000)])
+  // Two counts are pushed for each millimeter. The wet and the dry gauge each find no coat once.
+  var line = Line { count_every: 1000, read_every: 101_000 }
+  speed = meter / 2
+  line.push_readings()
+  line.run_until(61_003_000, speed)
+  line.wet = [40_000]
+  line.run_until(61_004_000, speed)
+  line.wet = [340_000]
+  line.run_until(200_989_000, speed)
+  line.dry = [40_000]
+  line.run_until(200_990_000, speed)
+  line.dry = [220_000]
+  line.run_until(360 * second, speed)
+
   expect line.report() == ["101 0-20 good", "101 20-21 out_of_limits", "101 21-99 good"]
   patch = line.stretches[20].segments[0]
   expect patch.wet_coat == 284_850 and patch.dry_coat == 170_910
 }
 
 test "sound foil is good when counts come faster than they change" {
-  expect crawl(360 * second, 1000, tick).report() == ["101 0-99 good"]
-  expect crawl(1802 * second, 10_000, tick).report() == ["101 0-10 good"]
+  (count_every, speed, until, expected) = each(
+    (1000, meter / 2, 360 * second, "101 0-99 good"),
+    (10_000, meter / 20, 1802 * second, "101 0-10 good"),
+  )
+
+  var line = Line { count_every }
+  line.push_readings()
+  line.run_until(until, speed)
+  expect line.report() == [expected]
 }
 
 test "the spot where the line stops keeps its earliest reading" {
   var line = Line {}
   line.run_until(100_500_000)
-  line.wet = 40_000
+  line.wet = [40_000]
   line.run_until(160_500_000, 0)
-  line.wet = 340_000
-  expect line.finish_at(300 * second)[0] == "101 0-160 good"
+  line.wet = [340_000]
+  expect line.finish()[0] == "101 0-160 good"
   expect line.stretches[90].segments[0].wet_coat == 300_000
 }
 
 test "the spot where the line turns back keeps its earliest reading" {
   var line = Line {}
   line.run_until(100_400_000)
-  line.wet = 40_000
+  line.wet = [40_000]
   line.run_until(100_500_000)
-  line.wet = 340_000
-  line.run_until(101 * second, -1)
-  expect line.finish_at(300 * second)[1] == "101 90-91 out_of_limits"
+  line.wet = [340_000]
+  line.run_until(101 * second, -meter)
+  expect line.finish()[1] == "101 90-91 out_of_limits"
 }
 
 test "the reading of a stop's spot isn't used once a splice has cut that spot off" {
   // The spot is at 98 meters, so backing up by 2 leaves it just on the far side of the joint.
   back = each(5, 2)
-  var line = Line { bare: 45_000 }
+  var line = Line { bare: [45_000] }
   line.run_until(100 * second)
   line.run_until(110 * second, 0)
-  line.run_until((110 + back) * second, -1)
+  line.run_until((110 + back) * second, -meter)
   line.run_until(117 * second - tick, 0)
-  line.bare = 40_000
+  line.bare = [40_000]
   line.run_until(each(117, 120) * second, 0)
   line.aligner.push_splice(117 * second, 102)
   line.run_until(120 * second, 0)
 
-  expect line.finish_at(300 * second).has("102 {back + 1}-100 good")
+  expect line.finish().has("102 {back + 1}-100 good")
   new_roll = line.stretches.filter(stretch => stretch.roll == 102)
   expect new_roll[..back + 1].all(stretch => stretch.segments[0].grade is :splice)
   expect new_roll.all(stretch => stretch.segments[0].bare is none | some(40_000))
   expect new_roll[back - 2].segments[0].bare == 40_000
 }
 
-// Runs for 182 seconds. Each time that it's read, the wet gauge gives all of `wet`.
-fn line_with_tied_readings(wet: [Int], read_every: Int) -> Line {
-  var line = Line {}
-  for time in 0..=182 * second by read_every {
-    if time > 0 and time % tick == 0 { line.aligner.push_count(time, u32(time / 1000)) }
-    for weight in wet {
-      line.aligner.push_reading(time, Int(Gauge.bare), 0, 40_000)
-      line.aligner.push_reading(time, Int(Gauge.dry), 0, 220_000)
-      if weight >= 0 {
-        line.aligner.push_reading(time, Int(Gauge.wet), 0, weight)
-      } else {
-        expect line.aligner.push_reading(time, Int(Gauge.wet), 0, weight) fails :impossible_weight
-      }
-    }
-
-    line.collect()
-  }
-
+// Every gauge gives as many readings at a time as the wet one, which gives all of `wet`.
+fn line_with_tied_readings(wet: List<Int>, read_every: Int) -> Line {
+  var line = Line { read_every, bare: wet.map(_ => 40_000), wet, dry: wet.map(_ => 220_000) }
+  line.push_readings()
+  line.run_until(182 * second)
   line
 }
 
@@ -516,7 +405,7 @@ test "a counter that's reset in an outage loses the position" {
     expect line.aligner.push_count(160 * second + i * tick, u32(i * 100)) fails :position_lost
   }
 
-  expect line.finish_at(100 * second) == ["101 0-20 good", "101 20-100 missing_gauge"]
+  expect line.finish(at: 100 * second) == ["101 0-20 good", "101 20-100 missing_gauge"]
 }
 
 test "the line may be up to a meter behind after an outage" {

@@ -6,7 +6,7 @@ import ../coatline { Aligner }
 import ../core/lane { Gauge }
 import ../core/roller { Encoder }
 import ../core/setup { Setup }
-import ./example { example, meter, on_roll_101, second }
+import ./line { example, meter, on_roll_101, second }
 
 // Its counts are far apart, so that it doesn't take many to fill the ten minutes that are kept.
 const slow_line = Setup {
