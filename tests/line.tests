@@ -54,6 +54,14 @@ pub data Line {
   stretches: List<Stretch> = [],
 }
 
+// The line runs for 100 meters, and then stands.
+pub fn line_stopped_until(time: Int) -> Line {
+  var line = Line {}
+  line.run_until(100 * second)
+  line.run_until(time, 0)
+  line
+}
+
 // Pushes each count and then any readings of its time, and takes the stretches that are ready.
 // `speed` is in micrometers a second.
 pub fn Line.run_until(edit self, time: Int, speed: Int = meter) {
@@ -100,6 +108,10 @@ fn Line.collect(edit self) {
   while @aligner.next_stretch() is some(stretch) { @stretches.push(stretch) }
 }
 
+pub fn Line.run_start_of(self, roll: u64) -> Int? {
+  @stretches.first_where(stretch => stretch.roll == roll)?.run_start
+}
+
 // Runs up to `at`, ends the run there, and reports on all of it.
 pub fn Line.finish(edit self, detail: Detail = :grades, at: Int = 300 * second) -> List<Text> {
   @run_until(at)
@@ -143,3 +155,12 @@ fn grade_of(segment: Segment) -> Text {
   is_unweighed = segment.grade is :splice and segment.bare is none
   "{segment.grade}{if is_unweighed { " unweighed" } else { "" }}"
 }
+
+// What `finish` reports if roll 102 is joined on at 100 meters, and nothing else happens.
+pub const spliced_at_100_meters: List<Text> = [
+  "101 0-99 good",
+  "101 99-100 splice",
+  "102 0-1 splice",
+  "102 1-120 good",
+  "102 120-200 missing_gauge",
+]
