@@ -251,3 +251,30 @@ test "a part-used roll's positions carry on through a change" {
     "102 369.5-450 #7 missing_gauge",
   ]
 }
+
+test "a change that's made in a long outage is lost unless it's pushed again" {
+  (is_pushed_again, recipe) = (each(false, true), NumberedRecipe { number: 7, lanes: [light] })
+  var line = line_with_coater()
+  line.run_until(100 * second)
+  (line.is_counting, line.lanes_read) = (false, 0)
+  line.run_until(105 * second)
+  expect line.aligner.push_change(105 * second, recipe) fails :early_change
+  line.run_until(110 * second - tick)
+  (line.is_counting, line.lanes_read) = (true, 1)
+  line.run_until(110 * second)
+  if is_pushed_again {
+    expect line.aligner.push_change(105 * second, recipe) succeeds
+  }
+
+  expect line.finish() == [
+    "101 0-20 good",
+    "101 20-30 missing_gauge",
+    "101 30-90 good",
+    "101 90-108 missing_gauge",
+    "101 108-220 good",
+    "101 220-300 missing_gauge",
+  ]
+
+  changed_at = if is_pushed_again { 98 * meter } else { 300 * meter }
+  expect line.stretches.all(each => each.recipe == if each.start < changed_at { 0 } else { 7 })
+}

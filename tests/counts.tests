@@ -1,9 +1,9 @@
-// Gives the line in README.md's example counts that can't be trusted.
+// Checks how the line in README.md's example follows its counts, and what it does with bad ones.
 
 import ../coatline { Aligner }
 import ../core/problem { Problem }
 import ../core/roller { Encoder }
-import ../core/setup { Setup }
+import ../core/setup { Setup, Start }
 import ./line { Line, example, meter, on_roll_101, second, tick }
 
 // Pushes 100 counts a second from a line that's at half its top speed. The count freezes for
@@ -48,4 +48,20 @@ test "the line may be up to a meter behind after an outage" {
   } else {
     expect line.aligner.push_count(110 * second, 98_999) fails :impossible_jump
   }
+}
+
+test "an encoder that counts down gives no stretches, and no problem" {
+  var line = Line {}
+  line.run_until(300 * second, -meter)
+  expect line.finish() == []
+}
+
+test "a run that takes up where another was finished leaves no gap" {
+  var first = Line {}
+  expect first.finish(at: 100 * second) == ["101 0-20 good", "101 20-100 missing_gauge"]
+
+  start = Start { time: 100 * second, count: 100_000, roll: 101, used: 100 * meter }
+  var line = Line { aligner: Aligner.new(example, start), time: start.time, position: start.used }
+  expect line.finish() == ["101 100-220 good", "101 220-300 missing_gauge"]
+  expect line.stretches[0].end == 101 * meter and line.stretches[0].run_start == 0
 }

@@ -132,12 +132,28 @@ test "a length that gives the warning still counts if its roll has had no foil" 
   expect line.finish(:rolls) == ["101 0-100", "102 250-420"]
 }
 
+test "a splice that lost a tie still names its roll for the warning" {
+  var line = Line {}
+  line.splice_at(100 * second, 102, none)
+  line.splice_at(100 * second, 103, none)
+  expect line.splice_at(150 * second, 102, 250 * meter) fails :repeated_roll
+  expect line.finish(:rolls) == ["101 0-100", "103 0-50", "102 250-400"]
+}
+
 test "a splice is corrected by pushing it again with the same time" {
   var line = Line {}
   line.splice_at(100 * second, 102, none)
   line.run_until(120 * second)
   expect line.aligner.push_splice_used(100 * second, 102, 250 * meter) succeeds
   expect line.finish(:rolls) == ["101 0-100", "102 250-450"]
+}
+
+test "a splice that's pushed again with the same time and no length has none" {
+  var line = Line {}
+  line.splice_at(100 * second, 102, 250 * meter)
+  line.run_until(120 * second)
+  expect line.aligner.push_splice(100 * second, 102) succeeds
+  expect line.finish(:rolls) == ["101 0-100", "102 0-200"]
 }
 
 test "a splice that's pushed again with an earlier time begins the roll, with no warning" {

@@ -97,3 +97,34 @@ test "the mean of one time's readings has a half rounded up, and leaves out a re
     expect line.stretches.all(stretch => stretch.segments[0].wet_coat == coat)
   }
 }
+
+test "a reading that's pushed twice weighs twice in its time's mean" {
+  cases: List<(List<Int>, Int)> = [
+    ([340_000, 346_000], 303_000),
+    ([340_000, 340_000, 346_000], 302_000),
+  ]
+
+  for (wet, coat) in cases {
+    var line = Line { wet }
+    expect line.finish() == ["101 0-220 good", "101 220-300 missing_gauge"]
+    expect line.stretches[..220].all(stretch => stretch.segments[0].wet_coat == coat)
+  }
+}
+
+// Reads every 10 ms, but the dry gauge gives nothing strictly between the two times.
+fn report_after_dry_skip(from: Int, to: Int) -> List<Text> {
+  var line = Line { read_every: 10_000 }
+  line.run_until(from)
+  line.dry = []
+  line.run_until(to - line.read_every)
+  line.dry = [220_000]
+  line.finish()
+}
+
+test "a gauge may skip nearly twice as much across a border as within a segment" {
+  expect report_after_dry_skip(100_760_000, 101_240_000)
+    == ["101 0-220 good", "101 220-300 missing_gauge"]
+
+  expect report_after_dry_skip(100_260_000, 100_740_000)
+    == ["101 0-20 good", "101 20-21 missing_gauge", "101 21-220 good", "101 220-300 missing_gauge"]
+}

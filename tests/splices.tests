@@ -101,3 +101,13 @@ test "a splice that's further ahead gives a problem, and still waits for its tim
     "102 117-196.9 missing_gauge",
   ]
 }
+
+test "an early splice can't be withdrawn, and takes over from a later roll" {
+  var line = Line {}
+  line.run_until(100 * second)
+  expect line.aligner.push_splice(200 * second, 102) fails :early_splice
+  expect line.aligner.push_splice(100 * second, 102) succeeds
+  line.run_until(150 * second)
+  expect line.aligner.push_splice(150 * second, 103) succeeds
+  expect line.finish(:rolls) == ["101 0-100", "102 0-50", "103 0-50", "102 50-150"]
+}
