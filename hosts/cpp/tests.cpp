@@ -486,12 +486,22 @@ long peak_kilobytes() {
   return usage.ru_maxrss;
 }
 
-// Keeps a test's peak in memory from hiding the next one's.
-void in_own_process(void (*test)()) {
+long kilobytes_when_warm = -1;
+
+// A test of memory calls this once it should need no more.
+void note_warmed_up() { kilobytes_when_warm = peak_kilobytes(); }
+
+// Checks that the peak in memory grows by less than 2 MB after `test` has warmed up. Each test has
+// its own process, so that its peak can't hide the next one's.
+void expect_steady_memory(const char *what, void (*test)()) {
   pid_t child = fork();
   if (child == 0) {
     test();
-    std::exit(0);
+    EXPECT(kilobytes_when_warm >= 0);
+    long growth = peak_kilobytes() - kilobytes_when_warm;
+    if (growth < 2048) std::exit(0);
+    std::cerr << "Memory grew by " << growth << " KB in " << what << ".\n";
+    std::exit(1);
   }
 
   int status;
@@ -499,30 +509,24 @@ void in_own_process(void (*test)()) {
 }
 
 void test_destroyed_aligners_give_back_their_memory() {
-  long after_100_runs = 0;
   for (int run = 1; run <= 2000; run++) {
-    if (run == 101) after_100_runs = peak_kilobytes();
+    if (run == 101) note_warmed_up();
     Aligner aligner(example_line(), {0, 0, 101, 0});
     EXPECT(run_example(aligner, 0, 83) == "g");
   }
-
-  EXPECT(peak_kilobytes() - after_100_runs < 2048);
 }
 
 // The roller trembles for eight hours, at 100 counts a second, and the gauges go on reading.
 void test_long_stop() {
   Aligner aligner(example_line(), {0, 0, 101, 0});
   run_example(aligner, 0, 100);
-  long after_first_hour = 0;
   for (int64_t tick = 1; tick <= 8 * 360'000; tick++) {
-    if (tick == 360'000) after_first_hour = peak_kilobytes();
+    if (tick == 360'000) note_warmed_up();
     int64_t time = 100 * second + tick * 10 * millisecond;
     EXPECT(!aligner.push_count(time, 99'999 + tick % 3));
     for (Gauge gauge : gauges) EXPECT(!aligner.push_reading(time, gauge, 0, 40'000));
     while (auto stretch = aligner.next_stretch()) EXPECT(stretch->end <= 20 * meter);
   }
-
-  EXPECT(peak_kilobytes() - after_first_hour < 2048);
 }
 
 // The splicer's signal stays on through a stop of eight hours, in which the count takes `spots`
@@ -532,9 +536,8 @@ void test_splice_repeated_through_a_stop() {
   constexpr int64_t hour = 36'000, stops_at = 1000, restarts_at = stops_at + 8 * hour;
   Aligner aligner(example_line(), {0, 0, 101, 0});
   std::string old_roll = run_example(aligner, 0, 100), new_roll;
-  long after_first_hour = 0;
   for (int64_t tick = stops_at + 1; tick <= restarts_at + 2000; tick++) {
-    if (tick == stops_at + hour) after_first_hour = peak_kilobytes();
+    if (tick == stops_at + hour) note_warmed_up();
     int64_t time = tick * second / 10;
     bool is_stopped = tick <= restarts_at;
     int64_t beyond = is_stopped ? tick % spots : (tick - restarts_at) * 100;
@@ -550,23 +553,19 @@ void test_splice_repeated_through_a_stop() {
 
   EXPECT(old_roll == std::string(99, 'g') + "s");
   EXPECT(new_roll == std::string(spots, 's') + std::string(spots == 1 ? 117 : 116, 'g'));
-  EXPECT(peak_kilobytes() - after_first_hour < 2048);
 }
 
 // Two rolls take turns, with a joint in every other meter.
 void test_many_splices() {
   Aligner aligner(example_line(), {0, 0, 101, 0});
-  long after_first_hour = 0;
   for (int64_t i = 1; i <= 400'000; i++) {
-    if (i == 3600) after_first_hour = peak_kilobytes();
+    if (i == 3600) note_warmed_up();
     EXPECT(!aligner.push_count(i * second, i * 1000));
     if (i % 2 == 0) EXPECT(!aligner.push_splice(i * second, 101 + i / 2 % 2));
     while (auto stretch = aligner.next_stretch()) {
       EXPECT(static_cast<int64_t>(stretch->roll) == 101 + stretch->run_start / meter / 2 % 2);
     }
   }
-
-  EXPECT(peak_kilobytes() - after_first_hour < 2048);
 }
 
 // There's a change in every meter, then at every count of a trembling stop, and then over and over
@@ -574,9 +573,8 @@ void test_many_splices() {
 void test_many_changes() {
   constexpr int64_t many = 400'000;
   Aligner aligner(with_coater(example_line()), {0, 0, 101, 0});
-  long after_first_hour = 0;
   for (int64_t i = 1; i <= many; i++) {
-    if (i == 3600) after_first_hour = peak_kilobytes();
+    if (i == 3600) note_warmed_up();
     EXPECT(!aligner.push_count(i * second, i * 1000));
     EXPECT(!aligner.push_change(i * second, {static_cast<uint64_t>(i), {light}}));
     while (auto stretch = aligner.next_stretch()) {
@@ -593,7 +591,6 @@ void test_many_changes() {
   }
 
   for (int64_t i = 0; i < many; i++) EXPECT(!aligner.push_change(2 * many * second, {4, {light}}));
-  EXPECT(peak_kilobytes() - after_first_hour < 2048);
 }
 
 // Eight lanes at 100 readings a second each, at 120 meters a minute, with a new roll every five
@@ -604,10 +601,9 @@ void test_long_run() {
   Setup setup = line(8);
   Aligner aligner(setup, {});
   int64_t travel = 0, covered = 0, spliced_at = 0, push_at = -1;
-  long after_first_hour = 0;
 
   for (int64_t time = 0; time < 8 * hour; time += tick) {
-    if (time == hour) after_first_hour = peak_kilobytes();
+    if (time == hour) note_warmed_up();
     for (Gauge gauge : gauges) {
       for (int lane = 0; lane < 8; lane++) {
         EXPECT(!aligner.push_reading(time, gauge, lane, weight_at(setup, gauge, lane, travel)));
@@ -634,18 +630,17 @@ void test_long_run() {
   }
 
   EXPECT(covered == travel - setup.dry_at);
-  EXPECT(peak_kilobytes() - after_first_hour < 2048);
 }
 
 int main() {
   // These go first, while this process has no freed memory that they could use unseen.
-  in_own_process(test_destroyed_aligners_give_back_their_memory);
-  in_own_process(test_long_stop);
-  in_own_process(test_splice_repeated_through_a_stop<1>);
-  in_own_process(test_splice_repeated_through_a_stop<3>);
-  in_own_process(test_many_splices);
-  in_own_process(test_many_changes);
-  in_own_process(test_long_run);
+  expect_steady_memory("many runs", test_destroyed_aligners_give_back_their_memory);
+  expect_steady_memory("a long stop", test_long_stop);
+  expect_steady_memory("a stop with splices", test_splice_repeated_through_a_stop<1>);
+  expect_steady_memory("a trembling stop with splices", test_splice_repeated_through_a_stop<3>);
+  expect_steady_memory("many splices", test_many_splices);
+  expect_steady_memory("many changes", test_many_changes);
+  expect_steady_memory("a long run", test_long_run);
 
   test_bad_setup_throws();
   test_coater_lies_between_the_first_two_gauges();
