@@ -10,8 +10,12 @@ import ./model {
   is_possible, needs_warning, segment, weigh_each,
 }
 
-const before_all_foil = -1_000_000
-pub const ten_minutes = 600_000_000
+pub const meter = 1_000_000
+pub const second = 1_000_000
+pub const ten_minutes = 600 * second
+
+// No run's foil begins this far back.
+const before_all_foil = -meter
 
 pub type Call =
   | count(Count)
@@ -116,8 +120,11 @@ fn Model.latest_time(self) -> Int {
   @last_count().time + @run.setup.max_delay + @run.setup.encoder.max_count_gap
 }
 
-fn is_too_fast(a: Count, b: Count) -> Bool {
-  ((a.net - b.net).abs() - 1) * 7 / 3 > 25 * (a.time - b.time).abs()
+// The first count is free, since the roller may have been just about to reach it.
+fn Model.is_too_fast(self, a: Count, b: Count) -> Bool {
+  encoder = @run.setup.encoder
+  distance = ((a.net - b.net).abs() - 1) * encoder.circumference / encoder.counts_per_turn
+  distance * second > encoder.max_speed * (a.time - b.time).abs()
 }
 
 fn Model.count(edit self, count: Count) -> Answer {
@@ -127,10 +134,10 @@ fn Model.count(edit self, count: Count) -> Answer {
     return :problem(:position_lost)
   }
 
-  is_jump = is_too_fast(@last_count(), count)
-  is_following = @jumps.size > 1 and not is_too_fast(@jumps[@jumps.size - 1], count)
+  is_jump = @is_too_fast(@last_count(), count)
+  is_following = @jumps.size > 1 and not @is_too_fast(@jumps[@jumps.size - 1], count)
   is_reset =
-    elapsed > @run.setup.encoder.max_count_gap and @position() - @run.position(count) > 1_000_000
+    elapsed > @run.setup.encoder.max_count_gap and @position() - @run.position(count) > meter
   if is_jump or is_following or is_reset {
     if is_following and not is_jump { @cases.add(:count_following_jumps) }
     if is_reset and not is_jump { @cases.add(:count_far_back_after_outage) }
