@@ -7,7 +7,8 @@ import ./units { Weight, max_weight }
 // The lightest and the heaviest coat that's good.
 pub data Limits { low: Weight, high: Weight } where low <= high
 
-// The setup's coat for every lane, before and after the oven.
+// The setup's coat for every lane, before and after the oven. This isn't the `Recipe` of
+// coatline.hpp, which is `NumberedRecipe` here.
 pub data Recipe { wet: Limits, dry: Limits }
 
 // Limits that may not have been checked. In a push, bad `Limits` would stop the call, and lose the
@@ -17,6 +18,7 @@ pub data Bounds { low: Int, high: Int }
 // One lane's coat, before and after the oven.
 pub data LaneLimits { wet: Bounds, dry: Bounds }
 
+// A product's coat, lane by lane. coatline.hpp calls it `Recipe`.
 pub data NumberedRecipe {
   // This is only a label. Two recipes with different limits may have the same one.
   number: u64,

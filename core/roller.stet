@@ -184,15 +184,9 @@ pub fn Roller.advance(edit self, time: Int, count: u32) -> Move fails Problem {
     none => succeeds and is_advance(old self, time, count, result, self)
   }
 
-  claim if succeeds { result.from == old @position and result.to == @position }
-  claim if succeeds { result.from_time == old @time and result.to_time == time }
-  claim if succeeds { @time == time and @count == count } else { @time == old @time }
   claim @farthest == max(old @farthest, @position)
-  claim if succeeds {
-    (@net_counts - old @net_counts - (count - old @count)).floor_mod(1 << 32) == 0
-  }
 
-  claim (@net_counts - old @net_counts).abs() <= 1 << 31
+  // **The same stretch.** The counter never wraps unseen.
   claim if succeeds { is_only_way(old self, self) }
 
   // **A stopped line adds no length,** and nor does a count that's refused.

@@ -12,7 +12,7 @@ pub data Setup {
   bare_at: Length,
   wet_at: Length,
   dry_at: Length,
-  // The last segment before a splice or the end of the run may be shorter.
+  // The last segment before a splice, a change of recipe or the end of the run may be shorter.
   segment_length: Length where it > 0,
   // How far on each side of a splice the foil counts as part of it. It's less than `dry_at`, since
   // foil beyond that may have been graded already.

@@ -35,7 +35,7 @@ pub spec fn Track.weight_of(self, span: Span, max_gap: Length, skips_start: Bool
 
 pub fn Track.new() -> Track { Track {} }
 
-// Each spot keeps its first reading, so one that's sent twice counts once.
+// Each spot keeps its first sample. The readings that share a time have become one sample by now.
 pub fn Track.add(edit self, sample: Sample) {
   spec is_new = every earlier in old @all() { earlier.position < sample.position }
 

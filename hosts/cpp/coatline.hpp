@@ -23,6 +23,7 @@ using Setup = coatline_Setup;
 using Start = coatline_Start;
 using LaneLimits = coatline_LaneLimits;  // {{wet low, wet high}, {dry low, dry high}}
 
+// This is coatline.h's `NumberedRecipe`. The `Recipe` there is just the limits in `Setup::recipe`.
 struct Recipe {
   uint64_t number;                               // Only a label.
   std::vector<std::optional<LaneLimits>> lanes;  // One for each lane. An empty one is unused.
