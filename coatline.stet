@@ -27,11 +27,11 @@ import ./core/rolls { Piece, Report, Rolls, Splice, is_next_piece }
 import ./core/schedule { Change, Placement, Schedule }
 import ./core/setup { Setup, Start }
 import ./core/splicer {
-  Splicer, is_placed, is_placed_at_end, is_placed_late, locate, rewound_in, spots_spoiled,
+  Splicer, cut_off_limit_in, is_placed, is_placed_at_end, is_placed_late, locate, spots_spoiled,
 }
 import ./core/track { Span }
 import ./core/trail { Trail }
-import ./core/units { Position, RollId, Time, UsedLength, Weight }
+import ./core/units { Position, RollId, Time, UsedLength, Weight, max_position }
 
 // How far a splice or a change may trail the last count, and still go where it was made.
 const ten_minutes = 600_000_000
@@ -100,8 +100,10 @@ pub type Aligner {
   }
   claim every lane in @lanes { lane.has_samples_from(@rolls.floor()) }
   claim @splicer.margin == @setup.splice_margin and @splicer.placed_until == @settled_time
-  claim @splicer.bare_at == @setup.bare_at and @splicer.rewound_to <= @farthest
-  claim every move in @settled { rewound_in(move, @setup.bare_at) <= @splicer.rewound_to }
+  claim @splicer.bare_at == @setup.bare_at and @splicer.cut_off_limit <= @farthest + 1
+  claim every move in @settled {
+    cut_off_limit_in(move, @setup.bare_at) <= @splicer.cut_off_limit
+  }
   claim @rolls.start == Report { time: @start.time, roll: @start.roll, used: @start.used }
   claim @rolls.piece_length == @setup.segment_length
   claim @coater?.distance == @setup.coater_at and @schedule.run_in == @setup.run_in
@@ -222,7 +224,8 @@ spec fn Aligner.is_as_pushed(self, splice: Splice) -> Bool {
       and splice.at <= @farthest
       and every move in @settled {
         if move.has(report.time) {
-          move.reach() <= splice.at and rewound_in(move, bare_at) <= splice.stale_to
+          move.reach() <= splice.at
+            and cut_off_limit_in(move, bare_at) <= (splice.cut_off?.end else -max_position)
         }
       }
   } else if report.time < @settled_time {
@@ -752,7 +755,7 @@ export fn Aligner.next_stretch(edit self) -> Stretch? {
   }
 
   proof if not piece.has_splice { unmarked_foil_is_clear(old self, piece.span) }
-  proof if not piece.is_stale { fresh_foil_was_not_cut_off(old self, piece.span) }
+  proof if piece.loss is not :everything { fresh_foil_was_not_cut_off(old self, piece.span) }
   proof ready_foil_has_its_samples(old self, piece.span)
   is_changeover = @schedule.enter(piece.span)
   proof if not is_changeover {

@@ -4,7 +4,7 @@ must not panic
 
 import ./path { is_in_order }
 import ./roller { Move }
-import ./track { Sample, Span, Track }
+import ./track { Sample, Span, Track, samples_from, weight_from }
 import ./units { Length, Time, Weight, max_position, max_weight }
 
 pub data Reading { time: Time, weight: Weight }
@@ -142,15 +142,23 @@ fn pop_earliest(edit waiting: Heap<Reading>) -> Reading {
   Reading { time: first.time, weight: Int((2 * total + i128(count)) / i128(2 * count)) }
 }
 
-pub fn Channel.weigh(edit self, span: Span, max_gap: Length, skips_start: Bool = false) -> Weight? {
-  claim result == (old @track).weight_of(span, max_gap, skips_start)
+pub fn Channel.weigh(edit self, span: Span, max_gap: Length) -> Weight? {
+  claim result == weight_from(old @track.all(), span, max_gap)
   claim @weighed_to == max(old @weighed_to, span.end)
   claim if result is some(weight) {
     is_witnessed(weight, @pushed, @moves, span.start + @distance, span.end + @distance)
   }
 
   @weighed_to = proof_only(max(@weighed_to, span.end))
-  @track.weigh(span, max_gap, skips_start)
+  @track.weigh(span, max_gap)
+}
+
+pub fn Channel.forget_before(edit self, position: Int) {
+  claim @track.all() == samples_from(position, old @track.all())
+  claim @weighed_to == max(old @weighed_to, position)
+
+  @weighed_to = proof_only(max(@weighed_to, position))
+  @track.forget_before(position)
 }
 
 spec fn Channel.is_placed(self, sample: Sample, time: Int, move: Move) -> Bool {

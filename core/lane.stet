@@ -7,6 +7,7 @@ import ./grading { Conditions, Segment, is_graded_by }
 import ./roller { Move }
 import ./rolls { Piece }
 import ./setup { Setup }
+import ./track { samples_from, weight_from }
 import ./units { Time }
 
 // The gauges before the coater, after the coater and after the oven.
@@ -104,16 +105,17 @@ pub fn place_in_each(edit lanes: [Lane], move: Move) {
 pub fn Lane.segment(edit self, piece: Piece, conditions: Conditions, setup: Setup) -> Segment {
   claim is_segment_of(result, old self, piece, conditions, setup)
 
-  bare = @bare.weigh(piece.span, setup.max_reading_gap, skips_start: piece.has_stale_start)
+  if piece.loss is :first_spot { @bare.forget_before(piece.span.start + 1) }
+  bare = @bare.weigh(piece.span, setup.max_reading_gap)
   wet = @wet.weigh(piece.span, setup.max_reading_gap)
   dry = @dry.weigh(piece.span, setup.max_reading_gap)
 
   // The bare gauge may have weighed one piece of foil, and the others the piece that replaced it.
-  if piece.is_stale { return conditions.judge(none, none, none) }
+  if piece.loss is :everything { return conditions.judge(none, none, none) }
   conditions.judge(bare, wet, dry)
 }
 
-// All three weights come from this lane's samples on this piece of foil, unless those are stale.
+// All three weights come from this lane's samples on this piece, less those that a splice lost.
 pub spec fn is_segment_of(
   segment: Segment,
   lane: Lane,
@@ -122,12 +124,18 @@ pub spec fn is_segment_of(
   setup: Setup,
 ) -> Bool {
   (span, max_gap) = (piece.span, setup.max_reading_gap)
+  bare_samples = if piece.loss is :first_spot {
+    samples_from(span.start + 1, lane.bare.track.all())
+  } else {
+    lane.bare.track.all()
+  }
+
   is_graded_by(segment, conditions)
-    and if piece.is_stale {
+    and if piece.loss is :everything {
       segment.bare is none and segment.wet is none and segment.dry is none
     } else {
-      segment.bare == lane.bare.track.weight_of(span, max_gap, piece.has_stale_start)
-        and segment.wet == lane.wet.track.weight_of(span, max_gap, false)
-        and segment.dry == lane.dry.track.weight_of(span, max_gap, false)
+      segment.bare == weight_from(bare_samples, span, max_gap)
+        and segment.wet == weight_from(lane.wet.track.all(), span, max_gap)
+        and segment.dry == weight_from(lane.dry.track.all(), span, max_gap)
     }
 }

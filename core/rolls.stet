@@ -2,6 +2,7 @@
 
 must not panic
 
+import ./cut_off { CutOff, Loss }
 import ./track { Span }
 import ./units { Length, Position, RollId, UsedLength, max_position }
 
@@ -17,11 +18,11 @@ pub data Splice {
   at: Position,
   from: Int,
   to: Int,
-  // The foil between these, and at both, may have been weighed, wound back and cut off, so the
-  // readings there may be of foil that's gone. Usually `stale_to` is the smaller, and there's none.
-  stale_from: Int,
-  stale_to: Int,
-} where from <= at <= to, from <= stale_from, stale_to <= to
+  // Usually there's none, since it takes a long rollback.
+  cut_off: CutOff? = none,
+}
+  where from <= at <= to,
+    if cut_off is some(foil) { from <= foil.start and foil.end - 1 <= to } else { true }
 
 // Foil that only touches the splice counts, so both sides of a joint are marked.
 pub fn Splice.touches(self, span: Span) -> Bool {
@@ -30,34 +31,17 @@ pub fn Splice.touches(self, span: Span) -> Bool {
   @from <= span.end and span.start <= @to
 }
 
-// Whether it leaves some of `span` stale, and the stale foil goes on past the span's first spot.
-pub fn Splice.leaves_stale(self, span: Span) -> Bool {
-  claim result == (@stale_from <= @stale_to and @stale_from < span.end and span.start < @stale_to)
-
-  max(@stale_from, span.start) <= min(@stale_to, span.end - 1) and span.start < @stale_to
-}
-
-// Whether the last spot that it leaves stale is the first of `span`. Only the bare gauge saw that.
-pub fn Splice.leaves_stale_start(self, span: Span) -> Bool {
-  @stale_from <= @stale_to == span.start
+pub fn Splice.loss_in(self, span: Span) -> Loss {
+  if @cut_off is some(foil) { foil.loss_in(span) } else { :nothing }
 }
 
 // Whether the two begin at one spot, and spoil just the same foil.
 fn Splice.coincides_with(self, other: Splice) -> Bool {
-  (@at, @from, @to) == (other.at, other.from, other.to)
-    and (@stale_from, @stale_to) == (other.stale_from, other.stale_to)
+  (@at, @from, @to, @cut_off) == (other.at, other.from, other.to, other.cut_off)
 }
 
 // A span of the run, and where it lay on its roll.
-pub data Piece {
-  span: Span,
-  roll: RollId,
-  start: Size,
-  end: Size,
-  has_splice: Bool,
-  is_stale: Bool,
-  has_stale_start: Bool,
-}
+pub data Piece { span: Span, roll: RollId, start: Size, end: Size, has_splice: Bool, loss: Loss }
 
 pub type Rolls {
   pub readonly piece_length: Length where it > 0,
@@ -214,18 +198,9 @@ pub fn Rolls.cut(edit self, limit: Position, is_end: Bool) -> Piece? {
   newest = newest_at(span.start, @current, @ahead)
   roll = newest.roll
   has_splice = @ahead.any(splice => splice.touches(span))
-  is_stale = @ahead.any(splice => splice.leaves_stale(span))
-  has_stale_start = @ahead.any(splice => splice.leaves_stale_start(span))
+  loss = worst_loss(span, @ahead)
   start = @next_start(newest)
-  piece = Piece {
-    span,
-    roll,
-    start,
-    end: start + span.length(),
-    has_splice,
-    is_stale,
-    has_stale_start,
-  }
+  piece = Piece { span, roll, start, end: start + span.length(), has_splice, loss }
 
   @ends[roll] = piece.end
   (@cut_to, @current) = (span.end, newest)
@@ -263,6 +238,26 @@ fn newest_at(position: Position, known: Report, splices: [Splice]) -> Report {
   newest
 }
 
+fn worst_loss(span: Span, splices: [Splice]) -> Loss {
+  claim is_worst_loss(result, span, splices)
+
+  var worst = Loss.nothing
+  for splice in splices {
+    match splice.loss_in(span) {
+      :nothing => {}
+      :first_spot => worst = :first_spot
+      :everything => return :everything
+    }
+  }
+
+  worst
+}
+
+spec fn is_worst_loss(loss: Loss, span: Span, splices: [Splice]) -> Bool {
+  (loss is :everything) == (any splice in splices { splice.loss_in(span) is :everything })
+    and (loss is :nothing) == every splice in splices { splice.loss_in(span) is :nothing }
+}
+
 pub spec fn is_next_piece(piece: Piece, before: Rolls, after: Rolls) -> Bool {
   (span, report) = (piece.span, after.current)
   given = if before.has_piece_of(piece.roll) { none } else { report.used }
@@ -285,6 +280,5 @@ pub spec fn is_next_piece(piece: Piece, before: Rolls, after: Rolls) -> Bool {
     })
     and (every position in span.start..span.end { before.comes_from(position, report) })
     and piece.has_splice == (any splice in before.splices { splice.touches(span) })
-    and piece.is_stale == (any splice in before.splices { splice.leaves_stale(span) })
-    and piece.has_stale_start == any splice in before.splices { splice.leaves_stale_start(span) }
+    and is_worst_loss(piece.loss, span, before.splices)
 }

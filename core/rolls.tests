@@ -11,8 +11,6 @@ fn joint(
     at,
     from: at - margin,
     to: at + margin,
-    stale_from: at,
-    stale_to: at,
   }
 }
 

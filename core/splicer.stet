@@ -2,6 +2,7 @@
 
 must not panic
 
+import ./cut_off { CutOff, is_foil_between }
 import ./roller { Move }
 import ./rolls { Report, Rolls, Splice }
 import ./units { Length, Position, Time, max_position }
@@ -10,8 +11,8 @@ pub type Splicer {
   pub readonly margin: Length,
   // How far the first gauge is from the splicing point.
   pub readonly bare_at: Length,
-  // No foil beyond this has been weighed and then wound back to the splicing point.
-  pub readonly rewound_to: Position = -max_position,
+  // Where the weighed foil ends that a splice could have cut off, in any of the moves so far.
+  pub readonly cut_off_limit: Int where it >= -max_position = -max_position,
   // Every report from before this time has been placed.
   pub readonly placed_until: Time,
   // In order of time.
@@ -42,7 +43,7 @@ pub fn Splicer.place(edit self, move: Move, edit rolls: Rolls) {
   proved require move.from_time == @placed_until
   claim @placed_until == move.to_time and (old rolls).splices.is_prefix_of(rolls.splices)
   claim rolls.floor() == (old rolls).floor()
-  claim @rewound_to == max(old @rewound_to, rewound_in(move, @bare_at))
+  claim @cut_off_limit == max(old @cut_off_limit, cut_off_limit_in(move, @bare_at))
 
   // No report is lost. It goes on waiting, or is put where the line was at its time.
   claim @waiting == (old @waiting).filter(report => report.time >= move.to_time)
@@ -57,12 +58,17 @@ pub fn Splicer.place(edit self, move: Move, edit rolls: Rolls) {
 
   @waiting.retain(report => report.time >= move.to_time)
   @placed_until = move.to_time
-  weighed_to = move.farthest - @bare_at
-  if move.from < weighed_to or move.to <= weighed_to { @rewound_to = max(@rewound_to, weighed_to) }
+
+  // To set out from just the last weighed spot is no sign of a rollback. With the bare gauge at the
+  // splicing point, every move over fresh foil does that.
+  last_weighed = move.farthest - @bare_at
+  if move.to <= last_weighed or move.from < last_weighed {
+    @cut_off_limit = max(@cut_off_limit, last_weighed + 1)
+  }
 }
 
 // No more counts will come, so the splices that are still waiting go where the line last was. No
-// foil beyond that is handed out, so it doesn't matter what they cut off.
+// foil beyond that is handed out, so they count as cutting off nothing.
 pub fn Splicer.place_rest(edit self, position: Position, edit rolls: Rolls) {
   claim @waiting == [] and rolls.floor() == (old rolls).floor()
   claim (old rolls).splices.is_prefix_of(rolls.splices)
@@ -78,8 +84,7 @@ pub fn Splicer.place_rest(edit self, position: Position, edit rolls: Rolls) {
       at: position,
       from: position - @margin,
       to: position + @margin,
-      stale_from: position,
-      stale_to: position,
+      cut_off: none,
     })
   }
 
@@ -89,12 +94,12 @@ pub fn Splicer.place_rest(edit self, position: Position, edit rolls: Rolls) {
 // A splice that's too late to go where it was made is taken to be anywhere up to `farthest`.
 // Only the foil after that is sure to be from the new roll.
 pub fn Splicer.place_late(self, report: Report, farthest: Position, edit rolls: Rolls) {
-  proved require @rewound_to <= farthest
+  proved require @cut_off_limit <= farthest + 1
   claim any splice: Splice {
     rolls.splices == (old rolls).splices + [splice]
       and splice.report == report
       and is_placed_late(splice, farthest, @margin)
-      and splice.stale_to == @rewound_to
+      and is_foil_between(splice.cut_off, -max_position, @cut_off_limit)
   }
 
   rolls.add(Splice {
@@ -103,8 +108,7 @@ pub fn Splicer.place_late(self, report: Report, farthest: Position, edit rolls: 
     at: farthest,
     from: -max_position,
     to: farthest + @margin,
-    stale_from: -max_position,
-    stale_to: @rewound_to,
+    cut_off: CutOff.between(-max_position, @cut_off_limit),
   })
 }
 
@@ -113,6 +117,7 @@ pub fn locate(report: Report, move: Move, margin: Length, bare_at: Length) -> Sp
   claim result.report == report and is_placed(result, move, margin, bare_at)
 
   at = move.position_at(report.time)
+  last_weighed = move.farthest - bare_at
   (low, high) = if move.is_blind {
     (min(move.from, move.to), max(move.from, move.to))
   } else {
@@ -127,8 +132,7 @@ pub fn locate(report: Report, move: Move, margin: Length, bare_at: Length) -> Sp
     at,
     from: low - margin,
     to: max(high, move.farthest) + margin,
-    stale_from: low,
-    stale_to: move.farthest - bare_at,
+    cut_off: CutOff.between(low, last_weighed + 1),
   }
 }
 
@@ -141,7 +145,7 @@ pub spec fn is_placed(splice: Splice, move: Move, margin: Length, bare_at: Lengt
   splice.at == move.position_at(splice.report.time)
     and splice.from == first - margin
     and splice.to == last + margin
-    and (splice.stale_from, splice.stale_to) == (first, move.farthest - bare_at)
+    and is_foil_between(splice.cut_off, first, weighed_end(move, bare_at))
 }
 
 // The first and the last spot that a splice made at `time` could be at, or have cut off.
@@ -158,22 +162,27 @@ pub spec fn is_placed_at_end(splice: Splice, position: Int, margin: Length) -> B
     and splice.at == position
     and splice.from == position - margin
     and splice.to == position + margin
-    and (splice.stale_from, splice.stale_to) == (position, position)
+    and splice.cut_off is none
 }
 
 // It marks all the foil up to `farthest`, and a margin beyond.
 pub spec fn is_placed_late(splice: Splice, farthest: Int, margin: Length) -> Bool {
   splice.is_late
     and splice.at == farthest
-    and splice.from <= splice.stale_from <= -max_position
+    and splice.from <= -max_position
     and splice.to == farthest + margin
+    and if splice.cut_off is some(foil) { foil.start <= -max_position }
 }
 
-// Where the weighed foil ends, if some of it was behind the splicing point during `move`, or was at
-// it by the end. Otherwise it's the lowest position.
-pub spec fn rewound_in(move: Move, bare_at: Length) -> Int {
-  if move.from + bare_at < move.farthest or move.to + bare_at <= move.farthest {
-    move.farthest - bare_at
+// Where the foil ends that had been weighed before `move`. The spot under the gauge is part of it.
+spec fn weighed_end(move: Move, bare_at: Length) -> Int { move.farthest - bare_at + 1 }
+
+// Where the weighed foil ends, if `move` ends at or behind its last spot, or begins behind that.
+// Otherwise it's the lowest position. To begin just at that spot doesn't count. Either the move
+// before ended there, or the bare gauge is at the splicing point and nothing was wound back.
+pub spec fn cut_off_limit_in(move: Move, bare_at: Length) -> Int {
+  if move.to + bare_at <= move.farthest or move.from + bare_at < move.farthest {
+    weighed_end(move, bare_at)
   } else {
     -max_position
   }

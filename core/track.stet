@@ -19,17 +19,17 @@ pub type Track { samples: Deque<Sample> = Deque() }
 
 pub spec fn Track.all(self) -> [Sample] { @samples.items() }
 
-spec fn is_used(sample: Sample, span: Span, skips_start: Bool) -> Bool {
-  span.has(sample.position) and not (skips_start and sample.position == span.start)
+pub spec fn samples_in(span: Span, samples: [Sample]) -> [Sample] {
+  samples.filter(sample => span.has(sample.position))
 }
 
-pub spec fn Track.inside(self, span: Span, skips_start: Bool) -> [Sample] {
-  @all().filter(sample => is_used(sample, span, skips_start))
+pub spec fn samples_from(position: Int, samples: [Sample]) -> [Sample] {
+  samples.filter(sample => sample.position >= position)
 }
 
-// What the gauge says of `span`. It depends on no sample from anywhere else.
-pub spec fn Track.weight_of(self, span: Span, max_gap: Length, skips_start: Bool) -> Int? {
-  inside = @inside(span, skips_start)
+// What a gauge's samples say of `span`. It depends on no sample from anywhere else.
+pub spec fn weight_from(samples: [Sample], span: Span, max_gap: Length) -> Int? {
+  inside = samples_in(span, samples)
   if has_no_gap(inside, span, max_gap) { exact_mean(inside, span) } else { none }
 }
 
@@ -46,42 +46,57 @@ pub fn Track.add(edit self, sample: Sample) {
 }
 
 // Returns the mean weight of `span`, or none if the gauge missed it or more than `max_gap` of it
-// in one piece. With `skips_start`, a sample of the span's very first spot isn't used. It forgets
-// every sample before the span's end.
-pub fn Track.weigh(edit self, span: Span, max_gap: Length, skips_start: Bool = false) -> Weight? {
-  claim result == (old self).weight_of(span, max_gap, skips_start)
-  claim @all() == (old @all()).filter(sample => sample.position >= span.end)
+// in one piece. It forgets every sample before the span's end.
+pub fn Track.weigh(edit self, span: Span, max_gap: Length) -> Weight? {
+  claim result == weight_from(old @all(), span, max_gap)
+  claim @all() == samples_from(span.end, old @all())
 
   // A weight is never made up. The gauge read something as light, and as heavy, on this very foil.
-  claim if result is some(weight) { is_among(weight, (old self).inside(span, skips_start)) }
+  claim if result is some(weight) { is_among(weight, samples_in(span, old @all())) }
 
-  inside = @remove_through(span, skips_start)
+  inside = @remove_through(span)
   if is_covered(inside, span, max_gap) { mean(inside, span) } else { none }
 }
 
-// Removes every sample before the span's end, and returns those that it's weighed by.
-fn Track.remove_through(edit self, span: Span, skips_start: Bool) -> List<Sample> {
-  claim result == (old self).inside(span, skips_start)
-  claim @all() == (old @all()).filter(sample => sample.position >= span.end)
-  claim is_rising(result)
+pub fn Track.forget_before(edit self, position: Int) {
+  claim @all() == samples_from(position, old @all())
 
   spec all = @all()
   spec var removed = 0
-  from = if skips_start { span.start + 1 } else { span.start }
-  var inside = List<Sample>()
-  while @samples.first() is some(first) and first.position < span.end {
+  while @samples.first() is some(first) and first.position < position {
     invariant 0 <= removed <= all.size and @all() == all[removed..]
-    invariant inside == all[..removed].filter(sample => is_used(sample, span, skips_start))
+    invariant samples_from(position, all[..removed]) == []
 
-    if first.position >= from { inside.push(first) }
     @samples.pop_front()
     spec removed += 1
   }
 
   prove all == all[..removed] + all[removed..]
-  prove all[removed..].filter(sample => is_used(sample, span, skips_start)) == []
-  prove all[..removed].filter(sample => sample.position >= span.end) == []
-  prove all[removed..].filter(sample => sample.position >= span.end) == all[removed..]
+  prove samples_from(position, all[removed..]) == all[removed..]
+}
+
+// Removes every sample before the span's end, and returns those that are in it.
+fn Track.remove_through(edit self, span: Span) -> List<Sample> {
+  claim result == samples_in(span, old @all())
+  claim @all() == samples_from(span.end, old @all())
+  claim is_rising(result)
+
+  spec all = @all()
+  spec var removed = 0
+  var inside = List<Sample>()
+  while @samples.first() is some(first) and first.position < span.end {
+    invariant 0 <= removed <= all.size and @all() == all[removed..]
+    invariant inside == samples_in(span, all[..removed])
+
+    if first.position >= span.start { inside.push(first) }
+    @samples.pop_front()
+    spec removed += 1
+  }
+
+  prove all == all[..removed] + all[removed..]
+  prove samples_in(span, all[removed..]) == []
+  prove samples_from(span.end, all[..removed]) == []
+  prove samples_from(span.end, all[removed..]) == all[removed..]
   inside
 }
 

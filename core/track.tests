@@ -17,6 +17,12 @@ test "a span has its start and not its end" {
   expect track.weigh(Span { start: 100, end: 200 }, 100) == 20
 }
 
+test "a sample that's forgotten has no part in a weight" {
+  var track = track_of([(-1, 999), (0, 999), (1, 10)])
+  track.forget_before(1)
+  expect track.weigh(first_hundred, 100) == 10
+}
+
 test "crowded readings don't outweigh sparse ones" {
   crowded = List.filled_by(41, i => (i, Weight(1000)))
   expect weight_of(crowded + [(60, 2000)]) == 1500

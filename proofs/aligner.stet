@@ -23,7 +23,7 @@ proof fn ready_foil_has_its_samples(aligner: Aligner, span: Span) {
 }
 
 proof fn fresh_foil_was_not_cut_off(aligner: Aligner, span: Span) {
-  require every splice in aligner.rolls.splices { not splice.leaves_stale(span) }
+  require every splice in aligner.rolls.splices { splice.loss_in(span) is not :everything }
   require aligner.ready_to() is some(limit) and span.end <= limit
   claim every report in aligner.reports + aligner.late_reports {
     aligner.keeps_weighed_foil(report.time, span.start, span.end)
