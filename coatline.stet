@@ -15,7 +15,10 @@ must not panic
 part proofs/aligner
 
 import ./core/channel { Reading, samples_are_final }
-import ./core/coater { Coater, begins_at, begins_in, begins_late, reach_at, reaches_around }
+import ./core/coater {
+  Coater, begins_at, begins_in, begins_late, locate_change, place_late_change, reach_at,
+  reaches_around,
+}
 import ./core/grading { Conditions, Grade, Segment, is_in_limits }
 import ./core/lane { Gauge, Lane, is_segment_of, place_in_each }
 import ./core/path { Point, is_path }
@@ -31,7 +34,7 @@ import ./core/splicer {
 }
 import ./core/track { Span }
 import ./core/trail { Trail }
-import ./core/units { Position, RollId, Time, UsedLength, Weight, max_position }
+import ./core/units { Length, Position, RollId, Time, UsedLength, Weight, max_position }
 
 // How far a splice or a change may trail the last count, and still go where it was made.
 const ten_minutes = 600_000_000
@@ -79,7 +82,7 @@ pub type Aligner {
   rolls: Rolls,
   // The earliest time with which the run's start or a splice has named each roll.
   first_named: Map<RollId, Int>,
-  coater: Coater?,
+  coater: Coater = Coater.new(),
   schedule: Schedule,
   is_finished: Bool = false,
   // The rest is the run's history, which only claims use. A build leaves it out.
@@ -106,7 +109,8 @@ pub type Aligner {
   }
   claim @rolls.start == Report { time: @start.time, roll: @start.roll, used: @start.used }
   claim @rolls.piece_length == @setup.segment_length
-  claim @coater?.distance == @setup.coater_at and @schedule.run_in == @setup.run_in
+  claim @schedule.run_in == @setup.run_in
+  claim if @setup.coater_at is none { @coater.waiting == [] }
   claim @schedule.start.time == @start.time and @schedule.start.recipe.lanes.size == @setup.lanes
   claim @schedule.entered_at <= @rolls.floor()
   // The moves account for all the time from the start to the last count.
@@ -141,7 +145,7 @@ pub type Aligner {
   // **A change is never lost,** or made up. One that's waiting may have given way to a later push
   // with the same time.
   claim every change in @changes {
-    (any other in @waiting_changes() { other.time == change.time })
+    (any other in @coater.waiting { other.time == change.time })
       or any placement in @schedule.placements {
         placement.change.time == min(change.time, @settled_time) and @is_where_made(placement)
       }
@@ -151,7 +155,7 @@ pub type Aligner {
       placement.change == change and @is_beyond_where_made(placement)
     }
   }
-  claim every change in @waiting_changes() {
+  claim every change in @coater.waiting {
     @changes.has(change)
       and change.time >= @settled_time
       and not @is_finished
@@ -235,10 +239,6 @@ spec fn Aligner.is_as_pushed(self, splice: Splice) -> Bool {
   }
 }
 
-spec fn Aligner.waiting_changes(self) -> [Change] {
-  if @coater is some(coater) { coater.waiting } else { [] }
-}
-
 // Whether a change is where the counts say that the coater was at its time.
 spec fn Aligner.is_where_made(self, placement: Placement) -> Bool {
   coater_at = @setup.coater_at else return false
@@ -317,7 +317,6 @@ export fn Aligner.on_recipe(setup: Setup, start: Start, recipe: NumberedRecipe) 
       used: start.used,
     }),
     first_named: Map.of_pairs([(start.roll, Int(start.time))]),
-    coater: setup.coater_at.map(distance => Coater.new(distance)),
     schedule: Schedule.new(setup.run_in, Change { time: start.time, recipe }),
     start: proof_only(start),
   }
@@ -489,34 +488,29 @@ export fn Aligner.push_splice_used(edit self, time: Int, roll: RollId, used: Int
     }
   }
 
+  // Nothing else refuses a splice, since that would let its joint through as good foil.
   if @is_finished { fail :finished }
-  report = Report {
-    time,
-    roll,
-    used: if used is some(length) { UsedLength.of(length) } else { none },
+
+  report = Report { time, roll, used: checked_length(used) }
+  timing = @timing_of_splice(report)
+  match timing {
+    :in_time => @splicer.hold(report)
+    :late(splice) => @rolls.add(splice)
+    :too_late => @splicer.place_late(report, @farthest, edit @rolls)
   }
 
-  located = if time < @settled_time { @locate_late(report) } else { none }
-  named_at = min(@first_named.get(roll) else time, time)
-  @first_named[roll] = named_at
-
-  if time >= @settled_time {
-    @splicer.hold(report)
-  } else if located is some(splice) {
-    @rolls.add(splice)
-  } else {
-    // To refuse it would let the splice through as good foil, and under the wrong roll.
-    @splicer.place_late(report, @farthest, edit @rolls)
+  @first_named[roll] = min(@first_named.get(roll) else time, time)
+  if timing is :too_late {
     @late_reports = proof_only(@late_reports + [report])
-    fail :late_splice
+  } else {
+    @reports = proof_only(@reports + [report])
   }
 
-  @reports = proof_only(@reports + [report])
-
-  // It's kept all the same, since the counts may just be down.
+  // The splice has counted, so these only warn. An early one may just mean that counts are down.
+  if timing is :too_late { fail :late_splice }
   if @is_early(time) { fail :early_splice }
   if used is not none and report.used is none { fail :bad_used }
-  if used is not none and named_at < time { fail :repeated_roll }
+  if used is not none and @is_repeated(roll, time) { fail :repeated_roll }
 }
 
 // Whether the run's start, or any splice that has been pushed, names `roll` with an earlier time.
@@ -565,25 +559,28 @@ export fn Aligner.push_change(edit self, time: Int, recipe: NumberedRecipe) fail
     }
   }
 
+  // These refuse the change.
   if @is_finished { fail :finished }
-  if @coater is none { fail :no_coater }
+  coater_at = @setup.coater_at else fail :no_coater
   if not recipe.is_valid_for(@setup.lanes) { fail :bad_recipe }
-  if time >= @settled_time and @is_early(time) { fail :early_change }
+  if @is_early(time) { fail :early_change }
 
   change = Change { time, recipe }
-  if time >= @settled_time {
-    edit coater = @coater else never
-    coater.hold(change)
-  } else if @locate_late_change(change) is some(placement) {
-    @schedule.add(placement)
-  } else {
-    // To refuse it would grade the new product by the old recipe.
-    (@coater else never).place_late(change, @farthest, edit @schedule)
-    @late_changes = proof_only(@late_changes + [change])
-    fail :late_change
+  timing = @timing_of_change(change, coater_at)
+  match timing {
+    :in_time => @coater.hold(change)
+    :late(placement) => @schedule.add(placement)
+    :too_late => place_late_change(change, @farthest, coater_at, edit @schedule)
   }
 
-  @changes = proof_only(@changes + [change])
+  if timing is :too_late {
+    @late_changes = proof_only(@late_changes + [change])
+  } else {
+    @changes = proof_only(@changes + [change])
+  }
+
+  // This only warns. To refuse the change would grade the new product by the old recipe.
+  if timing is :too_late { fail :late_change }
 }
 
 // Whether a change that was made at `time` is late, and is from before the run, or is over ten
@@ -603,7 +600,10 @@ export fn Aligner.finish(edit self) {
 
   @settle(@roller.time)
   @splicer.place_rest(@roller.position, edit @rolls)
-  if edit @coater is some(coater) { coater.place_rest(@roller.time, @farthest, edit @schedule) }
+  if @setup.coater_at is some(coater_at) {
+    @coater.place_rest(@roller.time, @farthest, coater_at, edit @schedule)
+  }
+
   @is_finished = true
 }
 
@@ -682,7 +682,7 @@ export fn Aligner.next_stretch(edit self) -> Stretch? {
 
   // A change that's still to be placed can't alter that, since the stretch was coated before it.
   claim if result is some(stretch) {
-    every change in @waiting_changes() { @was_coated_by(change.time, stretch.run_end()) }
+    every change in @coater.waiting { @was_coated_by(change.time, stretch.run_end()) }
   }
 
   // Only a splice, a change or the end of the run makes a stretch short.
@@ -754,6 +754,7 @@ export fn Aligner.next_stretch(edit self) -> Stretch? {
     try @rolls.cut(ready_to, is_end: @is_finished)
   }
 
+  proof roll_was_named_by_a_push(old self, @rolls.current, piece.span.start)
   proof if not piece.has_splice { unmarked_foil_is_clear(old self, piece.span) }
   proof if piece.loss is not :everything { fresh_foil_was_not_cut_off(old self, piece.span) }
   proof ready_foil_has_its_samples(old self, piece.span)
@@ -858,32 +859,52 @@ export fn grade_name(grade: Grade) -> Str { grade.name }
 export fn problem_name(problem: Problem) -> Str { problem.name }
 
 // Whether `time` is further ahead than a sound line's pushes get from its last count.
-fn Aligner.is_early(self, time: Time) -> Bool {
-  time - @roller.time > @setup.max_delay + @setup.encoder.max_count_gap
+fn Aligner.is_early(self, time: Int) -> Bool {
+  // The first test keeps a time from long before the run from overflowing the second.
+  time > @roller.time and time - @roller.time > @setup.max_delay + @setup.encoder.max_count_gap
 }
 
-// Returns the splice that a late report would have had in time, or none if it's too late for that.
-fn Aligner.locate_late(self, report: Report) -> Splice? {
-  proved require report.time < @settled_time
-  claim (result is none) == @is_too_late(report.time)
-  claim if result is some(splice) {
+// Returns none for a length that's out of range, since that counts as giving none.
+fn checked_length(used: Int?) -> UsedLength? { UsedLength.of(try used) }
+
+// Whether `roll` has been named with a time before `time`.
+fn Aligner.is_repeated(self, roll: RollId, time: Int) -> Bool {
+  @first_named.get(roll) is some(first) and first < time
+}
+
+// How a splice or a change stands to the settled moves when it's pushed.
+type Timing<Place> =
+  // The move that it was made in hasn't settled, so it waits for that.
+  | in_time
+  // That move has settled, but it can still have the place that it would have had in time.
+  | late(Place)
+  | too_late
+
+fn Aligner.timing_of_splice(self, report: Report) -> Timing<Splice> {
+  claim (result is :in_time) == (report.time >= @settled_time)
+  claim (result is :too_late) == @is_too_late(report.time)
+  claim if result is :late(splice) {
     splice.report == report and any move in @settled {
       is_placed(splice, move, @setup.splice_margin, @setup.bare_at)
     }
   }
 
-  splice = locate(report, try @recent_move_at(report.time), @setup.splice_margin, @setup.bare_at)
-  if @rolls.is_too_late_for(splice) { none } else { splice }
+  if report.time >= @settled_time { return :in_time }
+  move = @recent_move_at(report.time) else return :too_late
+  splice = locate(report, move, @setup.splice_margin, @setup.bare_at)
+  if @rolls.is_too_late_for(splice) { :too_late } else { :late(splice) }
 }
 
-// Returns the place that a late change would have had in time, or none if it's too late for that.
-fn Aligner.locate_late_change(self, change: Change) -> Placement? {
-  proved require change.time < @settled_time and @coater is not none
-  claim (result is none) == @is_too_late_to_change(change.time)
-  claim if result is some(placement) { placement.change == change and @is_where_made(placement) }
+fn Aligner.timing_of_change(self, change: Change, coater_at: Length) -> Timing<Placement> {
+  proved require @setup.coater_at == coater_at
+  claim (result is :in_time) == (change.time >= @settled_time)
+  claim (result is :too_late) == @is_too_late_to_change(change.time)
+  claim if result is :late(placement) { placement.change == change and @is_where_made(placement) }
 
-  placement = (try @coater).locate(change, try @recent_move_at(change.time))
-  if @rolls.is_uncut() or @rolls.cut_to <= placement.from { placement } else { none }
+  if change.time >= @settled_time { return :in_time }
+  move = @recent_move_at(change.time) else return :too_late
+  placement = locate_change(change, move, coater_at)
+  if @rolls.is_uncut() or @rolls.cut_to <= placement.from { :late(placement) } else { :too_late }
 }
 
 // Returns the settled move that the line was making at `time`, if that's in the last ten minutes.
@@ -913,11 +934,20 @@ fn Aligner.settle_first(edit self) {
   move = @unsettled.pop_front() else never
   place_in_each(edit @lanes, move)
   @splicer.place(move, edit @rolls)
-  if edit @coater is some(coater) { coater.place(move, edit @schedule) }
+  if @setup.coater_at is some(coater_at) { @coater.place(move, coater_at, edit @schedule) }
   @trail.add(move)
   @settled_time = move.to_time
   @farthest = max(@farthest, move.to)
   @settled = proof_only(@settled + [move])
+
+  // The changes that were placed before stay true, and so are those that this move placed.
+  spec earlier = old @schedule.placements
+  prove every placement in earlier { @is_pushed_change(placement) }
+  prove every placement in @schedule.placements[earlier.size..] {
+    @changes.has(placement.change)
+      and placement.change.time < @settled_time
+      and @is_where_made(placement)
+  }
 }
 
 fn conditions_of(

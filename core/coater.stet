@@ -1,4 +1,6 @@
 // Takes the line program's changes of recipe from times to positions on the foil.
+//
+// Throughout, `distance` is how far the coater is from the splicing point.
 
 must not panic
 
@@ -7,15 +9,13 @@ import ./schedule { Change, Placement, Schedule }
 import ./units { Length, Position, Time, max_position }
 
 pub type Coater {
-  // How far it is from the splicing point.
-  pub readonly distance: Length,
   // In the order that they were pushed.
   pub readonly waiting: List<Change> = [],
 }
   // **Memory doesn't grow** with a change that's pushed over and over.
   claim every j in 0..@waiting.size, i in 0..j { @waiting[i].time != @waiting[j].time }
 
-pub fn Coater.new(distance: Length) -> Coater { Coater { distance } }
+pub fn Coater.new() -> Coater { Coater {} }
 
 // Holds a change until the move that it was made in is known.
 pub fn Coater.hold(edit self, change: Change) {
@@ -29,7 +29,7 @@ pub fn Coater.hold(edit self, change: Change) {
 }
 
 // Places the changes that were made during the line's next move.
-pub fn Coater.place(edit self, move: Move, edit schedule: Schedule) {
+pub fn Coater.place(edit self, move: Move, distance: Length, edit schedule: Schedule) {
   proved require move.farthest >= 0 and every change in @waiting { change.time >= move.from_time }
   proved require every change in @waiting { schedule.has_lanes_of(change) }
   claim (old schedule).placements.is_prefix_of(schedule.placements)
@@ -38,33 +38,39 @@ pub fn Coater.place(edit self, move: Move, edit schedule: Schedule) {
   claim @waiting == (old @waiting).filter(change => change.time >= move.to_time)
   claim every change in old @waiting {
     change.time >= move.to_time or any placement in schedule.placements {
-      placement.change == change and begins_in(placement, move, @distance)
+      placement.change == change and begins_in(placement, move, distance)
     }
   }
 
   claim every placement in schedule.placements[(old schedule).placements.size..] {
-    (old @waiting).has(placement.change) and begins_in(placement, move, @distance)
+    (old @waiting).has(placement.change) and begins_in(placement, move, distance)
   }
 
   for change in @waiting {
-    if change.time < move.to_time { schedule.add(@locate(change, move)) }
+    if change.time < move.to_time { schedule.add(locate_change(change, move, distance)) }
   }
 
   @waiting.retain(change => change.time >= move.to_time)
 }
 
 // No more counts will come, so the changes that are still waiting count as made at the last one.
-pub fn Coater.place_rest(edit self, time: Time, farthest: Position, edit schedule: Schedule) {
+pub fn Coater.place_rest(
+  edit self,
+  time: Time,
+  farthest: Position,
+  distance: Length,
+  edit schedule: Schedule,
+) {
   proved require farthest >= 0 and every change in @waiting { schedule.has_lanes_of(change) }
   claim @waiting == [] and (old schedule).placements.is_prefix_of(schedule.placements)
   claim schedule.placements.size == (old schedule).placements.size + (old @waiting).size
   claim every placement in schedule.placements[(old schedule).placements.size..] {
     placement.change.time == time
-      and begins_at(placement, farthest - @distance)
+      and begins_at(placement, farthest - distance)
       and any change in old @waiting { change.recipe == placement.change.recipe }
   }
 
-  at = farthest - @distance
+  at = farthest - distance
   for change in @waiting {
     schedule.add(Placement { change: Change { ..change, time }, at, from: at, to: at })
   }
@@ -74,26 +80,31 @@ pub fn Coater.place_rest(edit self, time: Time, farthest: Position, edit schedul
 
 // A change that's too late to go where it was made could be anywhere in the foil that had been
 // coated when the line got to `farthest`. Only the foil after that is sure to have the new recipe.
-pub fn Coater.place_late(self, change: Change, farthest: Position, edit schedule: Schedule) {
+pub fn place_late_change(
+  change: Change,
+  farthest: Position,
+  distance: Length,
+  edit schedule: Schedule,
+) {
   proved require farthest >= 0 and schedule.has_lanes_of(change)
   claim any placement: Placement {
     schedule.placements == (old schedule).placements + [placement]
       and placement.change == change
-      and begins_late(placement, farthest - @distance)
+      and begins_late(placement, farthest - distance)
   }
 
-  at = farthest - @distance
+  at = farthest - distance
   schedule.add(Placement { change, at, from: -max_position, to: at })
 }
 
-pub fn Coater.locate(self, change: Change, move: Move) -> Placement {
+pub fn locate_change(change: Change, move: Move, distance: Length) -> Placement {
   proved require move.farthest >= 0 and move.from_time <= change.time < move.to_time
-  claim result.change == change and begins_in(result, move, @distance)
+  claim result.change == change and begins_in(result, move, distance)
 
   // Foil that has been wound back is already coated, and keeps its recipe.
-  at = max(move.farthest, move.position_at(change.time)) - @distance
+  at = max(move.farthest, move.position_at(change.time)) - distance
   if not move.is_blind { return Placement { change, at, from: at, to: at } }
-  (from, to) = (move.farthest - @distance, max(move.farthest, move.to) - @distance)
+  (from, to) = (move.farthest - distance, max(move.farthest, move.to) - distance)
   Placement { change, at, from, to }
 }
 

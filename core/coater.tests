@@ -9,7 +9,7 @@ fn change(number: u64, time: Int) -> Change {
 // at 7.
 fn place_in(from: Position, to: Position, farthest: Position, is_blind: Bool) -> (Int, Int, Int) {
   move = Move { from_time: 10, to_time: 20, from, to, farthest, is_blind }
-  placement = Coater.new(7).locate(change(1, 15), move)
+  placement = locate_change(change(1, 15), move, 7)
   (placement.at, placement.from, placement.to)
 }
 
@@ -25,25 +25,25 @@ test place_in {
 }
 
 test "a change waits for its move, and only the last with each time is kept" {
-  var coater = Coater.new(7), schedule = Schedule.new(0, change(0, 0))
+  var coater = Coater.new(), schedule = Schedule.new(0, change(0, 0))
   for (number, time) in [(1, 20), (2, 10), (3, 20)] { coater.hold(change(u64(number), time)) }
   move = Move { from_time: 10, to_time: 20, from: 50, to: 60, farthest: 50, is_blind: false }
-  coater.place(move, edit schedule)
+  coater.place(move, 7, edit schedule)
   expect schedule.next_after(0) == 43 and coater.waiting == [change(3, 20)]
 }
 
 test "of the changes that are still waiting at the end, the last pushed wins" {
-  var coater = Coater.new(7), schedule = Schedule.new(0, change(0, 0))
+  var coater = Coater.new(), schedule = Schedule.new(0, change(0, 0))
   coater.hold(change(1, 22))
   coater.hold(change(2, each(21, 23)))
-  coater.place_rest(20, 50, edit schedule)
+  coater.place_rest(20, 50, 7, edit schedule)
   expect schedule.next_after(0) == 43
   expect not schedule.enter(Span { start: 43, end: 50 }) and schedule.current.recipe.number == 2
 }
 
 test "a change that's too late has all the coated foil in its changeover" {
   var schedule = Schedule.new(0, change(0, 0))
-  Coater.new(7).place_late(change(1, 5), 50, edit schedule)
+  place_late_change(change(1, 5), 50, 7, edit schedule)
   expect schedule.enter(Span { start: -10, end: 0 }) and schedule.current.recipe.number == 0
   expect not schedule.enter(Span { start: 43, end: 50 }) and schedule.current.recipe.number == 1
 }

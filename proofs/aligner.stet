@@ -2,6 +2,13 @@
 
 part of coatline
 
+// This saves the prover a long search.
+proof fn roll_was_named_by_a_push(aligner: Aligner, report: Report, position: Int) {
+  require aligner.rolls.comes_from(position, report)
+  claim report == aligner.rolls.start
+    or (aligner.reports + aligner.late_reports).has(report) and report.time >= aligner.start.time
+}
+
 proof fn unmarked_foil_is_clear(aligner: Aligner, span: Span) {
   require every splice in aligner.rolls.splices { not splice.touches(span) }
   require aligner.ready_to() is some(limit) and span.end <= limit
