@@ -341,142 +341,19 @@ export fn Aligner.finish(edit self) {
 // Returns the next stretch of foil, or none if that isn't ready yet. Call this until it gives none
 // after each count, and after `finish`.
 export fn Aligner.next_stretch(edit self) -> Stretch? {
-  // **No gaps or overlaps, the right roll, and the same stretch.** It's the next piece of foil, and
-  // each lane's segment is worked out from that lane's samples on that piece.
-  claim if result is some(stretch) {
-    recipe = @schedule.current.recipe
-    is_changeover = @schedule.has_changeover_in(stretch.run_start, stretch.run_end())
-    stretch.segments.size == @setup.lanes and any piece: Piece {
-      stretch.is_at(piece)
-        and is_next_piece(piece, old @rolls, @rolls)
-        and every i, segment in stretch.segments {
-          conditions = Conditions {
-            limits: recipe.lanes[i],
-            has_splice: piece.has_splice,
-            is_changeover,
-          }
+  // claims/stretches.stet spells out each of these rules.
+  claim if result is some(stretch) { @is_graded_piece(stretch, old self) }
+  claim if result is some(stretch) { @leaves_no_gap(stretch, old self) }
+  claim if result is some(stretch) { @has_own_readings(stretch, old self) }
+  claim if result is some(stretch) { @has_right_roll(stretch) }
+  claim if result is some(stretch) { @has_right_recipe(stretch) }
+  claim if result is some(stretch) { is_good_only_if_seen(stretch, old self) }
+  claim if result is some(stretch) { @is_good_only_if_unspliced(stretch) }
+  claim if result is some(stretch) { @is_good_only_by_its_recipe(stretch) }
 
-          is_segment_of(segment, (old @lanes)[i], piece, conditions, @setup)
-        }
-    }
-  }
-
-  // **The same stretch,** from the pushes. Those samples are the readings that were taken on it,
-  // and none of those was dropped, or is still waiting.
-  claim if result is some(stretch) {
-    every i, lane in old @lanes {
-      has_true_samples(lane, i, stretch.run_start, stretch.run_end(), @pushes, @moves(), @setup)
-    }
-  }
-
-  // **The same stretch.** A weight is never made up, or taken from another lane, gauge or stretch.
-  claim if result is some(stretch) {
-    every i, segment in stretch.segments {
-      has_true_weights(segment, i, stretch.run_start, stretch.run_end(), @pushes, @settled, @setup)
-    }
-  }
-
-  // **The same stretch.** No weight is given for foil that was weighed, wound back and cut off.
-  claim if result is some(stretch) and stretch.segments.any(segment => has_weight(segment)) {
-    every report in @reports + @late_reports {
-      @keeps_weighed_foil(report.time, stretch.run_start, stretch.run_end())
-    }
-  }
-
-  // **The right roll,** by the times and the rolls that were pushed.
-  claim if result is some(stretch) {
-    stretch.roll == @rolls.current.roll and every position in stretch.run_start..stretch.run_end() {
-      @rolls.comes_from(position, @rolls.current)
-    }
-  }
-
-  // A splice that's still to be placed can't change that, since it's beyond the stretch.
-  claim if result is some(stretch) and not @is_finished {
-    beyond = stretch.run_end() + @setup.splice_margin
-    beyond < @roller.position
-      and every move in @unsettled.items() { beyond < min(move.from, move.to) }
-  }
-
-  // **No gaps or overlaps,** whatever lengths the splices give. Only a roll's first stretch can be
-  // moved, and only to a length that was pushed for that roll during the run.
-  claim if result is some(stretch) and stretch.start != (old @rolls).used_of(stretch.roll) {
-    not (old @rolls).has_piece_of(stretch.roll) and any report in @reports + @late_reports {
-      report.roll == stretch.roll and report.used == stretch.start and report.time >= @start.time
-    }
-  }
-
-  // **One recipe,** which is that of the newest change that's placed at or before it.
-  claim if result is some(stretch) {
-    stretch.recipe == @schedule.current.recipe.number
-      and @schedule.is_ruled_by(@schedule.current, stretch.run_start, stretch.run_end())
-  }
-
-  // A change that's still to be placed can't alter that, since the stretch was coated before it.
-  claim if result is some(stretch) {
-    every change in @coater.waiting { @was_coated_by(change.time, stretch.run_end()) }
-  }
-
-  // Only a splice, a change or the end of the run makes a stretch short.
-  claim if result is some(stretch) and stretch.end - stretch.start != @setup.segment_length {
-    @rolls.has_splice_at(stretch.run_end())
-      or @schedule.has_change_at(stretch.run_end())
-      or @is_finished and stretch.run_end() == @roller.position
-  }
-
-  // **No gaps.** A run's first stretch begins at 0, or at the hindmost splice that's behind that.
-  claim if result is some(stretch) and (old @rolls).is_uncut() {
-    (every splice in @rolls.splices { stretch.run_start <= splice.at })
-      and stretch.run_start <= 0
-      and (stretch.run_start == 0 or @rolls.has_splice_at(stretch.run_start))
-  }
-
-  claim if result is none { identical(self, old self) }
-  claim if result is none and @is_finished { @rolls.cut_to >= @roller.position }
-
-  // **A stopped line adds no length.** No foil is reported while it's still on its roll.
-  claim if result is not none { @rolls.cut_to <= @roller.position }
-
-  // While the run goes on, a stretch comes once it has passed the last gauge, and no sooner. Only
-  // a long rollback can hold it up.
-  claim if not @is_finished {
-    if result is none {
-      @rolls.cut_to + @setup.segment_length + @setup.dry_at > @farthest or @was_just_far_back()
-    } else {
-      @rolls.cut_to + @setup.dry_at <= @farthest
-    }
-  }
-
-  // **Never good** with a splice, or with a gauge that didn't see it.
-  claim if result is some(stretch) {
-    start = stretch.run_start
-    end = start + stretch.end - stretch.start
-    every i, segment in stretch.segments {
-      if segment.grade is :good {
-        (every splice in @rolls.splices { not start <= splice.at <= end })
-          and (old @lanes)[i].is_seen_by_all(start, end)
-      }
-    }
-  }
-
-  // That's true of every splice that has been pushed, even if it's late or still waiting.
-  claim if result is some(stretch) and stretch.segments.any(segment => segment.grade is :good) {
-    every report in @reports + @late_reports {
-      @is_clear_of(report.time, stretch.run_start, stretch.run_end())
-    }
-  }
-
-  // **Never good** in a changeover, or by the wrong recipe. That goes by when each change was made,
-  // and not by where it was placed, so it's true even of one that's too late or still waiting.
-  claim if result is some(stretch) {
-    (start, end, recipe) = (stretch.run_start, stretch.run_end(), @schedule.current.recipe)
-    every i, segment in stretch.segments {
-      if segment.grade is :good {
-        @has_settled_coat(start, end)
-          and @was_in_force(recipe, start, end)
-          and is_in_limits(segment, recipe.lanes[i])
-      }
-    }
-  }
+  // A stretch comes when it's due, and no sooner.
+  claim if result is none { @has_nothing_due() and identical(self, old self) }
+  claim if result is not none { @has_given_only_what_is_due() }
 
   ready_to = try @ready_to()
   piece = if @schedule.next_after(@rolls.cut_to) is some(change_at) and change_at <= ready_to {
