@@ -71,7 +71,6 @@ pub fn Track.forget_before(edit self, position: Int) {
     spec removed += 1
   }
 
-  prove all == all[..removed] + all[removed..]
   prove samples_from(position, all[removed..]) == all[removed..]
 }
 
