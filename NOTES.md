@@ -33,6 +33,8 @@ Rules 1 to 5 and 9 hold within the limits that README.md gives.
   the run's foil begins at that splice, and `run_start` is negative at first. A change never extends
   the run like that. One that's placed behind the run's start gives its recipe to the first stretch,
   and only the part of its changeover that's in the run counts.
+- A splice that's still waiting for its time at `finish` goes at the end of the run. Changes that
+  are still waiting all count as made at the last count, so the last pushed wins.
 
 ### Counts
 - A count that's too fast for `max_speed` is skipped. If no believable one follows within
@@ -40,9 +42,15 @@ Rules 1 to 5 and 9 hold within the limits that README.md gives.
   the counter has to jump back, so a count that could follow from the last of them is skipped too.
 - A count is skipped if it's so long after the last that, at `max_speed`, the counter could have
   got there by the longer way around. So an outage that long loses the position, even in a stop.
-- In a gap in the counts, the length still counts but the readings don't, and a splice marks all the
-  foil between the two counts. A gap includes the time of the count that began it, and not that of
-  the count that ended it. A reading at or after the run's last count is in a gap too.
+
+### Gaps in the counts
+- A gap, or outage, is the time between two counts that are more than `max_count_gap` apart. It
+  includes the time of the first, and not that of the second. Its length counts, but its readings
+  don't, and nor do those from the run's last count on.
+- A splice or a change in a gap is placed by steady speed. The splice marks all the foil between the
+  two counts. The change's changeover is all the foil that first passed the coater between them,
+  plus the run-in.
+- Neither is late until the count that ended the gap is `max_delay` old, however long the gap was.
 
 ### Readings
 - A reading is refused if it's more than `max_delay` plus `max_count_gap` ahead of the last count.
@@ -57,8 +65,16 @@ Rules 1 to 5 and 9 hold within the limits that README.md gives.
 
 ### Splices
 - A splice after a rollback marks all the foil that had been wound back, since that was cut off.
-- One that returns `late_splice` could have followed any rollback. So the foil in the line has no
-  weights, up to the last spot that was weighed and then wound back to the splicing point.
+- If the bare gauge had seen some of that foil, the stretches there have no weights or coats. One
+  that only begins at the last such spot keeps its weights, less the bare reading of that spot.
+- A splice that returns `late_splice` is placed, with its length, at the farthest that the line had
+  got by the counts that are at least `max_delay` old. It could have followed any rollback, so it
+  counts as cutting off the foil in the line up to the last spot that was weighed and then wound
+  back to the splicing point.
+- A length may be from 0 to a million kilometers. Any other counts as none, and returns `bad_used`.
+- A splice that names no foil, as when it loses a tie or is from before the run, moves no roll. It
+  still names its roll for `repeated_roll`. A length that gets that warning still applies if its
+  roll has had no foil. With no length, the run's first roll begins at the start's `used`.
 - If a splice is in foil that has been handed out, its roll and its length apply at the next
   stretch.
 - While the line is wound back by `dry_at` less `splice_margin` or more, and for `max_delay` after,
@@ -68,3 +84,12 @@ Rules 1 to 5 and 9 hold within the limits that README.md gives.
 - A run may begin on a recipe of its own even if the setup gives no coater.
 - Every change that isn't refused ends a stretch and has its changeover, even if it repeats the
   recipe that's in force, loses to a newer one or is from before the run.
+- A change is refused with the first that applies of `finished`, `no_coater`, `bad_recipe` and
+  `early_change`.
+- A change that returns `late_change` is placed at the farthest foil that had passed the coater by
+  the counts that are at least `max_delay` old. Its changeover is all the foil up to there that
+  hasn't been handed out, plus the run-in.
+- A segment is in a changeover only if it shares more than a point with it. One that's graded
+  `changeover` or `unused` still gives whatever weights were read.
+- A change is placed by the counts alone. If coated foil is wound back and cut off by a splice, the
+  foil that replaces it keeps its recipe, and is graded `splice`.
