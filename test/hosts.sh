@@ -13,8 +13,9 @@ if grep -v 'may stop: uses the heap' dist/stops.txt; then exit 1; fi
 (cd dist && cc -O2 -c coatline_rt.c coatline_try.c)
 
 build() {
+  program="dist/$(basename "$1" .cpp)"
   c++ -std=c++17 -O2 -Wall -Wextra -Werror -isystem dist -Ihosts/cpp "$1" \
-    dist/coatline_rt.o dist/coatline_try.o dist/libcoatline.a -pthread -o "dist/$(basename "$1" .cpp)"
+    dist/coatline_rt.o dist/coatline_try.o dist/libcoatline.a -pthread -o "$program"
 }
 
 build hosts/cpp/tests.cpp
